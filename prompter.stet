@@ -1,0 +1,6 @@
+// Runs the step-by-step dialogue of a drawing editor's tools.
+
+import ./geometry
+
+// No coordinate is further from 0 than this many micrometers.
+export const max_coordinate = geometry.max_coordinate
