@@ -1,0 +1,107 @@
+// Reads and writes measurements as an architect types them. A comma or a point starts a number's
+// decimals, and only a semicolon separates coordinates.
+
+import unicode
+import ./geometry { Angle, Length, Point, max_length }
+import ./refusals { Refusal }
+
+// `places` is how many decimal places of the unit reach down to a micrometer.
+pub table Unit | symbol: Str | places: Size {
+  millimeters  | "mm"        | 3
+  centimeters  | "cm"        | 4
+  meters       | "m"         | 6
+}
+
+const angle_places = 6
+
+// What can be typed when a point is wanted.
+pub type Entry =
+  | distance(Length)          // 4,2
+  | absolute(Point)           // 4,2;3
+  | relative(Length, Length)  // @4,2;3
+  | polar(Length, Angle)      // @4,2<30, or 4,2<30
+  | heading(Angle)            // <30
+
+// `unit` is for lengths that don't name their own.
+pub fn read_entry(text: Str, unit: Unit) -> Entry fails Refusal {
+  if text.cut(';') is (first, some(second)) {
+    if first.trim().strip_prefix("@") is some(east) {
+      return :relative(read_length(east, unit), read_length(second, unit))
+    }
+
+    x = geometry.Coordinate.of(read_length(first, unit)) else fail :out_of_range
+    y = geometry.Coordinate.of(read_length(second, unit)) else fail :out_of_range
+    return :absolute(Point { x, y })
+  }
+
+  if text.cut('<') is (length, some(angle)) {
+    if length.is_blank() { return :heading(read_angle(angle)) }
+    return :polar(read_length(length.trim().trim_prefix("@"), unit), read_angle(angle))
+  }
+
+  :distance(read_length(text, unit))
+}
+
+pub fn read_length(text: Str, default_unit: Unit) -> Length fails Refusal {
+  trimmed = unicode.trim(text)
+
+  // Meters come last in the table, since the other symbols end in "m" too.
+  for unit in Unit.all {
+    if trimmed.strip_suffix(unit.symbol) is some(number) { return read_number(number, unit.places) }
+  }
+
+  read_number(trimmed, default_unit.places)
+}
+
+// Reads degrees. The angle is kept as it's typed, since turning by -90 isn't turning by 270.
+pub fn read_angle(text: Str) -> Angle fails Refusal {
+  read_number(unicode.trim(text).trim_suffix("°"), angle_places)
+}
+
+// Returns the number times 10 to the power of `places`. The trim has to know Unicode, since French
+// puts a no-break space before a unit.
+fn read_number(text: Str, places: Size) -> Length fails Refusal {
+  number = unicode.trim(text)
+  if number.strip_prefix("-") is some(digits) { return -read_unsigned(digits, places) }
+  read_unsigned(number.trim_prefix("+"), places)
+}
+
+fn read_unsigned(number: [u8], places: Size) -> Length fails Refusal {
+  mark = number.find_where(byte => byte is ',' | '.') else return scale_digits(number, [], places)
+  scale_digits(number[..mark], number[mark + 1..], places)
+}
+
+// Moves the decimal mark `places` digits to the right.
+fn scale_digits(whole: [u8], decimals: [u8], places: Size) -> Length fails Refusal {
+  if whole.is_empty() and decimals.is_empty() { fail :unreadable }
+  if not whole.all(byte => byte.is_digit()) { fail :unreadable }
+  if not decimals.all(byte => byte.is_digit()) { fail :unreadable }
+  if decimals[min(places, decimals.size)..].any(digit => digit != '0') { fail :too_precise }
+
+  var total: Length = 0
+  for digit in whole { total = append_digit(total, digit) }
+  for place in 0..places { total = append_digit(total, decimals.get(place) else '0') }
+  total
+}
+
+fn append_digit(total: Length, digit: u8) -> Length fails Refusal {
+  Length.of(total * 10 + Int(digit) - '0') else fail :out_of_range
+}
+
+// Writes a length exactly, with a decimal comma, as in "4,2 m". It can be typed back in.
+export fn length_text(length: Int, unit: Unit) -> Text {
+  "{decimal_text(length, unit.places)} {unit.symbol}"
+}
+
+// Writes an angle exactly, with a decimal comma, as in "22,5°". It can be typed back in.
+export fn angle_text(angle: Angle) -> Text { "{decimal_text(angle, angle_places)}°" }
+
+fn decimal_text(number: Int, places: Size) -> Text {
+  digits = "{number}".trim_prefix("-").pad_start(places + 1, '0')
+  var text: Text = if number < 0 { "-" } else { "" }
+  text.add(digits.first_bytes(digits.size - places))
+  var decimals = digits.last_bytes(places)
+  while decimals.strip_suffix("0") is some(shorter) { decimals = shorter }
+  if not decimals.is_empty() { text.add(",{decimals}") }
+  text
+}

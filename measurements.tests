@@ -1,0 +1,80 @@
+test "a comma is a decimal comma" {
+  expect read_entry("3,5", :meters) == :distance(3_500_000)
+  expect read_entry("3,5;2,25", :meters) == :absolute(Point { x: 3_500_000, y: 2_250_000 })
+  expect read_entry("@3,5;-,5", :meters) == :relative(3_500_000, -500_000)
+  expect read_entry(each("@3,5<22,5", " 3,5 < 22,5° "), :meters) == :polar(3_500_000, 22_500_000)
+  expect read_entry("<-90", :meters) == :heading(-90_000_000)
+}
+
+test "coordinates with a comma between them are refused" {
+  expect read_entry(each("@3,5", "3, 5", "3.5,2", "3,5,2", "3,5,2,5"), :meters) fails :unreadable
+}
+
+test "text with no clear meaning is refused" {
+  text = each(
+    "",
+    ",",
+    "-",
+    "m",
+    "--1",
+    "-+1",
+    "1 500",
+    "1.500,5",
+    "1e3",
+    "2m50",
+    "3 ft",
+    "1;",
+    ";1",
+    "1;2;3",
+    "1;2<3",
+    "1<",
+    "1<2<3",
+    "@<30",
+    "1;@2",
+    "30°",
+    "<30m",
+    "٣",
+  )
+  expect read_entry(text, :meters) fails :unreadable
+}
+
+test "a length can name its unit" {
+  text = each("4,2m", "4.2 m", "420cm", "+4200", "4200, mm", "4,2\u{202f}m", "4,2\u{a0}m\u{a0}")
+  expect read_length(text, :millimeters) == 4_200_000
+}
+
+test "nothing is rounded" {
+  expect read_length("0,000001", :meters) == 1
+  expect read_length("0,100000000000000000000000", :meters) == 100_000
+  expect read_length("0,0000011", :meters) fails :too_precise
+  expect read_length("1,0005", :millimeters) fails :too_precise
+  expect read_angle("33,3333333") fails :too_precise
+}
+
+test "a number beyond the drawing is refused" {
+  expect read_length("4000000000", :meters) == max_length
+  expect read_length("4000000000,000001", :meters) fails :out_of_range
+  expect read_length("9".repeat(100), :meters) fails :out_of_range
+  expect read_entry("0;1000000000,000001", :meters) fails :out_of_range
+}
+
+test "measurements are written with a decimal comma" {
+  expect length_text(4_200_000, :meters) == "4,2 m"
+  expect length_text(-50, :centimeters) == "-0,005 cm"
+  expect length_text(0, :millimeters) == "0 mm"
+  expect length_text(Int.min_value(), :meters) == "-9223372036854,775808 m"
+  expect angle_text(90_000_000) == "90°"
+}
+
+test "what's written reads back the same" (length: Length, written: Unit, default: Unit) {
+  text = length_text(length, written)
+  expect read_entry(text, default) == :distance(length)
+  expect read_entry(text.replace(",", "."), default) == :distance(length)
+  expect read_angle(angle_text(length)) == length
+}
+
+test "digits are worth what their places say" (meters: u16, millimeters: u16) {
+  decimals = Int(millimeters) % 1000
+  text = "{meters},{decimals.zero_pad(3)}"
+  expect read_length(text, :meters) == Int(meters) * 1_000_000 + decimals * 1000
+}
