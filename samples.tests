@@ -1,0 +1,37 @@
+// Tools and values that several files of tests share.
+
+import ./geometry { Point }
+import ./tools { Limits, Step, Tool }
+
+pub const meter = 1_000_000
+
+pub fn meters(x: Int, y: Int) -> Point { Point { x: x * meter, y: y * meter } }
+
+pub fn point_step(prompt: Str) -> Step { Step { prompt, asks: :point } }
+
+pub fn wall() -> Tool {
+  thickness = Step {
+    prompt: "Épaisseur",
+    asks: :length(Limits { least: 10_000, most: 2 * meter }),
+    default_text: "20 cm",
+  }
+
+  Tool {
+    name: "Mur",
+    steps: [thickness, point_step("Départ"), point_step("Point suivant")],
+    repeats_last_step: true,
+    output: :edit_per_leg,
+  }
+}
+
+pub fn measure() -> Tool {
+  Tool { name: "Mesure", steps: [point_step("De"), point_step("À")], output: :no_edits }
+}
+
+pub fn line() -> Tool {
+  Tool { name: "Ligne", steps: [point_step("De"), point_step("À")] }
+}
+
+pub fn one_question(asks: tools.Question) -> Tool {
+  Tool { name: "Question", steps: [Step { prompt: "?", asks }] }
+}

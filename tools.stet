@@ -1,0 +1,115 @@
+// How the editor describes a tool, and the edit records that a tool's answers turn into.
+
+import unicode
+import ./geometry { Angle, Length }
+import ./picks { Pick }
+
+// The lengths that a step accepts, in micrometers, including both ends.
+pub data Limits { least: Int, most: Int }
+
+pub type Question = point | length(Limits) | angle | choice(List<Text>) | text
+
+// A choice is the position of the option in its question's list.
+pub type Answer = point(Pick) | length(Length) | angle(Angle) | choice(Size) | text(Text)
+
+// Which of a command's earlier points a step measures from.
+pub type Anchor = last_point | first_point
+
+pub data Step {
+  prompt: Text,
+  asks: Question,
+  // Enter with nothing typed acts as if this had been typed. It's empty if there's no default.
+  default_text: Text = "",
+  anchor: Anchor = :last_point,
+}
+
+// How a finished command's answers are divided into edits.
+pub type Output =
+  // The tool only measures.
+  | no_edits
+  // One edit has all the answers, as for a slab.
+  | one_edit
+  // Each answer to the last step makes an edit, as for a row of columns.
+  | edit_per_repeat
+  // The last two steps ask for a chain of points, and each link makes an edit, as for walls.
+  | edit_per_leg
+
+pub data Tool {
+  name: Text,
+  steps: List<Step>,
+  // Whether the last step is asked again and again, until Enter is pressed with nothing typed.
+  repeats_last_step: Bool = false,
+  output: Output = :one_edit,
+}
+
+// What's wrong with a tool's description. A number is the position of the step at fault.
+pub type BadTool =
+  | no_steps
+  // The step's least length is more than its most, or it has no options.
+  | no_possible_answer(Size)
+  // An option is blank, or two differ only in case or in the spaces around them.
+  | unclear_options(Size)
+  // The output is `edit_per_leg`, but the last two steps don't both ask for points.
+  | no_legs
+
+pub fn Tool.check(self) fails BadTool {
+  if @steps.is_empty() { fail :no_steps }
+
+  for index, step in @steps {
+    if step.asks is :length(limits) and limits.least > limits.most {
+      fail :no_possible_answer(index)
+    }
+
+    if step.asks is :choice(options) {
+      if options.is_empty() { fail :no_possible_answer(index) }
+      keys = Set.of(options.map(option => unicode.name_key(option)))
+      if keys.size < options.size or keys.has("") { fail :unclear_options(index) }
+    }
+  }
+
+  if @output is :edit_per_leg and not @ends_with_two_points() { fail :no_legs }
+}
+
+fn Tool.ends_with_two_points(self) -> Bool {
+  @steps.size >= 2 and @steps.last_items(2).all(step => step.asks is :point)
+}
+
+// One change for the editor to make to its model. `answers[i]` is for the tool's step i. Only with
+// `one_edit` can there be more answers than steps, and the extra ones are the last step's repeats.
+pub data Edit { answers: List<Answer> }
+
+// All that one finished command did. The editor applies its edits together, as one undo step.
+pub data UndoGroup {
+  // The name of the tool.
+  tool: Text,
+  edits: List<Edit>,
+  // Every answer in the order it was given, which is where a measuring tool's result is.
+  answers: List<Answer>,
+}
+
+pub fn Tool.undo_group(self, answers: [Answer]) -> UndoGroup {
+  require 1 <= @steps.size <= answers.size
+
+  edits: List<Edit> = match @output {
+    :no_edits => []
+    :one_edit => [Edit { answers }]
+    :edit_per_repeat => sliding_edits(answers, @steps.size, 1)
+    :edit_per_leg => sliding_edits(answers, @steps.size, 2)
+  }
+
+  UndoGroup { tool: @name, edits, answers }
+}
+
+// Returns edits of `steps` answers each. They all start with the same answers, and end with a
+// window of `width` answers that slides over the rest.
+fn sliding_edits(answers: [Answer], steps: Size, width: Size) -> List<Edit> {
+  require width <= steps <= answers.size
+
+  fixed = steps - width
+  var edits = List<Edit>()
+  for start in fixed..answers.size - width + 1 {
+    edits.push(Edit { answers: answers[..fixed] + answers[start..start + width] })
+  }
+
+  edits
+}
