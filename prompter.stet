@@ -1,7 +1,80 @@
 // Runs the step-by-step dialogue of a drawing editor's tools.
 
-import ./geometry
+import ./answers { pointed_answer }
+import ./commands { Command }
+import ./geometry { Point }
 import ./measurements
+import ./picks { Aim }
+import ./pointers { Position }
+import ./refusals { Refusal }
+import ./tools { Answer, BadTool, Tool, UndoGroup }
 
 // No coordinate is further from 0 than this many micrometers.
 export const max_coordinate = geometry.max_coordinate
+
+// The dialogue of one drawing window.
+pub type Prompter {
+  // The last one is running, and each of the others was interrupted by the one after it.
+  commands: List<Command> = [],
+  pointer: Point? = none,
+}
+
+export fn Prompter.new() -> Prompter { Prompter {} }
+
+// Starts a command. If one is running, it waits until this one is finished or canceled.
+export fn Prompter.start(edit self, tool: Tool) fails BadTool { @commands.push(Command.new(tool)) }
+
+// Says where the pointer is. If the report is refused, there's no pointer until the next one, so
+// that a click can't land where it used to be.
+export fn Prompter.move_pointer(edit self, at: Position) fails Refusal {
+  @pointer = none
+  @pointer = at.point()
+}
+
+// Says that the pointer has left the drawing.
+export fn Prompter.forget_pointer(edit self) { @pointer = none }
+
+// Answers the step with the pointer. Returns the command's undo group if that finishes it.
+export fn Prompter.click(edit self) -> UndoGroup? fails Refusal {
+  command = @running()
+  aim = Aim { anchor: command.anchor(), pointer: @pointer }
+  @accept(pointed_answer(command.step().asks, aim))
+}
+
+// Ends a step that repeats, and returns the command's undo group.
+export fn Prompter.enter(edit self) -> UndoGroup? fails Refusal {
+  if not @running().can_finish() { fail :answer_needed }
+  @finish()
+}
+
+// Takes back the running command's last answer, and asks that step again.
+export fn Prompter.take_back(edit self) fails Refusal {
+  edit command = @commands.last() else fail :no_command
+  command.take_back()
+}
+
+// Drops the running command, if there is one, and resumes the one that it interrupted.
+export fn Prompter.cancel(edit self) { _ = @commands.pop() }
+
+// Drops the running command and all those that are waiting.
+export fn Prompter.cancel_all(edit self) { @commands.clear() }
+
+// Returns how many commands are open, counting the one that's running.
+export fn Prompter.depth(self) -> Size { @commands.size }
+
+fn Prompter.running(self) -> read Command fails Refusal { @commands.last() else fail :no_command }
+
+fn Prompter.accept(edit self, take answer: Answer) -> UndoGroup? {
+  require not @commands.is_empty()
+
+  edit command = @commands[@commands.size - 1]
+  command.record(answer)
+  if command.is_complete() { @finish() } else { none }
+}
+
+// This is the only way that edits leave the library.
+fn Prompter.finish(edit self) -> UndoGroup {
+  require not @commands.is_empty()
+
+  @commands.remove(@commands.size - 1).undo_group()
+}

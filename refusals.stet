@@ -7,3 +7,17 @@ pub type Refusal =
   | too_precise
   // A number or a point is beyond the edge of the drawing.
   | out_of_range
+  // No command is running.
+  | no_command
+  // The answer needs the pointer, which isn't in the drawing.
+  | no_pointer
+  // The answer is measured from an earlier point, and there isn't one.
+  | no_anchor
+  // The point is where its anchor is, as after a double click.
+  | same_point
+  // The length is outside the step's limits.
+  | outside_limits
+  // The step can't be answered with a click, or has no default.
+  | answer_needed
+  // There's no answer to take back.
+  | at_first_step

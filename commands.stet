@@ -1,0 +1,46 @@
+// One run of a tool, and how far it has got.
+
+import ./geometry { Point }
+import ./refusals { Refusal }
+import ./tools { Answer, BadTool, Step, Tool, UndoGroup }
+
+pub type Command { pub readonly tool: Tool, pub readonly answers: List<Answer> = [] }
+
+pub fn Command.new(tool: Tool) -> Command fails BadTool {
+  tool.check()
+  Command { tool }
+}
+
+// Returns the position of the step that's being asked.
+pub fn Command.step_index(self) -> Size { min(@answers.size, @tool.steps.size - 1) }
+
+pub fn Command.step(self) -> read Step { @tool.steps[@step_index()] }
+
+// Returns the earlier point that the step measures from.
+pub fn Command.anchor(self) -> Point? {
+  answer = match @step().anchor {
+    :last_point => @answers.last_where(each => each is :point(_))
+    :first_point => @answers.first_where(each => each is :point(_))
+  }
+
+  if answer is some(:point(pick)) { pick.at } else { none }
+}
+
+// Whether every step has an answer.
+pub fn Command.can_finish(self) -> Bool { @answers.size >= @tool.steps.size }
+
+// Whether there's nothing left to ask.
+pub fn Command.is_complete(self) -> Bool { @can_finish() and not @tool.repeats_last_step }
+
+pub fn Command.record(edit self, take answer: Answer) { @answers.push(answer) }
+
+pub fn Command.take_back(edit self) fails Refusal {
+  if @answers.is_empty() { fail :at_first_step }
+  @answers.truncate(@answers.size - 1)
+}
+
+pub fn Command.undo_group(self) -> UndoGroup {
+  require @can_finish()
+
+  @tool.undo_group(@answers)
+}
