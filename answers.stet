@@ -1,6 +1,8 @@
-// Turns a click into the answer to a question.
+// Turns a click or typed text into the answer to a question.
 
+import unicode
 import ./geometry { Length }
+import ./measurements { Unit, read_angle, read_entry, read_length }
 import ./picks { Aim, Leg }
 import ./refusals { Refusal }
 import ./tools { Answer, Limits, Question }
@@ -13,6 +15,25 @@ pub fn pointed_answer(question: Question, aim: Aim) -> Answer fails Refusal {
     :angle => :angle(pointed_leg(aim).angle)
     :choice(_) | :text => fail :answer_needed
   }
+}
+
+pub fn typed_answer(question: Question, text: Str, unit: Unit, aim: Aim) -> Answer fails Refusal {
+  match question {
+    :point => :point(aim.typed(read_entry(text, unit)))
+    :length(limits) => length_answer(read_length(text, unit), limits)
+    :angle => :angle(read_angle(text))
+    :choice(options) => :choice(find_option(options, text) else fail :no_such_option)
+    :text => :text(text)
+  }
+}
+
+// An option can be typed in full, or by a start that no other option has.
+fn find_option(options: [Text], text: Str) -> Size? {
+  key = unicode.name_key(text)
+  keys = options.map(option => unicode.name_key(option))
+  if keys.find(key) is some(index) { return index }
+  if keys.count(each => each.starts_with(key)) > 1 { return none }
+  try keys.find_where(each => each.starts_with(key))
 }
 
 fn pointed_leg(aim: Aim) -> Leg fails Refusal { aim.pointed().leg else fail :no_anchor }

@@ -1,10 +1,17 @@
 // One run of a tool, and how far it has got.
 
+import unicode
 import ./geometry { Point }
 import ./refusals { Refusal }
 import ./tools { Answer, BadTool, Step, Tool, UndoGroup }
 
-pub type Command { pub readonly tool: Tool, pub readonly answers: List<Answer> = [] }
+pub type Command {
+  pub readonly tool: Tool,
+  pub readonly answers: List<Answer> = [],
+  // What's in the entry field. It's bytes, so that text in another encoding is refused like any
+  // other typing mistake, where a Text would abort the editor.
+  pub readonly draft: List<u8> = [],
+}
 
 pub fn Command.new(tool: Tool) -> Command fails BadTool {
   tool.check()
@@ -32,12 +39,26 @@ pub fn Command.can_finish(self) -> Bool { @answers.size >= @tool.steps.size }
 // Whether there's nothing left to ask.
 pub fn Command.is_complete(self) -> Bool { @can_finish() and not @tool.repeats_last_step }
 
-pub fn Command.record(edit self, take answer: Answer) { @answers.push(answer) }
+pub fn Command.set_draft(edit self, text: [u8]) { @draft = text }
+
+// Returns what has been typed, or none if that's blank.
+pub fn Command.typed_text(self) -> Str? fails Refusal {
+  text = @draft.utf8() else fail :unreadable
+  if unicode.trim(text).is_empty() { none } else { text }
+}
+
+pub fn Command.record(edit self, take answer: Answer) {
+  @answers.push(answer)
+  @reset_step()
+}
 
 pub fn Command.take_back(edit self) fails Refusal {
   if @answers.is_empty() { fail :at_first_step }
   @answers.truncate(@answers.size - 1)
+  @reset_step()
 }
+
+fn Command.reset_step(edit self) { @draft.clear() }
 
 pub fn Command.undo_group(self) -> UndoGroup {
   require @can_finish()

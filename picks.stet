@@ -1,6 +1,7 @@
 // Works out which point the user means.
 
-import ./geometry { Angle, Length, Point }
+import ./geometry { Angle, Length, Point, Vector, direction_at, direction_between }
+import ./measurements { Entry }
 import ./refusals { Refusal }
 
 // The way from the anchor to a point. A typed length or angle is here exactly as it was typed, even
@@ -21,6 +22,40 @@ pub data Aim { anchor: Point?, pointer: Point? }
 pub fn Aim.pointed(self) -> Pick fails Refusal {
   pointer = @pointer else fail :no_pointer
   @pick_at(pointer, :pointer)
+}
+
+// Returns the point that was typed. The aim only supplies what the entry leaves out.
+pub fn Aim.typed(self, entry: Entry) -> Pick fails Refusal {
+  match entry {
+    :absolute(point) => @pick_at(point, :typed)
+    :relative(east, north) => {
+      @pick_at(@origin().moved(east, north) else fail :out_of_range, :typed)
+    }
+    :polar(length, angle) => @pick_along(course_at(angle), length, :typed)
+    :distance(length) => @pick_along(@course(), length, :typed)
+    :heading(_) => fail :unreadable
+  }
+}
+
+// A way to go from the anchor. The direction can be finer than the angle.
+data Course { angle: Angle, direction: Vector }
+
+fn course_at(angle: Angle) -> Course { Course { angle, direction: direction_at(angle) } }
+
+fn Aim.origin(self) -> Point fails Refusal { @anchor else fail :no_anchor }
+
+// Returns the way that the user is pointing.
+fn Aim.course(self) -> Course fails Refusal {
+  origin = @origin()
+  target = @pointer else fail :no_pointer
+  direction = direction_between(origin, target) else fail :no_direction
+  Course { angle: origin.angle_to(target), direction }
+}
+
+fn Aim.pick_along(self, course: Course, length: Length, source: Source) -> Pick fails Refusal {
+  if length <= 0 { fail :not_positive }
+  at = @origin().along(course.direction, F64(length)) else fail :out_of_range
+  Pick { at, source, leg: Leg { length, angle: course.angle } }
 }
 
 fn Aim.pick_at(self, at: Point, source: Source) -> Pick fails Refusal {

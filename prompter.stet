@@ -1,9 +1,9 @@
 // Runs the step-by-step dialogue of a drawing editor's tools.
 
-import ./answers { pointed_answer }
+import ./answers { pointed_answer, typed_answer }
 import ./commands { Command }
 import ./geometry { Point }
-import ./measurements
+import ./measurements { Unit }
 import ./picks { Aim }
 import ./pointers { Position }
 import ./refusals { Refusal }
@@ -14,12 +14,14 @@ export const max_coordinate = geometry.max_coordinate
 
 // The dialogue of one drawing window.
 pub type Prompter {
+  unit: Unit,
   // The last one is running, and each of the others was interrupted by the one after it.
   commands: List<Command> = [],
   pointer: Point? = none,
 }
 
-export fn Prompter.new() -> Prompter { Prompter {} }
+// `unit` is for lengths that are typed without one.
+export fn Prompter.new(unit: Unit) -> Prompter { Prompter { unit } }
 
 // Starts a command. If one is running, it waits until this one is finished or canceled.
 export fn Prompter.start(edit self, tool: Tool) fails BadTool { @commands.push(Command.new(tool)) }
@@ -34,17 +36,24 @@ export fn Prompter.move_pointer(edit self, at: Position) fails Refusal {
 // Says that the pointer has left the drawing.
 export fn Prompter.forget_pointer(edit self) { @pointer = none }
 
-// Answers the step with the pointer. Returns the command's undo group if that finishes it.
-export fn Prompter.click(edit self) -> UndoGroup? fails Refusal {
-  command = @running()
-  aim = Aim { anchor: command.anchor(), pointer: @pointer }
-  @accept(pointed_answer(command.step().asks, aim))
+// Says what's in the entry field now, in UTF-8. Nothing is answered until a click or Enter.
+export fn Prompter.set_text(edit self, text: [u8]) fails Refusal {
+  edit command = @commands.last() else fail :no_command
+  command.set_draft(text)
 }
 
-// Ends a step that repeats, and returns the command's undo group.
+// Answers the step with what's typed, or if nothing is, with the pointer. Returns the command's
+// undo group if that finishes it.
+export fn Prompter.click(edit self) -> UndoGroup? fails Refusal { @accept(@proposal()) }
+
+// Answers the step with what's typed. If nothing is, it ends a step that repeats, or else takes the
+// step's default. Returns the command's undo group if that finishes it.
 export fn Prompter.enter(edit self) -> UndoGroup? fails Refusal {
-  if not @running().can_finish() { fail :answer_needed }
-  @finish()
+  command = @running()
+  if command.typed_text() is some(text) { return @accept(@answer_from(text)) }
+  if command.can_finish() { return @finish() }
+  if command.step().default_text.is_empty() { fail :answer_needed }
+  @accept(@answer_from(command.step().default_text))
 }
 
 // Takes back the running command's last answer, and asks that step again.
@@ -63,6 +72,22 @@ export fn Prompter.cancel_all(edit self) { @commands.clear() }
 export fn Prompter.depth(self) -> Size { @commands.size }
 
 fn Prompter.running(self) -> read Command fails Refusal { @commands.last() else fail :no_command }
+
+fn Prompter.aim(self) -> Aim fails Refusal {
+  Aim { anchor: @running().anchor(), pointer: @pointer }
+}
+
+// Returns the answer that a click would give. Text that can't be used is refused, and never passed
+// over in favor of the pointer.
+fn Prompter.proposal(self) -> Answer fails Refusal {
+  command = @running()
+  if command.typed_text() is some(text) { return @answer_from(text) }
+  pointed_answer(command.step().asks, @aim())
+}
+
+fn Prompter.answer_from(self, text: Str) -> Answer fails Refusal {
+  typed_answer(@running().step().asks, text, @unit, @aim())
+}
 
 fn Prompter.accept(edit self, take answer: Answer) -> UndoGroup? {
   require not @commands.is_empty()

@@ -3,7 +3,7 @@ import ./samples { line, measure, meter, meters, one_question, point_step, wall 
 import ./tools { Limits, Step }
 
 fn started(tool: Tool) -> Prompter {
-  var prompter = Prompter.new()
+  var prompter = Prompter.new(:meters)
   prompter.start(tool)
   prompter
 }
@@ -14,6 +14,16 @@ fn Prompter.hover(edit self, x: F64, y: F64) { @move_pointer(Position { x: x * 1
 fn Prompter.click_at(edit self, x: F64, y: F64) -> UndoGroup? {
   @hover(x, y)
   @click()
+}
+
+fn Prompter.submit(edit self, text: Str) -> UndoGroup? {
+  @set_text(text)
+  @enter()
+}
+
+fn last_pick(group: UndoGroup?) -> Pick {
+  if finished(group).answers.last() is some(:point(pick)) { return pick }
+  panic("the last answer isn't a point")
 }
 
 fn finished(group: UndoGroup?) -> UndoGroup { group else panic("the command didn't finish") }
@@ -112,4 +122,74 @@ test "a click can't land where the pointer used to be" {
   prompter.hover(1, 1)
   prompter.forget_pointer()
   expect prompter.click() fails :no_pointer
+}
+
+test "a wall is drawn from the keyboard" {
+  var prompter = started(wall())
+  for text in ["", "1;1", "@4,5;0", "@2,5<90"] { expect prompter.submit(text) is none }
+  walls = finished(prompter.submit(" ")).edits
+  expect walls.all(made => made.answers[0] == :length(200_000))
+  expect points(walls[1].answers)
+    == [Point { x: 5_500_000, y: meter }, Point { x: 5_500_000, y: 3_500_000 }]
+}
+
+test "a typed distance goes toward the pointer, and is kept exactly" {
+  var prompter = started(line())
+  _ = prompter.click_at(0, 0)
+  prompter.hover(1, 1)
+  prompter.set_text("3,5")
+  expect last_pick(if each(true, false) { prompter.click() } else { prompter.enter() }) == Pick {
+    at: Point { x: 2_474_874, y: 2_474_874 },
+    source: :typed,
+    leg: Leg { length: 3_500_000, angle: 45_000_000 },
+  }
+}
+
+test "a decimal is never taken for a first point" {
+  var prompter = started(line())
+  prompter.hover(1, 1)
+  expect prompter.submit(each("3,5", "@3;5", "3<5")) fails :no_anchor
+  expect prompter.click() fails :no_anchor
+}
+
+test "text that can't be used stops a click, and can be corrected" {
+  var prompter = started(line())
+  _ = prompter.click_at(0, 0)
+  expect prompter.submit("2") fails :no_direction
+  prompter.hover(1, 0)
+  expect prompter.submit(each("0", "-2")) fails :not_positive
+  expect prompter.submit("2000000000") fails :out_of_range
+  prompter.set_text(['2', 0xa0, 'm'])  // This is Latin-1.
+  expect prompter.click() fails :unreadable
+  expect last_pick(prompter.submit("2")).at == meters(2, 0)
+}
+
+test "half-typed text waits for an interrupted command" {
+  var prompter = started(line())
+  _ = prompter.submit("0;0")
+  prompter.set_text("@4,2;0")
+  prompter.start(measure())
+  expect prompter.click_at(0, 0) is none
+  expect last_pick(prompter.submit("3;4")).leg?.length == 5 * meter
+  expect last_pick(prompter.enter()).at == Point { x: 4_200_000, y: 0 }
+}
+
+fn answer_to(question: tools.Question, text: Str) -> Answer {
+  var prompter = started(one_question(question))
+  finished(prompter.submit(text)).answers[0]
+}
+
+test "lengths, angles and text can be typed" {
+  expect answer_to(:length(Limits { least: -5, most: 5 }), "-0,005mm") == :length(-5)
+  expect answer_to(:length(Limits { least: -5, most: 5 }), "0,006mm") fails :outside_limits
+  expect answer_to(:angle, "-450,5") == :angle(-450_500_000)
+  expect answer_to(:text, "<Séjour; 24,5 m²") == :text("<Séjour; 24,5 m²")
+}
+
+test "an option is typed in full, or by a start of its own" {
+  question = tools.Question.choice(["Axe décalé", "Axe", "Extérieur", "Étage"])
+  expect answer_to(question, "axe") == :choice(1)
+  expect answer_to(question, "AXE D") == :choice(0)
+  expect answer_to(question, "é") == :choice(3)
+  expect answer_to(question, each("a", "z")) fails :no_such_option
 }

@@ -21,3 +21,9 @@ pub type Refusal =
   | answer_needed
   // There's no answer to take back.
   | at_first_step
+  // A distance was typed, but the pointer is on the anchor, so it doesn't say which way.
+  | no_direction
+  // A distance to a point has to be more than 0.
+  | not_positive
+  // The text isn't one of the options, or the start of just one.
+  | no_such_option
