@@ -1,11 +1,16 @@
 // Tools and values that several files of tests share.
 
 import ./geometry { Point }
+import ./shapes { Segment, Shape }
 import ./tools { Limits, Step, Tool }
 
 pub const meter = 1_000_000
 
 pub fn meters(x: Int, y: Int) -> Point { Point { x: x * meter, y: y * meter } }
+
+pub fn segment(x1: Int, y1: Int, x2: Int, y2: Int) -> Shape {
+  :segment(Segment { from: meters(x1, y1), to: meters(x2, y2) })
+}
 
 pub fn point_step(prompt: Str) -> Step { Step { prompt, asks: :point } }
 

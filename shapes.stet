@@ -1,0 +1,86 @@
+// The shapes that a pointer can snap to. The points found on them are rounded to a micrometer.
+
+import ./geometry { Coordinate, Length, Point }
+
+pub data Segment { from: Point, to: Point }
+
+pub type Shape = dot(Point) | segment(Segment)
+
+pub fn Shape.ends(self) -> List<Point> {
+  match self {
+    :dot(point) => [point]
+    :segment(segment) => [segment.from, segment.to]
+  }
+}
+
+pub fn Shape.middle(self) -> Point? {
+  match self {
+    :dot(_) => none
+    :segment(segment) => segment.point_at(1, 2)
+  }
+}
+
+// Returns the places where a line from `point` meets the shape at a right angle.
+pub fn Shape.feet(self, point: Point) -> List<Point> {
+  match self {
+    :dot(_) => []
+    :segment(segment) => listed(segment.foot(point))
+  }
+}
+
+pub fn Shape.nearest(self, point: Point) -> Point {
+  (@feet(point) + @ends()).min_by(each => each.squared_distance(point))
+    else panic("every shape has an end")
+}
+
+// Returns the points where two shapes cross or touch. Shapes that run along each other have none.
+pub fn crossings(a: Shape, b: Shape) -> List<Point> {
+  match (a, b) {
+    (:segment(first), :segment(second)) => listed(first.crossing(second))
+    (:dot(_), _) | (_, :dot(_)) => []
+  }
+}
+
+fn listed(point: Point?) -> List<Point> {
+  if point is some(found) { [found] } else { [] }
+}
+
+// The difference between two points. Segments are worked out with these, in exact arithmetic.
+data Span { x: Length, y: Length }
+
+fn span(from: Point, to: Point) -> Span { Span { x: to.x - from.x, y: to.y - from.y } }
+
+fn Span.dot(self, other: Span) -> i128 { i128(@x) * other.x + i128(@y) * other.y }
+
+fn Span.cross(self, other: Span) -> i128 { i128(@x) * other.y - i128(@y) * other.x }
+
+fn Segment.foot(self, point: Point) -> Point? {
+  way = span(@from, @to)
+  @point_at(span(@from, point).dot(way), way.dot(way))
+}
+
+fn Segment.crossing(self, other: Segment) -> Point? {
+  (way, other_way) = (span(@from, @to), span(other.from, other.to))
+  gap = span(@from, other.from)
+  turn = way.cross(other_way)
+  if not is_fraction(gap.cross(way), turn) { return none }
+  @point_at(gap.cross(other_way), turn)
+}
+
+// Whether `part / whole` is a number from 0 to 1.
+fn is_fraction(part: i128, whole: i128) -> Bool {
+  whole != 0 and min(whole, 0) <= part <= max(whole, 0)
+}
+
+// Returns the point that's `part / whole` of the way along, or none if that's not on the segment.
+fn Segment.point_at(self, part: i128, whole: i128) -> Point? {
+  if not is_fraction(part, whole) { return none }
+  Point { x: between(@from.x, @to.x, part, whole), y: between(@from.y, @to.y, part, whole) }
+}
+
+// A half is rounded up, so that the answer is the same whichever way the segment was drawn.
+fn between(from: Coordinate, to: Coordinate, part: i128, whole: i128) -> Coordinate {
+  rounding: Round = if from <= to { :half_up } else { :half_down }
+  moved = i128(to - from).mul_div(part, whole, rounding) else panic("it's a fraction")
+  Coordinate.of(from + moved) else panic("it's between two coordinates")
+}

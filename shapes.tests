@@ -1,0 +1,39 @@
+import ./geometry { max_coordinate }
+import ./samples { meters, segment }
+
+test "the nearest point of a segment is a foot or an end" {
+  shape = segment(0, 0, 4, 4)
+  expect shape.nearest(meters(0, 2)) == meters(1, 1)
+  expect shape.nearest(meters(9, 5)) == meters(4, 4)
+  expect shape.feet(meters(9, 5)).is_empty()
+  expect shape.middle() == meters(2, 2)
+  expect segment(1, 1, 1, 1).nearest(meters(5, 5)) == meters(1, 1)
+}
+
+test "segments cross only within their ends" {
+  expect crossings(segment(0, 0, 4, 4), segment(0, 2, 2, 0)) == [meters(1, 1)]
+  expect crossings(segment(0, 0, 4, 0), segment(2, 0, 2, 3)) == [meters(2, 0)]
+  expect crossings(segment(0, 0, 4, 0), segment(2, 1, 2, 3)).is_empty()
+  expect crossings(segment(0, 0, 4, 0), segment(5, -1, 5, 3)).is_empty()
+  expect crossings(segment(0, 0, 4, 0), segment(1, 0, 6, 0)).is_empty()
+}
+
+test "the drawing's diagonals cross exactly" {
+  far = max_coordinate
+  rising = Segment { from: Point { x: -far, y: -far }, to: Point { x: far, y: far } }
+  falling = Segment { from: Point { x: 2 - far, y: far }, to: Point { x: far, y: 2 - far } }
+  expect crossings(:segment(rising), :segment(falling)) == [Point { x: 1, y: 1 }]
+}
+
+test "it doesn't matter which way segments were drawn" (a: Segment, b: Segment) {
+  reversed = Shape.segment(Segment { from: a.to, to: a.from })
+  expect crossings(:segment(a), :segment(b)) == crossings(:segment(b), reversed)
+  expect Shape.segment(a).middle() == reversed.middle()
+  expect Shape.segment(a).feet(b.from) == reversed.feet(b.from)
+}
+
+test "a crossing is on both shapes" (a: Shape, b: Shape) {
+  for point in crossings(a, b) {
+    expect a.nearest(point).distance(point) <= 2 and b.nearest(point).distance(point) <= 2
+  }
+}
