@@ -1,0 +1,102 @@
+// Chooses the place near the pointer that the user most likely means.
+
+import ./geometry { Coordinate, Length, Point }
+import ./shapes { Shape, crossings }
+
+// The lowest rank wins, then the nearest, and then the kind that comes first here.
+pub table SnapKind | rank: Int {
+  endpoint         | 0
+  intersection     | 0
+  midpoint         | 0
+  perpendicular    | 0
+  edge             | 1
+  grid             | 2
+}
+
+// A shape, and the editor's id for the object that it belongs to.
+pub data Feature { object: u64?, shape: Shape }
+
+// For an intersection, `on` is the nearer of the two features. The grid has none.
+pub data Snap { kind: SnapKind, at: Point, on: Feature? }
+
+// Only places within `reach` of the pointer are snapped to, apart from the grid.
+pub data Pointer { at: Point, reach: Length, nearby: List<Feature> }
+
+pub type Spacing = Length where it > 0
+
+pub data SnapSettings { kinds: List<SnapKind> = SnapKind.all, grid: Spacing? = none }
+
+// `anchor` is where a perpendicular is dropped from.
+pub fn find_snap(pointer: Pointer, anchor: Point?, settings: SnapSettings) -> Snap? {
+  var search = Search { pointer: pointer.at, reach: pointer.reach, kinds: settings.kinds }
+  var close = List<Close>()
+  for feature in pointer.nearby {
+    nearest = feature.shape.nearest(pointer.at)
+    distance = nearest.distance(pointer.at)
+    if distance > pointer.reach + rounding_slack { continue }
+    search.offer(:edge, nearest, feature)
+    search.offer_key_points(feature, anchor)
+    close.push(Close { feature, distance })
+  }
+
+  if settings.kinds.has(:intersection) { search.offer_crossings(close) }
+  search.best else grid_snap(pointer.at, settings)
+}
+
+// Rounding can put a point on a shape this much nearer to the pointer than the shape was measured.
+const rounding_slack = 3
+
+data Close { feature: Feature, distance: Length }
+
+type Search { pointer: Point, reach: Length, kinds: [SnapKind], best: Snap? = none }
+
+fn Search.offer(edit self, kind: SnapKind, at: Point, feature: Feature) {
+  if not @kinds.has(kind) { return }
+  if at.squared_distance(@pointer) > i128(@reach) * @reach { return }
+  if @best is some(best) and @order(best.kind, best.at) <= @order(kind, at) { return }
+  @best = Snap { kind, at, on: feature }
+}
+
+// Ties end with the coordinates, so that the place doesn't depend on the order of the report.
+fn Search.order(self, kind: SnapKind, at: Point) -> (Int, i128, Int, Int, Int) {
+  (kind.rank, at.squared_distance(@pointer), Int(kind), at.x, at.y)
+}
+
+fn Search.offer_key_points(edit self, feature: Feature, anchor: Point?) {
+  for end in feature.shape.ends() { @offer(:endpoint, end, feature) }
+  if feature.shape.middle() is some(middle) { @offer(:midpoint, middle, feature) }
+  if anchor is some(from) {
+    for foot in feature.shape.feet(from) {
+      if foot != from { @offer(:perpendicular, foot, feature) }
+    }
+  }
+}
+
+// A crossing is no nearer than either of its shapes. So by taking the nearest shapes first, most
+// pairs in a crowded view are never tried.
+fn Search.offer_crossings(edit self, take close: List<Close>) {
+  close.sort_by_int(each => each.distance)
+  for index, further in close {
+    if @has_key_point_within(further.distance - rounding_slack) { return }
+    for nearer in close[..index] {
+      for at in crossings(nearer.feature.shape, further.feature.shape) {
+        @offer(:intersection, at, nearer.feature)
+      }
+    }
+  }
+}
+
+fn Search.has_key_point_within(self, distance: Int) -> Bool {
+  @best is some(best) and best.kind.rank == 0 and best.at.distance(@pointer) < distance
+}
+
+fn grid_snap(pointer: Point, settings: SnapSettings) -> Snap? {
+  if not settings.kinds.has(:grid) { return none }
+  spacing = try settings.grid
+  at = Point { x: try grid_line(pointer.x, spacing), y: try grid_line(pointer.y, spacing) }
+  Snap { kind: :grid, at, on: none }
+}
+
+fn grid_line(coordinate: Coordinate, spacing: Spacing) -> Coordinate? {
+  Coordinate.of((coordinate + spacing / 2).round_down(spacing))
+}

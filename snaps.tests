@@ -1,0 +1,76 @@
+import ./samples { meter, meters, segment }
+import ./shapes { Segment }
+
+fn pointer_over(shapes: [Shape], at: Point, reach: Length) -> Pointer {
+  nearby = List.filled_by(shapes.size, i => Feature { object: u64(i), shape: shapes[i] })
+  Pointer { at, reach, nearby }
+}
+
+// The reach is 2 m, the grid is 5 m, and the anchor is at (70, 30).
+fn snap_at(x: Int, y: Int, kinds: [SnapKind] = SnapKind.all) -> (SnapKind, Point)? {
+  shapes = [segment(0, 0, 100, 0), segment(20, -9, 20, 30), :dot(meters(40, 3))]
+  pointer = pointer_over(shapes, meters(x, y), 2 * meter)
+  snap = try find_snap(pointer, meters(70, 30), SnapSettings { kinds, grid: 5 * meter })
+  (snap.kind, snap.at)
+}
+
+test "each kind of snap is found" {
+  expect snap_at(1, 1) == (:endpoint, meters(0, 0))
+  expect snap_at(21, 1) == (:intersection, meters(20, 0))
+  expect snap_at(49, -1) == (:midpoint, meters(50, 0))
+  expect snap_at(71, 1) == (:perpendicular, meters(70, 0))
+  expect snap_at(83, 2) == (:edge, meters(83, 0))
+  expect snap_at(83, -3) == (:grid, meters(85, -5))
+}
+
+test "a key point beats an edge that's nearer" {
+  expect snap_at(40, 1) == (:endpoint, meters(40, 3))
+}
+
+test "kinds can be turned off" {
+  expect snap_at(21, 0, [:edge, :endpoint]) == (:edge, meters(21, 0))
+  expect snap_at(21, 0, []) is none
+}
+
+test "a corner is an endpoint, and names its object" {
+  pointer = pointer_over([segment(0, -4, 0, 5), segment(0, 0, 4, 0)], meters(0, 0), 1)
+  snap = find_snap(pointer, none, SnapSettings {}) else panic("there's a corner")
+  expect snap.kind == :endpoint and snap.on?.object == 1
+}
+
+// A small drawing has many ties and near misses.
+type Small = Int where -12 <= it <= 12
+data Spot { x: Small, y: Small }
+
+fn Spot.point(self) -> Point { Point { x: @x, y: @y } }
+
+// Lists every place, and takes the best.
+fn plain_snap(shapes: [Shape], at: Point, reach: Int, anchor: Point) -> (SnapKind, Point)? {
+  var places = List<(SnapKind, Point)>()
+  for index, shape in shapes {
+    places.push((:edge, shape.nearest(at)))
+    for end in shape.ends() { places.push((:endpoint, end)) }
+    if shape.middle() is some(middle) { places.push((:midpoint, middle)) }
+    for foot in shape.feet(anchor) {
+      if foot != anchor { places.push((:perpendicular, foot)) }
+    }
+
+    for other in shapes[..index] {
+      for crossing in crossings(shape, other) { places.push((:intersection, crossing)) }
+    }
+  }
+
+  places.retain(((_, place)) => place.squared_distance(at) <= reach * reach)
+  places.min_by(((kind, place)) => {
+    (kind is :edge, place.squared_distance(at), Int(kind), place.x, place.y)
+  })
+}
+
+test "the search agrees with trying all" (lines: List<(Spot, Spot)>, at: Spot, anchor: Spot) {
+  shapes = lines.map(((a, b)) => Shape.segment(Segment { from: a.point(), to: b.point() }))
+  for reach in [0, 2, 5, 40] {
+    snap = find_snap(pointer_over(shapes, at.point(), reach), anchor.point(), SnapSettings {})
+    expect snap.map(found => (found.kind, found.at))
+      == plain_snap(shapes, at.point(), reach, anchor.point())
+  }
+}
