@@ -2,11 +2,12 @@
 
 import ./answers { pointed_answer, typed_answer }
 import ./commands { Command }
-import ./geometry { Point }
+import ./geometry
 import ./measurements { Unit }
 import ./picks { Aim }
-import ./pointers { Position }
+import ./pointers { Nearby, Position, read_pointer }
 import ./refusals { Refusal }
+import ./snaps { Pointer, SnapKind, SnapSettings, Spacing, find_snap }
 import ./tools { Answer, BadTool, Tool, UndoGroup }
 
 // No coordinate is further from 0 than this many micrometers.
@@ -17,20 +18,31 @@ pub type Prompter {
   unit: Unit,
   // The last one is running, and each of the others was interrupted by the one after it.
   commands: List<Command> = [],
-  pointer: Point? = none,
+  pointer: Pointer? = none,
+  snapping: SnapSettings = SnapSettings {},
 }
 
 // `unit` is for lengths that are typed without one.
 export fn Prompter.new(unit: Unit) -> Prompter { Prompter { unit } }
 
+// Turns on these kinds of snap, and turns off the rest. They're all on at first.
+export fn Prompter.set_snaps(edit self, kinds: [SnapKind]) { @snapping.kinds = kinds }
+
+// Sets the spacing, in micrometers, of a square grid through the origin. There's none at first.
+export fn Prompter.set_grid(edit self, spacing: Int?) fails Refusal {
+  @snapping.grid = spacing.map(length => Spacing.of(length) else fail Refusal.out_of_range)
+}
+
 // Starts a command. If one is running, it waits until this one is finished or canceled.
 export fn Prompter.start(edit self, tool: Tool) fails BadTool { @commands.push(Command.new(tool)) }
 
-// Says where the pointer is. If the report is refused, there's no pointer until the next one, so
-// that a click can't land where it used to be.
-export fn Prompter.move_pointer(edit self, at: Position) fails Refusal {
+// Says where the pointer is, how far from it a snap may be, in micrometers, and which shapes are
+// about that close. If the report is refused, there's no pointer until the next one, so that a
+// click can't land where it used to be.
+export fn Prompter.move_pointer(edit self, at: Position, reach: F64, nearby: [Nearby])
+    fails Refusal {
   @pointer = none
-  @pointer = at.point()
+  @pointer = read_pointer(at, reach, nearby)
 }
 
 // Says that the pointer has left the drawing.
@@ -74,7 +86,9 @@ export fn Prompter.depth(self) -> Size { @commands.size }
 fn Prompter.running(self) -> read Command fails Refusal { @commands.last() else fail :no_command }
 
 fn Prompter.aim(self) -> Aim fails Refusal {
-  Aim { anchor: @running().anchor(), pointer: @pointer }
+  anchor = @running().anchor()
+  pointer = @pointer else return Aim { anchor, pointer: none, snap: none }
+  Aim { anchor, pointer: pointer.at, snap: find_snap(pointer, anchor, @snapping) }
 }
 
 // Returns the answer that a click would give. Text that can't be used is refused, and never passed

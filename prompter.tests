@@ -1,4 +1,6 @@
+import ./geometry { Point }
 import ./picks { Leg, Pick }
+import ./pointers { NearbySegment }
 import ./samples { line, measure, meter, meters, one_question, point_step, wall }
 import ./tools { Limits, Step }
 
@@ -8,8 +10,19 @@ fn started(tool: Tool) -> Prompter {
   prompter
 }
 
-// These take meters.
-fn Prompter.hover(edit self, x: F64, y: F64) { @move_pointer(Position { x: x * 1e6, y: y * 1e6 }) }
+// These take meters, and snaps reach 25 cm.
+fn position(x: F64, y: F64) -> Position { Position { x: x * 1e6, y: y * 1e6 } }
+
+fn beam(x1: F64, y1: F64, x2: F64, y2: F64) -> Nearby {
+  Nearby {
+    object: 7,
+    shape: :segment(NearbySegment { from: position(x1, y1), to: position(x2, y2) }),
+  }
+}
+
+fn Prompter.hover(edit self, x: F64, y: F64, nearby: [Nearby] = []) {
+  @move_pointer(position(x, y), 250_000, nearby)
+}
 
 fn Prompter.click_at(edit self, x: F64, y: F64) -> UndoGroup? {
   @hover(x, y)
@@ -192,4 +205,49 @@ test "an option is typed in full, or by a start of its own" {
   expect answer_to(question, "AXE D") == :choice(0)
   expect answer_to(question, "é") == :choice(3)
   expect answer_to(question, each("a", "z")) fails :no_such_option
+}
+
+fn line_from_origin() -> Prompter {
+  var prompter = started(line())
+  _ = prompter.submit("0;0")
+  prompter
+}
+
+test "a click lands on the snap, and names its object" {
+  var prompter = line_from_origin()
+  prompter.hover(4.1, 0.1, [beam(4, 0, 4, 9)])
+  pick = last_pick(prompter.click())
+  expect pick.at == meters(4, 0)
+  expect pick.source is :snapped(snap) and snap.kind == :endpoint and snap.on?.object == 7
+}
+
+test "a typed measurement beats a snap that's a micrometer away" {
+  var prompter = line_from_origin()
+  prompter.set_grid(meter)
+  prompter.hover(4.1, 0.1, [beam(4, 0, 4, 9)])
+  prompter.set_text(each("4,000001", "4,000001;0", "@4,000001;0", "4000,001mm<0"))
+  pick = last_pick(if each(true, false) { prompter.click() } else { prompter.enter() })
+  expect pick.at == Point { x: 4_000_001, y: 0 } and pick.source == :typed
+}
+
+test "a snap to the anchor doesn't stop a typed distance" {
+  var prompter = line_from_origin()
+  prompter.hover(0, 0.1, [beam(0, 0, 9, 0)])
+  expect prompter.click() fails :same_point
+  expect last_pick(prompter.submit("0,1")).at == Point { x: 0, y: 100_000 }
+}
+
+test "snaps and the grid can be set" {
+  var prompter = line_from_origin()
+  prompter.set_grid(3 * meter)
+  expect prompter.set_grid(each(0, -1, Int.max_value())) fails :out_of_range
+  prompter.set_snaps([:grid])
+  prompter.hover(4.1, 0.1, [beam(4, 0, 4, 9)])
+  expect last_pick(prompter.click()).at == meters(3, 0)
+}
+
+test "a bad reach or shape is refused" {
+  var prompter = line_from_origin()
+  expect prompter.move_pointer(position(1, 1), each(-1.0, F64.nan(), 1e30), []) fails :out_of_range
+  expect prompter.hover(1, 1, [beam(0, 0, 1e30, 0)]) fails :out_of_range
 }
