@@ -1,7 +1,7 @@
 // One run of a tool, and how far it has got.
 
 import unicode
-import ./geometry { Point }
+import ./geometry { Angle, Point }
 import ./refusals { Refusal }
 import ./tools { Answer, BadTool, Step, Tool, UndoGroup }
 
@@ -11,6 +11,8 @@ pub type Command {
   // What's in the entry field. It's bytes, so that text in another encoding is refused like any
   // other typing mistake, where a Text would abort the editor.
   pub readonly draft: List<u8> = [],
+  // It lasts until this step is answered.
+  pub readonly lock: Angle? = none,
 }
 
 pub fn Command.new(tool: Tool) -> Command fails BadTool {
@@ -47,6 +49,11 @@ pub fn Command.typed_text(self) -> Str? fails Refusal {
   if unicode.trim(text).is_empty() { none } else { text }
 }
 
+pub fn Command.set_lock(edit self, angle: Angle?) fails Refusal {
+  if angle is not none and @anchor() is none { fail :no_anchor }
+  @lock = angle
+}
+
 pub fn Command.record(edit self, take answer: Answer) {
   @answers.push(answer)
   @reset_step()
@@ -58,7 +65,10 @@ pub fn Command.take_back(edit self) fails Refusal {
   @reset_step()
 }
 
-fn Command.reset_step(edit self) { @draft.clear() }
+fn Command.reset_step(edit self) {
+  @draft.clear()
+  @lock = none
+}
 
 pub fn Command.undo_group(self) -> UndoGroup {
   require @can_finish()

@@ -64,6 +64,10 @@ pub fn offset(from: Point, to: Point) -> Vector {
 
 pub fn Vector.length(self) -> F64 { @x.hypot(@y) }
 
+pub fn Vector.dot(self, other: Vector) -> F64 { @x * other.x + @y * other.y }
+
+pub fn Vector.cross(self, other: Vector) -> F64 { @x * other.y - @y * other.x }
+
 // Returns the vector of length 1 from one point toward another, or none if they're the same.
 pub fn direction_between(from: Point, to: Point) -> Vector? {
   if from == to { return none }

@@ -20,7 +20,7 @@ pub type Entry =
   | absolute(Point)           // 4,2;3
   | relative(Length, Length)  // @4,2;3
   | polar(Length, Angle)      // @4,2<30, or 4,2<30
-  | heading(Angle)            // <30
+  | heading(Angle?)           // <30, or < alone to unlock
 
 // `unit` is for lengths that don't name their own.
 pub fn read_entry(text: Str, unit: Unit) -> Entry fails Refusal {
@@ -35,7 +35,10 @@ pub fn read_entry(text: Str, unit: Unit) -> Entry fails Refusal {
   }
 
   if text.cut('<') is (length, some(angle)) {
-    if length.is_blank() { return :heading(read_angle(angle)) }
+    if length.is_blank() {
+      return :heading(if angle.is_blank() { none } else { read_angle(angle) })
+    }
+
     return :polar(read_length(length.trim().trim_prefix("@"), unit), read_angle(angle))
   }
 

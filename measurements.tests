@@ -3,7 +3,11 @@ test "a comma is a decimal comma" {
   expect read_entry("3,5;2,25", :meters) == :absolute(Point { x: 3_500_000, y: 2_250_000 })
   expect read_entry("@3,5;-,5", :meters) == :relative(3_500_000, -500_000)
   expect read_entry(each("@3,5<22,5", " 3,5 < 22,5° "), :meters) == :polar(3_500_000, 22_500_000)
+}
+
+test "an angle alone is a heading" {
   expect read_entry("<-90", :meters) == :heading(-90_000_000)
+  expect read_entry(" < ", :meters) == :heading(none)
 }
 
 test "coordinates with a comma between them are refused" {

@@ -1,6 +1,8 @@
 // Works out which point the user means.
 
-import ./geometry { Angle, Length, Point, Vector, direction_at, direction_between }
+import ./geometry {
+  Angle, Length, Point, Vector, direction_at, direction_between, full_turn, offset, round_length,
+}
 import ./measurements { Entry }
 import ./refusals { Refusal }
 import ./snaps { Snap }
@@ -16,13 +18,37 @@ pub type Source = typed | snapped(Snap) | pointer
 // called its anchor.
 pub data Pick { at: Point, source: Source, leg: Leg? }
 
+pub type AngleStep = Angle where 0 < it <= full_turn
+
 // All that bears on a point, apart from what's typed.
-pub data Aim { anchor: Point?, pointer: Point?, snap: Snap? }
+pub data Aim {
+  anchor: Point?,
+  pointer: Point? = none,
+  snap: Snap? = none,
+  reach: Length = 0,
+  // A lock holds the point on one ray from the anchor. Without one, a step holds it on the nearest
+  // ray at a multiple of that angle.
+  lock: Angle? = none,
+  angle_step: AngleStep? = none,
+}
 
 // Returns the point that a click gives when nothing is typed.
 pub fn Aim.pointed(self) -> Pick fails Refusal {
   pointer = @pointer else fail :no_pointer
-  if @snap is some(snap) { @pick_at(snap.at, :snapped(snap)) } else { @pick_at(pointer, :pointer) }
+  target = @snap?.at else pointer
+  source: Source = if @snap is some(snap) { :snapped(snap) } else { :pointer }
+  if @anchor is none or (@lock is none and @angle_step is none) { return @pick_at(target, source) }
+
+  origin = @origin()
+  if target == origin { fail :same_point }
+  course = @course()
+  distance = @distance_along(origin, course.direction, target)
+  length = round_length(distance) else fail :out_of_range
+  if length <= 0 { fail :not_positive }
+
+  // The distance isn't rounded first, so that a snap that's on the ray is met exactly.
+  at = origin.along(course.direction, distance) else fail :out_of_range
+  Pick { at, source, leg: Leg { length, angle: course.angle } }
 }
 
 // Returns the point that was typed. The aim only supplies what the entry leaves out.
@@ -32,9 +58,12 @@ pub fn Aim.typed(self, entry: Entry) -> Pick fails Refusal {
     :relative(east, north) => {
       @pick_at(@origin().moved(east, north) else fail :out_of_range, :typed)
     }
-    :polar(length, angle) => @pick_along(course_at(angle), length, :typed)
-    :distance(length) => @pick_along(@course(), length, :typed)
-    :heading(_) => fail :unreadable
+    :polar(length, angle) => typed_leg(@origin(), course_at(angle), length)
+    :distance(length) => typed_leg(@origin(), @course(), length)
+    :heading(lock) => {
+      if @anchor is none { fail :no_anchor }
+      Aim { ..self, lock }.pointed()
+    }
   }
 }
 
@@ -45,20 +74,45 @@ fn course_at(angle: Angle) -> Course { Course { angle, direction: direction_at(a
 
 fn Aim.origin(self) -> Point fails Refusal { @anchor else fail :no_anchor }
 
-// Returns the way that the user is pointing. A snap back to the anchor is ignored, or it would stop
-// a short distance from being typed.
+// Returns the way that's locked, or else that the user is pointing. A snap back to the anchor is
+// ignored, or it would stop a short distance from being typed.
 fn Aim.course(self) -> Course fails Refusal {
+  if @lock is some(angle) { return course_at(angle) }
   origin = @origin()
   pointer = @pointer else fail :no_pointer
   target = if @snap is some(snap) and snap.at != origin { snap.at } else { pointer }
   direction = direction_between(origin, target) else fail :no_direction
-  Course { angle: origin.angle_to(target), direction }
+  angle = origin.angle_to(target)
+  if @angle_step is some(step) { return course_at(nearest_multiple(angle, step)) }
+  Course { angle, direction }
 }
 
-fn Aim.pick_along(self, course: Course, length: Length, source: Source) -> Pick fails Refusal {
+// A step needn't divide a full turn, so the last gap can be shorter than the others.
+fn nearest_multiple(angle: Angle, step: AngleStep) -> Angle {
+  require 0 <= angle < full_turn
+
+  below = angle.round_down(step)
+  above = min(below + step, full_turn)
+  if angle - below <= above - angle { below } else { above % full_turn }
+}
+
+// Returns how far along a ray the target is. If it's on an edge that the ray crosses close by, the
+// ray stops at that edge. A crossing further off is ignored, since an edge that's almost parallel
+// would make the point jump.
+fn Aim.distance_along(self, origin: Point, direction: Vector, target: Point) -> F64 {
+  level = offset(origin, target).dot(direction)
+  if @snap is some(snap) and snap.kind is :edge and snap.on is some(feature) {
+    crossing = feature.shape.hits(origin, direction).min_by(hit => (hit - level).abs())
+    if crossing is some(hit) and (hit - level).abs() <= F64(@reach) { return hit }
+  }
+
+  level
+}
+
+fn typed_leg(origin: Point, course: Course, length: Length) -> Pick fails Refusal {
   if length <= 0 { fail :not_positive }
-  at = @origin().along(course.direction, F64(length)) else fail :out_of_range
-  Pick { at, source, leg: Leg { length, angle: course.angle } }
+  at = origin.along(course.direction, F64(length)) else fail :out_of_range
+  Pick { at, source: :typed, leg: Leg { length, angle: course.angle } }
 }
 
 fn Aim.pick_at(self, at: Point, source: Source) -> Pick fails Refusal {

@@ -2,9 +2,9 @@
 
 import ./answers { pointed_answer, typed_answer }
 import ./commands { Command }
-import ./geometry
-import ./measurements { Unit }
-import ./picks { Aim }
+import ./geometry { Angle }
+import ./measurements { Unit, read_entry }
+import ./picks { Aim, AngleStep }
 import ./pointers { Nearby, Position, read_pointer }
 import ./refusals { Refusal }
 import ./snaps { Pointer, SnapKind, SnapSettings, Spacing, find_snap }
@@ -20,6 +20,7 @@ pub type Prompter {
   commands: List<Command> = [],
   pointer: Pointer? = none,
   snapping: SnapSettings = SnapSettings {},
+  angle_step: AngleStep? = none,
 }
 
 // `unit` is for lengths that are typed without one.
@@ -31,6 +32,12 @@ export fn Prompter.set_snaps(edit self, kinds: [SnapKind]) { @snapping.kinds = k
 // Sets the spacing, in micrometers, of a square grid through the origin. There's none at first.
 export fn Prompter.set_grid(edit self, spacing: Int?) fails Refusal {
   @snapping.grid = spacing.map(length => Spacing.of(length) else fail Refusal.out_of_range)
+}
+
+// Holds each leg to a multiple of an angle, in millionths of a degree, as an editor does while
+// Shift is down. There's none at first.
+export fn Prompter.set_angle_step(edit self, step: Angle?) fails Refusal {
+  @angle_step = step.map(angle => AngleStep.of(angle) else fail Refusal.out_of_range)
 }
 
 // Starts a command. If one is running, it waits until this one is finished or canceled.
@@ -54,18 +61,30 @@ export fn Prompter.set_text(edit self, text: [u8]) fails Refusal {
   command.set_draft(text)
 }
 
+// Locks the way from the anchor, in millionths of a degree, until the step is answered. None
+// unlocks it.
+export fn Prompter.lock_angle(edit self, angle: Angle?) fails Refusal {
+  edit command = @commands.last() else fail :no_command
+  command.set_lock(angle)
+}
+
 // Answers the step with what's typed, or if nothing is, with the pointer. Returns the command's
 // undo group if that finishes it.
 export fn Prompter.click(edit self) -> UndoGroup? fails Refusal { @accept(@proposal()) }
 
-// Answers the step with what's typed. If nothing is, it ends a step that repeats, or else takes the
-// step's default. Returns the command's undo group if that finishes it.
+// Answers the step with what's typed, or locks the angle if that's all there is. With nothing
+// typed, it ends a step that repeats, or else takes the step's default. Returns the command's undo
+// group if that finishes it.
 export fn Prompter.enter(edit self) -> UndoGroup? fails Refusal {
-  command = @running()
-  if command.typed_text() is some(text) { return @accept(@answer_from(text)) }
-  if command.can_finish() { return @finish() }
-  if command.step().default_text.is_empty() { fail :answer_needed }
-  @accept(@answer_from(command.step().default_text))
+  match @effect_of_enter() {
+    :answer(answer) => @accept(answer)
+    :finish => @finish()
+    :lock(angle) => {
+      @lock_angle(angle)
+      @set_text([])
+      none
+    }
+  }
 }
 
 // Takes back the running command's last answer, and asks that step again.
@@ -86,9 +105,11 @@ export fn Prompter.depth(self) -> Size { @commands.size }
 fn Prompter.running(self) -> read Command fails Refusal { @commands.last() else fail :no_command }
 
 fn Prompter.aim(self) -> Aim fails Refusal {
-  anchor = @running().anchor()
-  pointer = @pointer else return Aim { anchor, pointer: none, snap: none }
-  Aim { anchor, pointer: pointer.at, snap: find_snap(pointer, anchor, @snapping) }
+  command = @running()
+  aim = Aim { anchor: command.anchor(), lock: command.lock, angle_step: @angle_step }
+  pointer = @pointer else return aim
+  snap = find_snap(pointer, aim.anchor, @snapping)
+  Aim { ..aim, pointer: pointer.at, reach: pointer.reach, snap }
 }
 
 // Returns the answer that a click would give. Text that can't be used is refused, and never passed
@@ -101,6 +122,24 @@ fn Prompter.proposal(self) -> Answer fails Refusal {
 
 fn Prompter.answer_from(self, text: Str) -> Answer fails Refusal {
   typed_answer(@running().step().asks, text, @unit, @aim())
+}
+
+type Effect = answer(Answer) | lock(Angle?) | finish
+
+fn Prompter.effect_of_enter(self) -> Effect fails Refusal {
+  command = @running()
+  if command.typed_text() is some(text) { return @effect_of_text(text) }
+  if command.can_finish() { return :finish }
+  if command.step().default_text.is_empty() { fail :answer_needed }
+  @effect_of_text(command.step().default_text)
+}
+
+fn Prompter.effect_of_text(self, text: Str) -> Effect fails Refusal {
+  if @running().step().asks is :point and read_entry(text, @unit) is :heading(angle) {
+    return :lock(angle)
+  }
+
+  :answer(@answer_from(text))
 }
 
 fn Prompter.accept(edit self, take answer: Answer) -> UndoGroup? {

@@ -29,7 +29,7 @@ fn Prompter.click_at(edit self, x: F64, y: F64) -> UndoGroup? {
   @click()
 }
 
-fn Prompter.submit(edit self, text: Str) -> UndoGroup? {
+fn Prompter.type_in(edit self, text: Str) -> UndoGroup? {
   @set_text(text)
   @enter()
 }
@@ -139,8 +139,8 @@ test "a click can't land where the pointer used to be" {
 
 test "a wall is drawn from the keyboard" {
   var prompter = started(wall())
-  for text in ["", "1;1", "@4,5;0", "@2,5<90"] { expect prompter.submit(text) is none }
-  walls = finished(prompter.submit(" ")).edits
+  for text in ["", "1;1", "@4,5;0", "@2,5<90"] { expect prompter.type_in(text) is none }
+  walls = finished(prompter.type_in(" ")).edits
   expect walls.all(made => made.answers[0] == :length(200_000))
   expect points(walls[1].answers)
     == [Point { x: 5_500_000, y: meter }, Point { x: 5_500_000, y: 3_500_000 }]
@@ -161,35 +161,35 @@ test "a typed distance goes toward the pointer, and is kept exactly" {
 test "a decimal is never taken for a first point" {
   var prompter = started(line())
   prompter.hover(1, 1)
-  expect prompter.submit(each("3,5", "@3;5", "3<5")) fails :no_anchor
+  expect prompter.type_in(each("3,5", "@3;5", "3<5")) fails :no_anchor
   expect prompter.click() fails :no_anchor
 }
 
 test "text that can't be used stops a click, and can be corrected" {
   var prompter = started(line())
   _ = prompter.click_at(0, 0)
-  expect prompter.submit("2") fails :no_direction
+  expect prompter.type_in("2") fails :no_direction
   prompter.hover(1, 0)
-  expect prompter.submit(each("0", "-2")) fails :not_positive
-  expect prompter.submit("2000000000") fails :out_of_range
+  expect prompter.type_in(each("0", "-2")) fails :not_positive
+  expect prompter.type_in("2000000000") fails :out_of_range
   prompter.set_text(['2', 0xa0, 'm'])  // This is Latin-1.
   expect prompter.click() fails :unreadable
-  expect last_pick(prompter.submit("2")).at == meters(2, 0)
+  expect last_pick(prompter.type_in("2")).at == meters(2, 0)
 }
 
 test "half-typed text waits for an interrupted command" {
   var prompter = started(line())
-  _ = prompter.submit("0;0")
+  _ = prompter.type_in("0;0")
   prompter.set_text("@4,2;0")
   prompter.start(measure())
   expect prompter.click_at(0, 0) is none
-  expect last_pick(prompter.submit("3;4")).leg?.length == 5 * meter
+  expect last_pick(prompter.type_in("3;4")).leg?.length == 5 * meter
   expect last_pick(prompter.enter()).at == Point { x: 4_200_000, y: 0 }
 }
 
 fn answer_to(question: tools.Question, text: Str) -> Answer {
   var prompter = started(one_question(question))
-  finished(prompter.submit(text)).answers[0]
+  finished(prompter.type_in(text)).answers[0]
 }
 
 test "lengths, angles and text can be typed" {
@@ -209,7 +209,7 @@ test "an option is typed in full, or by a start of its own" {
 
 fn line_from_origin() -> Prompter {
   var prompter = started(line())
-  _ = prompter.submit("0;0")
+  _ = prompter.type_in("0;0")
   prompter
 }
 
@@ -234,7 +234,7 @@ test "a snap to the anchor doesn't stop a typed distance" {
   var prompter = line_from_origin()
   prompter.hover(0, 0.1, [beam(0, 0, 9, 0)])
   expect prompter.click() fails :same_point
-  expect last_pick(prompter.submit("0,1")).at == Point { x: 0, y: 100_000 }
+  expect last_pick(prompter.type_in("0,1")).at == Point { x: 0, y: 100_000 }
 }
 
 test "snaps and the grid can be set" {
@@ -250,4 +250,50 @@ test "a bad reach or shape is refused" {
   var prompter = line_from_origin()
   expect prompter.move_pointer(position(1, 1), each(-1.0, F64.nan(), 1e30), []) fails :out_of_range
   expect prompter.hover(1, 1, [beam(0, 0, 1e30, 0)]) fails :out_of_range
+}
+
+test "a typed angle locks the next point, and only that one" {
+  var prompter = started(polyline())
+  expect prompter.type_in("<90") fails :no_anchor
+  for text in ["0;0", "<90"] { expect prompter.type_in(text) is none }
+  _ = prompter.click_at(5, 2)
+  _ = prompter.click_at(5, 3)
+  expect points(finished(prompter.enter()).answers) == [meters(0, 0), meters(0, 2), meters(5, 3)]
+}
+
+test "a typed length follows the lock, wherever the pointer is" {
+  var prompter = line_from_origin()
+  _ = prompter.type_in("<-30")
+  if each(true, false) { prompter.hover(-4, 0, [beam(-4, 0, -4, 9)]) }
+  pick = last_pick(prompter.type_in("2"))
+  expect pick.at == Point { x: 1_732_051, y: -meter }
+  expect pick.leg == Leg { length: 2 * meter, angle: -30_000_000 }
+}
+
+test "typed coordinates and angles beat a lock" {
+  var prompter = line_from_origin()
+  prompter.lock_angle(0)
+  prompter.set_angle_step(45_000_000)
+  prompter.hover(9, 3)
+  prompter.set_text(each("0;3", "@0;3", "3<90", "<90"))
+  expect last_pick(prompter.click()).at == meters(0, 3)
+}
+
+test "a lock survives an interruption, and can be undone" {
+  var prompter = line_from_origin()
+  prompter.lock_angle(0)
+  prompter.start(measure())
+  _ = prompter.click_at(1, 1)
+  expect last_pick(prompter.click_at(-2, 2)).at == meters(-2, 2)
+  expect prompter.click() fails :not_positive
+  _ = prompter.type_in("<")
+  expect last_pick(prompter.click()).at == meters(-2, 2)
+}
+
+test "an angle step holds a leg square" {
+  var prompter = line_from_origin()
+  prompter.set_angle_step(90_000_000)
+  expect prompter.set_angle_step(each(0, 360_000_001)) fails :out_of_range
+  prompter.hover(1, -3)
+  expect last_pick(prompter.type_in("2")).at == meters(0, -2)
 }

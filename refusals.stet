@@ -23,7 +23,7 @@ pub type Refusal =
   | at_first_step
   // A distance was typed, but the pointer is on the anchor, so it doesn't say which way.
   | no_direction
-  // A distance to a point has to be more than 0.
+  // A typed distance isn't more than 0, or the pointer is behind a locked angle's start.
   | not_positive
   // The text isn't one of the options, or the start of just one.
   | no_such_option

@@ -1,6 +1,6 @@
 // The shapes that a pointer can snap to. The points found on them are rounded to a micrometer.
 
-import ./geometry { Coordinate, Length, Point }
+import ./geometry { Coordinate, Length, Point, Vector, offset }
 
 pub data Segment { from: Point, to: Point }
 
@@ -38,6 +38,19 @@ pub fn crossings(a: Shape, b: Shape) -> List<Point> {
   match (a, b) {
     (:segment(first), :segment(second)) => listed(first.crossing(second))
     (:dot(_), _) | (_, :dot(_)) => []
+  }
+}
+
+// Returns how far along a line it meets the shape. `direction` has length 1, and a distance behind
+// `origin` is negative.
+pub fn Shape.hits(self, origin: Point, direction: Vector) -> List<F64> {
+  match self {
+    :dot(_) => []
+    :segment(segment) => {
+      (way, gap) = (offset(segment.from, segment.to), offset(origin, segment.from))
+      turn = direction.cross(way)
+      if turn != 0 and 0 <= gap.cross(direction) / turn <= 1 { [gap.cross(way) / turn] } else { [] }
+    }
   }
 }
 
