@@ -47,9 +47,12 @@ pub fn Point.angle_to(self, other: Point) -> Angle {
   angle.floor_mod(full_turn)
 }
 
-// Goes `length` along a vector of length 1. Returns none if the result is out of range.
-pub fn Point.along(self, direction: Vector, length: F64) -> Point? {
-  @moved(try round_length(direction.x * length), try round_length(direction.y * length))
+// Goes `length` along a vector of length 1, and then `aside` to the left. Returns none if the
+// result is out of range.
+pub fn Point.along(self, direction: Vector, length: F64, aside: F64 = 0) -> Point? {
+  east = try round_length(direction.x * length - direction.y * aside)
+  north = try round_length(direction.y * length + direction.x * aside)
+  @moved(east, north)
 }
 
 pub fn round_length(length: F64) -> Length? { length.round().to_int(-max_length, max_length) }

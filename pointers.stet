@@ -1,7 +1,8 @@
 // What the editor reports about the pointer. It comes in the editor's own doubles, and is checked
 // and rounded here, since a bad value in a ranged type would abort the editor.
 
-import ./geometry { Coordinate, Length, Point, max_coordinate, round_length }
+import ./arcs { Arc, Radius }
+import ./geometry { Coordinate, Length, Point, full_turn, max_coordinate, round_length }
 import ./refusals { Refusal }
 import ./shapes { Segment, Shape }
 import ./snaps { Feature, Pointer }
@@ -11,7 +12,11 @@ pub data Position { x: F64, y: F64 }
 
 pub data NearbySegment { from: Position, to: Position }
 
-pub type NearbyShape = dot(Position) | segment(NearbySegment)
+// The radius is in micrometers, and the angles are in millionths of a degree. A negative sweep runs
+// clockwise, and a full turn or more is a circle.
+pub data NearbyArc { center: Position, radius: F64, start: F64, sweep: F64 }
+
+pub type NearbyShape = dot(Position) | segment(NearbySegment) | arc(NearbyArc)
 
 // A shape near the pointer. `object` is the editor's own id, which comes back in a snap.
 pub data Nearby { object: u64, shape: NearbyShape }
@@ -28,7 +33,18 @@ fn NearbyShape.rounded(self) -> Shape fails Refusal {
   match self {
     :dot(at) => :dot(at.point())
     :segment(segment) => :segment(Segment { from: segment.from.point(), to: segment.to.point() })
+    :arc(arc) => arc.rounded()
   }
+}
+
+fn NearbyArc.rounded(self) -> Shape fails Refusal {
+  center = @center.point()
+  start = (@start + min(@sweep, 0.0)).round().to_int() else fail :out_of_range
+  sweep = @sweep.abs().round().to_int(0) else fail :out_of_range
+
+  // An arc whose radius rounds to 0 is a dot.
+  radius = Radius.of(read_distance(@radius)) else return :dot(center)
+  :arc(Arc { center, radius, start: start.floor_mod(full_turn), sweep: min(sweep, full_turn) })
 }
 
 fn read_distance(number: F64) -> Length fails Refusal {

@@ -1,6 +1,6 @@
 import ./geometry { Point }
 import ./picks { Leg, Pick }
-import ./pointers { NearbySegment }
+import ./pointers { NearbyArc, NearbySegment }
 import ./samples { line, measure, meter, meters, one_question, point_step, wall }
 import ./tools { Limits, Step }
 
@@ -296,4 +296,13 @@ test "an angle step holds a leg square" {
   expect prompter.set_angle_step(each(0, 360_000_001)) fails :out_of_range
   prompter.hover(1, -3)
   expect last_pick(prompter.type_in("2")).at == meters(0, -2)
+}
+
+test "a locked ray stops at a curved wall that was reported clockwise" {
+  var prompter = line_from_origin()
+  curve = NearbyArc { center: position(9, -3), radius: 5e6, start: -190e6, sweep: -60e6 }
+  prompter.set_snaps([:edge])
+  prompter.lock_angle(0)
+  prompter.hover(5.1, 0.1, [Nearby { object: 1, shape: :arc(curve) }])
+  expect last_pick(prompter.click()).at == meters(5, 0)
 }

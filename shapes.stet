@@ -1,15 +1,17 @@
 // The shapes that a pointer can snap to. The points found on them are rounded to a micrometer.
 
-import ./geometry { Coordinate, Length, Point, Vector, offset }
+import ./arcs { Arc }
+import ./geometry { Coordinate, Length, Point, Vector, direction_between, offset }
 
 pub data Segment { from: Point, to: Point }
 
-pub type Shape = dot(Point) | segment(Segment)
+pub type Shape = dot(Point) | segment(Segment) | arc(Arc)
 
 pub fn Shape.ends(self) -> List<Point> {
   match self {
     :dot(point) => [point]
     :segment(segment) => [segment.from, segment.to]
+    :arc(arc) => arc.ends()
   }
 }
 
@@ -17,6 +19,7 @@ pub fn Shape.middle(self) -> Point? {
   match self {
     :dot(_) => none
     :segment(segment) => segment.point_at(1, 2)
+    :arc(arc) => arc.middle()
   }
 }
 
@@ -25,18 +28,21 @@ pub fn Shape.feet(self, point: Point) -> List<Point> {
   match self {
     :dot(_) => []
     :segment(segment) => listed(segment.foot(point))
+    :arc(arc) => arc.feet(point)
   }
 }
 
-pub fn Shape.nearest(self, point: Point) -> Point {
+// Returns none for the center of a circle.
+pub fn Shape.nearest(self, point: Point) -> Point? {
   (@feet(point) + @ends()).min_by(each => each.squared_distance(point))
-    else panic("every shape has an end")
 }
 
 // Returns the points where two shapes cross or touch. Shapes that run along each other have none.
 pub fn crossings(a: Shape, b: Shape) -> List<Point> {
   match (a, b) {
     (:segment(first), :segment(second)) => listed(first.crossing(second))
+    (:arc(first), :arc(second)) => first.crossings(second)
+    (:segment(segment), :arc(arc)) | (:arc(arc), :segment(segment)) => segment.arc_crossings(arc)
     (:dot(_), _) | (_, :dot(_)) => []
   }
 }
@@ -51,6 +57,7 @@ pub fn Shape.hits(self, origin: Point, direction: Vector) -> List<F64> {
       turn = direction.cross(way)
       if turn != 0 and 0 <= gap.cross(direction) / turn <= 1 { [gap.cross(way) / turn] } else { [] }
     }
+    :arc(arc) => arc.hits(origin, direction)
   }
 }
 
@@ -78,6 +85,14 @@ fn Segment.crossing(self, other: Segment) -> Point? {
   turn = way.cross(other_way)
   if not is_fraction(gap.cross(way), turn) { return none }
   @point_at(gap.cross(other_way), turn)
+}
+
+fn Segment.arc_crossings(self, arc: Arc) -> List<Point> {
+  direction = direction_between(@from, @to) else return []
+  length = offset(@from, @to).length()
+  arc.hits(@from, direction)
+    .filter(hit => 0 <= hit <= length)
+    .filter_map(hit => @from.along(direction, hit))
 }
 
 // Whether `part / whole` is a number from 0 to 1.

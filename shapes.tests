@@ -32,8 +32,10 @@ test "it doesn't matter which way segments were drawn" (a: Segment, b: Segment) 
   expect Shape.segment(a).feet(b.from) == reversed.feet(b.from)
 }
 
+fn is_on(shape: Shape, point: Point) -> Bool {
+  shape.nearest(point) is some(nearest) and nearest.distance(point) <= 2
+}
+
 test "a crossing is on both shapes" (a: Shape, b: Shape) {
-  for point in crossings(a, b) {
-    expect a.nearest(point).distance(point) <= 2 and b.nearest(point).distance(point) <= 2
-  }
+  for point in crossings(a, b) { expect is_on(a, point) and is_on(b, point) }
 }

@@ -8,6 +8,8 @@ pub table SnapKind | rank: Int {
   endpoint         | 0
   intersection     | 0
   midpoint         | 0
+  center           | 0
+  quadrant         | 0
   perpendicular    | 0
   edge             | 1
   grid             | 2
@@ -31,7 +33,8 @@ pub fn find_snap(pointer: Pointer, anchor: Point?, settings: SnapSettings) -> Sn
   var search = Search { pointer: pointer.at, reach: pointer.reach, kinds: settings.kinds }
   var close = List<Close>()
   for feature in pointer.nearby {
-    nearest = feature.shape.nearest(pointer.at)
+    if feature.shape is :arc(arc) { search.offer(:center, arc.center, feature) }
+    nearest = feature.shape.nearest(pointer.at) else continue
     distance = nearest.distance(pointer.at)
     if distance > pointer.reach + rounding_slack { continue }
     search.offer(:edge, nearest, feature)
@@ -65,6 +68,10 @@ fn Search.order(self, kind: SnapKind, at: Point) -> (Int, i128, Int, Int, Int) {
 fn Search.offer_key_points(edit self, feature: Feature, anchor: Point?) {
   for end in feature.shape.ends() { @offer(:endpoint, end, feature) }
   if feature.shape.middle() is some(middle) { @offer(:midpoint, middle, feature) }
+  if feature.shape is :arc(arc) {
+    for at in arc.quadrants() { @offer(:quadrant, at, feature) }
+  }
+
   if anchor is some(from) {
     for foot in feature.shape.feet(from) {
       if foot != from { @offer(:perpendicular, foot, feature) }

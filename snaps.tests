@@ -1,3 +1,4 @@
+import ./arcs { Arc }
 import ./samples { meter, meters, segment }
 import ./shapes { Segment }
 
@@ -8,7 +9,8 @@ fn pointer_over(shapes: [Shape], at: Point, reach: Length) -> Pointer {
 
 // The reach is 2 m, the grid is 5 m, and the anchor is at (70, 30).
 fn snap_at(x: Int, y: Int, kinds: [SnapKind] = SnapKind.all) -> (SnapKind, Point)? {
-  shapes = [segment(0, 0, 100, 0), segment(20, -9, 20, 30), :dot(meters(40, 3))]
+  column = Arc { center: meters(0, 50), radius: 10 * meter }
+  shapes = [segment(0, 0, 100, 0), segment(20, -9, 20, 30), :dot(meters(40, 3)), :arc(column)]
   pointer = pointer_over(shapes, meters(x, y), 2 * meter)
   snap = try find_snap(pointer, meters(70, 30), SnapSettings { kinds, grid: 5 * meter })
   (snap.kind, snap.at)
@@ -18,6 +20,8 @@ test "each kind of snap is found" {
   expect snap_at(1, 1) == (:endpoint, meters(0, 0))
   expect snap_at(21, 1) == (:intersection, meters(20, 0))
   expect snap_at(49, -1) == (:midpoint, meters(50, 0))
+  expect snap_at(0, 50) == (:center, meters(0, 50))
+  expect snap_at(1, 61) == (:quadrant, meters(0, 60))
   expect snap_at(71, 1) == (:perpendicular, meters(70, 0))
   expect snap_at(83, 2) == (:edge, meters(83, 0))
   expect snap_at(83, -3) == (:grid, meters(85, -5))
@@ -48,7 +52,7 @@ fn Spot.point(self) -> Point { Point { x: @x, y: @y } }
 fn plain_snap(shapes: [Shape], at: Point, reach: Int, anchor: Point) -> (SnapKind, Point)? {
   var places = List<(SnapKind, Point)>()
   for index, shape in shapes {
-    places.push((:edge, shape.nearest(at)))
+    if shape.nearest(at) is some(nearest) { places.push((:edge, nearest)) }
     for end in shape.ends() { places.push((:endpoint, end)) }
     if shape.middle() is some(middle) { places.push((:midpoint, middle)) }
     for foot in shape.feet(anchor) {

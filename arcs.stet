@@ -1,0 +1,74 @@
+// Arcs and circles, as curved walls and columns have. The points found on them are rounded to a
+// micrometer, and any that are out of range are left out.
+
+import ./geometry {
+  Angle, Length, Point, Vector, direction_at, direction_between, full_turn, offset, quarter_turn,
+}
+
+pub type Radius = Length where it > 0
+pub type Turn = Angle where 0 <= it <= full_turn
+
+// It runs counterclockwise from `start`. A circle has a `sweep` of a full turn.
+pub data Arc { center: Point, radius: Radius, start: Turn = 0, sweep: Turn = full_turn }
+
+pub fn Arc.ends(self) -> List<Point> {
+  if @sweep == full_turn { [] } else { @points_at([@start, @start + @sweep]) }
+}
+
+pub fn Arc.middle(self) -> Point? {
+  if @sweep == full_turn { none } else { @point_at(@start + @sweep / 2) }
+}
+
+// Returns its furthest points east, north, west and south, where the arc reaches them.
+pub fn Arc.quadrants(self) -> List<Point> {
+  angles = List.filled_by(4, quarter => quarter * quarter_turn)
+  @points_at(angles.filter(angle => @covers_angle(angle)))
+}
+
+pub fn Arc.feet(self, point: Point) -> List<Point> {
+  direction = direction_between(@center, point) else return []
+  radius = F64(@radius)
+  [radius, -radius].filter_map(length => @center.along(direction, length)).filter(at => @covers(at))
+}
+
+// Returns how far along a line it meets the arc. `direction` has length 1.
+pub fn Arc.hits(self, origin: Point, direction: Vector) -> List<F64> {
+  to_center = offset(origin, @center)
+  level = to_center.dot(direction)
+  half_chord = other_side(F64(@radius), to_center.cross(direction)) else return []
+  [level - half_chord, level + half_chord].filter(
+    hit => origin.along(direction, hit) is some(at) and @covers(at)
+  )
+}
+
+pub fn Arc.crossings(self, other: Arc) -> List<Point> {
+  direction = direction_between(@center, other.center) else return []
+  apart = offset(@center, other.center).length()
+  (radius, other_radius) = (F64(@radius), F64(other.radius))
+
+  // The crossings are at the ends of a chord that's square to the line between the centers.
+  level = (apart + (radius - other_radius) * (radius + other_radius) / apart) / 2
+  half_chord = other_side(radius, level) else return []
+  [half_chord, -half_chord]
+    .filter_map(aside => @center.along(direction, level, aside))
+    .filter(at => @covers(at) and other.covers(at))
+}
+
+// Returns the third side of a right triangle, or none if `side` is too long. Half a micrometer too
+// long counts as a tangent, which rounding would otherwise lose.
+fn other_side(hypotenuse: F64, side: F64) -> F64? {
+  spare = hypotenuse - side.abs()
+  if spare < -0.5 { return none }
+  if spare <= 0 { 0.0 } else { (spare * (hypotenuse + side.abs())).sqrt() }
+}
+
+fn Arc.point_at(self, angle: Angle) -> Point? { @center.along(direction_at(angle), F64(@radius)) }
+
+fn Arc.points_at(self, angles: [Angle]) -> List<Point> {
+  angles.filter_map(angle => @point_at(angle))
+}
+
+// Whether a point of the circle is on the arc.
+fn Arc.covers(self, point: Point) -> Bool { @covers_angle(@center.angle_to(point)) }
+
+fn Arc.covers_angle(self, angle: Turn) -> Bool { (angle - @start).floor_mod(full_turn) <= @sweep }

@@ -1,0 +1,33 @@
+import ./geometry { degree }
+import ./samples { meter, meters, segment }
+import ./shapes { Shape, crossings }
+
+const circle = Arc { center: meters(0, 0), radius: 5 * meter }
+const east_half = Arc { ..circle, start: 270 * degree, sweep: 180 * degree }
+
+test "an arc can run through east" {
+  expect east_half.ends() == [meters(0, -5), meters(0, 5)]
+  expect east_half.middle() == meters(5, 0)
+  expect east_half.quadrants() == [meters(5, 0), meters(0, 5), meters(0, -5)]
+  expect Shape.arc(east_half).nearest(meters(6, 8)) == meters(3, 4)
+  expect Shape.arc(east_half).nearest(meters(-6, 8)) == meters(0, 5)
+}
+
+test "a circle has no ends, and no point that's nearest to its center" {
+  expect circle.ends().is_empty() and circle.middle() is none and circle.quadrants().size == 4
+  expect Shape.arc(circle).nearest(meters(0, 0)) is none
+}
+
+test "a segment crosses an arc only where both are" {
+  expect crossings(segment(-9, 4, 9, 4), :arc(circle)) == [meters(-3, 4), meters(3, 4)]
+  expect crossings(:arc(east_half), segment(-9, 4, 9, 4)) == [meters(3, 4)]
+  expect crossings(segment(-2, 4, 2, 4), :arc(circle)).is_empty()
+  expect crossings(segment(-9, 6, 9, 6), :arc(circle)).is_empty()
+  expect crossings(segment(-1, 7, 7, 1), :arc(circle)).has(meters(3, 4))
+}
+
+test "arcs cross each other" {
+  expect circle.crossings(Arc { ..circle, center: meters(6, 0) }) == [meters(3, 4), meters(3, -4)]
+  expect east_half.crossings(Arc { ..circle, center: meters(0, 8) }) == [meters(3, 4)]
+  expect circle.crossings(Arc { center: meters(each(0, 1, 7), 0), radius: meter }).is_empty()
+}
