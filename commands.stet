@@ -1,8 +1,13 @@
 // One run of a tool, and how far it has got.
 
 import unicode
+import ./answers { pointed_answer, typed_answer }
 import ./geometry { Angle, Point }
+import ./measurements { Unit, read_entry }
+import ./picks { Aim }
+import ./previews { Proposal, View, Waiting, sketch }
 import ./refusals { Refusal }
+import ./shapes { Shape }
 import ./tools { Answer, BadTool, Step, Tool, UndoGroup }
 
 pub type Command {
@@ -21,15 +26,32 @@ pub fn Command.new(tool: Tool) -> Command fails BadTool {
 }
 
 // Returns the position of the step that's being asked.
-pub fn Command.step_index(self) -> Size { min(@answers.size, @tool.steps.size - 1) }
+pub fn Command.step_index(self) -> Size { @step_for(@answers.size) }
 
 pub fn Command.step(self) -> read Step { @tool.steps[@step_index()] }
 
 // Returns the earlier point that the step measures from.
-pub fn Command.anchor(self) -> Point? {
-  answer = match @step().anchor {
-    :last_point => @answers.last_where(each => each is :point(_))
-    :first_point => @answers.first_where(each => each is :point(_))
+pub fn Command.anchor(self) -> Point? { @anchor_for(@answers.size) }
+
+// Returns the shapes that stand for the answers so far.
+pub fn Command.placed(self) -> List<Shape> {
+  var shapes = List<Shape>()
+  for position, answer in @answers {
+    shapes.append(sketch(answer, @tool.steps[@step_for(position)].guide, @anchor_for(position)))
+  }
+
+  shapes
+}
+
+// These two take the position of an answer.
+fn Command.step_for(self, position: Size) -> Size { min(position, @tool.steps.size - 1) }
+
+fn Command.anchor_for(self, position: Size) -> Point? {
+  require position <= @answers.size
+
+  answer = match @tool.steps[@step_for(position)].anchor {
+    :last_point => @answers[..position].last_where(each => each is :point(_))
+    :first_point => @answers[..position].first_where(each => each is :point(_))
   }
 
   if answer is some(:point(pick)) { pick.at } else { none }
@@ -44,9 +66,56 @@ pub fn Command.is_complete(self) -> Bool { @can_finish() and not @tool.repeats_l
 pub fn Command.set_draft(edit self, text: [u8]) { @draft = text }
 
 // Returns what has been typed, or none if that's blank.
-pub fn Command.typed_text(self) -> Str? fails Refusal {
+fn Command.typed_text(self) -> Str? fails Refusal {
   text = @draft.utf8() else fail :unreadable
   if unicode.trim(text).is_empty() { none } else { text }
+}
+
+// Returns the answer that a click would give. Text that can't be used is refused, and never passed
+// over in favor of the pointer.
+pub fn Command.clicked_answer(self, unit: Unit, aim: Aim) -> Answer fails Refusal {
+  if @typed_text() is some(text) { return typed_answer(@step().asks, text, unit, aim) }
+  pointed_answer(@step().asks, aim)
+}
+
+pub type Effect = answer(Answer) | lock(Angle?) | finish
+
+pub fn Command.effect_of_enter(self, unit: Unit, aim: Aim) -> Effect fails Refusal {
+  if @typed_text() is some(text) { return @effect_of_text(text, unit, aim) }
+  if @can_finish() { return :finish }
+  if @step().default_text.is_empty() { fail :answer_needed }
+  @effect_of_text(@step().default_text, unit, aim)
+}
+
+fn Command.effect_of_text(self, text: Str, unit: Unit, aim: Aim) -> Effect fails Refusal {
+  if @step().asks is :point and read_entry(text, unit) is :heading(angle) { return :lock(angle) }
+  :answer(typed_answer(@step().asks, text, unit, aim))
+}
+
+pub fn Command.view(self, unit: Unit, aim: Aim, take waiting: List<Waiting>) -> View {
+  proposal = Proposal.answer(@clicked_answer(unit, aim)) catch reason { :refused(reason) }
+  is_pointed = (@typed_text() is none) catch _ { false }
+  View {
+    tool: @tool.name,
+    step: @step(),
+    step_index: @step_index(),
+    can_finish: @can_finish(),
+    draft: @draft,
+    lock: @lock,
+    snap: match proposal {
+      :answer(:point(pick)) => if pick.source is :snapped(snap) { snap } else { none }
+      :answer(_) => if is_pointed { aim.snap } else { none }
+      :refused(_) => none
+    },
+    placed: @placed(),
+    pending: if proposal is :answer(answer) {
+      sketch(answer, @step().guide, aim.anchor)
+    } else {
+      []
+    },
+    proposal,
+    waiting,
+  }
 }
 
 pub fn Command.set_lock(edit self, angle: Angle?) fails Refusal {

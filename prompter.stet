@@ -1,13 +1,13 @@
 // Runs the step-by-step dialogue of a drawing editor's tools.
 
-import ./answers { pointed_answer, typed_answer }
 import ./commands { Command }
 import ./geometry { Angle }
-import ./measurements { Unit, read_entry }
+import ./measurements { Unit }
 import ./picks { Aim, AngleStep }
 import ./pointers { Nearby, Position, read_pointer }
+import ./previews { View, Waiting }
 import ./refusals { Refusal }
-import ./snaps { Pointer, SnapKind, SnapSettings, Spacing, find_snap }
+import ./snaps { Feature, Pointer, SnapKind, SnapSettings, Spacing, find_snap }
 import ./tools { Answer, BadTool, Tool, UndoGroup }
 
 // No coordinate is further from 0 than this many micrometers.
@@ -70,13 +70,17 @@ export fn Prompter.lock_angle(edit self, angle: Angle?) fails Refusal {
 
 // Answers the step with what's typed, or if nothing is, with the pointer. Returns the command's
 // undo group if that finishes it.
-export fn Prompter.click(edit self) -> UndoGroup? fails Refusal { @accept(@proposal()) }
+export fn Prompter.click(edit self) -> UndoGroup? fails Refusal {
+  command = @commands.last() else fail :no_command
+  @accept(command.clicked_answer(@unit, @aim(command)))
+}
 
 // Answers the step with what's typed, or locks the angle if that's all there is. With nothing
 // typed, it ends a step that repeats, or else takes the step's default. Returns the command's undo
 // group if that finishes it.
 export fn Prompter.enter(edit self) -> UndoGroup? fails Refusal {
-  match @effect_of_enter() {
+  command = @commands.last() else fail :no_command
+  match command.effect_of_enter(@unit, @aim(command)) {
     :answer(answer) => @accept(answer)
     :finish => @finish()
     :lock(angle) => {
@@ -102,44 +106,22 @@ export fn Prompter.cancel_all(edit self) { @commands.clear() }
 // Returns how many commands are open, counting the one that's running.
 export fn Prompter.depth(self) -> Size { @commands.size }
 
-fn Prompter.running(self) -> read Command fails Refusal { @commands.last() else fail :no_command }
+// Returns the prompt and the preview, or none if no command is running.
+export fn Prompter.view(self) -> View? {
+  command = try @commands.last()
+  interrupted = @commands[..@commands.size - 1]
+  waiting = interrupted.map(each => Waiting { tool: each.tool.name, placed: each.placed() })
+  command.view(@unit, @aim(command), waiting)
+}
 
-fn Prompter.aim(self) -> Aim fails Refusal {
-  command = @running()
+fn Prompter.aim(self, command: Command) -> Aim {
   aim = Aim { anchor: command.anchor(), lock: command.lock, angle_step: @angle_step }
   pointer = @pointer else return aim
-  snap = find_snap(pointer, aim.anchor, @snapping)
+
+  // The editor can't report what isn't in its model yet, such as the start of this chain of walls.
+  placed = @commands.flat_map(each => each.placed()).map(shape => Feature { object: none, shape })
+  snap = find_snap(Pointer { ..pointer, nearby: pointer.nearby + placed }, aim.anchor, @snapping)
   Aim { ..aim, pointer: pointer.at, reach: pointer.reach, snap }
-}
-
-// Returns the answer that a click would give. Text that can't be used is refused, and never passed
-// over in favor of the pointer.
-fn Prompter.proposal(self) -> Answer fails Refusal {
-  command = @running()
-  if command.typed_text() is some(text) { return @answer_from(text) }
-  pointed_answer(command.step().asks, @aim())
-}
-
-fn Prompter.answer_from(self, text: Str) -> Answer fails Refusal {
-  typed_answer(@running().step().asks, text, @unit, @aim())
-}
-
-type Effect = answer(Answer) | lock(Angle?) | finish
-
-fn Prompter.effect_of_enter(self) -> Effect fails Refusal {
-  command = @running()
-  if command.typed_text() is some(text) { return @effect_of_text(text) }
-  if command.can_finish() { return :finish }
-  if command.step().default_text.is_empty() { fail :answer_needed }
-  @effect_of_text(command.step().default_text)
-}
-
-fn Prompter.effect_of_text(self, text: Str) -> Effect fails Refusal {
-  if @running().step().asks is :point and read_entry(text, @unit) is :heading(angle) {
-    return :lock(angle)
-  }
-
-  :answer(@answer_from(text))
 }
 
 fn Prompter.accept(edit self, take answer: Answer) -> UndoGroup? {

@@ -1,7 +1,7 @@
 import ./geometry { Point }
 import ./picks { Leg, Pick }
 import ./pointers { NearbyArc, NearbySegment }
-import ./samples { line, measure, meter, meters, one_question, point_step, wall }
+import ./samples { line, measure, meter, meters, one_question, point_step, segment, wall }
 import ./tools { Limits, Step }
 
 fn started(tool: Tool) -> Prompter {
@@ -305,4 +305,46 @@ test "a locked ray stops at a curved wall that was reported clockwise" {
   prompter.lock_angle(0)
   prompter.hover(5.1, 0.1, [Nearby { object: 1, shape: :arc(curve) }])
   expect last_pick(prompter.click()).at == meters(5, 0)
+}
+
+fn Prompter.shown(self) -> View { @view() else panic("no command is running") }
+
+test "the view has the prompt and the preview" {
+  expect Prompter.new(:meters).view() is none
+  var prompter = started(wall())
+  expect prompter.shown().step.prompt == "Épaisseur"
+  for text in ["", "0;0", "4;0"] { _ = prompter.type_in(text) }
+  prompter.hover(4.1, 3.1, [beam(4, 3, 9, 3)])
+  view = prompter.shown()
+  expect view.tool == "Mur" and view.step.prompt == "Point suivant" and view.step_index == 2
+  expect view.can_finish and view.snap?.kind == :endpoint
+  expect view.placed == [:dot(meters(0, 0)), :dot(meters(4, 0)), segment(0, 0, 4, 0)]
+  expect view.pending == [:dot(meters(4, 3)), segment(4, 0, 4, 3)]
+
+  prompter.set_text("2")
+  expect prompter.shown().pending == [:dot(meters(4, 2)), segment(4, 0, 4, 2)]
+  expect prompter.shown().snap is none
+
+  prompter.set_text("2;")
+  expect prompter.shown().proposal == :refused(:unreadable) and prompter.shown().pending.is_empty()
+}
+
+test "a chain can be closed on its own start" {
+  var prompter = started(polyline())
+  for text in ["0,123457;0", "3<20", "3<110"] { _ = prompter.type_in(text) }
+  _ = prompter.click_at(0.1, 0.1)
+  corners = points(finished(prompter.enter()).answers)
+  expect corners[3] == corners[0]
+}
+
+test "a wall that isn't finished is shown, and can be measured" {
+  var prompter = started(polyline())
+  for text in ["0;0", "6;0"] { _ = prompter.type_in(text) }
+  before = prompter.shown()
+  prompter.start(measure())
+  expect prompter.shown().waiting == [Waiting { tool: "Ligne", placed: before.placed }]
+  _ = prompter.click_at(0.1, 0.1)
+  expect last_pick(prompter.click_at(3.1, 0.1)).leg?.length == 3 * meter
+  prompter.forget_pointer()
+  expect prompter.shown() == before
 }

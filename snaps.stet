@@ -15,7 +15,8 @@ pub table SnapKind | rank: Int {
   grid             | 2
 }
 
-// A shape, and the editor's id for the object that it belongs to.
+// A shape, and the editor's id for the object that it belongs to. A shape that an open command has
+// placed has no object yet.
 pub data Feature { object: u64?, shape: Shape }
 
 // For an intersection, `on` is the nearer of the two features. The grid has none.

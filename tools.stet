@@ -15,12 +15,16 @@ pub type Answer = point(Pick) | length(Length) | angle(Angle) | choice(Size) | t
 // Which of a command's earlier points a step measures from.
 pub type Anchor = last_point | first_point
 
+// What a preview draws from the anchor to a step's point. A circle can take a length as its radius.
+pub type Guide = line | rectangle | circle | no_guide
+
 pub data Step {
   prompt: Text,
   asks: Question,
   // Enter with nothing typed acts as if this had been typed. It's empty if there's no default.
   default_text: Text = "",
   anchor: Anchor = :last_point,
+  guide: Guide = :line,
 }
 
 // How a finished command's answers are divided into edits.
