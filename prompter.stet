@@ -13,6 +13,10 @@ import ./tools { Answer, BadTool, Tool, UndoGroup }
 // No coordinate is further from 0 than this many micrometers.
 export const max_coordinate = geometry.max_coordinate
 
+// The text in a Tool has to be UTF-8, or the call that passes it aborts. This lets a caller test
+// first.
+export fn is_utf8(text: [u8]) -> Bool { text.utf8() is not none }
+
 // The dialogue of one drawing window.
 pub type Prompter {
   unit: Unit,

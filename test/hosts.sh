@@ -1,0 +1,17 @@
+#!/bin/sh
+set -eu
+# Builds the library for C++, and runs its callers. It runs in the package's folder.
+
+stet build --lib c prompter.stet -o dist/c
+cc -O2 -c dist/c/prompter_rt.c -o dist/prompter_rt.o
+
+# Takes the name of a program in hosts/cpp, and then any flags.
+compile() {
+  name=$1
+  shift
+  c++ -std=c++20 -Wall -Wextra -Werror "$@" -isystem dist/c "hosts/cpp/$name.cpp" \
+    dist/prompter_rt.o dist/c/libprompter.a -pthread -o "dist/$name"
+}
+
+compile tests -g -fsanitize=address,undefined -fno-sanitize-recover=all
+dist/tests
