@@ -15,3 +15,8 @@ compile() {
 
 compile tests -g -fsanitize=address,undefined -fno-sanitize-recover=all
 dist/tests
+
+# The transcript's indented lines are the editor's replies to the others.
+compile editor -O2
+grep -v '^ ' hosts/cpp/session.txt | dist/editor >dist/session.txt
+diff hosts/cpp/session.txt dist/session.txt
