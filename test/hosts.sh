@@ -20,3 +20,6 @@ dist/tests
 compile editor -O2
 grep -v '^ ' hosts/cpp/session.txt | dist/editor >dist/session.txt
 diff hosts/cpp/session.txt dist/session.txt
+
+compile load -O2
+dist/load

@@ -1,0 +1,63 @@
+// Times the library on views and commands that are far larger than an architect's.
+#undef NDEBUG
+#include "prompter.hpp"
+
+#include <cassert>
+#include <chrono>
+#include <cmath>
+#include <cstdio>
+
+using namespace drafting;
+
+static const Tool chain{"Polyligne", {{"De"}, {"À"}}, true, prompter_Output_edit_per_leg};
+
+template <class Work> static void timed(const char *name, Work work) {
+  auto start = std::chrono::steady_clock::now();
+  work();
+  std::chrono::duration<double, std::milli> taken = std::chrono::steady_clock::now() - start;
+  printf("%9.2f ms  %s\n", taken.count(), name);
+}
+
+// Every shape is within reach of the pointer, as when the view is zoomed far out.
+template <class Make> static void hover(const char *name, int count, prompter_SnapKind kind, Make make) {
+  std::vector<prompter_Nearby> nearby;
+  for (int i = 0; i < count; i++) nearby.push_back(make(i));
+  Prompter prompter(prompter_Unit_meters);
+  prompter.start(chain);
+  timed(name, [&] {
+    assert(!prompter.move_pointer({300, 400}, 1e8, nearby));
+    assert(prompter.view()->snap.value.kind == kind);
+  });
+}
+
+int main() {
+  auto mesh = [](int i) {
+    double at = i / 2 * 1e3;
+    return i % 2 ? segment(i, {at, -1e9}, {at, 2e9}) : segment(i, {-1e9, at}, {2e9, at});
+  };
+  hover("a move over 100 crossing lines", 100, prompter_SnapKind_intersection, mesh);
+  hover("a move over 100,000 crossing lines", 100'000, prompter_SnapKind_intersection, mesh);
+  hover("a move over 5,000 lines of hatching", 5'000, prompter_SnapKind_edge,
+        [](int i) { return segment(i, {-1e9, i * 1e3}, {2e9, i * 1e3}); });
+  hover("a move over 1,000 lines through one point", 1'000, prompter_SnapKind_intersection, [](int i) {
+    double x = std::round(1e9 * cos(i * 0.003)), y = std::round(1e9 * sin(i * 0.003));
+    return segment(i, {-x, -y}, {2 * x, 2 * y});
+  });
+
+  Prompter prompter(prompter_Unit_meters);
+  prompter.start(chain);
+  timed("2,000 clicks in one command", [&] {
+    for (int i = 0; i < 2'000; i++) {
+      assert(!prompter.move_pointer({i * 1e6, i % 2 * 1e6}, 1e5) && !prompter.click().refusal);
+    }
+  });
+  timed("10,000 interruptions, one inside another", [&] {
+    for (int i = 0; i < 10'000; i++) prompter.start(chain);
+    assert(prompter.view()->waiting.size == 10'000);
+    for (int i = 0; i < 10'000; i++) prompter.cancel();
+  });
+  timed("a megabyte of typed digits", [&] {
+    assert(!prompter.set_text(std::string(1'000'000, '0') + "5;0") && !prompter.enter().refusal);
+  });
+  assert(prompter.enter().finished->edits.size == 2'000);
+}
