@@ -24,6 +24,12 @@ pub type Entry =
 
 // `unit` is for lengths that don't name their own.
 pub fn read_entry(text: Str, unit: Unit) -> Entry fails Refusal {
+  // Only a semicolon makes coordinates. With no semicolon and no angle, the text is one length.
+  claim if succeeds { (result is :absolute(_) | :relative(_, _)) == text.has(';') }
+  claim if succeeds and not text.has(';') and not text.has('<') {
+    result == :distance(read_length(text, unit))
+  }
+
   if text.cut(';') is (first, some(second)) {
     if first.trim().strip_prefix("@") is some(east) {
       return :relative(read_length(east, unit), read_length(second, unit))
@@ -70,20 +76,62 @@ fn read_number(text: Str, places: Size) -> Length fails Refusal {
 }
 
 fn read_unsigned(number: [u8], places: Size) -> Length fails Refusal {
+  // A comma or a point, wherever it is, starts the decimals.
+  claim if succeeds {
+    every at in 0..number.size {
+      if number[at] is ',' | '.' { is_exactly(result, number[..at], number[at + 1..], places) }
+    }
+  }
+
+  claim if succeeds and not number.has(',') and not number.has('.') {
+    is_exactly(result, number, [], places)
+  }
+
   mark = number.find_where(byte => byte is ',' | '.') else return scale_digits(number, [], places)
   scale_digits(number[..mark], number[mark + 1..], places)
 }
 
+spec fn digits_value(digits: [u8]) -> Int {
+  last = digits.last() else return 0
+  digits_value(digits[..digits.size - 1]) * 10 + last - '0'
+}
+
+// The whole part of a number after its decimal mark has moved `places` digits to the right.
+spec fn shifted_value(whole: [u8], decimals: [u8], places: Int) -> Int {
+  if places <= 0 { return digits_value(whole) }
+  shifted_value(whole, decimals, places - 1) * 10
+    + if places <= decimals.size { decimals[places - 1] - '0' } else { 0 }
+}
+
+spec fn is_exactly(value: Int, whole: [u8], decimals: [u8], places: Int) -> Bool {
+  value == shifted_value(whole, decimals, places)
+    and (every digit in whole { '0' <= digit <= '9' })
+    and (every digit in decimals { '0' <= digit <= '9' })
+    and every at in 0..decimals.size { at < places or decimals[at] == '0' }
+}
+
 // Moves the decimal mark `places` digits to the right.
 fn scale_digits(whole: [u8], decimals: [u8], places: Size) -> Length fails Refusal {
+  claim if succeeds { is_exactly(result, whole, decimals, places) }
+
   if whole.is_empty() and decimals.is_empty() { fail :unreadable }
   if not whole.all(byte => byte.is_digit()) { fail :unreadable }
   if not decimals.all(byte => byte.is_digit()) { fail :unreadable }
   if decimals[min(places, decimals.size)..].any(digit => digit != '0') { fail :too_precise }
 
   var total: Length = 0
-  for digit in whole { total = append_digit(total, digit) }
-  for place in 0..places { total = append_digit(total, decimals.get(place) else '0') }
+  for at, digit in whole {
+    invariant total == digits_value(whole[..at])
+
+    total = append_digit(total, digit)
+  }
+
+  for place in 0..places {
+    invariant total == shifted_value(whole, decimals, place)
+
+    total = append_digit(total, decimals.get(place) else '0')
+  }
+
   total
 }
 
