@@ -21,11 +21,17 @@ export fn is_utf8(text: [u8]) -> Bool { text.utf8() is not none }
 pub type Prompter {
   unit: Unit,
   // The last one is running, and each of the others was interrupted by the one after it.
-  commands: List<Command> = [],
+  pub readonly commands: List<Command> = [],
   pointer: Pointer? = none,
   snapping: SnapSettings = SnapSettings {},
   angle_step: AngleStep? = none,
 }
+  // No call touches a command that's waiting.
+  claim every pub method except [cancel_all] {
+    every i in 0..(old @commands).size - 1 {
+      i < @commands.size and identical(@commands[i], (old @commands)[i])
+    }
+  }
 
 // `unit` is for lengths that are typed without one.
 export fn Prompter.new(unit: Unit) -> Prompter { Prompter { unit } }
@@ -45,7 +51,12 @@ export fn Prompter.set_angle_step(edit self, step: Angle?) fails Refusal {
 }
 
 // Starts a command. If one is running, it waits until this one is finished or canceled.
-export fn Prompter.start(edit self, tool: Tool) fails BadTool { @commands.push(Command.new(tool)) }
+export fn Prompter.start(edit self, tool: Tool) fails BadTool {
+  claim @commands.size == (old @commands).size + if succeeds { 1 } else { 0 }
+  claim identical(@commands[..(old @commands).size], old @commands)
+
+  @commands.push(Command.new(tool))
+}
 
 // Says where the pointer is, how far from it a snap may be, in micrometers, and which shapes are
 // about that close. If the report is refused, there's no pointer until the next one, so that a
@@ -75,6 +86,12 @@ export fn Prompter.lock_angle(edit self, angle: Angle?) fails Refusal {
 // Answers the step with what's typed, or if nothing is, with the pointer. Returns the command's
 // undo group if that finishes it.
 export fn Prompter.click(edit self) -> UndoGroup? fails Refusal {
+  claim if fails { identical(self, old self) }
+  claim if succeeds {
+    (old @commands).last() is some(running)
+      and @has_taken(old self, running.clicked_answer(@unit, (old self).aim(running)), result)
+  }
+
   command = @commands.last() else fail :no_command
   @accept(command.clicked_answer(@unit, @aim(command)))
 }
@@ -83,6 +100,16 @@ export fn Prompter.click(edit self) -> UndoGroup? fails Refusal {
 // typed, it ends a step that repeats, or else takes the step's default. Returns the command's undo
 // group if that finishes it.
 export fn Prompter.enter(edit self) -> UndoGroup? fails Refusal {
+  claim if fails { identical(self, old self) }
+  claim if succeeds {
+    (old @commands).last() is some(running)
+      and match running.effect_of_enter(@unit, (old self).aim(running)) {
+        :answer(answer) => @has_taken(old self, answer, result)
+        :finish => @has_finished(old self, running.answers, result)
+        :lock(_) => @goes_on(old self, running.answers, result)
+      }
+  }
+
   command = @commands.last() else fail :no_command
   match command.effect_of_enter(@unit, @aim(command)) {
     :answer(answer) => @accept(answer)
@@ -102,10 +129,18 @@ export fn Prompter.take_back(edit self) fails Refusal {
 }
 
 // Drops the running command, if there is one, and resumes the one that it interrupted.
-export fn Prompter.cancel(edit self) { _ = @commands.pop() }
+export fn Prompter.cancel(edit self) {
+  claim identical(@commands, (old @commands)[..max((old @commands).size - 1, 0)])
+
+  _ = @commands.pop()
+}
 
 // Drops the running command and all those that are waiting.
-export fn Prompter.cancel_all(edit self) { @commands.clear() }
+export fn Prompter.cancel_all(edit self) {
+  claim @commands.is_empty()
+
+  @commands.clear()
+}
 
 // Returns how many commands are open, counting the one that's running.
 export fn Prompter.depth(self) -> Size { @commands.size }
@@ -126,6 +161,34 @@ fn Prompter.aim(self, command: Command) -> Aim {
   placed = @commands.flat_map(each => each.placed()).map(shape => Feature { object: none, shape })
   snap = find_snap(Pointer { ..pointer, nearby: pointer.nearby + placed }, aim.anchor, @snapping)
   Aim { ..aim, pointer: pointer.at, reach: pointer.reach, snap }
+}
+
+// The answer follows the earlier ones, and the command finishes exactly if that was its last step.
+spec fn Prompter.has_taken(self, before: Prompter, answer: Answer, group: UndoGroup?) -> Bool {
+  running = before.commands.last() else return false
+  answers = running.answers + [answer]
+  if answers.size >= running.tool.steps.size and not running.tool.repeats_last_step {
+    @has_finished(before, answers, group)
+  } else {
+    @goes_on(before, answers, group)
+  }
+}
+
+// There's a group with these answers, and the command is gone, so it can't make another.
+spec fn Prompter.has_finished(
+  self,
+  before: Prompter,
+  answers: [Answer],
+  group: UndoGroup?,
+) -> Bool {
+  @commands.size == before.commands.size - 1 and group is some(made) and made.answers == answers
+}
+
+spec fn Prompter.goes_on(self, before: Prompter, answers: [Answer], group: UndoGroup?) -> Bool {
+  group is none
+    and @commands.size == before.commands.size
+    and @commands.last() is some(running)
+    and running.answers == answers
 }
 
 fn Prompter.accept(edit self, take answer: Answer) -> UndoGroup? {

@@ -94,6 +94,8 @@ pub data UndoGroup {
 pub fn Tool.undo_group(self, answers: [Answer]) -> UndoGroup {
   require 1 <= @steps.size <= answers.size
 
+  claim result.answers == answers
+
   edits: List<Edit> = match @output {
     :no_edits => []
     :one_edit => [Edit { answers }]

@@ -1,0 +1,54 @@
+// Laws about several calls. This file is only here for its proofs.
+
+import ./pointers { Nearby, Position }
+import ./prompter { Prompter }
+import ./snaps { SnapKind }
+import ./tools { Tool }
+
+// Every call that changes a Prompter, apart from cancel_all.
+pub type Call =
+  | set_snaps(List<SnapKind>)
+  | set_grid(Int?)
+  | set_angle_step(Int?)
+  | start(Tool)
+  | move_pointer(Position, F64, List<Nearby>)
+  | forget_pointer
+  | set_text(List<u8>)
+  | lock_angle(Int?)
+  | click
+  | enter
+  | take_back
+  | cancel
+
+// Whatever happens during an interruption, including more of them, the commands that were open are
+// exactly as they were when it ends.
+pub fn interrupt(edit prompter: Prompter, tool: Tool, calls: [Call]) {
+  claim identical(prompter.commands[..(old prompter).depth()], (old prompter).commands)
+
+  depth = prompter.depth()
+  prompter.start(tool) catch _ { return }
+  for call in calls {
+    invariant prompter.depth() >= depth
+    invariant identical(prompter.commands[..depth], (old prompter).commands)
+
+    if prompter.depth() == depth { return }
+    make(edit prompter, call) catch _ {}
+  }
+}
+
+fn make(edit prompter: Prompter, call: Call) {
+  match call {
+    :set_snaps(kinds) => prompter.set_snaps(kinds)
+    :set_grid(spacing) => prompter.set_grid(spacing)
+    :set_angle_step(step) => prompter.set_angle_step(step)
+    :start(tool) => prompter.start(tool)
+    :move_pointer(at, reach, nearby) => prompter.move_pointer(at, reach, nearby)
+    :forget_pointer => prompter.forget_pointer()
+    :set_text(text) => prompter.set_text(text)
+    :lock_angle(angle) => prompter.lock_angle(angle)
+    :click => _ = prompter.click()
+    :enter => _ = prompter.enter()
+    :take_back => prompter.take_back()
+    :cancel => prompter.cancel()
+  }
+}
