@@ -18,6 +18,14 @@ pub fn pointed_answer(question: Question, aim: Aim) -> Answer fails Refusal {
 }
 
 pub fn typed_answer(question: Question, text: Str, unit: Unit, aim: Aim) -> Answer fails Refusal {
+  // What's typed is kept, whatever the pointer, the snap and the lock are.
+  claim if succeeds and question is :point {
+    result is :point(pick) and pick.keeps(read_entry(text, unit), aim.anchor)
+  }
+
+  claim if succeeds and question is :length(_) { result == :length(read_length(text, unit)) }
+  claim if succeeds and question is :angle { result == :angle(read_angle(text)) }
+
   match question {
     :point => :point(aim.typed(read_entry(text, unit)))
     :length(limits) => length_answer(read_length(text, unit), limits)

@@ -74,6 +74,10 @@ fn Command.typed_text(self) -> Str? fails Refusal {
 // Returns the answer that a click would give. Text that can't be used is refused, and never passed
 // over in favor of the pointer.
 pub fn Command.clicked_answer(self, unit: Unit, aim: Aim) -> Answer fails Refusal {
+  claim if succeeds and @typed_text() is some(text) {
+    result == typed_answer(@step().asks, text, unit, aim)
+  }
+
   if @typed_text() is some(text) { return typed_answer(@step().asks, text, unit, aim) }
   pointed_answer(@step().asks, aim)
 }
@@ -81,6 +85,18 @@ pub fn Command.clicked_answer(self, unit: Unit, aim: Aim) -> Answer fails Refusa
 pub type Effect = answer(Answer) | lock(Angle?) | finish
 
 pub fn Command.effect_of_enter(self, unit: Unit, aim: Aim) -> Effect fails Refusal {
+  claim if succeeds {
+    (result is :finish) == (@typed_text() is none and @can_finish())
+  }
+
+  claim if succeeds and @typed_text() is some(text) {
+    match result {
+      :answer(answer) => answer == typed_answer(@step().asks, text, unit, aim)
+      :lock(angle) => read_entry(text, unit) == :heading(angle)
+      :finish => false
+    }
+  }
+
   if @typed_text() is some(text) { return @effect_of_text(text, unit, aim) }
   if @can_finish() { return :finish }
   if @step().default_text.is_empty() { fail :answer_needed }

@@ -53,6 +53,8 @@ pub fn Aim.pointed(self) -> Pick fails Refusal {
 
 // Returns the point that was typed. The aim only supplies what the entry leaves out.
 pub fn Aim.typed(self, entry: Entry) -> Pick fails Refusal {
+  claim if succeeds { result.keeps(entry, @anchor) }
+
   match entry {
     :absolute(point) => @pick_at(point, :typed)
     :relative(east, north) => {
@@ -64,6 +66,18 @@ pub fn Aim.typed(self, entry: Entry) -> Pick fails Refusal {
       if @anchor is none { fail :no_anchor }
       Aim { ..self, lock }.pointed()
     }
+  }
+}
+
+// Each number that was typed is in the pick, unchanged.
+pub spec fn Pick.keeps(self, entry: Entry, anchor: Point?) -> Bool {
+  match entry {
+    :absolute(point) => @at == point
+    :relative(east, north) =>
+      anchor is some(from) and @at.x == from.x + east and @at.y == from.y + north
+    :polar(length, angle) => @leg is some(leg) and leg.length == length and leg.angle == angle
+    :distance(length) => @leg is some(leg) and leg.length == length
+    :heading(lock) => if lock is some(angle) { @leg is some(leg) and leg.angle == angle }
   }
 }
 

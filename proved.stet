@@ -1,5 +1,7 @@
-// Laws about several calls. This file is only here for its proofs.
+// Laws about more than one call. This file is only here for its proofs.
 
+import ./measurements { Entry }
+import ./picks { Aim }
 import ./pointers { Nearby, Position }
 import ./prompter { Prompter }
 import ./snaps { SnapKind }
@@ -51,4 +53,18 @@ fn make(edit prompter: Prompter, call: Call) {
     :take_back => prompter.take_back()
     :cancel => prompter.cancel()
   }
+}
+
+// A point that's typed in full is accepted or refused alike, and is the same, under any two aims
+// from one anchor. So no pointer, snap or lock can move it or block it.
+pub fn aim_is_ignored(entry: Entry, one: Aim, other: Aim) -> Bool {
+  require entry is :absolute(_) | :relative(_, _) | :polar(_, _), one.anchor == other.anchor
+
+  claim result
+
+  typed_or_none(one, entry) == typed_or_none(other, entry)
+}
+
+fn typed_or_none(aim: Aim, entry: Entry) -> picks.Pick? {
+  aim.typed(entry) catch _ { return none }
 }

@@ -95,6 +95,11 @@ pub fn Tool.undo_group(self, answers: [Answer]) -> UndoGroup {
   require 1 <= @steps.size <= answers.size
 
   claim result.answers == answers
+  claim result.edits.size == match @output {
+    :no_edits => 0
+    :one_edit => 1
+    :edit_per_repeat | :edit_per_leg => answers.size - @steps.size + 1
+  }
 
   edits: List<Edit> = match @output {
     :no_edits => []
