@@ -19,6 +19,7 @@ pub type Command {
   // It lasts until this step is answered.
   pub readonly lock: Angle? = none,
 }
+  claim @tool.steps.size >= @tool.output.fewest_steps()
 
 pub fn Command.new(tool: Tool) -> Command fails BadTool {
   tool.check()

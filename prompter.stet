@@ -1,5 +1,8 @@
 // Runs the step-by-step dialogue of a drawing editor's tools.
 
+// A panic would abort the editor, so every index and sum has to be proved.
+must only panic explicitly
+
 import ./commands { Command }
 import ./geometry { Angle }
 import ./measurements { Unit }
@@ -201,7 +204,7 @@ fn Prompter.accept(edit self, take answer: Answer) -> UndoGroup? {
 
 // This is the only way that edits leave the library.
 fn Prompter.finish(edit self) -> UndoGroup {
-  require not @commands.is_empty()
+  require not @commands.is_empty(), @commands[@commands.size - 1].can_finish()
 
   @commands.remove(@commands.size - 1).undo_group()
 }

@@ -38,6 +38,10 @@ pub type Output =
   // The last two steps ask for a chain of points, and each link makes an edit, as for walls.
   | edit_per_leg
 
+pub fn Output.fewest_steps(self) -> Size {
+  if self is :edit_per_leg { 2 } else { 1 }
+}
+
 pub data Tool {
   name: Text,
   steps: List<Step>,
@@ -92,7 +96,7 @@ pub data UndoGroup {
 }
 
 pub fn Tool.undo_group(self, answers: [Answer]) -> UndoGroup {
-  require 1 <= @steps.size <= answers.size
+  require @output.fewest_steps() <= @steps.size <= answers.size
 
   claim result.answers == answers
   claim result.edits.size == match @output {
