@@ -52,7 +52,8 @@ pub fn read_entry(text: Str, unit: Unit) -> Entry fails Refusal {
 }
 
 pub fn read_length(text: Str, default_unit: Unit) -> Length fails Refusal {
-  trimmed = unicode.trim(text)
+  // A French keyboard types digits with Caps Lock on, so a unit often comes in capitals.
+  trimmed = unicode.trim(text).lower_ascii()
 
   // Meters come last in the table, since the other symbols end in "m" too.
   for unit in Unit.all {

@@ -43,7 +43,8 @@ test "text with no clear meaning is refused" {
 }
 
 test "a length can name its unit" {
-  text = each("4,2m", "4.2 m", "420cm", "+4200", "4200, mm", "4,2\u{202f}m", "4,2\u{a0}m\u{a0}")
+  text =
+    each("4,2m", "4.2 m", "420cm", "420CM", "+4200", "4200, mm", "4,2\u{202f}m", "4,2\u{a0}m\u{a0}")
   expect read_length(text, :millimeters) == 4_200_000
 }
 
