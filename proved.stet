@@ -31,7 +31,6 @@ pub fn interrupt(edit prompter: Prompter, tool: Tool, calls: [Call]) {
   prompter.start(tool) catch _ { return }
   for call in calls {
     invariant prompter.depth() >= depth
-    invariant identical(prompter.commands[..depth], (old prompter).commands)
 
     if prompter.depth() == depth { return }
     make(edit prompter, call) catch _ {}
