@@ -42,6 +42,15 @@ pub fn Arc.hits(self, origin: Point, direction: Vector) -> List<F64> {
 }
 
 pub fn Arc.crossings(self, other: Arc) -> List<Point> {
+  // From the larger circle, the chord would be the small difference of two huge numbers.
+  if @radius <= other.radius {
+    @crossings_with_larger(other)
+  } else {
+    other.crossings_with_larger(self)
+  }
+}
+
+fn Arc.crossings_with_larger(self, other: Arc) -> List<Point> {
   direction = direction_between(@center, other.center) else return []
   apart = offset(@center, other.center).length()
   (radius, other_radius) = (F64(@radius), F64(other.radius))

@@ -31,3 +31,18 @@ test "arcs cross each other" {
   expect east_half.crossings(Arc { ..circle, center: meters(0, 8) }) == [meters(3, 4)]
   expect circle.crossings(Arc { center: meters(each(0, 1, 7), 0), radius: meter }).is_empty()
 }
+
+test "a tiny arc's crossings with a huge one are on the tiny one" {
+  huge = Arc {
+    center: Point { x: 1_247_871_073, y: 0 },
+    radius: 999_968_442_751_582,
+    sweep: 269_999_928,
+  }
+
+  tiny = Arc { center: Point { x: 0, y: -999_968_443_151_480 }, radius: 1, sweep: 89_999_928 }
+  expect huge.crossings(tiny).all(at => at.distance(tiny.center) <= 2)
+
+  // The small circle's center is on the large one, which is all but straight there.
+  large = Arc { center: Point { x: 0, y: 1_000_000_000_000_000 }, radius: 1_000_000_000_000_000 }
+  expect large.crossings(circle) == [meters(-5, 0), meters(5, 0)]
+}
