@@ -71,7 +71,9 @@ fn other_side(hypotenuse: F64, side: F64) -> F64? {
   if spare <= 0 { 0.0 } else { (spare * (hypotenuse + side.abs())).sqrt() }
 }
 
-fn Arc.point_at(self, angle: Angle) -> Point? { @center.along(direction_at(angle), F64(@radius)) }
+pub fn Arc.point_at(self, angle: Angle) -> Point? {
+  @center.along(direction_at(angle), F64(@radius))
+}
 
 fn Arc.points_at(self, angles: [Angle]) -> List<Point> {
   angles.filter_map(angle => @point_at(angle))

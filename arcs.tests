@@ -13,9 +13,9 @@ test "an arc can run through east" {
   expect Shape.arc(east_half).nearest(meters(-6, 8)) == meters(0, 5)
 }
 
-test "a circle has no ends, and no point that's nearest to its center" {
+test "a circle has no ends, and can be found from its center" {
   expect circle.ends().is_empty() and circle.middle() is none and circle.quadrants().size == 4
-  expect Shape.arc(circle).nearest(meters(0, 0)) is none
+  expect Shape.arc(circle).nearest(meters(0, 0)) == meters(5, 0)
 }
 
 test "a segment crosses an arc only where both are" {

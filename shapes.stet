@@ -32,8 +32,10 @@ pub fn Shape.feet(self, point: Point) -> List<Point> {
   }
 }
 
-// Returns none for the center of a circle.
+// Returns none if that part of an arc is out of range.
 pub fn Shape.nearest(self, point: Point) -> Point? {
+  // All of an arc is equally near its center.
+  if self is :arc(arc) and arc.center == point { return arc.point_at(arc.start) }
   (@feet(point) + @ends()).min_by(each => each.squared_distance(point))
 }
 

@@ -39,3 +39,10 @@ fn is_on(shape: Shape, point: Point) -> Bool {
 test "a crossing is on both shapes" (a: Shape, b: Shape) {
   for point in crossings(a, b) { expect is_on(a, point) and is_on(b, point) }
 }
+
+test "a crossing that's rounded to a tiny circle's center is still on it" {
+  center = Point { x: -844_918_321_263_559, y: 1 }
+  a = Shape.arc(arcs.Arc { center, radius: 1 })
+  b = Shape.segment(Segment { from: Point { x: 0, y: -700_730_454_372_675 }, to: center })
+  expect crossings(a, b).all(point => is_on(a, point) and is_on(b, point))
+}
