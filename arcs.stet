@@ -1,6 +1,7 @@
 // Arcs and circles, as curved walls and columns have. The points found on them are rounded to a
 // micrometer, and any that are out of range are left out.
 
+import math { tau }
 import ./geometry {
   Angle, Length, Point, Vector, direction_at, direction_between, full_turn, offset, quarter_turn,
 }
@@ -79,7 +80,13 @@ fn Arc.points_at(self, angles: [Angle]) -> List<Point> {
   angles.filter_map(angle => @point_at(angle))
 }
 
-// Whether a point of the circle is on the arc.
-fn Arc.covers(self, point: Point) -> Bool { @covers_angle(@center.angle_to(point)) }
+// Whether a point of the circle is on the arc, or within rounding of an end. This can't use an
+// Angle, since a millionth of a degree is many micrometers on a very flat arc.
+fn Arc.covers(self, point: Point) -> Bool {
+  (start, way) = (direction_at(@start), offset(@center, point))
+  slack = 0.75 / F64(@radius)
+  turned = (start.cross(way).atan2(start.dot(way)) + slack).floor_mod(tau)
+  turned <= F64(@sweep) / F64(full_turn) * tau + 2 * slack
+}
 
 fn Arc.covers_angle(self, angle: Turn) -> Bool { (angle - @start).floor_mod(full_turn) <= @sweep }

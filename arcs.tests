@@ -46,3 +46,10 @@ test "a tiny arc's crossings with a huge one are on the tiny one" {
   large = Arc { center: Point { x: 0, y: 1_000_000_000_000_000 }, radius: 1_000_000_000_000_000 }
   expect large.crossings(circle) == [meters(-5, 0), meters(5, 0)]
 }
+
+test "a crossing just past the end of a very flat arc isn't on it" {
+  center = Point { x: -959_681_779_265_063, y: -999_453_598_102_613 }
+  flat = Arc { center, radius: 2_689_092_850_342_370, sweep: 48_034_024 }
+  from = Point { x: 838_485_528_522_776, y: 1_000_000_000_000_000 }
+  expect crossings(:arc(flat), :segment(shapes.Segment { from, to: meters(0, 0) })).is_empty()
+}
