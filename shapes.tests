@@ -32,7 +32,19 @@ test "it doesn't matter which way segments were drawn" (a: Segment, b: Segment) 
   expect Shape.segment(a).feet(b.from) == reversed.feet(b.from)
 }
 
+// An arc is measured here in floats, since the part of it that's nearest may be out of range.
+fn is_on_arc(arc: Arc, point: Point) -> Bool {
+  (way, radius) = (offset(arc.center, point), F64(arc.radius))
+  degrees = (way.y.atan2(way.x).to_degrees() - F64(arc.start) / 1e6).floor_mod(360)
+  if degrees <= F64(arc.sweep) / 1e6 { return (way.length() - radius).abs() <= 2 }
+  [arc.start, arc.start + arc.sweep].any(angle => {
+    end = geometry.direction_at(angle)
+    (way.x - end.x * radius).hypot(way.y - end.y * radius).round() <= 2
+  })
+}
+
 fn is_on(shape: Shape, point: Point) -> Bool {
+  if shape is :arc(arc) { return is_on_arc(arc, point) }
   shape.nearest(point) is some(nearest) and nearest.distance(point) <= 2
 }
 
@@ -44,5 +56,12 @@ test "a crossing that's rounded to a tiny circle's center is still on it" {
   center = Point { x: -844_918_321_263_559, y: 1 }
   a = Shape.arc(arcs.Arc { center, radius: 1 })
   b = Shape.segment(Segment { from: Point { x: 0, y: -700_730_454_372_675 }, to: center })
+  expect crossings(a, b).all(point => is_on(a, point) and is_on(b, point))
+}
+
+test "an arc that leaves the drawing can be crossed at its edge" {
+  corner = Point { x: max_coordinate, y: max_coordinate }
+  a = Shape.segment(Segment { from: meters(0, 0), to: corner })
+  b = Shape.arc(Arc { center: corner, radius: 1, sweep: 0 })
   expect crossings(a, b).all(point => is_on(a, point) and is_on(b, point))
 }
