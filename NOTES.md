@@ -3,6 +3,7 @@
 - **Does a tool that only measures make an undo group?** The spec says that finishing makes exactly one, so it does. The group has the answers and no edits, and the editor may leave it off its undo stack.
 - **Does canceling a command take back one that finished inside it?** We say no. A door that's placed in the middle of a wall command has its own group, and stays if the wall is canceled.
 - **Is `1.500` one and a half, or fifteen hundred?** We say one and a half, since numeric keypads type a point. No thousands separator is accepted, so `1 500` and `1.500,5` are refused.
+- **May a snap give a typed length its direction?** We say yes: `4,2` goes exactly 4.2 m along the line that the preview shows, which runs through the snap. Typing an angle too leaves the snap no part.
 
 ## What must always hold
 1. What I type beats any snap, lock or pointer position.
@@ -12,3 +13,17 @@
 5. Canceling makes no edit.
 6. Finishing makes exactly one undo group, with all that I answered.
 7. A refused answer costs me nothing that I've already entered.
+
+## Other rules
+- Coordinates reach a million kilometers from the origin. Text that's finer than a micrometer or a millionth of a degree is refused. The editor's doubles are rounded to those.
+- Text that can't be used stops a click too, and stays in the field to be corrected.
+- A point can't be on its anchor, so a double click makes no empty wall. A typed distance to a point has to be more than 0.
+- Of the snaps in reach, the nearest key point wins, then the nearest edge, and then the grid, which has no limit of reach.
+- What open commands have placed can be snapped to, though it isn't in the model yet.
+- A lock is a ray, so a pointer behind the anchor is refused. It lasts for one answer, and beats the angle step.
+- Under a lock or an angle step, the point is where the snap or the pointer projects onto the ray. If the ray crosses the snapped edge within reach of there, it's that crossing.
+- A click answers a length or an angle by measuring from the anchor. Measured angles run from 0° up to 360°, and typed ones stay as typed.
+- An option can be typed in full or by a start that's unique, in any case.
+- Once a repeating step has an answer, Enter with nothing typed finishes the command, even if the step has a default. A default is read when it's used, so a bad one is refused then.
+- Taking back an answer clears the entry field and the lock.
+- One bad number in a pointer report refuses all of it, and leaves no pointer.
