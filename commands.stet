@@ -69,7 +69,9 @@ pub fn Command.set_draft(edit self, text: [u8]) { @draft = text }
 // Returns what has been typed, or none if that's blank.
 fn Command.typed_text(self) -> Str? fails Refusal {
   claim if succeeds and result is some(typed) { typed.bytes == @draft }
-  claim if succeeds and result is none { every byte in @draft { not '0' <= byte <= '9' } }
+  claim if succeeds and result is none {
+    every byte in @draft { not '0' <= byte <= '9' }
+  }
 
   text = @draft.utf8() else fail :unreadable
   if unicode.trim(text).is_empty() { none } else { text }

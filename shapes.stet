@@ -111,6 +111,11 @@ fn Segment.point_at(self, part: i128, whole: i128) -> Point? {
 // A half is rounded up, so that the answer is the same whichever way the segment was drawn.
 fn between(from: Coordinate, to: Coordinate, part: i128, whole: i128) -> Coordinate {
   rounding: Round = if from <= to { :half_up } else { :half_down }
-  moved = i128(to - from).mul_div(part, whole, rounding) else panic("it's a fraction")
-  Coordinate.of(from + moved) else panic("it's between two coordinates")
+  if i128(to - from).mul_div(part, whole, rounding) is some(share)
+      and Length.of(share) is some(moved)
+      and Coordinate.of(from + moved) is some(coordinate) {
+    return coordinate
+  }
+
+  panic("a fraction of the way between two coordinates is in range")
 }
