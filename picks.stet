@@ -14,9 +14,14 @@ pub data Leg { length: Length, angle: Angle }
 // What decided where a point is.
 pub type Source = typed | snapped(Snap) | pointer
 
+// A point can be lined up with any other kind of snap, but it's only perpendicular at the foot.
+fn Source.can_give(self, at: Point) -> Bool {
+  if self is :snapped(snap) and snap.kind is :perpendicular { at == snap.at } else { true }
+}
+
 // A point that the user gave. It has a leg if there was an earlier point to measure from, which is
 // called its anchor.
-pub data Pick { at: Point, source: Source, leg: Leg? }
+pub data Pick { at: Point, source: Source, leg: Leg? } where source.can_give(at)
 
 pub type AngleStep = Angle where 0 < it <= full_turn
 
@@ -130,6 +135,8 @@ fn typed_leg(origin: Point, course: Course, length: Length) -> Pick fails Refusa
 }
 
 fn Aim.pick_at(self, at: Point, source: Source) -> Pick fails Refusal {
+  require source.can_give(at)
+
   anchor = @anchor else return Pick { at, source, leg: none }
   if at == anchor { fail :same_point }
   Pick { at, source, leg: Leg { length: anchor.distance(at), angle: anchor.angle_to(at) } }

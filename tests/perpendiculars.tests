@@ -1,7 +1,8 @@
 // Runs a leg up to a wall while a lock or an angle step holds it.
 
-import /geometry { Point, degree }
-import /picks { Leg, Pick }
+import /geometry { Angle, Point, degree, full_turn }
+import /measurements { angle_text }
+import /picks { AngleStep, Leg, Pick }
 import /pointers { Nearby, NearbyArc, NearbySegment, NearbyShape, Position }
 import /previews { View }
 import /prompter { Prompter }
@@ -119,4 +120,130 @@ test "a typed length beats a crossing and a foot" {
   prompter.hover([each(out_of_square, straight(5, -1, 5, 3))])
   prompter.set_text("4,99")
   expect prompter.landing() == (Point { x: 4_990_000, y: 0 }, none)
+}
+
+// The ways to hold a leg on a ray.
+type Hold = lock | entered | typed | typed_over_lock | lock_over_step | step | step_after_unlocking
+
+type Form = straight | circle | convex_arc | concave_arc
+
+// A wall that's square to a ray, or nearly so, between 1 and 18 m along it.
+data Scene {
+  anchor: (i32, i32),
+  step: AngleStep,
+  multiple: u16,
+  hold: Hold,
+  form: Form,
+  remoteness: u16,
+  // How far the foot is to the left of the ray, in micrometers.
+  aside: i16,
+  // How far the pointer is past the wall, and to the left of the ray.
+  pointer: (i16, i16),
+}
+
+fn Scene.angle(self) -> Angle { Int(@multiple) % full_turn.ceil_div(@step) * @step }
+
+fn Scene.radians(self) -> F64 { (F64(@angle()) / 1e6).to_radians() }
+
+fn Scene.distance(self) -> F64 { 1e6 + F64(@remoteness) * 257 }
+
+// Goes from the anchor, and then to the left.
+fn Scene.place(self, radians: F64, ahead: F64, left: F64 = 0) -> Position {
+  Position {
+    x: F64(@anchor.0) + ahead * radians.cos() - left * radians.sin(),
+    y: F64(@anchor.1) + ahead * radians.sin() + left * radians.cos(),
+  }
+}
+
+fn Scene.wall(self) -> NearbyShape {
+  (way, distance) = (@radians() + (F64(@aside) / @distance()).asin(), @distance())
+  (center, start, sweep) = match @form {
+    :straight => {
+      (from, to) = (@place(way, distance, -1e6), @place(way, distance, 3e6))
+      return :segment(NearbySegment { from, to })
+    }
+    :circle => (distance + 3e7, 0.0, 360e6)
+    :convex_arc => (distance + 3e7, way.to_degrees() + 170, 50e6)
+    :concave_arc => (distance - 3e7, way.to_degrees() - 10, 50e6)
+  }
+
+  :arc(NearbyArc { center: @place(way, center), radius: 3e7, start: start * 1e6, sweep })
+}
+
+fn Scene.free(self, asks: Question) -> Prompter {
+  var prompter = started(asks, Point { x: @anchor.0, y: @anchor.1 })
+  prompter.hover([@wall()], @place(@radians(), @distance() + F64(@pointer.0), F64(@pointer.1)))
+  prompter
+}
+
+fn Scene.held(self, asks: Question) -> Prompter {
+  var prompter = @free(asks)
+  if @hold is :lock | :lock_over_step { prompter.lock_angle(@angle()) }
+  if @hold is :typed_over_lock | :step_after_unlocking { prompter.lock_angle(@angle() + degree) }
+  if @hold is :lock_over_step | :step | :step_after_unlocking { prompter.set_angle_step(@step) }
+  if @hold is :step_after_unlocking { prompter.set_text("<") }
+  if @hold is :entered | :typed | :typed_over_lock {
+    prompter.set_text("<{angle_text(@angle() - full_turn)}")
+  }
+
+  if @hold is :entered { _ = prompter.enter() }
+  prompter
+}
+
+// Whether a point near the wall is less than a micrometer from a ray that the leg may take.
+fn Scene.is_on_a_ray(self, point: Point) -> Bool {
+  (east, north) = (F64(point.x - @anchor.0), F64(point.y - @anchor.1))
+  bearing = (north.atan2(east).to_degrees() * 1e6).floor_mod(360e6)
+  below = (bearing / F64(@step)).floor() * F64(@step)
+  rays: List<F64> = match @hold {
+    :step | :step_after_unlocking => [below, min(below + F64(@step), 360e6)]
+    else => [F64(@angle())]
+  }
+
+  // A point that's exactly a micrometer off can be measured a hair nearer.
+  rays.any(ray => (east.hypot(north) * ((bearing - ray) / 1e6).to_radians().sin()).abs() < 1 - 1e-7)
+}
+
+test "a foot on a held ray is met exactly, and any other counts for nothing" (scene: Scene) {
+  var free = scene.free(:point), held = scene.held(:point)
+  free.set_snaps([:perpendicular])
+  foot = free.picked().at
+  if scene.is_on_a_ray(foot) {
+    held.set_snaps([:perpendicular, :edge])
+    expect held.landing() == (foot, :perpendicular)
+  } else {
+    view = held.shown()
+    held.set_snaps(SnapKind.all.filter(kind => kind is not :perpendicular))
+    expect view == held.shown()
+  }
+}
+
+// Returns how far a point is from a wall's line or circle, in micrometers.
+fn gap(wall: NearbyShape, point: Point) -> F64 {
+  (x, y) = (F64(point.x), F64(point.y))
+  match wall {
+    :dot(at) => (x - at.x).hypot(y - at.y)
+    :segment(NearbySegment { from, to }) => {
+      (east, north) = (to.x - from.x, to.y - from.y)
+      ((x - from.x) * north - (y - from.y) * east).abs() / east.hypot(north)
+    }
+    :arc(arc) => ((x - arc.center.x).hypot(y - arc.center.y) - arc.radius).abs()
+  }
+}
+
+test "a held leg that's run up to a wall touches it, and stays on its ray" (scene: Scene) {
+  var prompter = scene.held(:point)
+  prompter.set_snaps([:perpendicular, :edge])
+  pick = prompter.picked()
+
+  // The wall and the point are each rounded by up to 0.71 micrometers.
+  expect gap(scene.wall(), pick.at) < 1.5 and scene.is_on_a_ray(pick.at)
+
+  // A lock can't be typed where a length is asked for.
+  if scene.hold is :lock | :lock_over_step | :step {
+    var measuring = scene.held(any_length)
+    measuring.set_snaps([:perpendicular, :edge])
+    expect measuring.clicked() is :length(length) and pick.leg?.length == length
+    expect measuring.shown().snap == prompter.shown().snap
+  }
 }
