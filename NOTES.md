@@ -13,6 +13,7 @@
 5. Canceling makes no edit.
 6. Finishing makes exactly one undo group, with all that I answered.
 7. A refused answer costs me nothing that I've already entered.
+8. Under a lock or an angle step, a point that's said to be snapped to a perpendicular is at that perpendicular's foot, on the shape.
 
 ## Other rules
 - Coordinates reach a million kilometers from the origin. Text that's finer than a micrometer or a millionth of a degree is refused. The editor's doubles are rounded to those.
@@ -21,7 +22,8 @@
 - Of the snaps in reach, the nearest key point wins, then the nearest edge, and then the grid, which has no limit of reach.
 - What open commands have placed can be snapped to, though it isn't in the model yet.
 - A lock is a ray, so a pointer behind the anchor is refused. It lasts for one answer, and beats the angle step.
-- Under a lock or an angle step, the point is where the snap or the pointer projects onto the ray. If the ray crosses the snapped edge within reach of there, it's that crossing.
+- Under a lock, even one that's typed and not yet entered, a perpendicular's foot is a snap only if it's on the ray. Under an angle step with no lock, it has to be on one of the step's rays. A foot that's a micrometer or more to the side is passed over, and the other snaps decide.
+- Under a lock or an angle step, the point is where any other snap or the pointer projects onto the ray. If the ray crosses the snapped edge within reach of there, it's that crossing.
 - A click answers a length or an angle by measuring from the anchor. Measured angles run from 0° up to 360°, and typed ones stay as typed.
 - An option can be typed in full or by a start that's unique, in any case.
 - Once a repeating step has an answer, Enter with nothing typed finishes the command, even if the step has a default. A default is read when it's used, so a bad one is refused then.

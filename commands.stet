@@ -77,6 +77,13 @@ fn Command.typed_text(self) -> Str? fails Refusal {
   if unicode.trim(text).is_empty() { none } else { text }
 }
 
+// Returns the lock that a click would follow. A typed one counts even before it's entered.
+pub fn Command.lock_in_force(self, unit: Unit) -> Angle? {
+  text = @draft.utf8() else return @lock
+  entry = read_entry(text, unit) catch _ { return @lock }
+  if entry is :heading(angle) { angle } else { @lock }
+}
+
 // Returns the answer that a click would give. Text that can't be used is refused, and never passed
 // over in favor of the pointer.
 pub fn Command.clicked_answer(self, unit: Unit, aim: Aim) -> Answer fails Refusal {

@@ -55,6 +55,13 @@ pub fn Point.along(self, direction: Vector, length: F64, aside: F64 = 0) -> Poin
   @moved(east, north)
 }
 
+// Whether it's ahead of `origin`, and less than a micrometer to the side. That leaves room for a
+// point of a slanted ray to have been rounded.
+pub fn Point.is_on_ray(self, origin: Point, angle: Angle) -> Bool {
+  (way, direction) = (offset(origin, self), direction_at(angle))
+  way.dot(direction).round() > 0 and way.cross(direction).abs() < 1
+}
+
 pub fn round_length(length: F64) -> Length? { length.round().to_int(-max_length, max_length) }
 
 // Floats are only used for differences between points, so a drawing that's far from the origin

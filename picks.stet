@@ -29,6 +29,7 @@ pub type AngleStep = Angle where 0 < it <= full_turn
 pub data Aim {
   anchor: Point?,
   pointer: Point? = none,
+  // If it's a perpendicular, it has to be one whose foot this aim `allows`.
   snap: Snap? = none,
   reach: Length = 0,
   // A lock holds the point on one ray from the anchor. Without one, a step holds it on the nearest
@@ -51,9 +52,22 @@ pub fn Aim.pointed(self) -> Pick fails Refusal {
   length = round_length(distance) else fail :out_of_range
   if length <= 0 { fail :not_positive }
 
+  // A foot is on the ray already, and rounding it again could move it.
+  leg = Leg { length, angle: course.angle }
+  if @snap?.kind == :perpendicular { return Pick { at: target, source, leg } }
+
   // The distance isn't rounded first, so that a snap that's on the ray is met exactly.
   at = origin.along(course.direction, distance) else fail :out_of_range
-  Pick { at, source, leg: Leg { length, angle: course.angle } }
+  Pick { at, source, leg }
+}
+
+// Whether the lock, or else the angle step, lets a leg end at this point.
+pub fn Aim.allows(self, point: Point) -> Bool {
+  origin = @anchor else return true
+  if @lock is some(angle) { return point.is_on_ray(origin, angle) }
+  step = @angle_step else return true
+  (below, above) = multiples_around(origin.angle_to(point), step)
+  point.is_on_ray(origin, below) or point.is_on_ray(origin, above)
 }
 
 // Returns the point that was typed. The aim only supplies what the entry leaves out.
@@ -106,13 +120,19 @@ fn Aim.course(self) -> Course fails Refusal {
   Course { angle, direction }
 }
 
-// A step needn't divide a full turn, so the last gap can be shorter than the others.
 fn nearest_multiple(angle: Angle, step: AngleStep) -> Angle {
   require 0 <= angle < full_turn
 
-  below = angle.round_down(step)
-  above = min(below + step, full_turn)
+  (below, above) = multiples_around(angle, step)
   if angle - below <= above - angle { below } else { above % full_turn }
+}
+
+// A step needn't divide a full turn, so the last gap can be shorter than the others.
+fn multiples_around(angle: Angle, step: AngleStep) -> (Angle, Angle) {
+  require 0 <= angle < full_turn
+
+  below = angle.round_down(step)
+  (below, min(below + step, full_turn))
 }
 
 // Returns how far along a ray the target is. If it's on an edge that the ray crosses close by, the

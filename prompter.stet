@@ -157,12 +157,14 @@ export fn Prompter.view(self) -> View? {
 }
 
 fn Prompter.aim(self, command: Command) -> Aim {
-  aim = Aim { anchor: command.anchor(), lock: command.lock, angle_step: @angle_step }
+  lock = command.lock_in_force(@unit)
+  aim = Aim { anchor: command.anchor(), lock, angle_step: @angle_step }
   pointer = @pointer else return aim
 
   // The editor can't report what isn't in its model yet, such as the start of this chain of walls.
   placed = @commands.flat_map(each => each.placed()).map(shape => Feature { object: none, shape })
-  snap = find_snap(Pointer { ..pointer, nearby: pointer.nearby + placed }, aim.anchor, @snapping)
+  nearby = pointer.nearby + placed
+  snap = find_snap(Pointer { ..pointer, nearby }, aim.anchor, @snapping, foot => aim.allows(foot))
   Aim { ..aim, pointer: pointer.at, reach: pointer.reach, snap }
 }
 

@@ -29,8 +29,13 @@ pub type Spacing = Length where it > 0
 
 pub data SnapSettings { kinds: List<SnapKind> = SnapKind.all, grid: Spacing? = none }
 
-// `anchor` is where a perpendicular is dropped from.
-pub fn find_snap(pointer: Pointer, anchor: Point?, settings: SnapSettings) -> Snap? {
+// `anchor` is where a perpendicular is dropped from, and `allows_foot` says where one may end.
+pub fn find_snap(
+  pointer: Pointer,
+  anchor: Point?,
+  settings: SnapSettings,
+  allows_foot: pure fn(Point) -> Bool,
+) -> Snap? {
   var search = Search { pointer: pointer.at, reach: pointer.reach, kinds: settings.kinds }
   var close = List<Close>()
   for feature in pointer.nearby {
@@ -39,7 +44,7 @@ pub fn find_snap(pointer: Pointer, anchor: Point?, settings: SnapSettings) -> Sn
     distance = nearest.distance(pointer.at)
     if distance > pointer.reach + rounding_slack { continue }
     search.offer(:edge, nearest, feature)
-    search.offer_key_points(feature, anchor)
+    search.offer_key_points(feature, anchor, allows_foot)
     close.push(Close { feature, distance })
   }
 
@@ -66,7 +71,12 @@ fn Search.order(self, kind: SnapKind, at: Point) -> (Int, i128, Int, Int, Int) {
   (kind.rank, at.squared_distance(@pointer), Int(kind), at.x, at.y)
 }
 
-fn Search.offer_key_points(edit self, feature: Feature, anchor: Point?) {
+fn Search.offer_key_points(
+  edit self,
+  feature: Feature,
+  anchor: Point?,
+  allows_foot: pure fn(Point) -> Bool,
+) {
   for end in feature.shape.ends() { @offer(:endpoint, end, feature) }
   if feature.shape.middle() is some(middle) { @offer(:midpoint, middle, feature) }
   if feature.shape is :arc(arc) {
@@ -75,7 +85,7 @@ fn Search.offer_key_points(edit self, feature: Feature, anchor: Point?) {
 
   if anchor is some(from) {
     for foot in feature.shape.feet(from) {
-      if foot != from { @offer(:perpendicular, foot, feature) }
+      if foot != from and allows_foot(foot) { @offer(:perpendicular, foot, feature) }
     }
   }
 }

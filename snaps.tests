@@ -12,7 +12,7 @@ fn snap_at(x: Int, y: Int, kinds: [SnapKind] = SnapKind.all) -> (SnapKind, Point
   column = Arc { center: meters(0, 50), radius: 10 * meter }
   shapes = [segment(0, 0, 100, 0), segment(20, -9, 20, 30), :dot(meters(40, 3)), :arc(column)]
   pointer = pointer_over(shapes, meters(x, y), 2 * meter)
-  snap = try find_snap(pointer, meters(70, 30), SnapSettings { kinds, grid: 5 * meter })
+  snap = try find_snap(pointer, meters(70, 30), SnapSettings { kinds, grid: 5 * meter }, _ => true)
   (snap.kind, snap.at)
 }
 
@@ -38,7 +38,7 @@ test "kinds can be turned off" {
 
 test "a corner is an endpoint, and names its object" {
   pointer = pointer_over([segment(0, -4, 0, 5), segment(0, 0, 4, 0)], meters(0, 0), 1)
-  snap = find_snap(pointer, none, SnapSettings {}) else panic("there's a corner")
+  snap = find_snap(pointer, none, SnapSettings {}, _ => true) else panic("there's a corner")
   expect snap.kind == :endpoint and snap.on?.object == 1
 }
 
@@ -73,7 +73,8 @@ fn plain_snap(shapes: [Shape], at: Point, reach: Int, anchor: Point) -> (SnapKin
 test "the search agrees with trying all" (lines: List<(Spot, Spot)>, at: Spot, anchor: Spot) {
   shapes = lines.map(((a, b)) => Shape.segment(Segment { from: a.point(), to: b.point() }))
   for reach in [0, 2, 5, 40] {
-    snap = find_snap(pointer_over(shapes, at.point(), reach), anchor.point(), SnapSettings {})
+    snap =
+      find_snap(pointer_over(shapes, at.point(), reach), anchor.point(), SnapSettings {}, _ => true)
     expect snap.map(found => (found.kind, found.at))
       == plain_snap(shapes, at.point(), reach, anchor.point())
   }

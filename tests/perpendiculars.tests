@@ -122,6 +122,48 @@ test "a typed length beats a crossing and a foot" {
   expect prompter.landing() == (Point { x: 4_990_000, y: 0 }, none)
 }
 
+test "a foot that's one micrometer off the ray is passed over" {
+  var prompter = locked(0)
+  prompter.hover([straight(4.999999, -5, 5.000002, 10)])
+  expect prompter.landing() == (meters(5, 0), :edge)
+  prompter.lock_angle(none)
+  expect prompter.landing() == (Point { x: 5 * meter, y: -1 }, :perpendicular)
+}
+
+test "a foot that's only off the ray by its rounding is met" {
+  var prompter = locked(135)
+  prompter.hover([straight(-4, 2.000001, 0, 6.000001)], position(-3, 3.02))
+  expect prompter.landing() == (Point { x: -3_000_000, y: 3_000_001 }, :perpendicular)
+  expect prompter.picked().leg == Leg { length: 4_242_641, angle: 135 * degree }
+}
+
+test "a foot behind the anchor isn't on the ray" {
+  var prompter = locked(0)
+  prompter.set_snaps([:perpendicular, :edge])  // The anchor would be an endpoint in reach.
+  prompter.hover([straight(-0.02, -1, -0.02, 3), straight(0.04, -1, 0.08, 3)], position(0.05, 0))
+  expect prompter.landing() == (Point { x: 50_000, y: 0 }, :edge)
+}
+
+test "a foot that's passed over doesn't hide a key point that's further away" {
+  var prompter = locked(0)
+  (other, x, kind) = each(
+    (straight(5.05, -0.1, 9, -0.1), 5_050_000, SnapKind.endpoint),
+    (straight(4, -0.05, 9, -0.05), 4_999_000, SnapKind.intersection),
+    (straight(5.02, -1, 5.02, 3), 5_020_000, SnapKind.perpendicular),
+  )
+
+  prompter.hover([out_of_square, other], position(5, -0.09))
+  expect prompter.landing() == (Point { x, y: 0 }, kind)
+}
+
+test "a foot that's passed over doesn't steer a typed length" {
+  var prompter = started()
+  prompter.set_angle_step(degree)
+  prompter.hover([out_of_square])
+  prompter.set_text("4")
+  expect prompter.landing() == (meters(4, 0), none)
+}
+
 // The ways to hold a leg on a ray.
 type Hold = lock | entered | typed | typed_over_lock | lock_over_step | step | step_after_unlocking
 
