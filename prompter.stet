@@ -10,7 +10,9 @@ import ./picks { Aim, AngleStep }
 import ./pointers { Nearby, Position, read_pointer }
 import ./previews { View, Waiting }
 import ./refusals { Refusal }
-import ./snaps { Feature, Pointer, SnapKind, SnapSettings, Spacing, find_snap }
+import ./snaps {
+  Feature, Pointer, SnapKind, SnapSettings, Spacing, find_snap, is_foot_if_perpendicular,
+}
 import ./tools { Answer, BadTool, Tool, UndoGroup }
 
 // No coordinate is further from 0 than this many micrometers.
@@ -157,6 +159,8 @@ export fn Prompter.view(self) -> View? {
 }
 
 fn Prompter.aim(self, command: Command) -> Aim {
+  claim is_foot_if_perpendicular(result.snap, command.anchor())
+
   lock = command.lock_in_force(@unit)
   aim = Aim { anchor: command.anchor(), lock, angle_step: @angle_step }
   pointer = @pointer else return aim

@@ -36,9 +36,13 @@ pub fn find_snap(
   settings: SnapSettings,
   allows_foot: pure fn(Point) -> Bool,
 ) -> Snap? {
+  claim is_foot_if_perpendicular(result, anchor)
+
   var search = Search { pointer: pointer.at, reach: pointer.reach, kinds: settings.kinds }
   var close = List<Close>()
   for feature in pointer.nearby {
+    invariant is_foot_if_perpendicular(search.best, anchor)
+
     if feature.shape is :arc(arc) { search.offer(:center, arc.center, feature) }
     nearest = feature.shape.nearest(pointer.at) else continue
     distance = nearest.distance(pointer.at)
@@ -50,6 +54,13 @@ pub fn find_snap(
 
   if settings.kinds.has(:intersection) { search.offer_crossings(close) }
   search.best else grid_snap(pointer.at, settings)
+}
+
+// A perpendicular snap is at a foot of the shape that it names.
+pub spec fn is_foot_if_perpendicular(snap: Snap?, anchor: Point?) -> Bool {
+  if snap is some(found) and found.kind is :perpendicular {
+    anchor is some(from) and found.on is some(feature) and feature.shape.feet(from).has(found.at)
+  }
 }
 
 // Rounding can put a point on a shape this much nearer to the pointer than the shape was measured.
@@ -77,6 +88,8 @@ fn Search.offer_key_points(
   anchor: Point?,
   allows_foot: pure fn(Point) -> Bool,
 ) {
+  claim @best == old @best or is_foot_if_perpendicular(@best, anchor)
+
   for end in feature.shape.ends() { @offer(:endpoint, end, feature) }
   if feature.shape.middle() is some(middle) { @offer(:midpoint, middle, feature) }
   if feature.shape is :arc(arc) {
@@ -85,6 +98,8 @@ fn Search.offer_key_points(
 
   if anchor is some(from) {
     for foot in feature.shape.feet(from) {
+      invariant @best == old @best or is_foot_if_perpendicular(@best, anchor)
+
       if foot != from and allows_foot(foot) { @offer(:perpendicular, foot, feature) }
     }
   }
@@ -93,6 +108,8 @@ fn Search.offer_key_points(
 // A crossing is no nearer than either of its shapes. So by taking the nearest shapes first, most
 // pairs in a crowded view are never tried.
 fn Search.offer_crossings(edit self, take close: List<Close>) {
+  claim @best == old @best or @best?.kind == :intersection
+
   close.sort_by_int(each => each.distance)
   for index, further in close {
     if @has_key_point_within(further.distance - rounding_slack) { return }
