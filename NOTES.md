@@ -1,10 +1,4 @@
 # Notes
-## Open questions
-- **Does a tool that only measures make an undo group?** The spec says that finishing makes exactly one, so it does. The group has the answers and no edits, and the editor may leave it off its undo stack.
-- **Does canceling a command take back one that finished inside it?** We say no. A door that's placed in the middle of a wall command has its own group, and stays if the wall is canceled.
-- **Is `1.500` one and a half, or fifteen hundred?** We say one and a half, since numeric keypads type a point. No thousands separator is accepted, so `1 500` and `1.500,5` are refused.
-- **May a snap give a typed length its direction?** We say yes: `4,2` goes exactly 4.2 m along the line that the preview shows, which runs through the snap. Typing an angle too leaves the snap no part.
-
 ## What must always hold
 1. What I type beats any snap, lock or pointer position.
 2. What I type is kept exactly. If it can't be, it's refused, and never rounded.
@@ -16,6 +10,10 @@
 8. Under a lock or an angle step, a point that's said to be snapped to a perpendicular is at that perpendicular's foot, on the shape.
 
 ## Other rules
+- A tool that only measures returns one group, with its answers and no edits. The editor may leave it off its undo stack.
+- A command that finished inside another has its own group, and stays when that one is canceled.
+- `1.500` is one and a half. No thousands separator is accepted, so `1 500` and `1.500,5` are refused.
+- A snap may give a typed length its direction: `4,2` goes exactly 4.2 m along the line that the preview shows. Typing an angle too leaves the snap no part.
 - Coordinates reach a million kilometers from the origin. Text that's finer than a micrometer or a millionth of a degree is refused. The editor's doubles are rounded to those.
 - Text that can't be used stops a click too, and stays in the field to be corrected.
 - A point can't be on its anchor, so a double click makes no empty wall. A typed distance to a point has to be more than 0.
