@@ -30,6 +30,22 @@ template <class Make> static void hover(const char *name, int count, prompter_Sn
   });
 }
 
+// Every wall is in reach, and has a foot that's off the step's rays.
+static void hover_under_angle_step(const char *name, int count) {
+  std::vector<prompter_Nearby> nearby{dot(0, {5e6, 0})};
+  for (int i = 1; i <= count; i++) {
+    nearby.push_back(segment(i, {4.98e6 + i * 100, -1e6}, {5.06e6 + i * 100, 3e6}));
+  }
+  Prompter prompter(prompter_Unit_meters);
+  prompter.start(chain);
+  assert(!prompter.set_text("0;0") && !prompter.enter().refusal);
+  assert(!prompter.set_angle_step(90 * degree));
+  timed(name, [&] {
+    assert(!prompter.move_pointer({5e6, 0}, 1e8, nearby));
+    assert(prompter.view()->snap.value.kind == prompter_SnapKind_endpoint);
+  });
+}
+
 int main() {
   auto mesh = [](int i) {
     double at = i / 2 * 1e3;
@@ -43,6 +59,7 @@ int main() {
     double x = std::round(1e9 * cos(i * 0.003)), y = std::round(1e9 * sin(i * 0.003));
     return segment(i, {-x, -y}, {2 * x, 2 * y});
   });
+  hover_under_angle_step("a move over 100,000 walls, under an angle step", 100'000);
 
   Prompter prompter(prompter_Unit_meters);
   prompter.start(chain);
