@@ -66,6 +66,8 @@ pub fn Aim.allows(self, point: Point) -> Bool {
   origin = @anchor else return true
   if @lock is some(angle) { return point.is_on_ray(origin, angle) }
   step = @angle_step else return true
+
+  // The angle is rounded, so with a very fine step it can't say which ray is nearer.
   (below, above) = multiples_around(origin.angle_to(point), step)
   point.is_on_ray(origin, below) or point.is_on_ray(origin, above)
 }

@@ -137,6 +137,13 @@ test "a foot that's only off the ray by its rounding is met" {
   expect prompter.picked().leg == Leg { length: 4_242_641, angle: 135 * degree }
 }
 
+test "a foot between two very close rays may be on either" {
+  var prompter = started()
+  prompter.set_angle_step(6)
+  prompter.hover([straight(17.000001, -17, 16.999998, 34)], position(17, 0.02))
+  expect prompter.landing() == (Point { x: 17 * meter, y: 1 }, :perpendicular)
+}
+
 test "a foot behind the anchor isn't on the ray" {
   var prompter = locked(0)
   prompter.set_snaps([:perpendicular, :edge])  // The anchor would be an endpoint in reach.
