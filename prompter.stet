@@ -183,14 +183,18 @@ spec fn Prompter.has_taken(self, before: Prompter, answer: Answer, group: UndoGr
   }
 }
 
-// There's a group with these answers, and the command is gone, so it can't make another.
+// There's a group that's made from these answers, and the command is gone, so it can't make
+// another.
 spec fn Prompter.has_finished(
   self,
   before: Prompter,
   answers: [Answer],
   group: UndoGroup?,
 ) -> Bool {
-  @commands.size == before.commands.size - 1 and group is some(made) and made.answers == answers
+  @commands.size == before.commands.size - 1
+    and before.commands.last() is some(running)
+    and group is some(made)
+    and made.is_made_from(running.tool, answers)
 }
 
 spec fn Prompter.goes_on(self, before: Prompter, answers: [Answer], group: UndoGroup?) -> Bool {

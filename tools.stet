@@ -95,14 +95,38 @@ pub data UndoGroup {
   answers: List<Answer>,
 }
 
+// The group names the tool, has all the answers, and divides them as the tool's output says.
+pub spec fn UndoGroup.is_made_from(self, tool: Tool, answers: [Answer]) -> Bool {
+  last = tool.steps.size - 1
+  if not tool.output.fewest_steps() <= tool.steps.size <= answers.size { return false }
+  @tool == tool.name and @answers == answers and match tool.output {
+    :no_edits => @edits.is_empty()
+    :one_edit => @edits.size == 1 and @edits[0].answers == answers
+    :edit_per_repeat => @edits.size == answers.size - last
+      and every i, made in @edits { made.answers == answers[..last] + [answers[last + i]] }
+    :edit_per_leg => @edits.size == answers.size - last and every i, made in @edits {
+      made.answers == answers[..last - 1] + [answers[last + i - 1], answers[last + i]]
+    }
+  }
+}
+
 pub fn Tool.undo_group(self, answers: [Answer]) -> UndoGroup {
   require @output.fewest_steps() <= @steps.size <= answers.size
 
-  claim result.answers == answers
-  claim result.edits.size == match @output {
-    :no_edits => 0
-    :one_edit => 1
-    :edit_per_repeat | :edit_per_leg => answers.size - @steps.size + 1
+  claim result.is_made_from(self, answers)
+
+  // No answer is left out of the model, unless the tool only measures.
+  claim if @output is not :no_edits {
+    every answer in answers {
+      any made in result.edits { made.answers.has(answer) }
+    }
+  }
+
+  // Each leg starts where the one before it ends, so a chain has no gaps.
+  claim if @output is :edit_per_leg {
+    every i in 1..result.edits.size {
+      result.edits[i].answers.get(@steps.size - 2) == result.edits[i - 1].answers.last()
+    }
   }
 
   edits: List<Edit> = match @output {
