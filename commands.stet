@@ -27,12 +27,41 @@ pub fn Command.new(tool: Tool) -> Command fails BadTool {
 }
 
 // Returns the position of the step that's being asked.
-pub fn Command.step_index(self) -> Size { @step_for(@answers.size) }
+pub fn Command.step_index(self) -> Size {
+  // The steps are asked in order, and then the last one again.
+  claim result
+    == if @answers.size < @tool.steps.size { @answers.size } else { @tool.steps.size - 1 }
 
-pub fn Command.step(self) -> read Step { @tool.steps[@step_index()] }
+  @step_for(@answers.size)
+}
+
+pub fn Command.step(self) -> read Step {
+  claim result
+    == if @answers.size < @tool.steps.size {
+      @tool.steps[@answers.size]
+    } else {
+      @tool.steps.last()
+    }
+
+  @tool.steps[@step_index()]
+}
 
 // Returns the earlier point that the step measures from.
-pub fn Command.anchor(self) -> Point? { @anchor_for(@answers.size) }
+pub fn Command.anchor(self) -> Point? {
+  claim (result is none) == every answer in @answers { answer is not :point(_) }
+  claim every i, answer in @answers {
+    if answer is :point(pick) {
+      match @step().anchor {
+        :first_point => if every j in 0..i { @answers[j] is not :point(_) } { result == pick.at }
+        :last_point => if every j in i + 1..@answers.size { @answers[j] is not :point(_) } {
+          result == pick.at
+        }
+      }
+    }
+  }
+
+  @anchor_for(@answers.size)
+}
 
 // Returns the shapes that stand for the answers so far.
 pub fn Command.placed(self) -> List<Shape> {
@@ -59,7 +88,11 @@ fn Command.anchor_for(self, position: Size) -> Point? {
 }
 
 // Whether every step has an answer.
-pub fn Command.can_finish(self) -> Bool { @answers.size >= @tool.steps.size }
+pub fn Command.can_finish(self) -> Bool {
+  claim result == every index in 0..@tool.steps.size { index < @answers.size }
+
+  @answers.size >= @tool.steps.size
+}
 
 // Whether there's nothing left to ask.
 pub fn Command.is_complete(self) -> Bool { @can_finish() and not @tool.repeats_last_step }
