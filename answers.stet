@@ -9,6 +9,8 @@ import ./tools { Answer, Limits, Question }
 
 // A click answers with a length or an angle by measuring it from the anchor.
 pub fn pointed_answer(question: Question, aim: Aim) -> Answer fails Refusal {
+  claim if succeeds { result.fits(question) }
+
   match question {
     :point => :point(aim.pointed())
     :length(limits) => length_answer(pointed_leg(aim).length, limits)
@@ -18,6 +20,8 @@ pub fn pointed_answer(question: Question, aim: Aim) -> Answer fails Refusal {
 }
 
 pub fn typed_answer(question: Question, text: Str, unit: Unit, aim: Aim) -> Answer fails Refusal {
+  claim if succeeds { result.fits(question) }
+
   // What's typed is kept, whatever the pointer, the snap and the lock are.
   claim if succeeds and question is :point {
     result is :point(pick) and pick.keeps(read_entry(text, unit), aim.anchor)

@@ -20,6 +20,8 @@ pub type Command {
   pub readonly lock: Angle? = none,
 }
   claim @tool.steps.size >= @tool.output.fewest_steps()
+  // The editor reads each answer as the kind that it asked for, and C++ wouldn't notice another.
+  claim @tool.accepts(@answers)
 
 pub fn Command.new(tool: Tool) -> Command fails BadTool {
   tool.check()
@@ -186,6 +188,8 @@ pub fn Command.set_lock(edit self, angle: Angle?) fails Refusal {
 }
 
 pub fn Command.record(edit self, take answer: Answer) {
+  proved require answer.fits(@step().asks)
+
   @answers.push(answer)
   @reset_step()
 }

@@ -195,6 +195,7 @@ spec fn Prompter.has_finished(
     and before.commands.last() is some(running)
     and group is some(made)
     and made.is_made_from(running.tool, answers)
+    and running.tool.accepts(made.answers)
 }
 
 spec fn Prompter.goes_on(self, before: Prompter, answers: [Answer], group: UndoGroup?) -> Bool {
@@ -206,6 +207,7 @@ spec fn Prompter.goes_on(self, before: Prompter, answers: [Answer], group: UndoG
 
 fn Prompter.accept(edit self, take answer: Answer) -> UndoGroup? {
   require not @commands.is_empty()
+  proved require answer.fits(@commands[@commands.size - 1].step().asks)
 
   edit command = @commands[@commands.size - 1]
   command.record(answer)

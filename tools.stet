@@ -12,6 +12,16 @@ pub type Question = point | length(Limits) | angle | choice(List<Text>) | text
 // A choice is the position of the option in its question's list.
 pub type Answer = point(Pick) | length(Length) | angle(Angle) | choice(Size) | text(Text)
 
+pub spec fn Answer.fits(self, question: Question) -> Bool {
+  match question {
+    :point => self is :point(_)
+    :length(limits) => self is :length(length) and limits.least <= length <= limits.most
+    :angle => self is :angle(_)
+    :choice(options) => self is :choice(index) and index < options.size
+    :text => self is :text(_)
+  }
+}
+
 // Which of a command's earlier points a step measures from.
 pub type Anchor = last_point | first_point
 
@@ -76,6 +86,12 @@ pub fn Tool.check(self) fails BadTool {
   }
 
   if @output is :edit_per_leg and not @ends_with_two_points() { fail :no_legs }
+}
+
+// Each answer is what its step asks for, and any extra ones are for the last step.
+pub spec fn Tool.accepts(self, answers: [Answer]) -> Bool {
+  @steps.size > 0
+    and every i, answer in answers { answer.fits(@steps[min(i, @steps.size - 1)].asks) }
 }
 
 fn Tool.ends_with_two_points(self) -> Bool {
