@@ -28,6 +28,10 @@ pub fn Command.new(tool: Tool) -> Command fails BadTool {
   Command { tool }
 }
 
+pub spec fn Command.holds(self, tool: Tool, answers: [Answer], draft: [u8], lock: Angle?) -> Bool {
+  @tool == tool and @answers == answers and @draft == draft and @lock == lock
+}
+
 // Returns the position of the step that's being asked.
 pub fn Command.step_index(self) -> Size {
   // The steps are asked in order, and then the last one again.

@@ -37,6 +37,22 @@ pub type Prompter {
       i < @commands.size and identical(@commands[i], (old @commands)[i])
     }
   }
+  // The pointer and the settings are no part of a command.
+  claim every pub method except [
+    start,
+    set_text,
+    lock_angle,
+    click,
+    enter,
+    take_back,
+    cancel,
+    cancel_all,
+  ] { identical(@commands, old @commands) }
+  // A refusal changes nothing.
+  claim every pub method except [move_pointer] {
+    if fails { identical(self, old self) }
+  }
+  claim every pub method { @unit == old @unit }
 
 // `unit` is for lengths that are typed without one.
 export fn Prompter.new(unit: Unit) -> Prompter { Prompter { unit } }
@@ -59,6 +75,10 @@ export fn Prompter.set_angle_step(edit self, step: Angle?) fails Refusal {
 export fn Prompter.start(edit self, tool: Tool) fails BadTool {
   claim @commands.size == (old @commands).size + if succeeds { 1 } else { 0 }
   claim identical(@commands[..(old @commands).size], old @commands)
+  claim succeeds == (tool.check() succeeds)
+  claim if succeeds {
+    @commands.last() is some(running) and running.holds(tool, [], [], none)
+  }
 
   @commands.push(Command.new(tool))
 }
@@ -68,6 +88,12 @@ export fn Prompter.start(edit self, tool: Tool) fails BadTool {
 // click can't land where it used to be.
 export fn Prompter.move_pointer(edit self, at: Position, reach: F64, nearby: [Nearby])
     fails Refusal {
+  claim if read_pointer(at, reach, nearby) returns pointer {
+    succeeds and @pointer == pointer
+  } else {
+    fails and @pointer is none
+  }
+
   @pointer = none
   @pointer = read_pointer(at, reach, nearby)
 }
@@ -77,6 +103,12 @@ export fn Prompter.forget_pointer(edit self) { @pointer = none }
 
 // Says what's in the entry field now, in UTF-8. Nothing is answered until a click or Enter.
 export fn Prompter.set_text(edit self, text: [u8]) fails Refusal {
+  claim if (old @commands).last() is some(was) {
+    succeeds and @still_runs(old self, was.answers, text, was.lock)
+  } else {
+    fails
+  }
+
   edit command = @commands.last() else fail :no_command
   command.set_draft(text)
 }
@@ -84,6 +116,12 @@ export fn Prompter.set_text(edit self, text: [u8]) fails Refusal {
 // Locks the way from the anchor, in millionths of a degree, until the step is answered. None
 // unlocks it.
 export fn Prompter.lock_angle(edit self, angle: Angle?) fails Refusal {
+  claim if (old @commands).last() is some(was) and (angle is none or was.anchor() is not none) {
+    succeeds and @still_runs(old self, was.answers, was.draft, angle)
+  } else {
+    fails
+  }
+
   edit command = @commands.last() else fail :no_command
   command.set_lock(angle)
 }
@@ -91,7 +129,6 @@ export fn Prompter.lock_angle(edit self, angle: Angle?) fails Refusal {
 // Answers the step with what's typed, or if nothing is, with the pointer. Returns the command's
 // undo group if that finishes it.
 export fn Prompter.click(edit self) -> UndoGroup? fails Refusal {
-  claim if fails { identical(self, old self) }
   claim if succeeds {
     (old @commands).last() is some(running)
       and @has_taken(old self, running.clicked_answer(@unit, (old self).aim(running)), result)
@@ -105,13 +142,12 @@ export fn Prompter.click(edit self) -> UndoGroup? fails Refusal {
 // typed, it ends a step that repeats, or else takes the step's default. Returns the command's undo
 // group if that finishes it.
 export fn Prompter.enter(edit self) -> UndoGroup? fails Refusal {
-  claim if fails { identical(self, old self) }
   claim if succeeds {
     (old @commands).last() is some(running)
       and match running.effect_of_enter(@unit, (old self).aim(running)) {
         :answer(answer) => @has_taken(old self, answer, result)
         :finish => @has_finished(old self, running.answers, result)
-        :lock(_) => @goes_on(old self, running.answers, result)
+        :lock(angle) => result is none and @still_runs(old self, running.answers, [], angle)
       }
   }
 
@@ -129,6 +165,12 @@ export fn Prompter.enter(edit self) -> UndoGroup? fails Refusal {
 
 // Takes back the running command's last answer, and asks that step again.
 export fn Prompter.take_back(edit self) fails Refusal {
+  claim if (old @commands).last() is some(was) and not was.answers.is_empty() {
+    succeeds and @still_runs(old self, was.answers[..was.answers.size - 1], [], none)
+  } else {
+    fails
+  }
+
   edit command = @commands.last() else fail :no_command
   command.take_back()
 }
@@ -179,7 +221,7 @@ spec fn Prompter.has_taken(self, before: Prompter, answer: Answer, group: UndoGr
   if answers.size >= running.tool.steps.size and not running.tool.repeats_last_step {
     @has_finished(before, answers, group)
   } else {
-    @goes_on(before, answers, group)
+    group is none and @still_runs(before, answers, [], none)
   }
 }
 
@@ -198,11 +240,18 @@ spec fn Prompter.has_finished(
     and running.tool.accepts(made.answers)
 }
 
-spec fn Prompter.goes_on(self, before: Prompter, answers: [Answer], group: UndoGroup?) -> Bool {
-  group is none
-    and @commands.size == before.commands.size
+// The same command is running, and now holds these.
+spec fn Prompter.still_runs(
+  self,
+  before: Prompter,
+  answers: [Answer],
+  draft: [u8],
+  lock: Angle?,
+) -> Bool {
+  @commands.size == before.commands.size
+    and before.commands.last() is some(was)
     and @commands.last() is some(running)
-    and running.answers == answers
+    and running.holds(was.tool, answers, draft, lock)
 }
 
 fn Prompter.accept(edit self, take answer: Answer) -> UndoGroup? {
