@@ -40,6 +40,8 @@ pub data Aim {
 
 // Returns the point that a click gives when nothing is typed.
 pub fn Aim.pointed(self) -> Pick fails Refusal {
+  claim if succeeds { result.at != @anchor }
+
   pointer = @pointer else fail :no_pointer
   target = @snap?.at else pointer
   source: Source = if @snap is some(snap) { :snapped(snap) } else { :pointer }
@@ -58,6 +60,9 @@ pub fn Aim.pointed(self) -> Pick fails Refusal {
 
   // The distance isn't rounded first, so that a snap that's on the ray is met exactly.
   at = origin.along(course.direction, distance) else fail :out_of_range
+
+  // On a slanted ray, the length can round to a micrometer while both coordinates round to none.
+  if at == origin { fail :same_point }
   Pick { at, source, leg }
 }
 

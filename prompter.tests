@@ -290,6 +290,14 @@ test "a lock survives an interruption, and can be undone" {
   expect last_pick(prompter.click()).at == meters(-2, 2)
 }
 
+test "a locked point that rounds to its anchor makes no empty wall" {
+  var prompter = started(polyline())
+  for text in ["-1,548656;2,211711", "0;0", "<35"] { _ = prompter.type_in(text) }
+
+  // The first corner is square to the ray, but for its rounding, so it's 0.59 micrometers along it.
+  expect prompter.click_at(-1.55, 2.21) fails :same_point
+}
+
 test "an angle step holds a leg square" {
   var prompter = line_from_origin()
   prompter.set_angle_step(90_000_000)
