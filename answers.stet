@@ -10,6 +10,14 @@ import ./tools { Answer, Limits, Question }
 // A click answers with a length or an angle by measuring it from the anchor.
 pub fn pointed_answer(question: Question, aim: Aim) -> Answer fails Refusal {
   claim if succeeds { result.fits(question) }
+  claim if succeeds {
+    aim.pointed() returns pick and match result {
+      :point(given) => given == pick
+      :length(length) => pick.leg?.length == length
+      :angle(angle) => pick.leg?.angle == angle
+      :choice(_) | :text(_) => false
+    }
+  }
 
   match question {
     :point => :point(aim.pointed())

@@ -40,7 +40,20 @@ pub data Aim {
 
 // Returns the point that a click gives when nothing is typed.
 pub fn Aim.pointed(self) -> Pick fails Refusal {
-  claim if succeeds { result.at != @anchor }
+  claim if succeeds { result.at != @anchor and result.follows(self) }
+
+  // With nothing to hold it, the point is at the snap, or else at the pointer.
+  claim if @pointer is some(pointer) and not @is_held() and (@snap?.at else pointer) != @anchor {
+    succeeds and result.at == (@snap?.at else pointer)
+  }
+
+  claim if succeeds and @is_held() {
+    result.leg is some(leg) and leg.length > 0 and match (@lock, @angle_step) {
+      (some(angle), _) => leg.angle == angle
+      (none, some(step)) => leg.angle % step == 0
+      (none, none) => false
+    }
+  }
 
   pointer = @pointer else fail :no_pointer
   target = @snap?.at else pointer
@@ -66,6 +79,19 @@ pub fn Aim.pointed(self) -> Pick fails Refusal {
   Pick { at, source, leg }
 }
 
+spec fn Aim.is_held(self) -> Bool {
+  @anchor is not none and (@lock is not none or @angle_step is not none)
+}
+
+// The pick names the aim's own snap, or the pointer if there's none.
+pub spec fn Pick.follows(self, aim: Aim) -> Bool {
+  match @source {
+    :snapped(snap) => aim.snap == snap
+    :pointer => aim.snap is none and aim.pointer is not none
+    :typed => false
+  }
+}
+
 // Whether the lock, or else the angle step, lets a leg end at this point.
 pub fn Aim.allows(self, point: Point) -> Bool {
   origin = @anchor else return true
@@ -80,6 +106,9 @@ pub fn Aim.allows(self, point: Point) -> Bool {
 // Returns the point that was typed. The aim only supplies what the entry leaves out.
 pub fn Aim.typed(self, entry: Entry) -> Pick fails Refusal {
   claim if succeeds { result.keeps(entry, @anchor) }
+  claim if succeeds {
+    if entry is :heading(_) { result.follows(self) } else { result.source is :typed }
+  }
 
   match entry {
     :absolute(point) => @pick_at(point, :typed)

@@ -4,7 +4,7 @@
 must only panic explicitly
 
 import ./commands { Command }
-import ./geometry { Angle }
+import ./geometry { Angle, Point }
 import ./measurements { Unit }
 import ./picks { Aim, AngleStep }
 import ./pointers { Nearby, Position, read_pointer }
@@ -201,7 +201,11 @@ export fn Prompter.view(self) -> View? {
 }
 
 fn Prompter.aim(self, command: Command) -> Aim {
+  claim result.anchor == command.anchor() and result.lock == command.lock_in_force(@unit)
+  claim result.angle_step == @angle_step and result.pointer == @pointer?.at
+  claim if @pointer is some(pointer) { result.reach == pointer.reach } else { result.snap is none }
   claim is_foot_if_perpendicular(result.snap, command.anchor())
+  claim if result.snap is some(snap) and snap.kind is :perpendicular { result.allows(snap.at) }
 
   lock = command.lock_in_force(@unit)
   aim = Aim { anchor: command.anchor(), lock, angle_step: @angle_step }
@@ -214,9 +218,17 @@ fn Prompter.aim(self, command: Command) -> Aim {
   Aim { ..aim, pointer: pointer.at, reach: pointer.reach, snap }
 }
 
+// A point that's said to be perpendicular is at a foot from the anchor, on the shape that it names.
+spec fn is_square_if_said(answer: Answer, anchor: Point?) -> Bool {
+  if answer is :point(pick) and pick.source is :snapped(snap) and snap.kind is :perpendicular {
+    pick.at == snap.at and is_foot_if_perpendicular(snap, anchor)
+  }
+}
+
 // The answer follows the earlier ones, and the command finishes exactly if that was its last step.
 spec fn Prompter.has_taken(self, before: Prompter, answer: Answer, group: UndoGroup?) -> Bool {
   running = before.commands.last() else return false
+  if not is_square_if_said(answer, running.anchor()) { return false }
   answers = running.answers + [answer]
   if answers.size >= running.tool.steps.size and not running.tool.repeats_last_step {
     @has_finished(before, answers, group)

@@ -37,11 +37,13 @@ pub fn find_snap(
   allows_foot: pure fn(Point) -> Bool,
 ) -> Snap? {
   claim is_foot_if_perpendicular(result, anchor)
+  claim if result is some(snap) and snap.kind is :perpendicular { allows_foot(snap.at) }
 
   var search = Search { pointer: pointer.at, reach: pointer.reach, kinds: settings.kinds }
   var close = List<Close>()
   for feature in pointer.nearby {
     invariant is_foot_if_perpendicular(search.best, anchor)
+    invariant if search.best is some(snap) and snap.kind is :perpendicular { allows_foot(snap.at) }
 
     if feature.shape is :arc(arc) { search.offer(:center, arc.center, feature) }
     nearest = feature.shape.nearest(pointer.at) else continue
@@ -89,6 +91,8 @@ fn Search.offer_key_points(
   allows_foot: pure fn(Point) -> Bool,
 ) {
   claim @best == old @best or is_foot_if_perpendicular(@best, anchor)
+  claim @best == old @best
+    or if @best is some(snap) and snap.kind is :perpendicular { allows_foot(snap.at) }
 
   for end in feature.shape.ends() { @offer(:endpoint, end, feature) }
   if feature.shape.middle() is some(middle) { @offer(:midpoint, middle, feature) }
@@ -99,6 +103,8 @@ fn Search.offer_key_points(
   if anchor is some(from) {
     for foot in feature.shape.feet(from) {
       invariant @best == old @best or is_foot_if_perpendicular(@best, anchor)
+      invariant @best == old @best
+        or if @best is some(snap) and snap.kind is :perpendicular { allows_foot(snap.at) }
 
       if foot != from and allows_foot(foot) { @offer(:perpendicular, foot, feature) }
     }
