@@ -11,7 +11,7 @@ import ./pointers { Nearby, Position, read_pointer }
 import ./previews { View, Waiting }
 import ./refusals { Refusal }
 import ./snaps {
-  Feature, Pointer, SnapKind, SnapSettings, Spacing, find_snap, is_foot_if_perpendicular,
+  Feature, Pointer, SnapKind, SnapSettings, Spacing, find_snap, is_foot_if_perpendicular, is_within,
 }
 import ./tools { Answer, BadTool, Tool, UndoGroup }
 
@@ -204,6 +204,15 @@ fn Prompter.aim(self, command: Command) -> Aim {
   claim result.anchor == command.anchor() and result.lock == command.lock_in_force(@unit)
   claim result.angle_step == @angle_step and result.pointer == @pointer?.at
   claim if @pointer is some(pointer) { result.reach == pointer.reach } else { result.snap is none }
+  claim if result.snap is some(snap) and @pointer is some(pointer) {
+    @snapping.kinds.has(snap.kind)
+      and if snap.kind is not :grid {
+        is_within(snap.at, pointer.at, pointer.reach)
+          and snap.on is some(feature)
+          and (feature.object is none or pointer.nearby.has(feature))
+      }
+  }
+
   claim is_foot_if_perpendicular(result.snap, command.anchor())
   claim if result.snap is some(snap) and snap.kind is :perpendicular { result.allows(snap.at) }
 

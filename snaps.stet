@@ -38,11 +38,14 @@ pub fn find_snap(
 ) -> Snap? {
   claim is_foot_if_perpendicular(result, anchor)
   claim if result is some(snap) and snap.kind is :perpendicular { allows_foot(snap.at) }
+  claim if result is some(snap) { snap.is_near(pointer, settings.kinds) }
 
   var search = Search { pointer: pointer.at, reach: pointer.reach, kinds: settings.kinds }
   var close = List<Close>()
   for feature in pointer.nearby {
     invariant is_foot_if_perpendicular(search.best, anchor)
+    invariant if search.best is some(snap) { snap.is_near(pointer, settings.kinds) }
+    invariant every each in close { pointer.nearby.has(each.feature) }
     invariant if search.best is some(snap) and snap.kind is :perpendicular { allows_foot(snap.at) }
 
     if feature.shape is :arc(arc) { search.offer(:center, arc.center, feature) }
@@ -65,6 +68,21 @@ pub spec fn is_foot_if_perpendicular(snap: Snap?, anchor: Point?) -> Bool {
   }
 }
 
+// Its kind is turned on. Unless it's on the grid, it's in reach and names a shape that's nearby.
+pub spec fn Snap.is_near(self, pointer: Pointer, kinds: [SnapKind]) -> Bool {
+  kinds.has(@kind)
+    and if @kind is not :grid {
+      is_within(@at, pointer.at, pointer.reach)
+        and @on is some(feature)
+        and pointer.nearby.has(feature)
+    }
+}
+
+pub spec fn is_within(point: Point, center: Point, reach: Int) -> Bool {
+  (east, north) = (center.x - point.x, center.y - point.y)
+  east * east + north * north <= reach * reach
+}
+
 // Rounding can put a point on a shape this much nearer to the pointer than the shape was measured.
 const rounding_slack = 3
 
@@ -79,6 +97,14 @@ fn Search.offer(edit self, kind: SnapKind, at: Point, feature: Feature) {
   @best = Snap { kind, at, on: feature }
 }
 
+// The best snap is one that could have been offered for this feature.
+spec fn Search.is_best_on(self, feature: Feature) -> Bool {
+  @best is some(snap)
+    and @kinds.has(snap.kind)
+    and is_within(snap.at, @pointer, @reach)
+    and snap.on == feature
+}
+
 // Ties end with the coordinates, so that the place doesn't depend on the order of the report.
 fn Search.order(self, kind: SnapKind, at: Point) -> (Int, i128, Int, Int, Int) {
   (kind.rank, at.squared_distance(@pointer), Int(kind), at.x, at.y)
@@ -90,6 +116,7 @@ fn Search.offer_key_points(
   anchor: Point?,
   allows_foot: pure fn(Point) -> Bool,
 ) {
+  claim @best == old @best or @is_best_on(feature)
   claim @best == old @best or is_foot_if_perpendicular(@best, anchor)
   claim @best == old @best
     or if @best is some(snap) and snap.kind is :perpendicular { allows_foot(snap.at) }
@@ -102,6 +129,7 @@ fn Search.offer_key_points(
 
   if anchor is some(from) {
     for foot in feature.shape.feet(from) {
+      invariant @best == old @best or @is_best_on(feature)
       invariant @best == old @best or is_foot_if_perpendicular(@best, anchor)
       invariant @best == old @best
         or if @best is some(snap) and snap.kind is :perpendicular { allows_foot(snap.at) }
@@ -115,12 +143,19 @@ fn Search.offer_key_points(
 // pairs in a crowded view are never tried.
 fn Search.offer_crossings(edit self, take close: List<Close>) {
   claim @best == old @best or @best?.kind == :intersection
+  claim @best == old @best or any each in old close { @is_best_on(each.feature) }
 
   close.sort_by_int(each => each.distance)
   for index, further in close {
+    invariant @best == old @best or any each in close { @is_best_on(each.feature) }
+
     if @has_key_point_within(further.distance - rounding_slack) { return }
     for nearer in close[..index] {
+      invariant @best == old @best or any each in close { @is_best_on(each.feature) }
+
       for at in crossings(nearer.feature.shape, further.feature.shape) {
+        invariant @best == old @best or any each in close { @is_best_on(each.feature) }
+
         @offer(:intersection, at, nearer.feature)
       }
     }
