@@ -88,6 +88,12 @@ fn read_unsigned(number: [u8], places: Size) -> Length fails Refusal {
     is_exactly(result, number, [], places)
   }
 
+  claim every at in 0..number.size {
+    if number[at] is ',' | '.' and can_be_kept(number[..at], number[at + 1..], places) { succeeds }
+  }
+
+  claim if can_be_kept(number, [], places) { succeeds }
+
   mark = number.find_where(byte => byte is ',' | '.') else return scale_digits(number, [], places)
   scale_digits(number[..mark], number[mark + 1..], places)
 }
@@ -111,25 +117,52 @@ spec fn is_exactly(value: Int, whole: [u8], decimals: [u8], places: Int) -> Bool
     and every at in 0..decimals.size { at < places or decimals[at] == '0' }
 }
 
+// There's a digit, and the number is neither too fine nor too large.
+spec fn can_be_kept(whole: [u8], decimals: [u8], places: Int) -> Bool {
+  value = shifted_value(whole, decimals, places)
+  whole.size + decimals.size > 0
+    and is_exactly(value, whole, decimals, places)
+    and value <= max_length
+}
+
+// A number is no less than its first digits, so one that's in range never overflows on the way.
+proof fn digits_only_add(digits: [u8], count: Int) {
+  require 0 <= count <= digits.size, every digit in digits { '0' <= digit <= '9' }
+
+  claim 0 <= digits_value(digits[..count]) <= digits_value(digits)
+}
+
+proof fn places_only_add(whole: [u8], decimals: [u8], fewer: Int, places: Int) {
+  require 0 <= fewer <= places, digits_value(whole) >= 0
+  require every digit in decimals { '0' <= digit <= '9' }
+
+  claim 0 <= shifted_value(whole, decimals, fewer) <= shifted_value(whole, decimals, places)
+}
+
 // Moves the decimal mark `places` digits to the right.
 fn scale_digits(whole: [u8], decimals: [u8], places: Size) -> Length fails Refusal {
   claim if succeeds { is_exactly(result, whole, decimals, places) }
+  claim succeeds == can_be_kept(whole, decimals, places)
 
   if whole.is_empty() and decimals.is_empty() { fail :unreadable }
   if not whole.all(byte => byte.is_digit()) { fail :unreadable }
   if not decimals.all(byte => byte.is_digit()) { fail :unreadable }
   if decimals[min(places, decimals.size)..].any(digit => digit != '0') { fail :too_precise }
 
+  proof digits_only_add(whole, whole.size)
+  proof places_only_add(whole, decimals, 0, places)
   var total: Length = 0
   for at, digit in whole {
     invariant total == digits_value(whole[..at])
 
+    proof digits_only_add(whole, at + 1)
     total = append_digit(total, digit)
   }
 
   for place in 0..places {
     invariant total == shifted_value(whole, decimals, place)
 
+    proof places_only_add(whole, decimals, place + 1, places)
     total = append_digit(total, decimals.get(place) else '0')
   }
 
