@@ -1,6 +1,8 @@
 // Reads and writes measurements as an architect types them. A comma or a point starts a number's
 // decimals, and only a semicolon separates coordinates.
 
+part notation
+
 import unicode
 import ./geometry { Angle, Length, Point, max_length }
 import ./refusals { Refusal }
@@ -24,6 +26,8 @@ pub type Entry =
 
 // `unit` is for lengths that don't name their own.
 pub fn read_entry(text: Str, unit: Unit) -> Entry fails Refusal {
+  claim if meant_entry(text, unit) is some(meant) { succeeds and result == meant } else { fails }
+
   // Only a semicolon makes coordinates. With no semicolon and no angle, the text is one length.
   claim if succeeds { (result is :absolute(_) | :relative(_, _)) == text.has(';') }
   claim if succeeds and not text.has(';') and not text.has('<') {
@@ -52,6 +56,12 @@ pub fn read_entry(text: Str, unit: Unit) -> Entry fails Refusal {
 }
 
 pub fn read_length(text: Str, default_unit: Unit) -> Length fails Refusal {
+  claim if meant_length(text, default_unit) is some(meant) {
+    succeeds and result == meant
+  } else {
+    fails
+  }
+
   // A French keyboard types digits with Caps Lock on, so a unit often comes in capitals.
   trimmed = unicode.trim(text).lower_ascii()
 
@@ -65,18 +75,28 @@ pub fn read_length(text: Str, default_unit: Unit) -> Length fails Refusal {
 
 // Reads degrees. The angle is kept as it's typed, since turning by -90 isn't turning by 270.
 pub fn read_angle(text: Str) -> Angle fails Refusal {
+  claim if meant_angle(text) is some(meant) { succeeds and result == meant } else { fails }
+
   read_number(unicode.trim(text).trim_suffix("°"), angle_places)
 }
 
 // Returns the number times 10 to the power of `places`. The trim has to know Unicode, since French
 // puts a no-break space before a unit.
 fn read_number(text: Str, places: Size) -> Length fails Refusal {
+  claim if meant_number(text, places) is some(meant) { succeeds and result == meant } else { fails }
+
   number = unicode.trim(text)
   if number.strip_prefix("-") is some(digits) { return -read_unsigned(digits, places) }
   read_unsigned(number.trim_prefix("+"), places)
 }
 
 fn read_unsigned(number: [u8], places: Size) -> Length fails Refusal {
+  claim if meant_unsigned(number, places) is some(meant) {
+    succeeds and result == meant
+  } else {
+    fails
+  }
+
   // A comma or a point, wherever it is, starts the decimals.
   claim if succeeds {
     every at in 0..number.size {
@@ -96,47 +116,6 @@ fn read_unsigned(number: [u8], places: Size) -> Length fails Refusal {
 
   mark = number.find_where(byte => byte is ',' | '.') else return scale_digits(number, [], places)
   scale_digits(number[..mark], number[mark + 1..], places)
-}
-
-spec fn digits_value(digits: [u8]) -> Int {
-  last = digits.last() else return 0
-  digits_value(digits[..digits.size - 1]) * 10 + last - '0'
-}
-
-// The whole part of a number after its decimal mark has moved `places` digits to the right.
-spec fn shifted_value(whole: [u8], decimals: [u8], places: Int) -> Int {
-  if places <= 0 { return digits_value(whole) }
-  shifted_value(whole, decimals, places - 1) * 10
-    + if places <= decimals.size { decimals[places - 1] - '0' } else { 0 }
-}
-
-spec fn is_exactly(value: Int, whole: [u8], decimals: [u8], places: Int) -> Bool {
-  value == shifted_value(whole, decimals, places)
-    and (every digit in whole { '0' <= digit <= '9' })
-    and (every digit in decimals { '0' <= digit <= '9' })
-    and every at in 0..decimals.size { at < places or decimals[at] == '0' }
-}
-
-// There's a digit, and the number is neither too fine nor too large.
-spec fn can_be_kept(whole: [u8], decimals: [u8], places: Int) -> Bool {
-  value = shifted_value(whole, decimals, places)
-  whole.size + decimals.size > 0
-    and is_exactly(value, whole, decimals, places)
-    and value <= max_length
-}
-
-// A number is no less than its first digits, so one that's in range never overflows on the way.
-proof fn digits_only_add(digits: [u8], count: Int) {
-  require 0 <= count <= digits.size, every digit in digits { '0' <= digit <= '9' }
-
-  claim 0 <= digits_value(digits[..count]) <= digits_value(digits)
-}
-
-proof fn places_only_add(whole: [u8], decimals: [u8], fewer: Int, places: Int) {
-  require 0 <= fewer <= places, digits_value(whole) >= 0
-  require every digit in decimals { '0' <= digit <= '9' }
-
-  claim 0 <= shifted_value(whole, decimals, fewer) <= shifted_value(whole, decimals, places)
 }
 
 // Moves the decimal mark `places` digits to the right.
