@@ -88,6 +88,98 @@ spec fn can_be_kept(whole: [u8], decimals: [u8], places: Int) -> Bool {
     and value <= max_length
 }
 
+// The laws below start from what a person writes, and not from how it's taken apart.
+
+// `sign` is "+", "-" or nothing, and the others are digits.
+pub spec data Numeral { sign: List<u8>, whole: List<u8>, decimals: List<u8> }
+
+// With no decimals, the mark can be left out.
+spec fn Numeral.is_written(self, text: [u8]) -> Bool {
+  (@sign == "" or @sign == "+" or @sign == "-")
+    and (text == @sign + @whole + "," + @decimals
+      or text == @sign + @whole + "." + @decimals
+      or (text == @sign + @whole and @decimals == ""))
+}
+
+// Whether it's `value` small units, if `scale` of those make one of its own.
+spec fn Numeral.equals(self, value: Int, scale: Int) -> Bool {
+  size = digits_value(@whole + @decimals) * scale
+  value * 10.power(@decimals.size) == if @sign == "-" { -size } else { size }
+}
+
+spec fn micrometers_in(unit: Unit) -> Int {
+  match unit {
+    :millimeters => 1000
+    :centimeters => 10_000
+    :meters => 1_000_000
+  }
+}
+
+// A number that's in range and isn't too fine is accepted, alone or with its unit right after it.
+pub proof fn length_is_read(text: Str, number: Str, numeral: Numeral, unit: Unit, default: Unit) {
+  require numeral.is_written(number), can_be_kept(numeral.whole, numeral.decimals, unit.places)
+  require (text == number and unit == default) or text == number + unit.symbol
+
+  claim numeral.equals(read_length(text, default), micrometers_in(unit))
+
+  number_is_read(number, numeral, unit.places)
+  prove 10.power(unit.places) == micrometers_in(unit)
+  unit_is_found(text, number, unit, default)
+}
+
+pub proof fn angle_is_read(text: Str, number: Str, numeral: Numeral) {
+  require numeral.is_written(number), can_be_kept(numeral.whole, numeral.decimals, 6)
+  require text == number or text == number + "°"
+
+  claim numeral.equals(read_angle(text), 1_000_000)
+
+  number_is_read(number, numeral, 6)
+  prove 10.power(6) == 1_000_000
+  degree_sign_is_found(text, number)
+}
+
+// Two numbers make a point, and the first is the one that runs east.
+pub proof fn coordinates_are_read(text: Str, east: Str, north: Str, unit: Unit) {
+  require is_word(east), text == east + ";" + north
+  require meant_length(east, unit) is some(x) and x.abs() <= geometry.max_coordinate
+  require meant_length(north, unit) is some(y) and y.abs() <= geometry.max_coordinate
+
+  claim read_entry(text, unit) is :absolute(at)
+    and at.x == read_length(east, unit)
+    and at.y == read_length(north, unit)
+
+  prove text.bytes.find(';') == east.size
+  prove text[..east.size] == east and text[east.size + 1..] == north
+}
+
+pub proof fn offsets_are_read(text: Str, east: Str, north: Str, unit: Unit) {
+  require is_word(east), text == "@" + east + ";" + north
+  require meant_length(east, unit) is not none, meant_length(north, unit) is not none
+
+  claim read_entry(text, unit) == :relative(read_length(east, unit), read_length(north, unit))
+
+  prove text.bytes.find(';') == east.size + 1
+  prove text[..east.size + 1].trim() == "@" + east and text[east.size + 2..] == north
+  prove text[..east.size + 1].trim()[1..] == east
+}
+
+pub proof fn leg_is_read(text: Str, length: Str, angle: Str, unit: Unit) {
+  require is_word(length), not angle.has(';'), text == length + "<" + angle
+  require meant_length(length, unit) is not none, meant_angle(angle) is not none
+
+  claim read_entry(text, unit) == :polar(read_length(length, unit), read_angle(angle))
+
+  prove not text.has(';') and text.bytes.find('<') == length.size
+  prove text[..length.size] == length and text[length.size + 1..] == angle
+  prove utf8_chars(length)[0] == length[0]
+  prove not length.is_blank() and length.trim() == length
+}
+
+// It has no space or separator. A number is one, with or without its unit.
+spec fn is_word(text: [u8]) -> Bool {
+  text.size > 0 and every byte in text { is_visible(byte) and byte is not ';' | '<' | '@' }
+}
+
 // A number is no less than its first digits, so one that's in range never overflows on the way.
 proof fn digits_only_add(digits: [u8], count: Int) {
   require 0 <= count <= digits.size, every digit in digits { '0' <= digit <= '9' }
@@ -100,4 +192,65 @@ proof fn places_only_add(whole: [u8], decimals: [u8], fewer: Int, places: Int) {
   require every digit in decimals { '0' <= digit <= '9' }
 
   claim 0 <= shifted_value(whole, decimals, fewer) <= shifted_value(whole, decimals, places)
+}
+
+spec fn is_visible(byte: u8) -> Bool { ' ' < byte <= '~' }
+
+proof fn needs_no_trim(text: Str) {
+  require text.size > 0, is_visible(text[0]), is_visible(text[text.size - 1])
+
+  claim unicode.trim(text) == text
+}
+
+proof fn degree_sign_is_kept(text: Str, number: Str) {
+  require is_plain(number), text == number + "°"
+
+  claim unicode.trim(text) == text
+}
+
+// It has nothing that could be taken for a space or a unit.
+spec fn is_plain(number: [u8]) -> Bool {
+  number.size > 0 and every byte in number { '+' <= byte <= '9' }
+}
+
+proof fn unit_is_found(text: Str, number: Str, unit: Unit, default: Unit) {
+  require is_plain(number)
+  require (text == number and unit == default) or text == number + unit.symbol
+
+  claim meant_length(text, default) == meant_number(number, unit.places)
+
+  needs_no_trim(text)
+  needs_no_trim(number)
+  prove text.lower_ascii() == text
+}
+
+proof fn degree_sign_is_found(text: Str, number: Str) {
+  require is_plain(number), text == number or text == number + "°"
+
+  claim meant_angle(text) == meant_number(number, 6)
+
+  if text == number { needs_no_trim(text) } else { degree_sign_is_kept(text, number) }
+}
+
+proof fn number_is_read(text: Str, numeral: Numeral, places: Int) {
+  require numeral.is_written(text),
+    can_be_kept(numeral.whole, numeral.decimals, places),
+    places >= 0
+
+  claim is_plain(text)
+  claim meant_number(text, places) is some(value) and numeral.equals(value, 10.power(places))
+
+  prove is_plain(text)
+
+  needs_no_trim(text)
+  digits_only_add(numeral.whole, numeral.whole.size)
+  places_only_add(numeral.whole, numeral.decimals, 0, places)
+  shifted_is_scaled(numeral.whole, numeral.decimals, places)
+}
+
+proof fn shifted_is_scaled(whole: [u8], decimals: [u8], places: Int) {
+  require places >= 0, every at in 0..decimals.size { at < places or decimals[at] == '0' }
+
+  claim shifted_value(whole, decimals, places) * 10.power(decimals.size)
+    == digits_value(whole + decimals) * 10.power(places)
 }
