@@ -14,6 +14,7 @@
 - A command that finished inside another has its own group, and stays when that one is canceled.
 - `1.500` is one and a half. No thousands separator is accepted, so `1 500` and `1.500,5` are refused.
 - A snap may give a typed length its direction: `4,2` goes exactly 4.2 m along the line that the preview shows. Typing an angle too leaves the snap no part.
+- A typed length is exact in the point's `leg`. The point itself is rounded, and is within a micrometer of that far away, or two if the leg is over 100,000 km.
 - Coordinates reach a million kilometers from the origin. Text that's finer than a micrometer or a millionth of a degree is refused. The editor's doubles are rounded to those.
 - Text that can't be used stops a click too, and stays in the field to be corrected.
 - A point can't be on its anchor, so a double click makes no empty wall. A typed distance to a point has to be more than 0.

@@ -1,7 +1,8 @@
 // Works out which point the user means.
 
 import ./geometry {
-  Angle, Length, Point, Vector, direction_at, direction_between, full_turn, offset, round_length,
+  Angle, Coordinate, Length, Point, Vector, direction_at, direction_between, full_turn, offset,
+  round_length,
 }
 import ./measurements { Entry }
 import ./refusals { Refusal }
@@ -110,6 +111,11 @@ pub fn Aim.typed(self, entry: Entry) -> Pick fails Refusal {
     if entry is :heading(_) { result.follows(self) } else { result.source is :typed }
   }
 
+  // It's refused only if there's no such point.
+  claim if entry is not :heading(_) {
+    if @place_of(entry) is some(at) { succeeds and result.at == at } else { fails }
+  }
+
   match entry {
     :absolute(point) => @pick_at(point, :typed)
     :relative(east, north) => {
@@ -122,6 +128,34 @@ pub fn Aim.typed(self, entry: Entry) -> Pick fails Refusal {
       Aim { ..self, lock }.pointed()
     }
   }
+}
+
+// Where an entry puts the point. It's none for a heading, which leaves that to the pointer.
+pub spec fn Aim.place_of(self, entry: Entry) -> Point? {
+  match entry {
+    :absolute(point) => if point == @anchor { none } else { point }
+    :relative(east, north) => {
+      from = try @anchor
+      if east == 0 and north == 0 { return none }
+      Point { x: try Coordinate.of(from.x + east), y: try Coordinate.of(from.y + north) }
+    }
+    :polar(length, angle) => end_of_leg(try @anchor, direction_at(angle), length)
+    :distance(length) => end_of_leg(try @anchor, try @way(), length)
+    :heading(_) => none
+  }
+}
+
+spec fn end_of_leg(from: Point, direction: Vector, length: Length) -> Point? {
+  if length > 0 { from.along(direction, F64(length)) } else { none }
+}
+
+// The way that a typed distance goes.
+spec fn Aim.way(self) -> Vector? {
+  if @lock is some(angle) { return direction_at(angle) }
+  (from, pointer) = (try @anchor, try @pointer)
+  target = if @snap is some(snap) and snap.at != from { snap.at } else { pointer }
+  step = @angle_step else return direction_between(from, target)
+  if target == from { none } else { direction_at(nearest_multiple(from.angle_to(target), step)) }
 }
 
 // Each number that was typed is in the pick, unchanged.
@@ -158,6 +192,9 @@ fn Aim.course(self) -> Course fails Refusal {
 
 fn nearest_multiple(angle: Angle, step: AngleStep) -> Angle {
   require 0 <= angle < full_turn
+
+  claim 0 <= result < full_turn and result % step == 0
+  claim 2 * min((result - angle).abs(), full_turn - (result - angle).abs()) <= step
 
   (below, above) = multiples_around(angle, step)
   if angle - below <= above - angle { below } else { above % full_turn }

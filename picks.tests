@@ -40,3 +40,66 @@ test "a typed distance ends within a micrometer of that far away" (aim: Aim, len
   anchor = aim.anchor else panic("a distance needs an anchor")
   expect pick.leg?.length == Int(length) and (anchor.distance(pick.at) - length).abs() <= 1
 }
+
+// Whether two points are `length` apart, give or take `slack` micrometers. This has no floats.
+fn are_apart(a: Point, b: Point, length: Length, slack: Length) -> Bool {
+  (east, north) = (i128(b.x - a.x), i128(b.y - a.y))
+  (least, most) = (i128(length - slack), i128(length + slack))
+  least * least <= east * east + north * north <= most * most
+}
+
+// From here, a leg of any drawn length stays in the drawing.
+type Inland = Int where it.abs() <= 900_000_000_000_000
+type LegLength = Int where 0 < it <= 100_000_000_000_000
+
+test "a typed leg ends within a micrometer of its length and angle" (
+  x: Inland,
+  y: Inland,
+  length: LegLength,
+  angle: Angle,
+) {
+  anchor = Point { x, y }
+  at = Aim { anchor }.typed(:polar(length, angle)).at
+  expect at != anchor and are_apart(anchor, at, length, 1)
+
+  radians = (F64(angle.floor_mod(full_turn)) / 1e6).to_radians()
+  (east, north) = (F64(length) * radians.cos(), F64(length) * radians.sin())
+  expect (F64(at.x - x) - east).hypot(F64(at.y - y) - north) < 1
+  expect Aim { anchor, lock: angle }.typed(:distance(length)).at == at
+}
+
+test "a typed distance ends within a micrometer of the line to the pointer" (
+  x: Inland,
+  y: Inland,
+  pointer: Point,
+  length: LegLength,
+) {
+  anchor = Point { x, y }
+  if pointer == anchor { return }
+  at = Aim { anchor, pointer }.typed(:distance(length)).at
+  expect at != anchor and are_apart(anchor, at, length, 1)
+
+  (east, north) = (i128(pointer.x - x), i128(pointer.y - y))
+  expect east * (at.x - x) + north * (at.y - y) > 0
+  expect (east * (at.y - y) - north * (at.x - x)).abs() <= anchor.distance(pointer)
+}
+
+// A direction is made of doubles, whose rounding adds up to about a micrometer over this distance.
+test "a leg across the whole drawing ends within two micrometers" (from: Point, to: Point) {
+  length = from.distance(to)
+  entry = each(Entry.distance(length), :polar(length, from.angle_to(to)))
+  pick = Aim { anchor: from, pointer: to }.typed(entry) catch reason {
+    expect reason is :out_of_range or from == to
+    return
+  }
+
+  expect are_apart(from, pick.at, length, 2)
+}
+
+test "the longest legs keep their typed length, though the point is rounded by more" {
+  from = Point { x: 839_968_500_060_006, y: -999_999_301_135_171 }
+  to = Point { x: -999_999_999_996_490, y: 988_030_758_338_735 }
+  length = from.distance(to)
+  pick = Aim { anchor: from, pointer: to }.typed(:distance(length))
+  expect pick.leg?.length == length and are_apart(from, pick.at, length, 2)
+}
