@@ -2,7 +2,7 @@
 
 import unicode
 import ./geometry { Length }
-import ./measurements { Unit, read_angle, read_entry, read_length }
+import ./measurements { Unit, meant_angle, meant_length, read_angle, read_entry, read_length }
 import ./picks { Aim, Leg }
 import ./refusals { Refusal }
 import ./tools { Answer, Limits, Question }
@@ -10,6 +10,7 @@ import ./tools { Answer, Limits, Question }
 // A click answers with a length or an angle by measuring it from the anchor.
 pub fn pointed_answer(question: Question, aim: Aim) -> Answer fails Refusal {
   claim if succeeds { result.fits(question) }
+  claim if question is :point and aim.pointed() succeeds { succeeds }
   claim if succeeds {
     aim.pointed() returns pick and match result {
       :point(given) => given == pick
@@ -37,6 +38,26 @@ pub fn typed_answer(question: Question, text: Str, unit: Unit, aim: Aim) -> Answ
 
   claim if succeeds and question is :length(_) { result == :length(read_length(text, unit)) }
   claim if succeeds and question is :angle { result == :angle(read_angle(text)) }
+
+  // Good text is accepted, and no other is.
+  claim match question {
+    :point => if read_entry(text, unit) returns entry and aim.typed(entry) returns pick {
+      succeeds and result == :point(pick)
+    } else {
+      fails
+    }
+    :length(limits) => succeeds
+      == (meant_length(text, unit) is some(length) and limits.least <= length <= limits.most)
+    :angle => succeeds == (meant_angle(text) is not none)
+    :choice(options) => if any option in options {
+      unicode.name_key(option) == unicode.name_key(text)
+    } {
+      succeeds
+        and result is :choice(index)
+        and unicode.name_key(options[index]) == unicode.name_key(text)
+    }
+    :text => succeeds and result == :text(text)
+  }
 
   match question {
     :point => :point(aim.typed(read_entry(text, unit)))

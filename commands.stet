@@ -3,7 +3,7 @@
 import unicode
 import ./answers { pointed_answer, typed_answer }
 import ./geometry { Angle, Point }
-import ./measurements { Unit, read_entry }
+import ./measurements { Unit, meant_entry, read_entry }
 import ./picks { Aim }
 import ./previews { Proposal, View, Waiting, sketch }
 import ./refusals { Refusal }
@@ -107,9 +107,11 @@ pub fn Command.set_draft(edit self, text: [u8]) { @draft = text }
 
 // Returns what has been typed, or none if that's blank.
 fn Command.typed_text(self) -> Str? fails Refusal {
+  claim succeeds == (@draft.utf8() is not none)
+  claim if @draft.is_empty() { succeeds and result is none }
   claim if succeeds and result is some(typed) { typed.bytes == @draft }
   claim if succeeds and result is none {
-    every byte in @draft { not '0' <= byte <= '9' }
+    every byte in @draft { not '!' <= byte <= '~' }
   }
 
   text = @draft.utf8() else fail :unreadable
@@ -118,6 +120,13 @@ fn Command.typed_text(self) -> Str? fails Refusal {
 
 // Returns the lock that a click would follow. A typed one counts even before it's entered.
 pub fn Command.lock_in_force(self, unit: Unit) -> Angle? {
+  claim result
+    == if @draft.utf8() is some(typed) and meant_entry(typed, unit) is some(:heading(angle)) {
+      angle
+    } else {
+      @lock
+    }
+
   text = @draft.utf8() else return @lock
   entry = read_entry(text, unit) catch _ { return @lock }
   if entry is :heading(angle) { angle } else { @lock }
@@ -128,6 +137,19 @@ pub fn Command.lock_in_force(self, unit: Unit) -> Angle? {
 pub fn Command.clicked_answer(self, unit: Unit, aim: Aim) -> Answer fails Refusal {
   claim if succeeds and @typed_text() is some(text) {
     result == typed_answer(@step().asks, text, unit, aim)
+  }
+
+  claim if @typed_text() returns some(text)
+      and typed_answer(@step().asks, text, unit, aim) succeeds {
+    succeeds
+  }
+
+  claim if @typed_text() returns none {
+    if pointed_answer(@step().asks, aim) returns answer {
+      succeeds and result == answer
+    } else {
+      fails
+    }
   }
 
   if @typed_text() is some(text) { return typed_answer(@step().asks, text, unit, aim) }
@@ -149,6 +171,19 @@ pub fn Command.effect_of_enter(self, unit: Unit, aim: Aim) -> Effect fails Refus
     }
   }
 
+  // What's typed is used, or else the default, unless Enter finishes the command.
+  claim if @typed_text() returns typed {
+    if typed is none and @can_finish() {
+      succeeds
+    } else if typed is none and @step().default_text.is_empty() {
+      fails
+    } else if @effect_of_text(typed else @step().default_text, unit, aim) returns effect {
+      succeeds and result == effect
+    } else {
+      fails
+    }
+  }
+
   if @typed_text() is some(text) { return @effect_of_text(text, unit, aim) }
   if @can_finish() { return :finish }
   if @step().default_text.is_empty() { fail :answer_needed }
@@ -156,6 +191,14 @@ pub fn Command.effect_of_enter(self, unit: Unit, aim: Aim) -> Effect fails Refus
 }
 
 fn Command.effect_of_text(self, text: Str, unit: Unit, aim: Aim) -> Effect fails Refusal {
+  claim if @step().asks is :point and meant_entry(text, unit) is some(:heading(angle)) {
+    succeeds and result == :lock(angle)
+  } else if typed_answer(@step().asks, text, unit, aim) returns answer {
+    succeeds and result == :answer(answer)
+  } else {
+    fails
+  }
+
   if @step().asks is :point and read_entry(text, unit) is :heading(angle) { return :lock(angle) }
   :answer(typed_answer(@step().asks, text, unit, aim))
 }

@@ -24,7 +24,7 @@ export fn is_utf8(text: [u8]) -> Bool { text.utf8() is not none }
 
 // The dialogue of one drawing window.
 pub type Prompter {
-  unit: Unit,
+  pub readonly unit: Unit,
   // The last one is running, and each of the others was interrupted by the one after it.
   pub readonly commands: List<Command> = [],
   pointer: Pointer? = none,
@@ -134,6 +134,11 @@ export fn Prompter.click(edit self) -> UndoGroup? fails Refusal {
       and @has_taken(old self, running.clicked_answer(@unit, (old self).aim(running)), result)
   }
 
+  claim if (old @commands).last() is some(running)
+      and running.clicked_answer(@unit, (old self).aim(running)) succeeds {
+    succeeds
+  }
+
   command = @commands.last() else fail :no_command
   @accept(command.clicked_answer(@unit, @aim(command)))
 }
@@ -149,6 +154,12 @@ export fn Prompter.enter(edit self) -> UndoGroup? fails Refusal {
         :finish => @has_finished(old self, running.answers, result)
         :lock(angle) => result is none and @still_runs(old self, running.answers, [], angle)
       }
+  }
+
+  // The only effect that can still be refused is a lock with no anchor.
+  claim if (old @commands).last() is some(running)
+      and running.effect_of_enter(@unit, (old self).aim(running)) returns effect {
+    fails == (effect is :lock(some(_)) and running.anchor() is none)
   }
 
   command = @commands.last() else fail :no_command

@@ -1,11 +1,13 @@
 // Laws about more than one call. This file is only here for its proofs.
 
-import ./measurements { Entry }
+import ./geometry { Point }
+import ./measurements { Entry, meant_entry }
 import ./picks { Aim }
 import ./pointers { Nearby, Position }
 import ./prompter { Prompter }
+import ./refusals { Refusal }
 import ./snaps { SnapKind }
-import ./tools { Tool }
+import ./tools { Tool, UndoGroup }
 
 // Every call that changes a Prompter, apart from cancel_all.
 pub type Call =
@@ -52,6 +54,31 @@ fn make(edit prompter: Prompter, call: Call) {
     :take_back => prompter.take_back()
     :cancel => prompter.cancel()
   }
+}
+
+// Coordinates that are typed for a point are accepted by a click and by Enter, and become the next
+// answer, whatever the pointer, the snaps and the lock are.
+pub fn type_coordinates(edit prompter: Prompter, text: Str, at: Point, clicks: Bool) -> UndoGroup?
+    fails Refusal {
+  proved require meant_entry(text, prompter.unit) == :absolute(at)
+  proved require prompter.commands.last() is some(running)
+    and running.step().asks is :point
+    and running.anchor() != at
+
+  claim succeeds and has_next_point(old prompter, prompter, result, at)
+
+  prove text.has(';')
+  prompter.set_text(text)
+  prove prompter.commands.last() is some(running) and running.draft.utf8() == text
+  if clicks { prompter.click() } else { prompter.enter() }
+}
+
+// The point follows the earlier answers, in the group if the command finished.
+spec fn has_next_point(before: Prompter, after: Prompter, group: UndoGroup?, at: Point) -> Bool {
+  was = before.commands.last() else return false
+  kept = group?.answers else after.commands.last()?.answers
+  answers = kept else return false
+  answers.get(was.answers.size) is some(:point(pick)) and pick.at == at
 }
 
 // A point that's typed in full is accepted or refused alike, and is the same, under any two aims
