@@ -203,7 +203,24 @@ fn Command.effect_of_text(self, text: Str, unit: Unit, aim: Aim) -> Effect fails
   :answer(typed_answer(@step().asks, text, unit, aim))
 }
 
+// It has the command's prompt, text and lock, proposes what a click would do, and marks no snap
+// but the aim's.
+pub spec fn Command.is_shown_by(self, view: View, unit: Unit, aim: Aim) -> Bool {
+  view.step == @step()
+    and view.draft == @draft
+    and view.lock == @lock
+    and view.can_finish == @can_finish()
+    and (view.snap is none or view.snap == aim.snap)
+    and if @clicked_answer(unit, aim) returns answer {
+      view.proposal == :answer(answer)
+    } else {
+      view.proposal is :refused(_)
+    }
+}
+
 pub fn Command.view(self, unit: Unit, aim: Aim, take waiting: List<Waiting>) -> View {
+  claim @is_shown_by(result, unit, aim)
+
   proposal = Proposal.answer(@clicked_answer(unit, aim)) catch reason { :refused(reason) }
   is_pointed = (@typed_text() is none) catch _ { false }
   View {

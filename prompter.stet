@@ -205,6 +205,12 @@ export fn Prompter.depth(self) -> Size { @commands.size }
 
 // Returns the prompt and the preview, or none if no command is running.
 export fn Prompter.view(self) -> View? {
+  claim if @commands.last() is some(running) {
+    result is some(view) and running.is_shown_by(view, @unit, @aim(running))
+  } else {
+    result is none
+  }
+
   command = try @commands.last()
   interrupted = @commands[..@commands.size - 1]
   waiting = interrupted.map(each => Waiting { tool: each.tool.name, placed: each.placed() })
