@@ -38,3 +38,9 @@ test "a point that's placed at an angle is measured at that angle" (angle: Angle
   expect origin.angle_to(end) == angle.floor_mod(full_turn)
   expect (origin.distance(end) - 1_000_000_000_000).abs() <= 1
 }
+
+test "a direction has length 1" (angle: Angle, from: Point, to: Point) {
+  for way in [direction_at(angle), direction_between(from, to) else direction_at(0)] {
+    expect (way.x * way.x + way.y * way.y - 1).abs() <= 1e-15
+  }
+}
