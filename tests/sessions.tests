@@ -1,135 +1,409 @@
-// Runs random sessions through the library and through a plain model of the dialogue.
+// Runs random sessions through the library and through a plain model of the dialogue. The model
+// uses the library's records, and none of its functions.
 
 import /geometry { Point }
 import /pointers { Nearby, Position }
 import /prompter { Prompter }
-import /samples { meter, meters, point_step }
-import /tools { Answer, Tool, UndoGroup }
+import /refusals { Refusal }
+import /samples { line, measure, meter, meters, point_step, wall }
+import /shapes { Shape }
+import /tools { Answer, Limits, Step, Tool, UndoGroup }
+
+const degree = 1_000_000
 
 type Whole = Int where 0 <= it <= 2
 data Spot { x: Whole, y: Whole }
 
-// Half-meters are typed, so a typed point is never where the pointer or a snap could be.
-type Draft = blank | nonsense | half_past(Spot)
-
-type Action =
-  | start_line
-  | start_chain
-  | hover(Spot)
-  | type_text(Draft)
-  | click
-  | click_at(Spot)
-  | enter
-  | take_back
-  | cancel
-
-data Open { is_chain: Bool, points: List<Point> = [], draft: Draft = :blank }
-
-// `finished` has the points of each command that was finished.
-type Model { open: List<Open> = [], pointer: Point? = none, finished: List<List<Point>> = [] }
-
-fn Model.act(edit self, action: Action) {
-  match action {
-    :start_line | :start_chain => @open.push(Open { is_chain: action is :start_chain })
-    :hover(spot) => @pointer = meters(spot.x, spot.y)
-    :type_text(draft) => if edit @open.last() is some(command) { command.draft = draft }
-    :click | :enter => @confirm(action is :click)
-    :click_at(spot) => {
-      @pointer = meters(spot.x, spot.y)
-      @confirm(true)
-    }
-    :take_back => {
-      if edit @open.last() is some(command) and command.points.pop() is not none {
-        command.draft = :blank
-      }
-    }
-    :cancel => _ = @open.pop()
-  }
+// Locks run along the axes, where the model needs no sines.
+table Way | degrees: Int | x: Int | y: Int {
+  east    | 0            | 1      | 0
+  north   | 90           | 0      | 1
+  west    | 180          | -1     | 0
+  south   | 270          | 0      | -1
 }
 
-fn Model.confirm(edit self, is_click: Bool) {
-  edit command = @open.last() else return
-  point: Point? = match command.draft {
-    :nonsense => return
-    :half_past(spot) => Point { x: spot.x * meter + 500_000, y: spot.y * meter + 500_000 }
-    :blank => if is_click { @pointer else return } else { none }
-  }
+const options: List<Text> = ["Rond creux", "Rond", "Carré"]
 
-  if point is some(given) {
-    if command.points.last() == given { return }
-    command.points.push(given)
-    command.draft = :blank
-  }
-
-  if command.points.size >= 2 and (point is none or not command.is_chain) {
-    @finished.push(command.points)
-    _ = @open.pop()
-  }
+table Word     | spelling: Str | option: Size? {
+  in_full      | "ROND"        | 1
+  own_start    | "ca"          | 2
+  shared_start | "ro"          | none
 }
+
+type Draft =
+  | blank
+  | nonsense
+  | half_past(Spot)
+  | offset(Spot)
+  | number(Whole)
+  | polar(Whole, Way)
+  | heading(Way?)
+  | word(Word)
 
 fn Draft.spelled(self) -> Text {
   match self {
     :blank => ""
     :nonsense => "1,5,2"
     :half_past(spot) => "{spot.x},5;{spot.y},5"
+    :offset(spot) => "@{spot.x};-{spot.y}"
+    :number(number) => "{number},0"
+    :polar(length, way) => "{length}<{way.degrees}"
+    :heading(some(way)) => "<{way.degrees}"
+    :heading(none) => "<"
+    :word(word) => word.spelling
   }
 }
 
-// The pointer is a little off the spot, and the dot there snaps it back.
+// What each of the tools' defaults means.
+table default_draft(text: Str) -> Draft {
+  ""      => :blank
+  "1,0"   => :number(1)
+  "ca"    => :word(:own_start)
+  "@1;-0" => :offset(Spot { x: 1, y: 0 })
+  "<90"   => :heading(:north)
+  else    => :nonsense
+}
+
+type Kind = line | chain | wall | columns | sector | ruler
+
+fn Kind.tool(self) -> Tool {
+  (from, to) = (point_step("De"), point_step("À"))
+  size = Step {
+    prompt: "Taille",
+    asks: :length(Limits { least: 1, most: 1_500_000 }),
+    default_text: "1,0",
+  }
+
+  match self {
+    :line => Tool { ..line(), output: :edit_per_leg }
+    :chain => Tool { ..line(), repeats_last_step: true, output: :edit_per_leg }
+    :wall => Tool { ..wall(), steps: [size, from, Step { ..to, default_text: "<90" }] }
+    :columns => Tool {
+      name: "Poteaux",
+      steps: [
+        Step { prompt: "Forme", asks: :choice(options), default_text: "ca" },
+        from,
+        Step { ..to, default_text: "@1;-0", anchor: :first_point },
+      ],
+      repeats_last_step: true,
+      output: :edit_per_repeat,
+    }
+    :sector => Tool {
+      name: "Secteur",
+      steps: [
+        from,
+        size,
+        Step { prompt: "Angle", asks: :angle, default_text: "1,5,2" },
+        Step { prompt: "Nom", asks: :text },
+      ],
+    }
+    :ruler => measure()
+  }
+}
+
+type Action =
+  | start(Kind)
+  | hover(Spot)
+  | leave
+  | type_text(Draft)
+  | type_in(Draft)
+  | click
+  | click_at(Spot)
+  | enter
+  | lock(Way?)
+  | hold_square(Bool)
+  | take_back
+  | cancel
+  | cancel_all
+
+// An answer, without a point's source and leg.
+type Given = point(Point) | length(Int) | angle(Int) | choice(Int) | text(Text)
+
+data Finished { tool: Text, answers: List<Given>, edits: List<List<Given>> }
+
+data Open { tool: Tool, answers: List<Given> = [], draft: Draft = :blank, lock: Way? = none }
+
+fn Open.step(self) -> Step { @tool.steps[min(@answers.size, @tool.steps.size - 1)] }
+
+fn Open.points(self) -> List<Point> {
+  @answers.filter_map(answer => if answer is :point(at) { at } else { none })
+}
+
+fn Open.anchor(self) -> Point? {
+  points = @points()
+  if @step().anchor is :first_point { points.first() } else { points.last() }
+}
+
+fn Open.origin(self) -> Point fails Refusal { @anchor() else fail :no_anchor }
+
+fn Open.finished(self) -> Finished {
+  last = @tool.steps.size - 1
+  var edits = List<List<Given>>()
+  for i in last..@answers.size {
+    if @tool.output is :edit_per_repeat { edits.push(@answers[..last] + [@answers[i]]) }
+    if @tool.output is :edit_per_leg {
+      edits.push(@answers[..last - 1] + [@answers[i - 1], @answers[i]])
+    }
+  }
+
+  if @tool.output is :one_edit { edits.push(@answers) }
+  Finished { tool: @tool.name, answers: @answers, edits }
+}
+
+fn rounded(number: F64) -> Int { number.round().to_int() else panic("the drawing is small") }
+
+fn distance(from: Point, to: Point) -> F64 {
+  F64((to.x - from.x).pow(2) + (to.y - from.y).pow(2)).sqrt()
+}
+
+fn bearing(from: Point, to: Point) -> Int {
+  rounded(F64(to.y - from.y).atan2(F64(to.x - from.x)).to_degrees() * 1e6).floor_mod(360 * degree)
+}
+
+fn walk(from: Point, way: Way, length: Int) -> Point fails Refusal {
+  if length <= 0 { fail :not_positive }
+  Point { x: from.x + way.x * length, y: from.y + way.y * length }
+}
+
+type Model {
+  open: List<Open> = [],
+  spot: Point? = none,
+  is_square: Bool = false,
+  finished: List<Finished> = [],
+}
+
+// The pointer is a little off its spot, and a dot there or a point that's been placed snaps it
+// back.
+fn Model.pointer(self) -> Point fails Refusal {
+  spot = @spot else fail :no_pointer
+  Point { ..spot, x: spot.x + 9 }
+}
+
+fn Model.snap(self) -> Point fails Refusal {
+  pointer = @pointer()
+  var dots = @open.flat_map(command => command.points())
+  dots.push(Point { ..pointer, x: pointer.x - 9 })
+  dots.min_by(dot => (distance(dot, pointer), dot.x, dot.y)) else panic("there's a dot")
+}
+
+fn Model.held_way(self, lock: Way?, from: Point, toward: Point) -> Way? {
+  if lock is not none or not @is_square { return lock }
+  Way.all[(bearing(from, toward) + 45 * degree - 1) / (90 * degree) % 4]
+}
+
+fn Model.pointed(self, command: Open, lock: Way?) -> Point fails Refusal {
+  snap = @snap()
+  from = command.anchor() else return snap
+  if snap == from { fail :same_point }
+  way = @held_way(lock, from, snap) else return snap
+  walk(from, way, (snap.x - from.x) * way.x + (snap.y - from.y) * way.y)
+}
+
+fn Model.at_distance(self, command: Open, length: Int) -> Point fails Refusal {
+  from = command.origin()
+  if command.lock is some(way) { return walk(from, way, length) }
+  toward = if @snap() == from { @pointer() } else { @snap() }
+  if toward == from { fail :no_direction }
+  if @held_way(none, from, toward) is some(way) { return walk(from, way, length) }
+  if length <= 0 { fail :not_positive }
+  share = F64(length) / distance(from, toward)
+  Point {
+    x: from.x + rounded(F64(toward.x - from.x) * share),
+    y: from.y + rounded(F64(toward.y - from.y) * share),
+  }
+}
+
+fn Model.point(self, command: Open, draft: Draft) -> Point fails Refusal {
+  at = match draft {
+    :blank => @pointed(command, command.lock)
+    :nonsense | :word(_) => fail :unreadable
+    :half_past(spot) => Point { x: spot.x * meter + 500_000, y: spot.y * meter + 500_000 }
+    :offset(spot) => Point {
+      x: command.origin().x + spot.x * meter,
+      y: command.origin().y - spot.y * meter,
+    }
+    :number(length) => @at_distance(command, length * meter)
+    :polar(length, way) => walk(command.origin(), way, length * meter)
+    :heading(way) => if command.anchor() is none { fail :no_anchor } else { @pointed(command, way) }
+  }
+
+  if at == command.anchor() { fail :same_point }
+  at
+}
+
+// Returns a length in micrometers, or an angle in millionths of a degree.
+fn Model.number(self, command: Open, draft: Draft) -> Int fails Refusal {
+  if draft is :number(number) { return number * 1_000_000 }
+  if draft is not :blank { fail :unreadable }
+  (to, from) = (@pointed(command, command.lock), command.origin())
+  if command.step().asks is :angle { bearing(from, to) } else { rounded(distance(from, to)) }
+}
+
+fn Model.answer(self, command: Open, draft: Draft) -> Given fails Refusal {
+  match command.step().asks {
+    :point => :point(@point(command, draft))
+    :angle => :angle(@number(command, draft))
+    :length(limits) => {
+      length = @number(command, draft)
+      if limits.least <= length <= limits.most { :length(length) } else { fail :outside_limits }
+    }
+    :choice(_) | :text if draft is :blank => fail :answer_needed
+    :choice(_) => if draft is :word(word) and word.option is some(index) {
+      :choice(index)
+    } else {
+      fail :no_such_option
+    }
+    :text => :text(draft.spelled())
+  }
+}
+
+fn Model.confirm(edit self, is_click: Bool) fails Refusal {
+  var command = copy (@open.last() else fail :no_command)
+  var draft = command.draft
+  if not is_click and draft is :blank {
+    if command.answers.size >= command.tool.steps.size { return @finish(command) }
+    draft = default_draft(command.step().default_text)
+    if draft is :blank { fail :answer_needed }
+  }
+
+  if not is_click and command.step().asks is :point and draft is :heading(way) {
+    @act(:lock(way))
+    return @act(:type_text(:blank))
+  }
+
+  command = Open { tool: command.tool, answers: command.answers + [@answer(command, draft)] }
+  if command.answers.size == command.tool.steps.size and not command.tool.repeats_last_step {
+    return @finish(command)
+  }
+
+  @open[@open.size - 1] = command
+}
+
+fn Model.finish(edit self, command: Open) {
+  @finished.push(command.finished())
+  _ = @open.pop()
+}
+
+fn Model.act(edit self, action: Action) fails Refusal {
+  match action {
+    :start(kind) => @open.push(Open { tool: kind.tool() })
+    :hover(spot) => @spot = meters(spot.x, spot.y)
+    :leave => @spot = none
+    :hold_square(is_square) => @is_square = is_square
+    :click | :enter => @confirm(action is :click)
+    :click_at(spot) => {
+      @act(:hover(spot))
+      @act(:click)
+    }
+    :type_in(draft) => {
+      @act(:type_text(draft))
+      @act(:enter)
+    }
+    :type_text(draft) => {
+      edit command = @open.last() else fail :no_command
+      command.draft = draft
+    }
+    :lock(way) => {
+      edit command = @open.last() else fail :no_command
+      if way is not none and command.anchor() is none { fail :no_anchor }
+      command.lock = way
+    }
+    :take_back => {
+      edit command = @open.last() else fail :no_command
+      if command.answers.pop() is none { fail :at_first_step }
+      command.draft = :blank
+      command.lock = none
+    }
+    :cancel => _ = @open.pop()
+    :cancel_all => @open.clear()
+  }
+}
+
 fn hover(edit prompter: Prompter, spot: Spot) {
   at = Position { x: F64(spot.x * meter), y: F64(spot.y * meter) }
   prompter.move_pointer(Position { ..at, x: at.x + 9 }, 10, [Nearby { object: 1, shape: :dot(at) }])
 }
 
-fn act(edit prompter: Prompter, action: Action) -> UndoGroup? {
+fn act(edit prompter: Prompter, action: Action) -> UndoGroup? fails Refusal {
   match action {
-    :start_line | :start_chain => {
-      steps = [point_step("De"), point_step("À")]
-      prompter.start(Tool {
-        name: "Trait",
-        steps,
-        repeats_last_step: action is :start_chain,
-        output: :edit_per_leg,
-      })
-    }
+    :start(kind) => prompter.start(kind.tool()) catch _ { panic("the tools are sound") }
     :hover(spot) => hover(edit prompter, spot)
-    :type_text(draft) => prompter.set_text(draft.spelled())
+    :leave => prompter.forget_pointer()
+    :hold_square(is_square) => prompter.set_angle_step(if is_square { 90 * degree } else { none })
     :click => return prompter.click()
+    :enter => return prompter.enter()
     :click_at(spot) => {
       hover(edit prompter, spot)
       return prompter.click()
     }
-    :enter => return prompter.enter()
+    :type_in(draft) => {
+      prompter.set_text(draft.spelled())
+      return prompter.enter()
+    }
+    :type_text(draft) => prompter.set_text(draft.spelled())
+    :lock(way) => prompter.lock_angle(way.map(each => each.degrees * degree))
     :take_back => prompter.take_back()
     :cancel => prompter.cancel()
+    :cancel_all => prompter.cancel_all()
   }
 
   none
 }
 
-fn points(answers: [Answer]) -> List<Point> {
-  answers.filter_map(answer => if answer is :point(pick) { pick.at } else { none })
+fn given(answer: Answer) -> Given {
+  match answer {
+    :point(pick) => :point(pick.at)
+    :length(length) => :length(length)
+    :angle(angle) => :angle(angle)
+    :choice(index) => :choice(index)
+    :text(text) => :text(text)
+  }
 }
 
-test "a session agrees with the model" (actions: List<Action>) {
-  var prompter = Prompter.new(:meters), model = Model {}, groups = List<UndoGroup>()
-  prompter.set_snaps([:endpoint])
-  for action in [Action.start_chain, :click_at(Spot { x: 0, y: 0 })] + actions {
-    model.act(action)
-    if (act(edit prompter, action) catch _ { none }) is some(group) { groups.push(group) }
+fn summary(group: UndoGroup) -> Finished {
+  edits = group.edits.map(made => made.answers.map(given))
+  Finished { tool: group.tool, answers: group.answers.map(given), edits }
+}
 
-    expect groups.map(group => points(group.answers)) == model.finished
-    expect prompter.depth() == model.open.size
-    if prompter.view() is some(view) and model.open.last() is some(command) {
-      expect view.draft == command.draft.spelled().bytes
-      expect view.placed.filter_map(shape => if shape is :dot(at) { at } else { none })
-        == command.points
-    }
+fn dots(shapes: [Shape]) -> List<Point> {
+  shapes.filter_map(shape => if shape is :dot(at) { at } else { none })
+}
+
+fn expect_same_view(prompter: Prompter, model: Model) {
+  expect prompter.depth() == model.open.size and (prompter.view() is none) == model.open.is_empty()
+  view = prompter.view() else return
+  command = model.open[model.open.size - 1]
+  expect view.tool == command.tool.name and view.step == command.step()
+  expect view.step == command.tool.steps[view.step_index]
+  expect view.can_finish == (command.answers.size >= command.tool.steps.size)
+  expect view.draft == command.draft.spelled().bytes
+  expect view.lock == command.lock.map(way => way.degrees * degree)
+  expect dots(view.placed) == command.points()
+  expect view.waiting.map(each => (each.tool, dots(each.placed)))
+    == model.open[..model.open.size - 1].map(each => (each.tool.name, each.points()))
+
+  match view.proposal {
+    :answer(answer) => expect model.answer(command, command.draft) == given(answer)
+    :refused(reason) => expect model.answer(command, command.draft) fails same and same == reason
   }
+}
 
-  for group in groups {
-    corners = points(group.answers)
-    expect group.edits.map(made => points(made.answers))
-      == List.filled_by(corners.size - 1, i => copy corners[i..i + 2])
+test "a session agrees with the model" (first: Kind, actions: List<Action>) {
+  var prompter = Prompter.new(:meters), model = Model {}, groups = List<Finished>()
+  prompter.set_snaps([:endpoint])
+
+  // The first command is given an anchor, since most rules need one.
+  opening: List<Action> = [:start(first), :enter, :click_at(Spot { x: 1, y: 1 })]
+  for action in opening + actions {
+    var expected: Refusal? = none, refusal: Refusal? = none
+    model.act(action) catch reason { expected = reason }
+    group = act(edit prompter, action) catch reason {
+      refusal = reason
+      none
+    }
+
+    if group is some(made) { groups.push(summary(made)) }
+    expect refusal == expected and groups == model.finished
+    expect_same_view(prompter, model)
   }
 }
