@@ -26,6 +26,16 @@ test "a segment crosses an arc only where both are" {
   expect crossings(segment(-1, 7, 7, 1), :arc(circle)).has(meters(3, 4))
 }
 
+test "a segment that ends on a circle meets it there" {
+  column = Shape.arc(Arc { center: meters(4, 0), radius: 2 * meter })
+  for x in -6..=9 {
+    for y in 1..=6 {
+      expect crossings(segment(6, 0, x, -y), column).has(meters(6, 0))
+      expect crossings(segment(x, -y, 6, 0), column).has(meters(6, 0))
+    }
+  }
+}
+
 test "arcs cross each other" {
   expect circle.crossings(Arc { ..circle, center: meters(6, 0) }) == [meters(3, 4), meters(3, -4)]
   expect east_half.crossings(Arc { ..circle, center: meters(0, 8) }) == [meters(3, 4)]

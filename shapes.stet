@@ -92,8 +92,10 @@ fn Segment.crossing(self, other: Segment) -> Point? {
 fn Segment.arc_crossings(self, arc: Arc) -> List<Point> {
   direction = direction_between(@from, @to) else return []
   length = offset(@from, @to).length()
+
+  // A segment that ends on the arc can be measured a hair short of it.
   arc.hits(@from, direction)
-    .filter(hit => 0 <= hit <= length)
+    .filter(hit => -0.5 < hit < length + 0.5)
     .filter_map(hit => @from.along(direction, hit))
 }
 
