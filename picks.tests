@@ -23,6 +23,20 @@ test "a locked ray stops at the edge under the pointer" {
   expect locked(0, :edge, meters(6, 1), slanted).pointed().at == meters(5, 0)
 }
 
+test "a locked ray stops at an edge that ends on it" {
+  (east, north) = (each(1..=9), each(-9..=0))
+  shape = each(segment(4, 4, 4 + east, 4 + north), segment(4 + east, 4 + north, 4, 4))
+  at = Point { x: 4 * meter + east * 10_000, y: 4 * meter + north * 10_000 }
+  expect locked(45, :edge, at, shape).pointed().at == meters(4, 4)
+}
+
+test "a locked ray passes an edge that ends a micrometer short of it" {
+  (end, far) = (Point { x: 4 * meter, y: 1 }, Point { x: 6 * meter, y: 2 * meter + 1 })
+  (from, to) = each((end, far), (far, end))
+  at = Point { x: 5 * meter, y: meter + 1 }
+  expect locked(0, :edge, at, :segment(shapes.Segment { from, to })).pointed().at == meters(5, 0)
+}
+
 test "a crossing that's far from the pointer is ignored" {
   almost_parallel = segment(0, 2, 200, -2)
   expect locked(0, :edge, meters(50, 1), almost_parallel).pointed().at == meters(50, 0)

@@ -57,7 +57,13 @@ pub fn Shape.hits(self, origin: Point, direction: Vector) -> List<F64> {
     :segment(segment) => {
       (way, gap) = (offset(segment.from, segment.to), offset(origin, segment.from))
       turn = direction.cross(way)
-      if turn != 0 and 0 <= gap.cross(direction) / turn <= 1 { [gap.cross(way) / turn] } else { [] }
+      if turn == 0 { return [] }
+      length = way.length()
+      if is_along(gap.cross(direction) / turn * length, length) {
+        [gap.cross(way) / turn]
+      } else {
+        []
+      }
     }
     :arc(arc) => arc.hits(origin, direction)
   }
@@ -92,12 +98,13 @@ fn Segment.crossing(self, other: Segment) -> Point? {
 fn Segment.arc_crossings(self, arc: Arc) -> List<Point> {
   direction = direction_between(@from, @to) else return []
   length = offset(@from, @to).length()
-
-  // A segment that ends on the arc can be measured a hair short of it.
   arc.hits(@from, direction)
-    .filter(hit => -0.5 < hit < length + 0.5)
+    .filter(hit => is_along(hit, length))
     .filter_map(hit => @from.along(direction, hit))
 }
+
+// Whether a distance from a segment's start is on it. An end can be measured a hair outside.
+fn is_along(distance: F64, length: F64) -> Bool { -0.5 < distance < length + 0.5 }
 
 // Whether `part / whole` is a number from 0 to 1.
 fn is_fraction(part: i128, whole: i128) -> Bool {
