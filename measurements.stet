@@ -128,7 +128,6 @@ fn scale_digits(whole: [u8], decimals: [u8], places: Size) -> Length fails Refus
   if not decimals.all(byte => byte.is_digit()) { fail :unreadable }
   if decimals[min(places, decimals.size)..].any(digit => digit != '0') { fail :too_precise }
 
-  proof digits_only_add(whole, whole.size)
   proof places_only_add(whole, decimals, 0, places)
   var total: Length = 0
   for at, digit in whole {

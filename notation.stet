@@ -123,7 +123,6 @@ pub proof fn length_is_read(text: Str, number: Str, numeral: Numeral, unit: Unit
   claim numeral.equals(read_length(text, default), micrometers_in(unit))
 
   number_is_read(number, numeral, unit.places)
-  prove 10.power(unit.places) == micrometers_in(unit)
   unit_is_found(text, number, unit, default)
 }
 
@@ -134,7 +133,6 @@ pub proof fn angle_is_read(text: Str, number: Str, numeral: Numeral) {
   claim numeral.equals(read_angle(text), 1_000_000)
 
   number_is_read(number, numeral, 6)
-  prove 10.power(6) == 1_000_000
   degree_sign_is_found(text, number)
 }
 
@@ -239,8 +237,6 @@ proof fn number_is_read(text: Str, numeral: Numeral, places: Int) {
 
   claim is_plain(text)
   claim meant_number(text, places) is some(value) and numeral.equals(value, 10.power(places))
-
-  prove is_plain(text)
 
   needs_no_trim(text)
   digits_only_add(numeral.whole, numeral.whole.size)

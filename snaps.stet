@@ -45,7 +45,6 @@ pub fn find_snap(
   for feature in pointer.nearby {
     invariant is_foot_if_perpendicular(search.best, anchor)
     invariant if search.best is some(snap) { snap.is_near(pointer, settings.kinds) }
-    invariant every each in close { pointer.nearby.has(each.feature) }
     invariant if search.best is some(snap) and snap.kind is :perpendicular { allows_foot(snap.at) }
 
     if feature.shape is :arc(arc) { search.offer(:center, arc.center, feature) }
@@ -131,8 +130,6 @@ fn Search.offer_key_points(
     for foot in feature.shape.feet(from) {
       invariant @best == old @best or @is_best_on(feature)
       invariant @best == old @best or is_foot_if_perpendicular(@best, anchor)
-      invariant @best == old @best
-        or if @best is some(snap) and snap.kind is :perpendicular { allows_foot(snap.at) }
 
       if foot != from and allows_foot(foot) { @offer(:perpendicular, foot, feature) }
     }
@@ -151,11 +148,7 @@ fn Search.offer_crossings(edit self, take close: List<Close>) {
 
     if @has_key_point_within(further.distance - rounding_slack) { return }
     for nearer in close[..index] {
-      invariant @best == old @best or any each in close { @is_best_on(each.feature) }
-
       for at in crossings(nearer.feature.shape, further.feature.shape) {
-        invariant @best == old @best or any each in close { @is_best_on(each.feature) }
-
         @offer(:intersection, at, nearer.feature)
       }
     }
