@@ -36,6 +36,14 @@ test "a segment that ends on a circle meets it there" {
   }
 }
 
+test "a slanted tangent touches a circle, and a line a micrometer further out doesn't" {
+  for reach in 1..=20 {
+    tangent = segment(3 - 4 * reach, 4 + 3 * reach, 7, 1)
+    expect crossings(tangent, :arc(circle)).has(meters(3, 4))
+    expect crossings(tangent, :arc(Arc { ..circle, radius: circle.radius - 1 })).is_empty()
+  }
+}
+
 test "arcs cross each other" {
   expect circle.crossings(Arc { ..circle, center: meters(6, 0) }) == [meters(3, 4), meters(3, -4)]
   expect east_half.crossings(Arc { ..circle, center: meters(0, 8) }) == [meters(3, 4)]

@@ -42,6 +42,13 @@ test "a crossing that's far from the pointer is ignored" {
   expect locked(0, :edge, meters(50, 1), almost_parallel).pointed().at == meters(50, 0)
 }
 
+test "a crossing counts up to the reach, and no further" {
+  slanted = segment(2, -1, 8, 1)
+  aim = locked(0, :edge, meters(8, 1), slanted)
+  expect Aim { ..aim, reach: 3 * meter + 1 }.pointed().at == meters(5, 0)
+  expect Aim { ..aim, reach: 3 * meter - 1 }.pointed().at == meters(8, 0)
+}
+
 test "the nearest multiple wraps around" {
   expect nearest_multiple(44 * degree, 90 * degree) == 0
   expect nearest_multiple(46 * degree, 90 * degree) == 90 * degree

@@ -246,6 +246,20 @@ test "snaps and the grid can be set" {
   expect last_pick(prompter.click()).at == meters(3, 0)
 }
 
+test "the grid can be taken away" {
+  var prompter = line_from_origin()
+  prompter.set_grid(3 * meter)
+  prompter.set_grid(none)
+  expect last_pick(prompter.click_at(4, 1)).at == meters(4, 1)
+}
+
+test "an arc with no radius is snapped to as a dot" {
+  var prompter = line_from_origin()
+  speck = NearbyArc { center: position(4, 0), radius: each(0.0, 0.4), start: 0, sweep: 90e6 }
+  prompter.hover(4.1, 0.1, [Nearby { object: 1, shape: :arc(speck) }])
+  expect prompter.shown().snap?.kind == :endpoint and last_pick(prompter.click()).at == meters(4, 0)
+}
+
 test "a bad reach or shape is refused" {
   var prompter = line_from_origin()
   expect prompter.move_pointer(position(1, 1), each(-1.0, F64.nan(), 1e30), []) fails :out_of_range
@@ -335,6 +349,23 @@ test "the view has the prompt and the preview" {
 
   prompter.set_text("2;")
   expect prompter.shown().proposal == :refused(:unreadable) and prompter.shown().pending.is_empty()
+}
+
+test "a snap is marked for a clicked length, and not for a typed one" {
+  radius = Step { prompt: "Rayon", asks: :length(Limits { least: 1, most: 5 * meter }) }
+  var prompter = started(Tool { name: "Cercle", steps: [point_step("Centre"), radius] })
+  _ = prompter.type_in("0;0")
+  prompter.hover(4.1, 0.1, [beam(4, 0, 4, 9)])
+  expect prompter.shown().snap?.at == meters(4, 0)
+  prompter.set_text("3")
+  expect prompter.shown().snap is none and prompter.shown().proposal == :answer(:length(3 * meter))
+}
+
+test "a snap to what's only been placed names no object" {
+  var prompter = started(polyline())
+  for text in ["0;0", "6;0"] { _ = prompter.type_in(text) }
+  prompter.hover(3.1, 0.1)
+  expect prompter.shown().snap?.on == snaps.Feature { object: none, shape: segment(0, 0, 6, 0) }
 }
 
 test "a chain can be closed on its own start" {

@@ -42,6 +42,13 @@ test "a corner is an endpoint, and names its object" {
   expect snap.kind == :endpoint and snap.on?.object == 1
 }
 
+test "an intersection names the nearer of its two shapes" {
+  shapes = [segment(-9, 0, 20, 0), segment(0, -9, 0, 20)]
+  (at, nearer) = each((meters(2, 1), u64(0)), (meters(1, 2), u64(1)))
+  snap = find_snap(pointer_over(shapes, at, 3 * meter), none, SnapSettings {}, _ => true)
+  expect snap?.kind == :intersection and snap?.on?.object == nearer
+}
+
 // A small drawing has many ties and near misses.
 type Small = Int where -12 <= it <= 12
 data Spot { x: Small, y: Small }

@@ -4,6 +4,10 @@ test "sound tools pass" {
   each(wall(), measure(), line(), one_question(:choice(["Axe", "Axe décalé"]))).check()
 }
 
+test "a step may allow just one length" {
+  expect one_question(:length(Limits { least: 2, most: 2 })).check() succeeds
+}
+
 test "a tool that can't be answered is refused" {
   expect Tool { name: "Vide", steps: [] }.check() fails :no_steps
   expect one_question(:choice([])).check() fails :no_possible_answer(0)
