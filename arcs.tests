@@ -44,6 +44,16 @@ test "a slanted tangent touches a circle, and a line a micrometer further out do
   }
 }
 
+fn diagonal(sum: Int) -> Shape {
+  :segment(shapes.Segment { from: Point { x: sum, y: 0 }, to: Point { x: 0, y: sum } })
+}
+
+test "a tangent that was rounded off the circle still touches it" {
+  // These pass 0.13 and 0.84 micrometers outside.
+  expect crossings(diagonal(7_071_068), :arc(circle)).has(Point { x: 3_535_534, y: 3_535_534 })
+  expect crossings(diagonal(7_071_069), :arc(circle)).is_empty()
+}
+
 test "arcs cross each other" {
   expect circle.crossings(Arc { ..circle, center: meters(6, 0) }) == [meters(3, 4), meters(3, -4)]
   expect east_half.crossings(Arc { ..circle, center: meters(0, 8) }) == [meters(3, 4)]
