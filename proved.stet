@@ -1,7 +1,7 @@
 // Laws about more than one call. This file is only here for its proofs.
 
 import ./geometry { Point }
-import ./measurements { Entry, meant_entry }
+import ./measurements { Entry, Unit, meant_entry, read_entry }
 import ./picks { Aim }
 import ./pointers { Nearby, Position }
 import ./prompter { Prompter }
@@ -60,17 +60,21 @@ fn make(edit prompter: Prompter, call: Call) {
 // answer, whatever the pointer, the snaps and the lock are.
 pub fn type_coordinates(edit prompter: Prompter, text: Str, at: Point, clicks: Bool) -> UndoGroup?
     fails Refusal {
-  proved require meant_entry(text, prompter.unit) == :absolute(at)
-  proved require prompter.commands.last() is some(running)
+  require is_coordinates(text, prompter.unit, at)
+  require prompter.commands.last() is some(running)
     and running.step().asks is :point
     and running.anchor() != at
 
   claim succeeds and has_next_point(old prompter, prompter, result, at)
 
-  prove text.has(';')
+  prove meant_entry(text, prompter.unit) == :absolute(at) and text.has(';')
   prompter.set_text(text)
   prove prompter.commands.last() is some(running) and running.draft.utf8() == text
   if clicks { prompter.click() } else { prompter.enter() }
+}
+
+fn is_coordinates(text: Str, unit: Unit, at: Point) -> Bool {
+  (read_entry(text, unit) == :absolute(at)) catch _ { false }
 }
 
 // The point follows the earlier answers, in the group if the command finished.
