@@ -17,13 +17,14 @@
 - A typed length is exact in the point's `leg`. The point itself is rounded, and is within a micrometer of that far away, or two if the leg is over 100,000 km.
 - Coordinates reach a million kilometers from the origin. Text that's finer than a micrometer or a millionth of a degree is refused. The editor's doubles are rounded to those.
 - Text that can't be used stops a click too, and stays in the field to be corrected.
-- A point can't be on its anchor, so a double click makes no empty wall. A typed distance to a point has to be more than 0.
+- A point can't be on its anchor, even by rounding along a lock, so a double click makes no empty wall. A typed distance to a point has to be more than 0.
 - Of the snaps in reach, the nearest key point wins, then the nearest edge, and then the grid, which has no limit of reach.
+- Shapes that only touch have an intersection too. A line that passes less than half a micrometer outside a circle touches it.
 - What open commands have placed can be snapped to, though it isn't in the model yet.
 - A lock is a ray, so a pointer behind the anchor is refused. It lasts for one answer, and beats the angle step.
 - Under a lock, even one that's typed and not yet entered, a perpendicular's foot is a snap only if it's on the ray. Under an angle step with no lock, it has to be on one of the step's rays. A foot that's a micrometer or more to the side is passed over, and the other snaps decide.
 - Under a lock or an angle step, the point is where any other snap or the pointer projects onto the ray. If the ray crosses the snapped edge within reach of there, it's that crossing.
-- A click answers a length or an angle by measuring from the anchor. Measured angles run from 0° up to 360°, and typed ones stay as typed.
+- A click answers a length or an angle by measuring from the anchor. Measured angles run from 0° up to 360°, and typed or locked ones stay as they were given.
 - An option can be typed in full or by a start that's unique, in any case.
 - Once a repeating step has an answer, Enter with nothing typed finishes the command, even if the step has a default. A default is read when it's used, so a bad one is refused then.
 - Taking back an answer clears the entry field and the lock.
