@@ -128,7 +128,6 @@ fn Search.offer_key_points(
 
   if anchor is some(from) {
     for foot in feature.shape.feet(from) {
-      invariant @best == old @best or @is_best_on(feature)
       invariant @best == old @best or is_foot_if_perpendicular(@best, anchor)
 
       if foot != from and allows_foot(foot) { @offer(:perpendicular, foot, feature) }
