@@ -109,6 +109,10 @@ pub fn Command.set_draft(edit self, text: [u8]) { @draft = text }
 fn Command.typed_text(self) -> Str? fails Refusal {
   claim succeeds == (@draft.utf8() is not none)
   claim if @draft.is_empty() { succeeds and result is none }
+  claim if @draft.utf8() is some(typed) {
+    succeeds and (result is none) == (unicode.trim(typed) == "")
+  }
+
   claim if succeeds and result is some(typed) { typed.bytes == @draft }
   claim if succeeds and result is none {
     every byte in @draft { not '!' <= byte <= '~' }
