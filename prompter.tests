@@ -312,6 +312,14 @@ test "a locked point that rounds to its anchor makes no empty wall" {
   expect prompter.click_at(-1.55, 2.21) fails :same_point
 }
 
+test "a double click on a slanted wall makes no sliver of a wall" {
+  var prompter = started(polyline())
+  _ = prompter.type_in("0;5")
+  prompter.hover(1.02, 0.47, [beam(0, 0, 7, 3)])
+  _ = prompter.click()
+  expect prompter.click() fails :same_point
+}
+
 test "an angle step holds a leg square" {
   var prompter = line_from_origin()
   prompter.set_angle_step(90_000_000)
