@@ -6,7 +6,7 @@ import ./geometry {
 }
 import ./measurements { Entry }
 import ./refusals { Refusal }
-import ./snaps { Snap }
+import ./snaps { Snap, is_within }
 
 // The way from the anchor to a point. A typed length or angle is here exactly as it was typed, even
 // where the point's coordinates had to be rounded to a micrometer.
@@ -43,6 +43,9 @@ pub data Aim {
 pub fn Aim.pointed(self) -> Pick fails Refusal {
   claim if succeeds { result.at != @anchor and result.follows(self) }
 
+  // A click never makes a leg that's too short to have been meant.
+  claim if succeeds { not @is_at_anchor(result.at) }
+
   // With nothing to hold it, the point is at the snap, or else at the pointer.
   claim if @pointer is some(pointer) and not @is_held() and (@snap?.at else pointer) != @anchor {
     succeeds and result.at == (@snap?.at else pointer)
@@ -78,6 +81,11 @@ pub fn Aim.pointed(self) -> Pick fails Refusal {
   // On a slanted ray, the length can round to a micrometer while both coordinates round to none.
   if at == origin { fail :same_point }
   Pick { at, source, leg }
+}
+
+// Whether it's within two micrometers of the anchor, or within a thousandth of the reach.
+spec fn Aim.is_at_anchor(self, point: Point) -> Bool {
+  @anchor is some(anchor) and is_within(point, anchor, max(2, @reach / 1000))
 }
 
 spec fn Aim.is_held(self) -> Bool {
