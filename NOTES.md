@@ -17,7 +17,8 @@
 - A typed length is exact in the point's `leg`. The point itself is rounded, and is within a micrometer of that far away, or two if the leg is over 100,000 km.
 - Coordinates reach a million kilometers from the origin. Text that's finer than a micrometer or a millionth of a degree is refused. The editor's doubles are rounded to those.
 - Text that can't be used stops a click too, and stays in the field to be corrected.
-- A point can't be on its anchor, even by rounding along a lock, so a double click makes no empty wall. A typed distance to a point has to be more than 0.
+- To the pointer, two points are the same place if they're within a thousandth of the reach, or within 2 µm.
+- A click can't give a point in the same place as its anchor, so a double click makes no empty wall. A typed point is only refused if it's exactly there, and a typed distance to a point has to be more than 0.
 - Of the snaps in reach, the nearest key point wins, then the nearest edge, and then the grid, which has no limit of reach.
 - Shapes that only touch have an intersection too. A line that passes less than half a micrometer outside a circle touches it.
 - What open commands have placed can be snapped to, though it isn't in the model yet.

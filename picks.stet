@@ -6,7 +6,7 @@ import ./geometry {
 }
 import ./measurements { Entry }
 import ./refusals { Refusal }
-import ./snaps { Snap, is_within }
+import ./snaps { Snap, is_same_place, is_within }
 
 // The way from the anchor to a point. A typed length or angle is here exactly as it was typed, even
 // where the point's coordinates had to be rounded to a micrometer.
@@ -41,13 +41,15 @@ pub data Aim {
 
 // Returns the point that a click gives when nothing is typed.
 pub fn Aim.pointed(self) -> Pick fails Refusal {
-  claim if succeeds { result.at != @anchor and result.follows(self) }
+  claim if succeeds { result.follows(self) }
 
   // A click never makes a leg that's too short to have been meant.
   claim if succeeds { not @is_at_anchor(result.at) }
 
   // With nothing to hold it, the point is at the snap, or else at the pointer.
-  claim if @pointer is some(pointer) and not @is_held() and (@snap?.at else pointer) != @anchor {
+  claim if @pointer is some(pointer)
+      and not @is_held()
+      and not @is_at_anchor(@snap?.at else pointer) {
     succeeds and result.at == (@snap?.at else pointer)
   }
 
@@ -61,11 +63,11 @@ pub fn Aim.pointed(self) -> Pick fails Refusal {
 
   pointer = @pointer else fail :no_pointer
   target = @snap?.at else pointer
+  if @anchor is some(anchor) and is_same_place(target, anchor, @reach) { fail :same_point }
   source: Source = if @snap is some(snap) { :snapped(snap) } else { :pointer }
   if @anchor is none or (@lock is none and @angle_step is none) { return @pick_at(target, source) }
 
   origin = @origin()
-  if target == origin { fail :same_point }
   course = @course()
   distance = @distance_along(origin, course.direction, target)
   length = round_length(distance) else fail :out_of_range
@@ -78,8 +80,8 @@ pub fn Aim.pointed(self) -> Pick fails Refusal {
   // The distance isn't rounded first, so that a snap that's on the ray is met exactly.
   at = origin.along(course.direction, distance) else fail :out_of_range
 
-  // On a slanted ray, the length can round to a micrometer while both coordinates round to none.
-  if at == origin { fail :same_point }
+  // A snap that's square to a slanted ray can be rounded to a hair ahead of the anchor.
+  if is_same_place(at, origin, @reach) { fail :same_point }
   Pick { at, source, leg }
 }
 
@@ -161,7 +163,7 @@ spec fn end_of_leg(from: Point, direction: Vector, length: Length) -> Point? {
 spec fn Aim.way(self) -> Vector? {
   if @lock is some(angle) { return direction_at(angle) }
   (from, pointer) = (try @anchor, try @pointer)
-  target = if @snap is some(snap) and snap.at != from { snap.at } else { pointer }
+  target = if @snap is some(snap) and not @is_at_anchor(snap.at) { snap.at } else { pointer }
   step = @angle_step else return direction_between(from, target)
   if target == from { none } else { direction_at(nearest_multiple(from.angle_to(target), step)) }
 }
@@ -191,7 +193,8 @@ fn Aim.course(self) -> Course fails Refusal {
   if @lock is some(angle) { return course_at(angle) }
   origin = @origin()
   pointer = @pointer else fail :no_pointer
-  target = if @snap is some(snap) and snap.at != origin { snap.at } else { pointer }
+  snapped = @snap?.at else pointer
+  target = if is_same_place(snapped, origin, @reach) { pointer } else { snapped }
   direction = direction_between(origin, target) else fail :no_direction
   angle = origin.angle_to(target)
   if @angle_step is some(step) { return course_at(nearest_multiple(angle, step)) }

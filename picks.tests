@@ -15,7 +15,14 @@ test "a locked point lines up with a snap that's off its ray" {
 
 test "a snap that's on the ray is met exactly" (size: u32) {
   corner = Point { x: -1 - Int(size), y: 1 + Int(size) }
-  expect locked(135, :endpoint, corner, :dot(corner)).pointed().at == corner
+  aim = locked(135, :endpoint, corner, :dot(corner))
+
+  // With a reach of 2 m, the first 2 mm count as the anchor.
+  if corner.y <= 1414 {
+    expect aim.pointed() fails :same_point
+  } else {
+    expect aim.pointed().at == corner
+  }
 }
 
 test "a locked ray stops at the edge under the pointer" {

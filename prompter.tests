@@ -320,6 +320,20 @@ test "a double click on a slanted wall makes no sliver of a wall" {
   expect prompter.click() fails :same_point
 }
 
+test "a snap that's a hair from the anchor doesn't steer a typed distance" {
+  var prompter = line_from_origin()
+  prompter.hover(0, 0.1, [beam(0.000001, 0.000001, 9, 0)])
+  expect last_pick(prompter.type_in("0,1")).at == Point { x: 0, y: 100_000 }
+}
+
+test "a tiny leg can be typed, or clicked after zooming in" {
+  var prompter = started(polyline())
+  for text in ["0;0", "@0,001mm;0"] { _ = prompter.type_in(text) }
+  prompter.move_pointer(Position { x: 30, y: 0 }, 10, [])
+  _ = prompter.click()
+  expect points(finished(prompter.enter()).answers).map(point => point.x) == [0, 1, 30]
+}
+
 test "an angle step holds a leg square" {
   var prompter = line_from_origin()
   prompter.set_angle_step(90_000_000)

@@ -82,6 +82,14 @@ pub spec fn is_within(point: Point, center: Point, reach: Int) -> Bool {
   east * east + north * north <= reach * reach
 }
 
+// Whether two points are too close together for the pointer to tell apart. Rounding can turn one
+// place into two, which are further apart where lines meet at a shallow angle. The reach is a few
+// pixels, so zooming in separates places that really differ.
+pub fn is_same_place(a: Point, b: Point, reach: Length) -> Bool {
+  slack = i128(max(2, reach / 1000))
+  a.squared_distance(b) <= slack * slack
+}
+
 // Rounding can put a point on a shape this much nearer to the pointer than the shape was measured.
 const rounding_slack = 3
 

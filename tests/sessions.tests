@@ -156,6 +156,9 @@ fn distance(from: Point, to: Point) -> F64 {
   F64((to.x - from.x).pow(2) + (to.y - from.y).pow(2)).sqrt()
 }
 
+// To a click, points this close are one place. The reach is too small to add to that.
+fn are_together(a: Point, b: Point) -> Bool { distance(a, b) <= 2 }
+
 fn bearing(from: Point, to: Point) -> Int {
   rounded(F64(to.y - from.y).atan2(F64(to.x - from.x)).to_degrees() * 1e6).floor_mod(360 * degree)
 }
@@ -194,15 +197,16 @@ fn Model.held_way(self, lock: Way?, from: Point, toward: Point) -> Way? {
 fn Model.pointed(self, command: Open, lock: Way?) -> Point fails Refusal {
   snap = @snap()
   from = command.anchor() else return snap
-  if snap == from { fail :same_point }
+  if are_together(snap, from) { fail :same_point }
   way = @held_way(lock, from, snap) else return snap
-  walk(from, way, (snap.x - from.x) * way.x + (snap.y - from.y) * way.y)
+  at = walk(from, way, (snap.x - from.x) * way.x + (snap.y - from.y) * way.y)
+  if are_together(at, from) { fail :same_point } else { at }
 }
 
 fn Model.at_distance(self, command: Open, length: Int) -> Point fails Refusal {
   from = command.origin()
   if command.lock is some(way) { return walk(from, way, length) }
-  toward = if @snap() == from { @pointer() } else { @snap() }
+  toward = if are_together(@snap(), from) { @pointer() } else { @snap() }
   if toward == from { fail :no_direction }
   if @held_way(none, from, toward) is some(way) { return walk(from, way, length) }
   if length <= 0 { fail :not_positive }
