@@ -398,6 +398,13 @@ test "a chain can be closed on its own start" {
   expect corners[3] == corners[0]
 }
 
+test "a slanted room closes on its own start" {
+  var prompter = started(polyline())
+  for text in ["0;0", "2<1", "3<91", "2<181"] { _ = prompter.type_in(text) }
+  _ = prompter.click_at(0.02, 0.02)
+  expect last_pick(prompter.enter()).at == meters(0, 0)
+}
+
 test "a wall that isn't finished is shown, and can be measured" {
   var prompter = started(polyline())
   for text in ["0;0", "6;0"] { _ = prompter.type_in(text) }
