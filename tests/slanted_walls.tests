@@ -2,6 +2,7 @@
 // that are a micrometer apart. That must never leave a gap, or a sliver of a wall.
 
 import /geometry { Angle, Point, degree, full_turn }
+import /measurements { angle_text }
 import /picks { Pick }
 import /pointers { Nearby, NearbyArc, NearbySegment, NearbyShape, Position }
 import /prompter { Prompter }
@@ -69,5 +70,35 @@ test "a double click on a wall adds one leg, whichever snaps are on" (
     // With endpoints off, the second click can snap to a place further back along the new leg.
     pick = prompter.proposed() catch :same_point { continue }
     expect turned_off.has(:endpoint) and pick.leg is some(leg) and leg.length >= 100
+  }
+}
+
+// In millimeters.
+type Side = Int where 500 <= it <= 20_000
+
+data Room { site: Site, width: Side, depth: Side }
+
+// The first corner is at the site.
+fn Room.three_walls(self) -> Prompter {
+  var prompter = started()
+  prompter.hover(@site.place(0))
+  _ = prompter.click()
+  for turns, length in [@width, @depth, @width] {
+    prompter.set_text("{length}<{angle_text(@site.angle + turns * 90 * degree)}")
+    _ = prompter.enter()
+  }
+
+  prompter
+}
+
+test "a room closes from all around its first corner" (room: Room, has_neighbor: Bool) {
+  site = room.site
+  neighbor = NearbySegment { from: site.place(-1e6, 2e6), to: site.place(1e6, -2e6) }
+  var prompter = room.three_walls()
+  for ahead in [-2e4, 0.0, 2e4] {
+    for left in [-2e4, 0.0, 2e4] {
+      prompter.hover(site.place(ahead, left), if has_neighbor { [:segment(neighbor)] } else { [] })
+      expect prompter.proposed().at == Point { x: site.east, y: site.north }
+    }
   }
 }
