@@ -40,7 +40,14 @@ pub fn find_snap(
   claim if result is some(snap) and snap.kind is :perpendicular { allows_foot(snap.at) }
   claim if result is some(snap) { snap.is_near(pointer, settings.kinds) }
 
-  var search = Search { pointer: pointer.at, reach: pointer.reach, kinds: settings.kinds }
+  corner = nearest_end(pointer, settings.kinds)
+  var search = Search {
+    pointer: pointer.at,
+    reach: pointer.reach,
+    kinds: settings.kinds,
+    best: corner,
+  }
+
   var close = List<Close>()
   for feature in pointer.nearby {
     invariant is_foot_if_perpendicular(search.best, anchor)
@@ -52,12 +59,30 @@ pub fn find_snap(
     distance = nearest.distance(pointer.at)
     if distance > pointer.reach + rounding_slack { continue }
     search.offer(:edge, nearest, feature)
-    search.offer_key_points(feature, anchor, allows_foot)
+    search.offer_inner_points(feature, anchor, allows_foot)
     close.push(Close { feature, distance })
   }
 
   if settings.kinds.has(:intersection) { search.offer_crossings(close) }
-  search.best else grid_snap(pointer.at, settings)
+  best = search.best else return grid_snap(pointer.at, settings)
+
+  // A foot or a crossing can be rounded to a hair beside a corner, where it would leave a gap.
+  if corner is some(end) and is_same_place(end.at, best.at, pointer.reach) { end } else { best }
+}
+
+fn nearest_end(pointer: Pointer, kinds: [SnapKind]) -> Snap? {
+  claim if result is some(snap) { snap.kind is :endpoint and snap.is_near(pointer, kinds) }
+
+  var search = Search { pointer: pointer.at, reach: pointer.reach, kinds }
+  for feature in pointer.nearby {
+    invariant if search.best is some(snap) {
+      snap.kind is :endpoint and snap.is_near(pointer, kinds)
+    }
+
+    for end in feature.shape.ends() { search.offer(:endpoint, end, feature) }
+  }
+
+  search.best
 }
 
 // A perpendicular snap is at a foot of the shape that it names.
@@ -117,7 +142,8 @@ fn Search.order(self, kind: SnapKind, at: Point) -> (Int, i128, Int, Int, Int) {
   (kind.rank, at.squared_distance(@pointer), Int(kind), at.x, at.y)
 }
 
-fn Search.offer_key_points(
+// Offers the key points between a shape's ends.
+fn Search.offer_inner_points(
   edit self,
   feature: Feature,
   anchor: Point?,
@@ -128,7 +154,6 @@ fn Search.offer_key_points(
   claim @best == old @best
     or if @best is some(snap) and snap.kind is :perpendicular { allows_foot(snap.at) }
 
-  for end in feature.shape.ends() { @offer(:endpoint, end, feature) }
   if feature.shape.middle() is some(middle) { @offer(:midpoint, middle, feature) }
   if feature.shape is :arc(arc) {
     for at in arc.quadrants() { @offer(:quadrant, at, feature) }

@@ -31,6 +31,13 @@ test "a key point beats an edge that's nearer" {
   expect snap_at(40, 1) == (:endpoint, meters(40, 3))
 }
 
+test "an end beats a nearer key point that's within a thousandth of the reach of it" {
+  (x, kind) = each((100, SnapKind.endpoint), (101, SnapKind.midpoint))
+  shapes = [segment(-1, 0, 1, 0), :dot(Point { x, y: 0 })]
+  pointer = pointer_over(shapes, Point { x: -50_000, y: 0 }, 100_000)
+  expect find_snap(pointer, none, SnapSettings {}, _ => true)?.kind == kind
+}
+
 test "kinds can be turned off" {
   expect snap_at(21, 0, [:edge, :endpoint]) == (:edge, meters(21, 0))
   expect snap_at(21, 0, []) is none
@@ -55,7 +62,7 @@ data Spot { x: Small, y: Small }
 
 fn Spot.point(self) -> Point { Point { x: @x, y: @y } }
 
-// Lists every place, and takes the best.
+// Lists every place, and takes the best, or the nearest end if that's within two micrometers of it.
 fn plain_snap(shapes: [Shape], at: Point, reach: Int, anchor: Point) -> (SnapKind, Point)? {
   var places = List<(SnapKind, Point)>()
   for index, shape in shapes {
@@ -72,9 +79,13 @@ fn plain_snap(shapes: [Shape], at: Point, reach: Int, anchor: Point) -> (SnapKin
   }
 
   places.retain(((_, place)) => place.squared_distance(at) <= reach * reach)
-  places.min_by(((kind, place)) => {
+  places.sort_by(((kind, place)) => {
     (kind is :edge, place.squared_distance(at), Int(kind), place.x, place.y)
   })
+
+  best = try places.first()
+  end = places.first_where(((kind, _)) => kind is :endpoint) else best
+  if end.1.squared_distance(best.1) <= 4 { end } else { best }
 }
 
 test "the search agrees with trying all" (lines: List<(Spot, Spot)>, at: Spot, anchor: Spot) {

@@ -250,10 +250,20 @@ fn expect_best_snap(scene: Scene, reach: F64) {
     place.kind == snap.kind and snap.on?.object == u64(place.object) and gap(place.at, at) < 1.5
   })
 
+  // An end stands in for a key point that's a hair from it, so it counts as being that near.
+  var distance = gap(at, scene.at())
+  for twin in scene.places(false) {
+    if snap.kind is :endpoint
+        and twin.kind is not :edge
+        and gap(twin.at, at) < max(2.0, reach / 1000) + 1 {
+      distance = min(distance, gap(twin.at, scene.at()))
+    }
+  }
+
   for place in in_reach {
     if snap.kind is :edge { expect place.kind is :edge }
     if (place.kind is :edge) == (snap.kind is :edge) {
-      expect gap(at, scene.at()) < gap(place.at, scene.at()) + 1
+      expect distance < gap(place.at, scene.at()) + 1
     }
   }
 }
