@@ -405,6 +405,13 @@ test "a slanted room closes on its own start" {
   expect last_pick(prompter.enter()).at == meters(0, 0)
 }
 
+test "a slanted room closes under a lock" {
+  var prompter = started(polyline())
+  for text in ["0;0", "2<8", "5<98", "2<188", "<278"] { _ = prompter.type_in(text) }
+  _ = prompter.click_at(0.02, 0.02)
+  expect last_pick(prompter.enter()).at == meters(0, 0)
+}
+
 test "a wall that isn't finished is shown, and can be measured" {
   var prompter = started(polyline())
   for text in ["0;0", "6;0"] { _ = prompter.type_in(text) }
