@@ -3,7 +3,7 @@
 
 import /geometry { Angle, Point, degree, full_turn }
 import /measurements { angle_text }
-import /picks { Pick }
+import /picks { AngleStep, Pick }
 import /pointers { Nearby, NearbyArc, NearbySegment, NearbyShape, Position }
 import /prompter { Prompter }
 import /samples { line }
@@ -101,4 +101,24 @@ test "a room closes from all around its first corner" (room: Room, has_neighbor:
       expect prompter.proposed().at == Point { x: site.east, y: site.north }
     }
   }
+}
+
+test "a held leg ends exactly at a key point on its ray" (
+  east: i32,
+  north: i32,
+  step: AngleStep,
+  multiple: u16,
+  length: Side,
+) {
+  site = Site { east, north, angle: Int(multiple) % full_turn.ceil_div(step) * step }
+  var prompter = started()
+  prompter.hover(site.place(0))
+  _ = prompter.click()
+  if each(true, false) { prompter.lock_angle(site.angle) } else { prompter.set_angle_step(step) }
+
+  at = site.place(F64(length * 1000))
+  column = NearbyArc { center: at, radius: 2 * reach, start: 0, sweep: 360e6 }
+  prompter.hover(at, [each(NearbyShape.dot(at), :arc(column))])
+  end = prompter.proposed().at
+  expect F64(end.x) == at.x.round() and F64(end.y) == at.y.round()
 }
