@@ -73,11 +73,15 @@ pub fn Aim.pointed(self) -> Pick fails Refusal {
   length = round_length(distance) else fail :out_of_range
   if length <= 0 { fail :not_positive }
 
-  // A foot is on the ray already, and rounding it again could move it.
+  // A snap that's on the ray, as a foot always is, could be moved by rounding it again. An edge
+  // is met where the ray crosses it instead.
   leg = Leg { length, angle: course.angle }
-  if @snap?.kind == :perpendicular { return Pick { at: target, source, leg } }
+  if @snap is some(snap)
+      and snap.kind is not :edge
+      and (snap.kind is :perpendicular or target.is_on_ray(origin, course.angle)) {
+    return Pick { at: target, source, leg }
+  }
 
-  // The distance isn't rounded first, so that a snap that's on the ray is met exactly.
   at = origin.along(course.direction, distance) else fail :out_of_range
 
   // A snap that's square to a slanted ray can be rounded to a hair ahead of the anchor.
