@@ -351,6 +351,15 @@ test "a locked ray stops at a curved wall that was reported clockwise" {
   expect last_pick(prompter.click()).at == meters(5, 0)
 }
 
+test "a locked leg can leave the wall that it starts on, or one that's just behind it" {
+  var prompter = line_from_origin()
+  behind = each(0.0, 0.01)
+  prompter.lock_angle(0)
+  prompter.hover(0.3, 0, [beam(-1 - behind, -1, 4 - behind, 4)])
+  expect last_pick(prompter.click()).at
+    == Point { x: if behind == 0 { 150_000 } else { 145_000 }, y: 0 }
+}
+
 fn Prompter.shown(self) -> View { @view() else panic("no command is running") }
 
 test "the view has the prompt and the preview" {
