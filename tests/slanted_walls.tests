@@ -17,13 +17,19 @@ type Bearing = Angle where 0 <= it < full_turn
 // Where a building stands, and which way it faces.
 data Site { east: i32, north: i32, angle: Bearing }
 
+fn Site.radians(self) -> F64 { (F64(@angle) / 1e6).to_radians() }
+
 // Goes the way that the building faces, and then to the left.
 fn Site.place(self, ahead: F64, left: F64 = 0) -> Position {
-  radians = (F64(@angle) / 1e6).to_radians()
+  radians = @radians()
   Position {
     x: F64(@east) + ahead * radians.cos() - left * radians.sin(),
     y: F64(@north) + ahead * radians.sin() + left * radians.cos(),
   }
+}
+
+fn Site.ahead(self, point: Point) -> F64 {
+  F64(point.x - @east) * @radians().cos() + F64(point.y - @north) * @radians().sin()
 }
 
 // It runs through the site, the way that the building faces.
@@ -121,4 +127,31 @@ test "a held leg ends exactly at a key point on its ray" (
   prompter.hover(at, [each(NearbyShape.dot(at), :arc(column))])
   end = prompter.proposed().at
   expect F64(end.x) == at.x.round() and F64(end.y) == at.y.round()
+}
+
+// In degrees from a wall. At 0, a leg runs along it.
+type Slant = Int where -80 <= it <= 80
+
+test "a held leg is never stopped by a wall at its anchor or behind it" (
+  site: Site,
+  slant: Slant,
+  is_curved: Bool,
+  clearance: u8,
+) {
+  leg = Site { ..site, angle: (site.angle + slant * degree).floor_mod(full_turn) }
+  var prompter = started()
+  prompter.set_snaps([:edge])
+  start = F64(clearance) * each(0.0, 100.0)
+  prompter.hover(leg.place(start))
+  _ = prompter.click()
+  prompter.lock_angle(leg.angle)
+
+  // The pointer is on the wall, level with the place on the ray where the leg should end.
+  for length in 20_000..=140_000 by 40_000 {
+    along = (start + F64(length)) / F64(slant).to_radians().cos()
+    prompter.hover(site.place(along), [site.wall(is_curved)])
+    pick = prompter.proposed()
+    :snapped(snap) = pick.source else panic("the wall is in reach")
+    expect (leg.ahead(pick.at) - leg.ahead(snap.at)).abs() < 1
+  }
 }
