@@ -24,7 +24,7 @@
 - What open commands have placed can be snapped to, though it isn't in the model yet.
 - A lock is a ray, so a pointer behind the anchor is refused. It lasts for one answer, and beats the angle step.
 - Under a lock, even one that's typed and not yet entered, a perpendicular's foot is a snap only if it's on the ray. Under an angle step with no lock, it has to be on one of the step's rays. A foot that's a micrometer or more to the side is passed over, and the other snaps decide.
-- Under a lock or an angle step, a key point or a grid point that's less than a micrometer from the ray is met exactly. Otherwise the point is where the snap or the pointer projects onto the ray. If the ray crosses the snapped edge within reach of there, it's that crossing.
+- Under a lock or an angle step, a key point or a grid point that's less than a micrometer from the ray is met exactly. Otherwise the point is where the snap or the pointer projects onto the ray. If the ray crosses the snapped edge within reach of there, it's that crossing, unless that's just where the ray leaves an edge that it starts on.
 - A click answers a length or an angle by measuring from the anchor. Measured angles run from 0° up to 360°, and typed or locked ones stay as they were given.
 - An option can be typed in full or by a start that's unique, in any case.
 - Once a repeating step has an answer, Enter with nothing typed finishes the command, even if the step has a default. A default is read when it's used, so a bad one is refused then.

@@ -229,7 +229,7 @@ fn multiples_around(angle: Angle, step: AngleStep) -> (Angle, Angle) {
 fn Aim.distance_along(self, origin: Point, direction: Vector, target: Point) -> F64 {
   level = offset(origin, target).dot(direction)
   if @snap is some(snap) and snap.kind is :edge and snap.on is some(feature) {
-    crossing = feature.shape.hits(origin, direction).min_by(hit => (hit - level).abs())
+    crossing = feature.shape.hits_ahead(origin, direction).min_by(hit => (hit - level).abs())
     if crossing is some(hit) and (hit - level).abs() <= F64(@reach) { return hit }
   }
 

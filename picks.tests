@@ -1,3 +1,4 @@
+import ./arcs
 import ./geometry { degree }
 import ./samples { meter, meters, segment }
 import ./shapes { Shape }
@@ -42,6 +43,11 @@ test "a locked ray passes an edge that ends a micrometer short of it" {
   (from, to) = each((end, far), (far, end))
   at = Point { x: 5 * meter, y: meter + 1 }
   expect locked(0, :edge, at, :segment(shapes.Segment { from, to })).pointed().at == meters(5, 0)
+}
+
+test "a ray that starts on a circle stops at its far side" {
+  column = Shape.arc(arcs.Arc { center: meters(4, -3), radius: 5 * meter })
+  expect locked(0, :edge, meters(7, 1), column).pointed().at == meters(8, 0)
 }
 
 test "a crossing that's far from the pointer is ignored" {

@@ -49,9 +49,24 @@ pub fn crossings(a: Shape, b: Shape) -> List<Point> {
   }
 }
 
+// Returns how far along a ray it comes to the shape. A ray that starts on the shape can be rounded
+// to its far side, and then crosses it without ever having left it, which doesn't count.
+pub fn Shape.hits_ahead(self, origin: Point, direction: Vector) -> List<F64> {
+  @hits(origin, direction).filter(
+    hit => hit > 0
+      and origin.along(direction, hit / 2) is some(halfway)
+      and not @passes_through(halfway)
+  )
+}
+
+// This leaves room for the shape and the point to have been rounded, each more than once.
+fn Shape.passes_through(self, point: Point) -> Bool {
+  @nearest(point) is some(nearest) and nearest.distance(point) <= 3
+}
+
 // Returns how far along a line it meets the shape. `direction` has length 1, and a distance behind
 // `origin` is negative.
-pub fn Shape.hits(self, origin: Point, direction: Vector) -> List<F64> {
+fn Shape.hits(self, origin: Point, direction: Vector) -> List<F64> {
   match self {
     :dot(_) => []
     :segment(segment) => {
