@@ -75,6 +75,16 @@ test "Enter ends a chain, once it has a link" {
     == [[meters(0, 0), meters(4, 0)], [meters(4, 0), meters(4, 3)]]
 }
 
+test "a chain that's measured from its first point has no empty link" {
+  next = Step { prompt: "À", asks: :point, anchor: :first_point }
+  var prompter = started(Tool { ..polyline(), steps: [point_step("De"), next] })
+  for x in [0.0, 3.0] { _ = prompter.click_at(x, 0) }
+  expect prompter.click() fails :same_point
+  expect prompter.type_in("@3;0") fails :same_point
+  _ = prompter.type_in("@3,000001;0")
+  expect finished(prompter.enter()).edits.size == 2
+}
+
 test "an answer can be taken back" {
   var prompter = started(line())
   expect prompter.take_back() fails :at_first_step
