@@ -22,6 +22,7 @@ pub type Command {
   claim @tool.steps.size >= @tool.output.fewest_steps()
   // The editor reads each answer as the kind that it asked for, and C++ wouldn't notice another.
   claim @tool.accepts(@answers)
+  claim @tool.makes_no_empty_leg(@answers)
 
 pub fn Command.new(tool: Tool) -> Command fails BadTool {
   tool.check()

@@ -276,6 +276,7 @@ spec fn Prompter.has_finished(
     and group is some(made)
     and made.is_made_from(running.tool, answers)
     and running.tool.accepts(made.answers)
+    and running.tool.makes_no_empty_leg(made.answers)
 }
 
 // The same command is running, and now holds these.

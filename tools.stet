@@ -94,6 +94,15 @@ pub spec fn Tool.accepts(self, answers: [Answer]) -> Bool {
     and every i, answer in answers { answer.fits(@steps[min(i, @steps.size - 1)].asks) }
 }
 
+// No link of a chain ends where it starts.
+pub spec fn Tool.makes_no_empty_leg(self, answers: [Answer]) -> Bool {
+  if @output is :edit_per_leg {
+    every i in max(@steps.size - 1, 1)..answers.size {
+      if answers[i - 1] is :point(from) and answers[i] is :point(to) { from.at != to.at }
+    }
+  }
+}
+
 fn Tool.ends_with_two_points(self) -> Bool {
   @steps.size >= 2 and @steps.last_items(2).all(step => step.asks is :point)
 }
