@@ -18,7 +18,7 @@
 - Coordinates reach a million kilometers from the origin. Text that's finer than a micrometer or a millionth of a degree is refused. The editor's doubles are rounded to those.
 - Text that can't be used stops a click too, and stays in the field to be corrected.
 - To the pointer, two points are the same place if they're within a thousandth of the reach, or within 2 µm.
-- A click can't give a point in the same place as its anchor, so a double click makes no empty wall. A typed point is only refused if it's exactly there, and a typed distance to a point has to be more than 0.
+- A click can't give a point in the same place as its anchor, or as the last corner of a chain, so a double click makes no empty wall. A typed point is only refused if it's exactly there, and a typed distance to a point has to be more than 0.
 - Of the snaps in reach, the nearest key point wins, then the nearest edge, and then the grid, which has no limit of reach. But the nearest end wins if it's in the same place as that key point, so that a room closes on its corner.
 - Shapes that only touch have an intersection too. A line that passes less than half a micrometer outside a circle touches it.
 - What open commands have placed can be snapped to, though it isn't in the model yet.

@@ -8,6 +8,7 @@ import ./picks { Aim }
 import ./previews { Proposal, View, Waiting, sketch }
 import ./refusals { Refusal }
 import ./shapes { Shape }
+import ./snaps { is_same_place }
 import ./tools { Answer, BadTool, Step, Tool, UndoGroup }
 
 pub type Command {
@@ -145,20 +146,40 @@ pub fn Command.clicked_answer(self, unit: Unit, aim: Aim) -> Answer fails Refusa
   }
 
   claim if @typed_text() returns some(text)
-      and typed_answer(@step().asks, text, unit, aim) succeeds {
+      and typed_answer(@step().asks, text, unit, aim) returns answer
+      and not @repeats_corner(answer, aim) {
     succeeds
   }
 
   claim if @typed_text() returns none {
-    if pointed_answer(@step().asks, aim) returns answer {
+    if pointed_answer(@step().asks, aim) returns answer and not @repeats_corner(answer, aim) {
       succeeds and result == answer
     } else {
       fails
     }
   }
 
-  if @typed_text() is some(text) { return typed_answer(@step().asks, text, unit, aim) }
-  pointed_answer(@step().asks, aim)
+  text = @typed_text() else return @unless_repeated(pointed_answer(@step().asks, aim), aim)
+  @unless_repeated(typed_answer(@step().asks, text, unit, aim), aim)
+}
+
+// Whether the answer would end a link of a chain where it starts. The aim only rules out the
+// anchor, which may be another point.
+fn Command.repeats_corner(self, answer: Answer, aim: Aim) -> Bool {
+  @tool.output is :edit_per_leg
+    and @answers.size >= @tool.steps.size - 1
+    and @answers.last() is some(:point(from))
+    and answer is :point(to)
+    and if to.source is :typed {
+      to.at == from.at
+    } else {
+      is_same_place(to.at, from.at, aim.reach)
+    }
+}
+
+fn Command.unless_repeated(self, take answer: Answer, aim: Aim) -> Answer fails Refusal {
+  if @repeats_corner(answer, aim) { fail :same_point }
+  answer
 }
 
 pub type Effect = answer(Answer) | lock(Angle?) | finish
@@ -198,14 +219,15 @@ pub fn Command.effect_of_enter(self, unit: Unit, aim: Aim) -> Effect fails Refus
 fn Command.effect_of_text(self, text: Str, unit: Unit, aim: Aim) -> Effect fails Refusal {
   claim if @step().asks is :point and meant_entry(text, unit) is some(:heading(angle)) {
     succeeds and result == :lock(angle)
-  } else if typed_answer(@step().asks, text, unit, aim) returns answer {
+  } else if typed_answer(@step().asks, text, unit, aim) returns answer
+      and not @repeats_corner(answer, aim) {
     succeeds and result == :answer(answer)
   } else {
     fails
   }
 
   if @step().asks is :point and read_entry(text, unit) is :heading(angle) { return :lock(angle) }
-  :answer(typed_answer(@step().asks, text, unit, aim))
+  :answer(@unless_repeated(typed_answer(@step().asks, text, unit, aim), aim))
 }
 
 // It has the command's prompt, text and lock, proposes what a click would do, and marks no snap
@@ -256,8 +278,12 @@ pub fn Command.set_lock(edit self, angle: Angle?) fails Refusal {
   @lock = angle
 }
 
+pub spec fn Command.can_take(self, answer: Answer) -> Bool {
+  answer.fits(@step().asks) and @tool.makes_no_empty_leg(@answers + [answer])
+}
+
 pub fn Command.record(edit self, take answer: Answer) {
-  proved require answer.fits(@step().asks)
+  proved require @can_take(answer)
 
   @answers.push(answer)
   @reset_step()

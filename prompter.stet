@@ -295,7 +295,7 @@ spec fn Prompter.still_runs(
 
 fn Prompter.accept(edit self, take answer: Answer) -> UndoGroup? {
   require not @commands.is_empty()
-  proved require answer.fits(@commands[@commands.size - 1].step().asks)
+  proved require @commands[@commands.size - 1].can_take(answer)
 
   edit command = @commands[@commands.size - 1]
   command.record(answer)

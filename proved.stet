@@ -64,6 +64,9 @@ pub fn type_coordinates(edit prompter: Prompter, text: Str, at: Point, clicks: B
   require prompter.commands.last() is some(running)
     and running.step().asks is :point
     and running.anchor() != at
+    and not (running.tool.output is :edit_per_leg
+      and running.answers.last() is some(:point(corner))
+      and corner.at == at)
 
   claim succeeds and has_next_point(old prompter, prompter, result, at)
 

@@ -13,7 +13,7 @@ pub type Refusal =
   | no_pointer
   // The answer is measured from an earlier point, and there isn't one.
   | no_anchor
-  // The point is where its anchor is, as after a double click.
+  // The point is where its anchor or the chain's last corner is, as after a double click.
   | same_point
   // The length is outside the step's limits.
   | outside_limits
