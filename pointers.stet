@@ -1,8 +1,8 @@
 // What the editor reports about the pointer. It comes in the editor's own doubles, and is checked
 // and rounded here, since a bad value in a ranged type would abort the editor.
 
-import ./arcs { Arc, Radius }
-import ./geometry { Coordinate, Length, Point, full_turn, max_coordinate, round_length }
+import ./arcs { Arc, Radius, Turn }
+import ./geometry { Angle, Coordinate, Length, Point, full_turn, max_coordinate, round_length }
 import ./refusals { Refusal }
 import ./shapes { Segment, Shape }
 import ./snaps { Feature, Pointer }
@@ -39,12 +39,19 @@ fn NearbyShape.rounded(self) -> Shape fails Refusal {
 
 fn NearbyArc.rounded(self) -> Shape fails Refusal {
   center = @center.point()
-  start = (@start + min(@sweep, 0.0)).round().to_int() else fail :out_of_range
-  sweep = @sweep.abs().round().to_int(0) else fail :out_of_range
+
+  // Each end is rounded by itself, or the errors of the start and the sweep would add up.
+  (start, end) = (read_angle(@start + min(@sweep, 0.0)), read_angle(@start + max(@sweep, 0.0)))
+  is_circle = read_angle(@sweep.abs()) >= full_turn
+  sweep = if is_circle { full_turn } else { Turn.of(i128(end) - start) else fail :out_of_range }
 
   // An arc whose radius rounds to 0 is a dot.
   radius = Radius.of(read_distance(@radius)) else return :dot(center)
-  :arc(Arc { center, radius, start: start.floor_mod(full_turn), sweep: min(sweep, full_turn) })
+  :arc(Arc { center, radius, start: start.floor_mod(full_turn), sweep })
+}
+
+fn read_angle(number: F64) -> Angle fails Refusal {
+  number.round().to_int() else fail :out_of_range
 }
 
 fn read_distance(number: F64) -> Length fails Refusal {
