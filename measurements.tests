@@ -48,6 +48,13 @@ test "a length can name its unit" {
   expect read_length(text, :millimeters) == 4_200_000
 }
 
+test "any kind of space may come before, between and after an entry's parts" {
+  parts = each("@ 3,5 m ; -4 cm", "3,5 ; 4", "@ 3,5 m < 30 °", "3,5 < 30", "3,5 mm", "< 30", "<")
+  space = each(" ", "\t", "\u{a0}", "\u{202f}")
+  expect read_entry(" {parts} ".replace(" ", space), :meters)
+    == read_entry(parts.replace(" ", ""), :meters)
+}
+
 test "nothing is rounded" {
   expect read_length("0,000001", :meters) == 1
   expect read_length("0,100000000000000000000000", :meters) == 100_000
