@@ -35,7 +35,7 @@ pub fn read_entry(text: Str, unit: Unit) -> Entry fails Refusal {
   }
 
   if text.cut(';') is (first, some(second)) {
-    if first.trim().strip_prefix("@") is some(east) {
+    if unicode.trim(first).strip_prefix("@") is some(east) {
       return :relative(read_length(east, unit), read_length(second, unit))
     }
 
@@ -49,7 +49,7 @@ pub fn read_entry(text: Str, unit: Unit) -> Entry fails Refusal {
       return :heading(if angle.is_blank() { none } else { read_angle(angle) })
     }
 
-    return :polar(read_length(length.trim().trim_prefix("@"), unit), read_angle(angle))
+    return :polar(read_length(unicode.trim(length).trim_prefix("@"), unit), read_angle(angle))
   }
 
   :distance(read_length(text, unit))

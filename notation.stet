@@ -8,8 +8,8 @@ part of measurements
 pub spec fn meant_entry(text: Str, unit: Unit) -> Entry? {
   if text.bytes.find(';') is some(at) {
     (first, north) = (text[..at], try meant_length(text[at + 1..], unit))
-    if first.trim().starts_with("@") {
-      return :relative(try meant_length(first.trim()[1..], unit), north)
+    if unicode.trim(first).starts_with("@") {
+      return :relative(try meant_length(unicode.trim(first)[1..], unit), north)
     }
 
     east = try meant_length(first, unit)
@@ -22,7 +22,7 @@ pub spec fn meant_entry(text: Str, unit: Unit) -> Entry? {
   if before.is_blank() and after.is_blank() { return :heading(none) }
   angle = try meant_angle(after)
   if before.is_blank() { return :heading(angle) }
-  length = before.trim()
+  length = unicode.trim(before)
   :polar(try meant_length(if length.starts_with("@") { length[1..] } else { length }, unit), angle)
 }
 
@@ -157,8 +157,8 @@ pub proof fn offsets_are_read(text: Str, east: Str, north: Str, unit: Unit) {
   claim read_entry(text, unit) == :relative(read_length(east, unit), read_length(north, unit))
 
   prove text.bytes.find(';') == east.size + 1
-  prove text[..east.size + 1].trim() == "@" + east and text[east.size + 2..] == north
-  prove text[..east.size + 1].trim()[1..] == east
+  prove unicode.trim(text[..east.size + 1]) == "@" + east and text[east.size + 2..] == north
+  prove unicode.trim(text[..east.size + 1])[1..] == east
 }
 
 pub proof fn leg_is_read(text: Str, length: Str, angle: Str, unit: Unit) {
@@ -170,7 +170,7 @@ pub proof fn leg_is_read(text: Str, length: Str, angle: Str, unit: Unit) {
   prove not text.has(';') and text.bytes.find('<') == length.size
   prove text[..length.size] == length and text[length.size + 1..] == angle
   prove utf8_chars(length)[0] == length[0]
-  prove not length.is_blank() and length.trim() == length
+  prove not length.is_blank() and unicode.trim(length) == length
 }
 
 // It has no space or separator. A number is one, with or without its unit.
