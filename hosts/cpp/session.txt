@@ -71,3 +71,22 @@ enter
   Mur : Point suivant (2,095 m ; 0 m) accroché
 escape
   Murs : 2
+wall
+  Mur : Épaisseur <20 cm>
+enter
+  Mur : Point de départ (2,095 m ; 0 m) accroché
+click
+  Mur : Point suivant
+move 2.1 2.05
+  Mur : Point suivant (2,1 m ; 2,05 m)
+type 2<90
+  Mur : Point suivant [2<90] (2,095 m ; 2 m)
+enter
+  Mur : Point suivant
+enter
+  + Mur de 0,2 m : (2,095 m ; 0 m) à (2,095 m ; 2 m)
+  Murs : 3
+measure
+  Mesure : Premier point (2,095 m ; 2 m) accroché
+undo
+  Mesure : Premier point (2,1 m ; 2,05 m)
