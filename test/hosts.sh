@@ -21,5 +21,11 @@ compile editor -O2
 grep -v '^ ' hosts/cpp/session.txt | dist/editor >dist/session.txt
 diff hosts/cpp/session.txt dist/session.txt
 
+# The editor's last report is never stale: after any line, repeating the last move changes nothing.
+awk '/^ / { next } /^move / { move = $0 } { print } move { print move, "again" }' \
+  hosts/cpp/session.txt | dist/editor >dist/repeated.txt
+awk '/ again$/ { getline; if ($0 == prompt) next } { print; prompt = $0 }' dist/repeated.txt |
+  diff dist/session.txt -
+
 compile load -O2
 dist/load
