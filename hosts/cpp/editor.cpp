@@ -64,7 +64,7 @@ class Editor {
     words >> verb;
     if (verb == "wall") prompter.start(wall_tool);
     else if (verb == "measure") prompter.start(measure_tool);
-    else if (verb == "move" && words >> x >> y) report(move({x * meter, y * meter}));
+    else if (verb == "move" && words >> x >> y) pointer = {x * meter, y * meter};
     else if (line.starts_with("type ")) report(prompter.set_text(line.substr(5)));
     else if (verb == "click") apply(prompter.click());
     else if (verb == "enter") apply(prompter.enter());
@@ -72,6 +72,7 @@ class Editor {
     else if (verb == "escape") prompter.cancel();
     else if (verb == "undo") undo();
     else return false;
+    report_pointer();  // The pointer or the walls may have changed.
     return true;
   }
 
@@ -101,6 +102,7 @@ class Editor {
   };
 
   Prompter prompter{prompter_Unit_meters};
+  std::optional<prompter_Position> pointer;
   std::vector<Wall> walls;
   std::vector<size_t> undo_stack;  // how many walls there were before each group
 
@@ -109,12 +111,15 @@ class Editor {
   }
 
   // A real editor asks its spatial index, and reports only what's near.
-  Refusal move(prompter_Position at) {
+  void report_pointer() {
+    if (!pointer) return;
     std::vector<prompter_Nearby> nearby;
     for (const Wall &wall : walls) {
       nearby.push_back(segment(nearby.size(), position(wall.from), position(wall.to)));
     }
-    return prompter.move_pointer(at, snap_reach, nearby);
+    Refusal refusal = prompter.move_pointer(*pointer, snap_reach, nearby);
+    if (refusal) pointer.reset();
+    report(refusal);
   }
 
   void apply(const Outcome &outcome) {
@@ -141,7 +146,6 @@ class Editor {
     if (undo_stack.empty()) return;
     walls.resize(undo_stack.back());
     undo_stack.pop_back();
-    prompter.forget_pointer();  // The last report had the walls that are now gone.
   }
 };
 

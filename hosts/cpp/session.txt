@@ -60,7 +60,7 @@ undo
 wall
   Mur : Épaisseur <20 cm>
 enter
-  Mur : Point de départ
+  Mur : Point de départ (4,19 m ; 0 m) accroché
 move 2.1 0.1
   Mur : Point de départ (2,095 m ; 0 m) accroché
 click
