@@ -68,32 +68,36 @@ pub fn Command.anchor(self) -> Point? {
     }
   }
 
-  @anchor_for(@answers.size)
+  answer = match @step().anchor {
+    :last_point => @answers.last_where(each => each is :point(_))
+    :first_point => @answers.first_where(each => each is :point(_))
+  }
+
+  if answer is some(:point(pick)) { pick.at } else { none }
 }
 
 // Returns the shapes that stand for the answers so far.
 pub fn Command.placed(self) -> List<Shape> {
-  var shapes = List<Shape>()
+  var shapes = List<Shape>(), first: Point? = none, last: Point? = none
   for position, answer in @answers {
-    shapes.append(sketch(answer, @tool.steps[@step_for(position)].guide, @anchor_for(position)))
+    step = @tool.steps[@step_for(position)]
+    anchor = match step.anchor {
+      :last_point => last
+      :first_point => first
+    }
+
+    shapes.append(sketch(answer, step.guide, anchor))
+    if answer is :point(pick) {
+      first = first else pick.at
+      last = pick.at
+    }
   }
 
   shapes
 }
 
-// These two take the position of an answer.
+// This takes the position of an answer.
 fn Command.step_for(self, position: Size) -> Size { min(position, @tool.steps.size - 1) }
-
-fn Command.anchor_for(self, position: Size) -> Point? {
-  require position <= @answers.size
-
-  answer = match @tool.steps[@step_for(position)].anchor {
-    :last_point => @answers[..position].last_where(each => each is :point(_))
-    :first_point => @answers[..position].first_where(each => each is :point(_))
-  }
-
-  if answer is some(:point(pick)) { pick.at } else { none }
-}
 
 // Whether every step has an answer.
 pub fn Command.can_finish(self) -> Bool {
