@@ -52,22 +52,37 @@ pub type Prompter {
   claim every pub method except [move_pointer] {
     if fails { identical(self, old self) }
   }
+  // A setting or a report lasts until the editor replaces it.
   claim every pub method { @unit == old @unit }
+  claim every pub method except [set_snaps] { @snapping.kinds == old @snapping.kinds }
+  claim every pub method except [set_grid] { @snapping.grid == old @snapping.grid }
+  claim every pub method except [set_angle_step] { @angle_step == old @angle_step }
+  claim every pub method except [move_pointer, forget_pointer] { @pointer == old @pointer }
 
 // `unit` is for lengths that are typed without one.
 export fn Prompter.new(unit: Unit) -> Prompter { Prompter { unit } }
 
 // Turns on these kinds of snap, and turns off the rest. They're all on at first.
-export fn Prompter.set_snaps(edit self, kinds: [SnapKind]) { @snapping.kinds = kinds }
+export fn Prompter.set_snaps(edit self, kinds: [SnapKind]) {
+  claim @snapping.kinds == kinds
+
+  @snapping.kinds = kinds
+}
 
 // Sets the spacing, in micrometers, of a square grid through the origin. There's none at first.
 export fn Prompter.set_grid(edit self, spacing: Int?) fails Refusal {
+  claim fails == (spacing is some(length) and not 0 < length <= geometry.max_length)
+  claim if succeeds { @snapping.grid == spacing }
+
   @snapping.grid = spacing.map(length => Spacing.of(length) else fail Refusal.out_of_range)
 }
 
 // Holds each leg to a multiple of an angle, in millionths of a degree, as an editor does while
 // Shift is down. There's none at first.
 export fn Prompter.set_angle_step(edit self, step: Angle?) fails Refusal {
+  claim fails == (step is some(angle) and not 0 < angle <= geometry.full_turn)
+  claim if succeeds { @angle_step == step }
+
   @angle_step = step.map(angle => AngleStep.of(angle) else fail Refusal.out_of_range)
 }
 
