@@ -50,7 +50,7 @@ pub fn Aim.pointed(self) -> Pick fails Refusal {
   claim if @pointer is some(pointer)
       and not @is_held()
       and not @is_at_anchor(@snap?.at else pointer) {
-    succeeds and result.at == (@snap?.at else pointer)
+    succeeds and result.at == (@snap?.at else pointer) and result.is_measured_from(@anchor)
   }
 
   claim if succeeds and @is_held() {
@@ -98,6 +98,12 @@ spec fn Aim.is_held(self) -> Bool {
   @anchor is not none and (@lock is not none or @angle_step is not none)
 }
 
+// Its leg runs from the anchor to the point. This is what a measuring tool reports.
+spec fn Pick.is_measured_from(self, anchor: Point?) -> Bool {
+  from = anchor else return @leg is none
+  @leg is some(leg) and leg.length == from.distance(@at) and leg.angle == from.angle_to(@at)
+}
+
 // The pick names the aim's own snap, or the pointer if there's none.
 pub spec fn Pick.follows(self, aim: Aim) -> Bool {
   match @source {
@@ -123,6 +129,13 @@ pub fn Aim.typed(self, entry: Entry) -> Pick fails Refusal {
   claim if succeeds { result.keeps(entry, @anchor) }
   claim if succeeds {
     if entry is :heading(_) { result.follows(self) } else { result.source is :typed }
+  }
+
+  claim if succeeds and entry is :absolute(_) | :relative(_, _) { result.is_measured_from(@anchor) }
+
+  // An angle that was entered as a lock is kept exactly too.
+  claim if succeeds and entry is :distance(_) and @lock is some(angle) {
+    result.leg?.angle == angle
   }
 
   // It's refused only if there's no such point.
