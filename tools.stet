@@ -71,6 +71,19 @@ pub type BadTool =
   | no_legs
 
 pub fn Tool.check(self) fails BadTool {
+  // Every step is checked, wherever it comes.
+  claim if succeeds {
+    every step in @steps {
+      (if step.asks is :length(limits) { limits.least <= limits.most })
+        and if step.asks is :choice(options) { not options.is_empty() }
+    }
+  }
+
+  // The editor reads both ends of a link as points.
+  claim if succeeds and @output is :edit_per_leg {
+    @steps.size >= 2 and every i in @steps.size - 2..@steps.size { @steps[i].asks is :point }
+  }
+
   if @steps.is_empty() { fail :no_steps }
 
   for index, step in @steps {
