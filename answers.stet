@@ -59,6 +59,17 @@ pub fn typed_answer(question: Question, text: Str, unit: Unit, aim: Aim) -> Answ
     :text => succeeds and result == :text(text)
   }
 
+  // An option is also chosen by a start that it doesn't share, and by nothing else.
+  claim if question is :choice(options) {
+    every index, option in options {
+      if is_only_start(options, index, text) {
+        succeeds and result is :choice(chosen) and chosen == index
+      } else if succeeds and result is :choice(chosen) and chosen == index {
+        unicode.name_key(option) == unicode.name_key(text)
+      }
+    }
+  }
+
   match question {
     :point => :point(aim.typed(read_entry(text, unit)))
     :length(limits) => length_answer(read_length(text, unit), limits)
@@ -75,6 +86,13 @@ fn find_option(options: [Text], text: Str) -> Size? {
   if keys.find(key) is some(index) { return index }
   if keys.count(each => each.starts_with(key)) > 1 { return none }
   try keys.find_where(each => each.starts_with(key))
+}
+
+// The text starts this option, and no other.
+spec fn is_only_start(options: [Text], index: Int, text: Str) -> Bool {
+  every i, option in options {
+    unicode.name_key(option).starts_with(unicode.name_key(text)) == (i == index)
+  }
 }
 
 fn pointed_leg(aim: Aim) -> Leg fails Refusal { aim.pointed().leg else fail :no_anchor }
