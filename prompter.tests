@@ -276,6 +276,20 @@ test "a bad reach or shape is refused" {
   expect prompter.hover(1, 1, [beam(0, 0, 1e30, 0)]) fails :out_of_range
 }
 
+test "a bad arc is refused" {
+  var prompter = line_from_origin()
+  good = NearbyArc { center: position(4, 0), radius: 1e6, start: 0, sweep: 90e6 }
+  number = each(F64.nan(), F64.infinity(), -1e30)
+  bad = each(
+    NearbyArc { ..good, radius: -1e6 },
+    NearbyArc { ..good, radius: number },
+    NearbyArc { ..good, start: number },
+    NearbyArc { ..good, sweep: number },
+  )
+
+  expect prompter.hover(1, 1, [Nearby { object: 1, shape: :arc(bad) }]) fails :out_of_range
+}
+
 test "a typed angle locks the next point, and only that one" {
   var prompter = started(polyline())
   expect prompter.type_in("<90") fails :no_anchor
@@ -392,6 +406,14 @@ test "the view has the prompt and the preview" {
   expect prompter.shown().proposal == :refused(:unreadable) and prompter.shown().pending.is_empty()
 }
 
+test "what's placed is drawn from each step's own anchor" {
+  spoke = Step { prompt: "Rayon", asks: :point, anchor: :first_point }
+  var prompter =
+    started(Tool { name: "Étoile", steps: line().steps + [spoke], repeats_last_step: true })
+  for text in ["0;0", "4;0", "0;3"] { _ = prompter.type_in(text) }
+  expect prompter.shown().placed.last() == segment(0, 0, 0, 3)
+}
+
 test "a snap is marked for a clicked length, and not for a typed one" {
   radius = Step { prompt: "Rayon", asks: :length(Limits { least: 1, most: 5 * meter }) }
   var prompter = started(Tool { name: "Cercle", steps: [point_step("Centre"), radius] })
@@ -407,6 +429,13 @@ test "a snap to what's only been placed names no object" {
   for text in ["0;0", "6;0"] { _ = prompter.type_in(text) }
   prompter.hover(3.1, 0.1)
   expect prompter.shown().snap?.on == snaps.Feature { object: none, shape: segment(0, 0, 6, 0) }
+}
+
+test "a point can be snapped to through any number of interruptions" {
+  var prompter = line_from_origin()
+  for _ in 0..each(1..=3) { prompter.start(measure()) }
+  prompter.hover(0.1, 0.1)
+  expect prompter.shown().snap?.at == meters(0, 0)
 }
 
 test "a chain can be closed on its own start" {
