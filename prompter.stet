@@ -11,7 +11,8 @@ import ./pointers { Nearby, Position, read_pointer }
 import ./previews { View, Waiting }
 import ./refusals { Refusal }
 import ./snaps {
-  Feature, Pointer, SnapKind, SnapSettings, Spacing, find_snap, is_foot_if_perpendicular, is_within,
+  Feature, Pointer, SnapKind, SnapSettings, Spacing, find_snap, is_foot_if_perpendicular,
+  is_key_point, is_within,
 }
 import ./tools { Answer, BadTool, Tool, UndoGroup }
 
@@ -243,6 +244,13 @@ fn Prompter.aim(self, command: Command) -> Aim {
           and snap.on is some(feature)
           and (feature.object is none or pointer.nearby.has(feature))
       }
+  }
+
+  // A corner in reach never gives way to an edge, the grid or the bare pointer.
+  claim if @pointer is some(pointer)
+      and @snapping.kinds.has(:endpoint)
+      and pointer.reaches_an_end() {
+    is_key_point(result.snap)
   }
 
   claim is_foot_if_perpendicular(result.snap, command.anchor())

@@ -39,6 +39,7 @@ pub fn find_snap(
   claim is_foot_if_perpendicular(result, anchor)
   claim if result is some(snap) and snap.kind is :perpendicular { allows_foot(snap.at) }
   claim if result is some(snap) { snap.is_near(pointer, settings.kinds) }
+  claim if settings.kinds.has(:endpoint) and pointer.reaches_an_end() { is_key_point(result) }
 
   corner = nearest_end(pointer, settings.kinds)
   var search = Search {
@@ -50,6 +51,7 @@ pub fn find_snap(
 
   var close = List<Close>()
   for feature in pointer.nearby {
+    invariant if corner is not none { is_key_point(search.best) }
     invariant is_foot_if_perpendicular(search.best, anchor)
     invariant if search.best is some(snap) { snap.is_near(pointer, settings.kinds) }
     invariant if search.best is some(snap) and snap.kind is :perpendicular { allows_foot(snap.at) }
@@ -72,6 +74,7 @@ pub fn find_snap(
 
 fn nearest_end(pointer: Pointer, kinds: [SnapKind]) -> Snap? {
   claim if result is some(snap) { snap.kind is :endpoint and snap.is_near(pointer, kinds) }
+  claim if kinds.has(:endpoint) and pointer.reaches_an_end() { result is not none }
 
   var search = Search { pointer: pointer.at, reach: pointer.reach, kinds }
   for feature in pointer.nearby {
@@ -100,6 +103,16 @@ pub spec fn Snap.is_near(self, pointer: Pointer, kinds: [SnapKind]) -> Bool {
         and @on is some(feature)
         and pointer.nearby.has(feature)
     }
+}
+
+pub spec fn Pointer.reaches_an_end(self) -> Bool {
+  any feature in @nearby {
+    any end in feature.shape.ends() { is_within(end, @at, @reach) }
+  }
+}
+
+pub spec fn is_key_point(snap: Snap?) -> Bool {
+  snap is some(found) and found.kind is not :edge | :grid
 }
 
 pub spec fn is_within(point: Point, center: Point, reach: Int) -> Bool {
@@ -149,7 +162,7 @@ fn Search.offer_inner_points(
   anchor: Point?,
   allows_foot: pure fn(Point) -> Bool,
 ) {
-  claim @best == old @best or @is_best_on(feature)
+  claim @best == old @best or (@is_best_on(feature) and is_key_point(@best))
   claim @best == old @best or is_foot_if_perpendicular(@best, anchor)
   claim @best == old @best
     or if @best is some(snap) and snap.kind is :perpendicular { allows_foot(snap.at) }
