@@ -1,4 +1,11 @@
 # Notes
+## Open questions
+1. **Should a held wall bend by a hair to close a room?** A snap that's a micrometer or more off the ray projects onto it, as you asked. Rounding adds up over several slanted walls, so `0;0`, `8<1`, `3<91`, `3<181`, `2<91`, `5<181`, `<271` and a click on the start ends 1 µm from it. It closes without the lock. The alternative is to meet any key point that's in the same place as its projection.
+2. **Are there arcs with a radius over 50 m?** An arc's angles are rounded to a millionth of a degree, and its radius to a micrometer. So a snap to its end can be 1 µm off at 50 m, and 9 µm at 1 km. The alternative is for the editor to report an arc's two ends.
+3. **Should a wall that ends on a slanted one always have an intersection there?** If its end was rounded a hair short, it has none. That only shows with endpoint snaps off. The alternative is to count an end that's within a micrometer.
+4. **Can thousands of parallel lines or concentric arcs be in reach?** They're tried in pairs, as README.md says under Speed. The alternative is to look for intersections among just the nearest few hundred shapes, which could miss one.
+5. **Should a bad default be refused when its tool starts?** It's only refused when Enter uses it. A default of just spaces also answers a text step, though typed spaces can't.
+
 ## What must always hold
 1. What I type beats any snap, lock or pointer position.
 2. What I type is kept exactly. If it can't be, it's refused, and never rounded.

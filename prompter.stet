@@ -100,8 +100,8 @@ export fn Prompter.start(edit self, tool: Tool) fails BadTool {
 }
 
 // Says where the pointer is, how far from it a snap may be, in micrometers, and which shapes are
-// about that close. If the report is refused, there's no pointer until the next one, so that a
-// click can't land where it used to be.
+// about that close, or have a center that is. If the report is refused, there's no pointer until
+// the next one, so that a click can't land where it used to be.
 export fn Prompter.move_pointer(edit self, at: Position, reach: F64, nearby: [Nearby])
     fails Refusal {
   claim if read_pointer(at, reach, nearby) returns pointer {
