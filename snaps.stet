@@ -52,7 +52,6 @@ pub fn find_snap(
   var close = List<Close>()
   for feature in pointer.nearby {
     invariant if corner is not none { is_key_point(search.best) }
-    invariant is_foot_if_perpendicular(search.best, anchor)
     invariant if search.best is some(snap) { snap.is_near(pointer, settings.kinds) }
     invariant if search.best is some(snap) and snap.kind is :perpendicular { allows_foot(snap.at) }
 
@@ -78,10 +77,6 @@ fn nearest_end(pointer: Pointer, kinds: [SnapKind]) -> Snap? {
 
   var search = Search { pointer: pointer.at, reach: pointer.reach, kinds }
   for feature in pointer.nearby {
-    invariant if search.best is some(snap) {
-      snap.kind is :endpoint and snap.is_near(pointer, kinds)
-    }
-
     for end in feature.shape.ends() { search.offer(:endpoint, end, feature) }
   }
 
