@@ -10,7 +10,7 @@ fn started(tool: Tool) -> Prompter {
   prompter
 }
 
-// These take meters, and snaps reach 25 cm.
+// These take meters.
 fn position(x: F64, y: F64) -> Position { Position { x: x * 1e6, y: y * 1e6 } }
 
 fn beam(x1: F64, y1: F64, x2: F64, y2: F64) -> Nearby {
@@ -20,8 +20,8 @@ fn beam(x1: F64, y1: F64, x2: F64, y2: F64) -> Nearby {
   }
 }
 
-fn Prompter.hover(edit self, x: F64, y: F64, nearby: [Nearby] = []) {
-  @move_pointer(position(x, y), 250_000, nearby)
+fn Prompter.hover(edit self, x: F64, y: F64, nearby: [Nearby] = [], reach: F64 = 0.25) {
+  @move_pointer(position(x, y), reach * 1e6, nearby)
 }
 
 fn Prompter.click_at(edit self, x: F64, y: F64) -> UndoGroup? {
@@ -458,6 +458,26 @@ test "a slanted room closes under a lock" {
   for text in ["0;0", "2<8", "5<98", "2<188", "<278"] { _ = prompter.type_in(text) }
   _ = prompter.click_at(0.02, 0.02)
   expect last_pick(prompter.enter()).at == meters(0, 0)
+}
+
+fn landing(pick: Pick) -> (Point, SnapKind?) {
+  (pick.at, if pick.source is :snapped(snap) { snap.kind } else { none })
+}
+
+test "a held wall bends by a hair to close a room" {
+  var prompter = started(polyline())
+  for text in ["0;0", "8<1", "3<91", "3<181", "2<91", "5<181"] { _ = prompter.type_in(text) }
+  match each(0..3) {
+    0 => _ = prompter.type_in("<271")
+    1 => prompter.set_text("<271")
+    else => prompter.set_angle_step(1_000_000)
+  }
+
+  prompter.hover(0.02, 0.01, reach: 0.1)
+  _ = prompter.click()
+  pick = last_pick(prompter.enter())
+  expect landing(pick) == (meters(0, 0), :endpoint)
+  expect pick.leg == Leg { length: 5 * meter, angle: 271_000_000 }
 }
 
 test "a wall that isn't finished is shown, and can be measured" {
