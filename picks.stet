@@ -61,6 +61,14 @@ pub fn Aim.pointed(self) -> Pick fails Refusal {
     }
   }
 
+  // A held leg leaves no gap at a corner that's less than ten micrometers from its ray.
+  claim if succeeds
+      and @snap is some(snap)
+      and snap.kind is :endpoint
+      and @is_beside_leg(snap.at, result.leg, 9.999_999_999) {
+    result.at == snap.at
+  }
+
   pointer = @pointer else fail :no_pointer
   target = @snap?.at else pointer
   if @anchor is some(anchor) and is_same_place(target, anchor, @reach) { fail :same_point }
@@ -96,6 +104,13 @@ spec fn Aim.is_at_anchor(self, point: Point) -> Bool {
 
 spec fn Aim.is_held(self) -> Bool {
   @anchor is not none and (@lock is not none or @angle_step is not none)
+}
+
+// Whether a point is less than `limit` micrometers from the line that a leg takes from the anchor.
+spec fn Aim.is_beside_leg(self, point: Point, leg: Leg?, limit: F64) -> Bool {
+  @anchor is some(anchor)
+    and leg is some(taken)
+    and offset(anchor, point).cross(direction_at(taken.angle)).abs() < limit
 }
 
 // Its leg runs from the anchor to the point. This is what a measuring tool reports.

@@ -32,6 +32,10 @@ fn Site.ahead(self, point: Point) -> F64 {
   F64(point.x - @east) * @radians().cos() + F64(point.y - @north) * @radians().sin()
 }
 
+fn Site.left(self, point: Point) -> F64 {
+  F64(point.y - @north) * @radians().cos() - F64(point.x - @east) * @radians().sin()
+}
+
 // It runs through the site, the way that the building faces.
 fn Site.wall(self, is_curved: Bool) -> NearbyShape {
   if is_curved {
@@ -127,6 +131,67 @@ test "a held leg ends exactly at a key point on its ray" (
   prompter.hover(at, [each(NearbyShape.dot(at), :arc(column))])
   end = prompter.proposed().at
   expect F64(end.x) == at.x.round() and F64(end.y) == at.y.round()
+}
+
+// Each wall is rounded by up to 0.71 micrometers, so thirteen of them drift by less than ten.
+type Setbacks = List<(Side, Side)> where 1 <= it.size <= 6
+
+test "a room with up to fourteen walls closes when the last is held" (
+  site: Site,
+  setbacks: Setbacks,
+) {
+  var walls: List<(Int, Int)> = [(setbacks.sum(((width, _)) => width), 0)]
+  for (width, depth) in setbacks { walls.extend([(depth, 90), (width, 180)]) }
+
+  var prompter = started()
+  prompter.hover(site.place(0))
+  _ = prompter.click()
+  for (length, turn) in walls {
+    prompter.set_text("{length}<{angle_text(site.angle + turn * degree)}")
+    _ = prompter.enter()
+  }
+
+  prompter.lock_angle(site.angle + 270 * degree)
+  for ahead in [-2e4, 0.0, 2e4] {
+    for left in [-2e4, 0.0, 2e4] {
+      prompter.hover(site.place(ahead, left))
+      expect prompter.proposed().at == Point { x: site.east, y: site.north }
+    }
+  }
+}
+
+test "a held leg bends by less than ten micrometers for an end, and one for a center" (
+  east: i32,
+  north: i32,
+  step: AngleStep,
+  multiple: u16,
+  length: Side,
+) {
+  site = Site { east, north, angle: Int(multiple) % full_turn.ceil_div(step) * step }
+  var prompter = started()
+  prompter.hover(site.place(0))
+  _ = prompter.click()
+  if each(true, false) { prompter.lock_angle(site.angle) } else { prompter.set_angle_step(step) }
+
+  (is_end, any_reach) = (each(true, false), each(1.0, reach))
+  for left in -13..=13 {
+    at = site.place(F64(length * 1000), F64(left))
+    column = NearbyArc { center: at, radius: 2 * reach, start: 0, sweep: 360e6 }
+    (shape, limit) = if is_end { (NearbyShape.dot(at), 10.0) } else { (:arc(column), 1.0) }
+    prompter.move_pointer(at, any_reach, [Nearby { object: 1, shape }])
+    Pick { at: end, source: :snapped(snap), leg: some(leg) } =
+      prompter.proposed() else panic("there's an anchor, and a key point in reach")
+
+    // A very fine step can have a ray that's nearer than the site's.
+    ray = Site { ..site, angle: leg.angle }
+    aside = ray.left(snap.at).abs()
+    expect (ray.ahead(snap.at) - F64(leg.length)).abs() < 0.501
+    if aside < limit - 1e-7 {
+      expect end == snap.at
+    } else {
+      expect ray.left(end).hypot(ray.ahead(end) - ray.ahead(snap.at)) < 0.71
+    }
+  }
 }
 
 // In degrees from a wall. At 0, a leg runs along it.
