@@ -1,10 +1,9 @@
 # Notes
 ## Open questions
-1. **Should a held wall bend by a hair to close a room?** A snap that's a micrometer or more off the ray projects onto it, as you asked. Rounding adds up over several slanted walls, so `0;0`, `8<1`, `3<91`, `3<181`, `2<91`, `5<181`, `<271` and a click on the start ends 1 µm from it. It closes without the lock. The alternative is to meet any key point that's in the same place as its projection.
-2. **Are there arcs with a radius over 50 m?** An arc's angles are rounded to a millionth of a degree, and its radius to a micrometer. So a snap to its end can be 1 µm off at 50 m, and 9 µm at 1 km. The alternative is for the editor to report an arc's two ends.
-3. **Should a wall that ends on a slanted one always have an intersection there?** If its end was rounded a hair short, it has none. That only shows with endpoint snaps off. The alternative is to count an end that's within a micrometer.
-4. **Can thousands of parallel lines or concentric arcs be in reach?** They're tried in pairs, as README.md says under Speed. The alternative is to look for intersections among just the nearest few hundred shapes, which could miss one.
-5. **Should a bad default be refused when its tool starts?** It's only refused when Enter uses it. A default of just spaces also answers a text step, though typed spaces can't.
+1. **Are there arcs with a radius over 50 m?** An arc's angles are rounded to a millionth of a degree, and its radius to a micrometer. So a snap to its end can be 1 µm off at 50 m, and 9 µm at 1 km. The alternative is for the editor to report an arc's two ends.
+2. **Should a wall that ends on a slanted one always have an intersection there?** If its end was rounded a hair short, it has none. That only shows with endpoint snaps off. The alternative is to count an end that's within a micrometer.
+3. **Can thousands of parallel lines or concentric arcs be in reach?** They're tried in pairs, as README.md says under Speed. The alternative is to look for intersections among just the nearest few hundred shapes, which could miss one.
+4. **Should a bad default be refused when its tool starts?** It's only refused when Enter uses it. A default of just spaces also answers a text step, though typed spaces can't.
 
 ## What must always hold
 1. What I type beats any snap, lock or pointer position.
@@ -15,6 +14,8 @@
 6. Finishing makes exactly one undo group, with all that I answered.
 7. A refused answer costs me nothing that I've already entered.
 8. Under a lock or an angle step, a point that's said to be snapped to a perpendicular is at that perpendicular's foot, on the shape.
+9. Under a lock or an angle step, a click that snaps to a corner less than 10 µm from the ray ends exactly on that corner.
+10. A held point is never 10 µm or more to the side of its ray.
 
 ## Other rules
 - A tool that only measures returns one group, with its answers and no edits. The editor may leave it off its undo stack.
@@ -31,7 +32,8 @@
 - What open commands have placed can be snapped to, though it isn't in the model yet.
 - A lock is a ray, so a pointer behind the anchor is refused. It lasts for one answer, and beats the angle step.
 - Under a lock, even one that's typed and not yet entered, a perpendicular's foot is a snap only if it's on the ray. Under an angle step with no lock, it has to be on one of the step's rays. A foot that's a micrometer or more to the side is passed over, and the other snaps decide.
-- Under a lock or an angle step, a key point or a grid point that's less than a micrometer from the ray is met exactly. Otherwise the point is where the snap or the pointer projects onto the ray. If the ray crosses the snapped edge within reach of there, it's that crossing, unless that's just where the ray leaves an edge that it starts on.
+- Under a lock or an angle step, an endpoint snap is met exactly if it's ahead of the anchor and less than 10 µm from the ray, whatever the reach. For any other key point or a grid point, the limit is 1 µm. The leg keeps the held angle, and its length is measured along the ray. A typed length never bends.
+- Any other held point is where the snap or the pointer projects onto the ray. If the ray crosses the snapped edge within reach of there, it's that crossing, unless that's just where the ray leaves an edge that it starts on.
 - A click answers a length or an angle by measuring from the anchor. Measured angles run from 0° up to 360°, and typed or locked ones stay as they were given.
 - An option can be typed in full or by a start that's unique, in any case.
 - Once a repeating step has an answer, Enter with nothing typed finishes the command, even if the step has a default. A default is read when it's used, so a bad one is refused then.

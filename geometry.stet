@@ -55,11 +55,11 @@ pub fn Point.along(self, direction: Vector, length: F64, aside: F64 = 0) -> Poin
   @moved(east, north)
 }
 
-// Whether it's ahead of `origin`, and less than a micrometer to the side. That leaves room for a
-// point of a slanted ray to have been rounded.
-pub fn Point.is_on_ray(self, origin: Point, angle: Angle) -> Bool {
+// Whether it's ahead of `origin`, and less than `slack` micrometers to the side. One leaves room
+// for a point of a slanted ray to have been rounded.
+pub fn Point.is_on_ray(self, origin: Point, angle: Angle, slack: F64 = 1) -> Bool {
   (way, direction) = (offset(origin, self), direction_at(angle))
-  way.dot(direction).round() > 0 and way.cross(direction).abs() < 1
+  way.dot(direction).round() > 0 and way.cross(direction).abs() < slack
 }
 
 pub fn round_length(length: F64) -> Length? { length.round().to_int(-max_length, max_length) }

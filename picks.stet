@@ -69,6 +69,8 @@ pub fn Aim.pointed(self) -> Pick fails Refusal {
     result.at == snap.at
   }
 
+  claim if succeeds and @is_held() { @keeps_to_ray(result) }
+
   pointer = @pointer else fail :no_pointer
   target = @snap?.at else pointer
   if @anchor is some(anchor) and is_same_place(target, anchor, @reach) { fail :same_point }
@@ -81,12 +83,8 @@ pub fn Aim.pointed(self) -> Pick fails Refusal {
   length = round_length(distance) else fail :out_of_range
   if length <= 0 { fail :not_positive }
 
-  // A snap that's on the ray, as a foot always is, could be moved by rounding it again. An edge
-  // is met where the ray crosses it instead.
   leg = Leg { length, angle: course.angle }
-  if @snap is some(snap)
-      and snap.kind is not :edge
-      and (snap.kind is :perpendicular or target.is_on_ray(origin, course.angle)) {
+  if @snap is some(snap) and is_met_exactly(snap, origin, course.angle) {
     return Pick { at: target, source, leg }
   }
 
@@ -95,6 +93,20 @@ pub fn Aim.pointed(self) -> Pick fails Refusal {
   // A snap that's square to a slanted ray can be rounded to a hair ahead of the anchor.
   if is_same_place(at, origin, @reach) { fail :same_point }
   Pick { at, source, leg }
+}
+
+// Rounding adds up over a room's walls, so the last one may bend by less than ten micrometers to
+// close it. A corner that's exactly ten from a ray at 30° is measured a hair nearer.
+const max_bend = 10 - 1e-12
+
+// Whether a held leg ends at the snap itself, and not at a point that's worked out on its ray.
+fn is_met_exactly(snap: Snap, origin: Point, angle: Angle) -> Bool {
+  match snap.kind {
+    :endpoint => snap.at.is_on_ray(origin, angle, max_bend)
+    :intersection | :midpoint | :center | :quadrant | :grid => snap.at.is_on_ray(origin, angle)
+    :perpendicular => true  // A foot is only a snap if it's on the ray.
+    :edge => false          // It's met where the ray crosses it.
+  }
 }
 
 // Whether it's within two micrometers of the anchor, or within a thousandth of the reach.
@@ -111,6 +123,20 @@ spec fn Aim.is_beside_leg(self, point: Point, leg: Leg?, limit: F64) -> Bool {
   @anchor is some(anchor)
     and leg is some(taken)
     and offset(anchor, point).cross(direction_at(taken.angle)).abs() < limit
+}
+
+// The point is its leg's length along the ray, unless it's at a snap that's a hair to the side.
+spec fn Aim.keeps_to_ray(self, pick: Pick) -> Bool {
+  (some(anchor), some(pointer), some(leg)) = (@anchor, @pointer, pick.leg) else return false
+  direction = direction_at(leg.angle)
+  distance = @distance_along(anchor, direction, @snap?.at else pointer)
+  if round_length(distance) != leg.length { return false }
+  if pick.at == anchor.along(direction, distance) { return true }
+  @snap is some(snap) and pick.at == snap.at and match snap.kind {
+    :endpoint => @is_beside_leg(snap.at, leg, 10)
+    :perpendicular => true
+    else => @is_beside_leg(snap.at, leg, 1)
+  }
 }
 
 // Its leg runs from the anchor to the point. This is what a measuring tool reports.

@@ -26,6 +26,27 @@ test "a snap that's on the ray is met exactly" (size: u32) {
   }
 }
 
+test "no other snap is met from as far aside as a corner is" {
+  kind = each(SnapKind.intersection, :midpoint, :center, :quadrant, :edge, :grid)
+  at = Point { x: 5 * meter, y: each(1, -1, 9) }
+  expect locked(0, kind, at, :dot(at)).pointed().at == meters(5, 0)
+}
+
+fn zoomed_in(degrees: Int, corner: Point) -> Aim {
+  Aim { ..locked(degrees, :endpoint, corner, :dot(corner)), reach: 1 }
+}
+
+test "a bent leg is measured along its ray, and has to go forward" {
+  corner = Point { x: 1, y: 9 }
+  pick = zoomed_in(0, corner).pointed()
+  expect pick.at == corner and pick.leg == Leg { length: 1, angle: 0 }
+  expect zoomed_in(0, Point { x: each(0, -meter), y: 9 }).pointed() fails :not_positive
+}
+
+test "a corner that's exactly ten micrometers from a slanted ray projects onto it" {
+  expect zoomed_in(30, Point { x: 20, y: 0 }).pointed().at == Point { x: 15, y: 9 }
+}
+
 test "a locked ray stops at the edge under the pointer" {
   slanted = segment(2, -3, 8, 3)
   expect locked(0, :edge, meters(6, 1), slanted).pointed().at == meters(5, 0)

@@ -20,6 +20,13 @@ fn beam(x1: F64, y1: F64, x2: F64, y2: F64) -> Nearby {
   }
 }
 
+fn dot(x: F64, y: F64) -> Nearby { Nearby { object: 8, shape: :dot(position(x, y)) } }
+
+fn circle(x: F64, y: F64, radius: F64) -> Nearby {
+  arc = NearbyArc { center: position(x, y), radius: radius * 1e6, start: 0, sweep: 360e6 }
+  Nearby { object: 9, shape: :arc(arc) }
+}
+
 fn Prompter.hover(edit self, x: F64, y: F64, nearby: [Nearby] = [], reach: F64 = 0.25) {
   @move_pointer(position(x, y), reach * 1e6, nearby)
 }
@@ -478,6 +485,32 @@ test "a held wall bends by a hair to close a room" {
   pick = last_pick(prompter.enter())
   expect landing(pick) == (meters(0, 0), :endpoint)
   expect pick.leg == Leg { length: 5 * meter, angle: 271_000_000 }
+}
+
+// Clicks 5 m along a ray that's locked to the east.
+fn locked_click(nearby: Nearby, text: Str = "") -> Pick {
+  var prompter = line_from_origin()
+  _ = prompter.type_in("<0")
+  prompter.hover(5, 0, [nearby], reach: 0.1)
+  prompter.set_text(text)
+  last_pick(prompter.click())
+}
+
+test "a held wall bends by nine micrometers, and not by ten" {
+  side = each(1, -1)
+  bent = locked_click(dot(5, F64(side) * 0.000009))
+  expect landing(bent) == (Point { x: 5 * meter, y: side * 9 }, :endpoint)
+  expect bent.leg == Leg { length: 5 * meter, angle: 0 }
+  expect landing(locked_click(dot(5, F64(side) * 0.00001))) == (meters(5, 0), :endpoint)
+}
+
+test "a held wall doesn't bend for a center" {
+  expect landing(locked_click(circle(5, 0.000009, 1))) == (meters(5, 0), :center)
+}
+
+test "a typed length never bends" {
+  pick = locked_click(dot(5, 0.000009), "5")
+  expect pick.at == meters(5, 0) and pick.source == :typed
 }
 
 test "a wall that isn't finished is shown, and can be measured" {
