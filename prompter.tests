@@ -513,6 +513,33 @@ test "a typed length never bends" {
   expect pick.at == meters(5, 0) and pick.source == :typed
 }
 
+const all_but_endpoints = SnapKind.all.filter(kind => kind is not :endpoint)
+
+fn first_click(x: F64, y: F64, nearby: [Nearby], kinds: [SnapKind]) -> (Point, SnapKind?) {
+  var prompter = started(one_question(:point))
+  prompter.set_snaps(kinds)
+  prompter.hover(x, y, nearby, reach: 0.1)
+  landing(last_pick(prompter.click()))
+}
+
+test "a partition that ends on a slanted wall has an intersection there" {
+  (walls, junction) = ([beam(4, -1, 5, 2), beam(0, 0, 4.333333, 0)], Point { x: 4_333_333, y: 0 })
+  expect first_click(4.35, 0.04, walls, all_but_endpoints) == (junction, :intersection)
+  expect first_click(4.35, 0.04, walls, SnapKind.all) == (junction, :endpoint)
+}
+
+test "a partition that ends on a curved wall has one too" {
+  walls = [circle(10, 1, 5), beam(0, 0, 5.10102, 0)]
+  expect first_click(5.11, 0.04, walls, all_but_endpoints)
+    == (Point { x: 5_101_020, y: 0 }, :intersection)
+}
+
+test "a partition that ends three micrometers short has none" {
+  walls = [beam(4, -1, 5, 2), beam(0, 0, 4.33333, 0)]
+  expect first_click(4.35, 0.04, walls, all_but_endpoints)
+    == (Point { x: 4_347_000, y: 41_000 }, :edge)
+}
+
 test "a wall that isn't finished is shown, and can be measured" {
   var prompter = started(polyline())
   for text in ["0;0", "6;0"] { _ = prompter.type_in(text) }
