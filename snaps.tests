@@ -1,4 +1,5 @@
 import ./arcs { Arc }
+import ./geometry { offset }
 import ./samples { meter, meters, segment }
 import ./shapes { Segment }
 
@@ -62,8 +63,26 @@ data Spot { x: Small, y: Small }
 
 fn Spot.point(self) -> Point { Point { x: @x, y: @y } }
 
+// Returns a segment's ends that are within two micrometers of another, unless they're parallel.
+fn ends_on(shape: Shape, other: Shape) -> List<Point> {
+  (:segment(own), :segment(Segment { from, to })) = (shape, other) else panic("both are segments")
+  way = offset(from, to)
+  if offset(own.from, own.to).cross(way) == 0 { return [] }
+  shape.ends().filter(end => {
+    gap = offset(from, end)
+    share = (gap.dot(way) / way.dot(way)).clamp(0, 1)
+    (gap.x - share * way.x).hypot(gap.y - share * way.y) <= 2 + 1e-9
+  })
+}
+
 // Lists every place, and takes the best, or the nearest end if that's within two micrometers of it.
-fn plain_snap(shapes: [Shape], at: Point, reach: Int, anchor: Point) -> (SnapKind, Point)? {
+fn plain_snap(
+  shapes: [Shape],
+  at: Point,
+  reach: Int,
+  anchor: Point,
+  kinds: [SnapKind],
+) -> (SnapKind, Point)? {
   var places = List<(SnapKind, Point)>()
   for index, shape in shapes {
     if shape.nearest(at) is some(nearest) { places.push((:edge, nearest)) }
@@ -74,11 +93,13 @@ fn plain_snap(shapes: [Shape], at: Point, reach: Int, anchor: Point) -> (SnapKin
     }
 
     for other in shapes[..index] {
-      for crossing in crossings(shape, other) { places.push((:intersection, crossing)) }
+      for place in crossings(shape, other) + ends_on(shape, other) + ends_on(other, shape) {
+        places.push((:intersection, place))
+      }
     }
   }
 
-  places.retain(((_, place)) => place.squared_distance(at) <= reach * reach)
+  places.retain(((kind, place)) => kinds.has(kind) and place.squared_distance(at) <= reach * reach)
   places.sort_by(((kind, place)) => {
     (kind is :edge, place.squared_distance(at), Int(kind), place.x, place.y)
   })
@@ -90,10 +111,11 @@ fn plain_snap(shapes: [Shape], at: Point, reach: Int, anchor: Point) -> (SnapKin
 
 test "the search agrees with trying all" (lines: List<(Spot, Spot)>, at: Spot, anchor: Spot) {
   shapes = lines.map(((a, b)) => Shape.segment(Segment { from: a.point(), to: b.point() }))
+  kinds = each(SnapKind.all.filter(kind => kind is not :endpoint), SnapSettings {}.kinds)
   for reach in [0, 2, 5, 40] {
-    snap =
-      find_snap(pointer_over(shapes, at.point(), reach), anchor.point(), SnapSettings {}, _ => true)
+    pointer = pointer_over(shapes, at.point(), reach)
+    snap = find_snap(pointer, anchor.point(), SnapSettings { kinds }, _ => true)
     expect snap.map(found => (found.kind, found.at))
-      == plain_snap(shapes, at.point(), reach, anchor.point())
+      == plain_snap(shapes, at.point(), reach, anchor.point(), kinds)
   }
 }

@@ -220,3 +220,53 @@ test "a held leg is never stopped by a wall at its anchor or behind it" (
     expect (leg.ahead(pick.at) - leg.ahead(snap.at)).abs() < 1
   }
 }
+
+fn position(point: Point) -> Position { Position { x: F64(point.x), y: F64(point.y) } }
+
+// Its center and radius are whole, so that rounding them doesn't move its end.
+fn curve_from(end: Position, size: Side, sweep: F64) -> NearbyShape {
+  part = F64(size * 200)
+  center = Position { x: end.x - 3 * part, y: end.y - 4 * part }
+  :arc(NearbyArc { center, radius: 5 * part, start: F64(4).atan2(3).to_degrees() * 1e6, sweep })
+}
+
+test "a wall that's ended on another by a snap has an intersection with it there" (
+  site: Site,
+  is_curved: Bool,
+  along: i16,
+  slant: Slant,
+  size: Side,
+) {
+  (wall, start) = (site.wall(is_curved), site.place(F64(along), 400_000))
+  var drawing = started()
+  drawing.hover(start)
+  _ = drawing.click()
+
+  kind = if is_curved {
+    each(SnapKind.edge, :perpendicular, :quadrant)
+  } else {
+    each(SnapKind.edge, :perpendicular, :midpoint, :endpoint)
+  }
+
+  // With this reach, a key point is found wherever it is on the wall.
+  pointer = site.place(if kind is :edge { 0 } else { -2e6 })
+  drawing.set_snaps([kind])
+  drawing.move_pointer(pointer, 1e8, [Nearby { object: 1, shape: wall }])
+  if kind is :edge and each(true, false) { drawing.lock_angle(site.angle + (slant - 90) * degree) }
+  junction = drawing.proposed().at
+
+  end = position(junction)
+  straight = NearbyShape.segment(NearbySegment { from: start, to: end })
+  for partition in [straight, curve_from(end, size, 10e6), curve_from(end, size, -10e6)] {
+    var prompter = started()
+    prompter.set_snaps([:intersection])
+    prompter.hover(end, [wall, partition])
+    expect prompter.view()?.snap?.at == junction
+
+    // If the partition goes a hair too far, its crossing may be the nearer.
+    aside = Point { x: junction.x + 17_000, y: junction.y + 40_000 }
+    prompter.hover(position(aside), [partition, wall])
+    expect prompter.view()?.snap is some(snap)
+      and snap.at.squared_distance(aside) <= junction.squared_distance(aside)
+  }
+}

@@ -122,6 +122,16 @@ fn meetings(a: NearbyShape, b: NearbyShape, slack: F64) -> List<Position> {
   }
 }
 
+// Whether two shapes aren't dots, parallel or concentric.
+fn are_askew(a: NearbyShape, b: NearbyShape) -> Bool {
+  not meetings(a, b, F64.infinity()).is_empty()
+}
+
+fn passes_within(shape: NearbyShape, point: Position, limit: F64) -> Bool {
+  feet(shape, point).any(foot => covers(shape, foot, 1e-6) and gap(foot, point) <= limit)
+    or own_places(shape, 0).any(((kind, at)) => kind is :endpoint and gap(at, point) <= limit)
+}
+
 // Returns a shape's places that don't depend on anything else.
 fn own_places(shape: NearbyShape, slack: F64) -> List<(SnapKind, Position)> {
   match shape {
@@ -206,6 +216,17 @@ fn Scene.places(self, is_sure: Bool) -> List<Place> {
       for at in meetings(shape, other, slack) {
         if covers(shape, at, slack) and covers(other, at, slack) {
           places.push(Place { kind: :intersection, at, object })
+        }
+      }
+
+      if not are_askew(shape, other) { continue }
+
+      // An end that's near the limit of two micrometers can be rounded either way.
+      for (ending, met) in [(shape, other), (other, shape)] {
+        for (kind, at) in own_places(ending, slack) {
+          if kind is :endpoint and passes_within(met, at, if is_sure { 0.5 } else { 3.5 }) {
+            places.push(Place { kind: :intersection, at, object })
+          }
         }
       }
     }

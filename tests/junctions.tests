@@ -1,0 +1,92 @@
+// Ends one shape near another, on a drawing so small that many ends are close to the limit of two
+// micrometers. Distances are measured here by angles, in floats.
+
+import /arcs { Arc, Turn }
+import /geometry { Coordinate, Length, Point, max_coordinate }
+import /shapes { Segment, Shape, crossings }
+import /snaps { Feature, Pointer, SnapSettings, find_snap }
+
+type Small = Int where -8 <= it <= 8
+type Radius = Int where 1 <= it <= 8
+data Spot { x: Small, y: Small }
+type Drawn = dot(Spot) | segment(Spot, Spot) | arc(Spot, Radius, Turn, Turn)
+
+// The drawing is this far east and north.
+type Remoteness = Coordinate where it.abs() <= max_coordinate - 100
+
+fn Spot.from(self, origin: Point) -> Point { Point { x: origin.x + @x, y: origin.y + @y } }
+
+fn Drawn.around(self, origin: Point) -> Shape {
+  match self {
+    :dot(at) => :dot(at.from(origin))
+    :segment(from, to) => :segment(Segment { from: from.from(origin), to: to.from(origin) })
+    :arc(center, radius, start, sweep) =>
+      :arc(Arc { center: center.from(origin), radius, start, sweep })
+  }
+}
+
+fn gap(a: Point, b: Point) -> F64 { F64(b.x - a.x).hypot(F64(b.y - a.y)) }
+
+fn bearing(from: Point, to: Point) -> F64 { F64(to.y - from.y).atan2(F64(to.x - from.x)) }
+
+fn gap_to(shape: Shape, point: Point) -> F64 {
+  var gaps = shape.ends().map(end => gap(end, point))
+  if shape is :segment(Segment { from, to }) {
+    (length, turn) = (gap(from, point), bearing(from, point) - bearing(from, to))
+    if 0 <= length * turn.cos() <= gap(from, to) { gaps.push(length * turn.sin().abs()) }
+  }
+
+  if shape is :arc(arc) {
+    turned = (bearing(arc.center, point).to_degrees() * 1e6 - F64(arc.start)).floor_mod(360e6)
+    if turned <= F64(arc.sweep) or point == arc.center {
+      gaps.push((gap(arc.center, point) - F64(arc.radius)).abs())
+    }
+  }
+
+  gaps.min_by(each => each) else panic("only a circle has no ends")
+}
+
+fn have_no_intersections(a: Shape, b: Shape) -> Bool {
+  match (a, b) {
+    (:dot(_), _) | (_, :dot(_)) => true
+    (:segment(first), :segment(second)) => (first.to.x - first.from.x)
+        * (second.to.y - second.from.y)
+      == (first.to.y - first.from.y) * (second.to.x - second.from.x)
+    (:segment(line), :arc(_)) | (:arc(_), :segment(line)) => line.from == line.to  // It's a dot.
+    (:arc(first), :arc(second)) => first.center == second.center
+  }
+}
+
+fn intersections(a: Shape, b: Shape) -> List<Point> {
+  if have_no_intersections(a, b) { return [] }
+  crossings(a, b)
+    + a.ends().filter(end => gap_to(b, end) <= 2 + 1e-9)
+    + b.ends().filter(end => gap_to(a, end) <= 2 + 1e-9)
+}
+
+fn snapped(shapes: [Shape], at: Point, reach: Length) -> Point? {
+  pointer = Pointer { at, reach, nearby: shapes.map(shape => Feature { object: 1, shape }) }
+  find_snap(pointer, none, SnapSettings { kinds: [:intersection] }, _ => true)?.at
+}
+
+test "an end is an intersection just if it's within two micrometers of the other shape" (
+  fixed: Drawn,
+  moving: Drawn,
+  pointer: Spot,
+  far: Remoteness,
+) {
+  origin = Point { x: far, y: far }
+  for x in -8..=8 {
+    for y in -8..=8 {
+      (a, b) = (fixed.around(origin), moving.around(Spot { x, y }.from(origin)))
+      expected = intersections(a, b)
+      for end in a.ends() + b.ends() {
+        expect (snapped([a, b], end, 0) == end) == expected.has(end)
+      }
+
+      at = pointer.from(origin)
+      nearest = expected.min_by(each => (each.squared_distance(at), each.x, each.y))
+      expect snapped([a, b], at, 100) == nearest
+    }
+  }
+}
