@@ -1,9 +1,8 @@
 # Notes
 ## Open questions
 1. **Are there arcs with a radius over 50 m?** An arc's angles are rounded to a millionth of a degree, and its radius to a micrometer. So a snap to its end can be 1 µm off at 50 m, and 9 µm at 1 km. The alternative is for the editor to report an arc's two ends.
-2. **Should a wall that ends on a slanted one always have an intersection there?** If its end was rounded a hair short, it has none. That only shows with endpoint snaps off. The alternative is to count an end that's within a micrometer.
-3. **Can thousands of parallel lines or concentric arcs be in reach?** They're tried in pairs, as README.md says under Speed. The alternative is to look for intersections among just the nearest few hundred shapes, which could miss one.
-4. **Should a bad default be refused when its tool starts?** It's only refused when Enter uses it. A default of just spaces also answers a text step, though typed spaces can't.
+2. **Can thousands of parallel lines or concentric arcs be in reach?** They're tried in pairs, as README.md says under Speed. The alternative is to look for intersections among just the nearest few hundred shapes, which could miss one.
+3. **Should a bad default be refused when its tool starts?** It's only refused when Enter uses it. A default of just spaces also answers a text step, though typed spaces can't.
 
 ## What must always hold
 1. What I type beats any snap, lock or pointer position.
@@ -16,6 +15,7 @@
 8. Under a lock or an angle step, a point that's said to be snapped to a perpendicular is at that perpendicular's foot, on the shape.
 9. Under a lock or an angle step, a click that snaps to a corner less than 10 µm from the ray ends exactly on that corner.
 10. A held point is never 10 µm or more to the side of its ray.
+11. A wall that I ended on another by a snap has an intersection with it there, unless they run along each other.
 
 ## Other rules
 - A tool that only measures returns one group, with its answers and no edits. The editor may leave it off its undo stack.
@@ -29,6 +29,7 @@
 - A click can't give a point in the same place as its anchor, or as the last corner of a chain, so a double click makes no empty wall. A typed point is only refused if it's exactly there, and a typed distance to a point has to be more than 0.
 - Of the snaps in reach, the nearest key point wins, then the nearest edge, and then the grid, which has no limit of reach. But the nearest end wins if it's in the same place as that key point, so that a room closes on its corner.
 - Shapes that only touch have an intersection too. A line that passes less than half a micrometer outside a circle touches it.
+- An end of a segment or an arc that's within 2 µm of another is an intersection of the two, exactly at that end. If they also cross, both places compete. Exactly parallel segments, concentric arcs and dots have no intersections, and a segment with no length counts as a dot.
 - What open commands have placed can be snapped to, though it isn't in the model yet.
 - A lock is a ray, so a pointer behind the anchor is refused. It lasts for one answer, and beats the angle step.
 - Under a lock, even one that's typed and not yet entered, a perpendicular's foot is a snap only if it's on the ray. Under an angle step with no lock, it has to be on one of the step's rays. A foot that's a micrometer or more to the side is passed over, and the other snaps decide.

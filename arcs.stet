@@ -32,6 +32,15 @@ pub fn Arc.feet(self, point: Point) -> List<Point> {
   [radius, -radius].filter_map(length => @center.along(direction, length)).filter(at => @covers(at))
 }
 
+pub fn Arc.passes_within(self, gap: Length, point: Point) -> Bool {
+  aside = (offset(@center, point).length() - F64(@radius)).abs()
+
+  // Its ends are slow to work out, and are rounded to less than a micrometer from the circle.
+  if aside > F64(gap + 1) { return false }
+  (aside <= F64(gap) and @covers(point, overhang: 0))
+    or @ends().any(end => end.is_within(gap, point))
+}
+
 // Returns how far along a line it meets the arc. `direction` has length 1.
 pub fn Arc.hits(self, origin: Point, direction: Vector) -> List<F64> {
   to_center = offset(origin, @center)
@@ -82,9 +91,9 @@ fn Arc.points_at(self, angles: [Angle]) -> List<Point> {
 
 // Whether a point of the circle is on the arc, or within rounding of an end. This can't use an
 // Angle, since a millionth of a degree is many micrometers on a very flat arc.
-fn Arc.covers(self, point: Point) -> Bool {
+fn Arc.covers(self, point: Point, overhang: F64 = 0.75) -> Bool {
   (start, way) = (direction_at(@start), offset(@center, point))
-  slack = 0.75 / F64(@radius)
+  slack = overhang / F64(@radius)
   turned = (start.cross(way).atan2(start.dot(way)) + slack).floor_mod(tau)
   turned <= F64(@sweep) / F64(full_turn) * tau + 2 * slack
 }

@@ -34,6 +34,10 @@ pub fn Point.squared_distance(self, other: Point) -> i128 {
   east * east + north * north
 }
 
+pub fn Point.is_within(self, gap: Length, other: Point) -> Bool {
+  @squared_distance(other) <= i128(gap) * gap
+}
+
 // Rounds to the nearest micrometer.
 pub fn Point.distance(self, other: Point) -> Length {
   round_length(offset(self, other).length()) else panic("no two points are max_length apart")

@@ -49,6 +49,30 @@ pub fn crossings(a: Shape, b: Shape) -> List<Point> {
   }
 }
 
+// An end that's within this many micrometers of another shape is an intersection of the two, since
+// rounding can leave it a hair short of a crossing.
+pub const junction_gap = 2
+
+// Parallel segments and concentric arcs can't, and nor can a dot or a segment with no length.
+pub fn can_intersect(a: Shape, b: Shape) -> Bool {
+  match (a, b) {
+    (:segment(first), :segment(second)) =>
+      span(first.from, first.to).cross(span(second.from, second.to)) != 0
+    (:arc(first), :arc(second)) => first.center != second.center
+    (:segment(segment), :arc(_)) | (:arc(_), :segment(segment)) => segment.from != segment.to
+    (:dot(_), _) | (_, :dot(_)) => false
+  }
+}
+
+// Whether a point is within `junction_gap` of it. This can't use `nearest`, which is rounded.
+pub fn Shape.touches(self, point: Point) -> Bool {
+  match self {
+    :dot(at) => at.is_within(junction_gap, point)
+    :segment(segment) => segment.touches(point)
+    :arc(arc) => arc.passes_within(junction_gap, point)
+  }
+}
+
 // Returns how far along a ray it comes to the shape. A ray that starts on the shape can be rounded
 // to its far side, and then crosses it without ever having left it, which doesn't count.
 pub fn Shape.hits_ahead(self, origin: Point, direction: Vector) -> List<F64> {
@@ -100,6 +124,19 @@ fn Span.cross(self, other: Span) -> i128 { i128(@x) * other.y - i128(@y) * other
 fn Segment.foot(self, point: Point) -> Point? {
   way = span(@from, @to)
   @point_at(span(@from, point).dot(way), way.dot(way))
+}
+
+fn Segment.touches(self, point: Point) -> Bool {
+  (way, gap) = (span(@from, @to), span(@from, point))
+
+  // This is the distance from its line, times its length. A rough test comes first, since its
+  // square could overflow.
+  aside = way.cross(gap).abs()
+  if aside > junction_gap * (way.x.abs() + way.y.abs()) { return false }
+  if aside * aside > junction_gap * junction_gap * way.dot(way) { return false }
+  0 < gap.dot(way) < way.dot(way)
+    or @from.is_within(junction_gap, point)
+    or @to.is_within(junction_gap, point)
 }
 
 fn Segment.crossing(self, other: Segment) -> Point? {

@@ -25,6 +25,13 @@ test "the drawing's diagonals cross exactly" {
   expect crossings(:segment(rising), :segment(falling)) == [Point { x: 1, y: 1 }]
 }
 
+test "the drawing's diagonal touches what's within two micrometers, and nothing else" {
+  far = max_coordinate
+  rising = Segment { from: Point { x: -far, y: -far }, to: Point { x: far, y: far } }
+  expect rising.touches(Point { x: far - 2, y: far })
+  expect not rising.touches(Point { x: each(far - 3, -far), y: far })
+}
+
 test "it doesn't matter which way segments were drawn" (a: Segment, b: Segment) {
   reversed = Shape.segment(Segment { from: a.to, to: a.from })
   expect crossings(:segment(a), :segment(b)) == crossings(:segment(b), reversed)

@@ -1,7 +1,7 @@
 // Chooses the place near the pointer that the user most likely means.
 
 import ./geometry { Coordinate, Length, Point }
-import ./shapes { Shape, crossings }
+import ./shapes { Shape, can_intersect, crossings, junction_gap }
 
 // The lowest rank wins, then the nearest, and then the kind that comes first here.
 pub table SnapKind | rank: Int {
@@ -64,7 +64,7 @@ pub fn find_snap(
     close.push(Close { feature, distance })
   }
 
-  if settings.kinds.has(:intersection) { search.offer_crossings(close) }
+  if settings.kinds.has(:intersection) { search.offer_intersections(close) }
   best = search.best else return grid_snap(pointer.at, settings)
 
   // A foot or a crossing can be rounded to a hair beside a corner, where it would leave a gap.
@@ -123,18 +123,23 @@ pub fn is_same_place(a: Point, b: Point, reach: Length) -> Bool {
   a.squared_distance(b) <= slack * slack
 }
 
-// Rounding can put a point on a shape this much nearer to the pointer than the shape was measured.
-const rounding_slack = 3
+// A point on a shape, or an end that touches it, can be this much nearer to the pointer than the
+// shape was measured.
+const rounding_slack = junction_gap + 2
 
 data Close { feature: Feature, distance: Length }
 
 type Search { pointer: Point, reach: Length, kinds: [SnapKind], best: Snap? = none }
 
 fn Search.offer(edit self, kind: SnapKind, at: Point, feature: Feature) {
-  if not @kinds.has(kind) { return }
-  if at.squared_distance(@pointer) > i128(@reach) * @reach { return }
-  if @best is some(best) and @order(best.kind, best.at) <= @order(kind, at) { return }
-  @best = Snap { kind, at, on: feature }
+  if @would_take(kind, at) { @best = Snap { kind, at, on: feature } }
+}
+
+fn Search.would_take(self, kind: SnapKind, at: Point) -> Bool {
+  if not @kinds.has(kind) { return false }
+  if at.squared_distance(@pointer) > i128(@reach) * @reach { return false }
+  best = @best else return true
+  @order(kind, at) < @order(best.kind, best.at)
 }
 
 // The best snap is one that could have been offered for this feature.
@@ -176,9 +181,9 @@ fn Search.offer_inner_points(
   }
 }
 
-// A crossing is no nearer than either of its shapes. So by taking the nearest shapes first, most
-// pairs in a crowded view are never tried.
-fn Search.offer_crossings(edit self, take close: List<Close>) {
+// An intersection is no nearer than either of its shapes. So by taking the nearest shapes first,
+// most pairs in a crowded view are never tried.
+fn Search.offer_intersections(edit self, take close: List<Close>) {
   claim @best == old @best or @best?.kind == :intersection
   claim @best == old @best or any each in old close { @is_best_on(each.feature) }
 
@@ -186,10 +191,35 @@ fn Search.offer_crossings(edit self, take close: List<Close>) {
   for index, further in close {
     invariant @best == old @best or any each in close { @is_best_on(each.feature) }
 
-    if @has_key_point_within(further.distance - rounding_slack) { return }
+    if @has_key_point_within(further.distance - rounding_slack) {
+      return @offer_junctions(close[..index])
+    }
+
     for nearer in close[..index] {
       for at in crossings(nearer.feature.shape, further.feature.shape) {
         @offer(:intersection, at, nearer.feature)
+      }
+    }
+  }
+
+  @offer_junctions(close)
+}
+
+// Offers the ends that touch another shape. The nearest shape comes first in `close`.
+fn Search.offer_junctions(edit self, close: [Close]) {
+  claim @best == old @best or @best?.kind == :intersection
+  claim @best == old @best or any each in close { @is_best_on(each.feature) }
+
+  for index, ending in close {
+    // No end is left while endpoints are turned on, since it would win as one of those.
+    ends = ending.feature.shape.ends().filter(end => @would_take(:intersection, end))
+    if ends.is_empty() { continue }
+    for other_index, other in close {
+      if not can_intersect(ending.feature.shape, other.feature.shape) { continue }
+      for end in ends {
+        if other.feature.shape.touches(end) {
+          @offer(:intersection, end, close[min(index, other_index)].feature)
+        }
       }
     }
   }

@@ -57,6 +57,15 @@ test "an intersection names the nearer of its two shapes" {
   expect snap?.kind == :intersection and snap?.on?.object == nearer
 }
 
+test "so does a junction, even with the pointer at the limit of its reach" {
+  end = Point { x: 0, y: 2 }
+  shapes = [segment(-9, 0, 20, 0), :segment(Segment { from: meters(0, 20), to: end })]
+  (y, nearer) = each((2 - meter, u64(0)), (2 + meter, u64(1)))
+  pointer = pointer_over(shapes, Point { x: 0, y }, meter)
+  snap = find_snap(pointer, none, SnapSettings { kinds: [:intersection] }, _ => true)
+  expect snap?.at == end and snap?.on?.object == nearer
+}
+
 // A small drawing has many ties and near misses.
 type Small = Int where -12 <= it <= 12
 data Spot { x: Small, y: Small }

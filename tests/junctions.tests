@@ -64,9 +64,15 @@ fn intersections(a: Shape, b: Shape) -> List<Point> {
     + b.ends().filter(end => gap_to(a, end) <= 2 + 1e-9)
 }
 
-fn snapped(shapes: [Shape], at: Point, reach: Length) -> Point? {
-  pointer = Pointer { at, reach, nearby: shapes.map(shape => Feature { object: 1, shape }) }
-  find_snap(pointer, none, SnapSettings { kinds: [:intersection] }, _ => true)?.at
+fn expect_nearest(a: Shape, b: Shape, at: Point, reach: Length) {
+  pointer = Pointer { at, reach, nearby: [a, b].map(shape => Feature { object: 1, shape }) }
+  snap = find_snap(pointer, none, SnapSettings { kinds: [:intersection] }, _ => true)
+
+  // Where two arcs of one radius cross on half a micrometer, either may be the one to round it.
+  expect [intersections(a, b), intersections(b, a)].any(places => {
+    in_reach = places.filter(place => gap(place, at) <= F64(reach))
+    snap?.at == in_reach.min_by(place => (place.squared_distance(at), place.x, place.y))
+  })
 }
 
 test "an end is an intersection just if it's within two micrometers of the other shape" (
@@ -79,14 +85,8 @@ test "an end is an intersection just if it's within two micrometers of the other
   for x in -8..=8 {
     for y in -8..=8 {
       (a, b) = (fixed.around(origin), moving.around(Spot { x, y }.from(origin)))
-      expected = intersections(a, b)
-      for end in a.ends() + b.ends() {
-        expect (snapped([a, b], end, 0) == end) == expected.has(end)
-      }
-
-      at = pointer.from(origin)
-      nearest = expected.min_by(each => (each.squared_distance(at), each.x, each.y))
-      expect snapped([a, b], at, 100) == nearest
+      for end in a.ends() + b.ends() { expect_nearest(a, b, end, 0) }
+      expect_nearest(a, b, pointer.from(origin), 100)
     }
   }
 }
