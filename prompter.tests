@@ -224,6 +224,21 @@ test "an option is typed in full, or by a start of its own" {
   expect answer_to(question, each("a", "z")) fails :no_such_option
 }
 
+fn with_default(asks: tools.Question, default_text: Str) -> Tool {
+  Tool { name: "Question", steps: [Step { prompt: "?", asks, default_text }] }
+}
+
+test "a default of just spaces doesn't name a room" {
+  var prompter = started(with_default(:text, "  "))
+  expect prompter.enter() fails :answer_needed
+  expect prompter.depth() == 1
+}
+
+test "any other bad default is refused when it's used" {
+  var prompter = started(with_default(:length(Limits { least: 1, most: meter }), "abc"))
+  expect prompter.enter() fails :unreadable
+}
+
 fn line_from_origin() -> Prompter {
   var prompter = started(line())
   _ = prompter.type_in("0;0")
