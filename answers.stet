@@ -29,6 +29,8 @@ pub fn pointed_answer(question: Question, aim: Aim) -> Answer fails Refusal {
 }
 
 pub fn typed_answer(question: Question, text: Str, unit: Unit, aim: Aim) -> Answer fails Refusal {
+  proved require unicode.trim(text) != ""
+
   claim if succeeds { result.fits(question) }
 
   // What's typed is kept, whatever the pointer, the snap and the lock are.

@@ -221,6 +221,8 @@ pub fn Command.effect_of_enter(self, unit: Unit, aim: Aim) -> Effect fails Refus
 }
 
 fn Command.effect_of_text(self, text: Str, unit: Unit, aim: Aim) -> Effect fails Refusal {
+  proved require unicode.trim(text) != ""
+
   claim if @step().asks is :point and meant_entry(text, unit) is some(:heading(angle)) {
     succeeds and result == :lock(angle)
   } else if typed_answer(@step().asks, text, unit, aim) returns answer

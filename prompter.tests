@@ -234,6 +234,24 @@ test "a default of just spaces doesn't name a room" {
   expect prompter.depth() == 1
 }
 
+test "a blank default is no default, for any step" (asks: tools.Question, repeats_last_step: Bool) {
+  blank = each("", " ", "\t\r\n", "\u{a0}", "\u{202f} \u{3000}")
+  var prompter = started(Tool { ..with_default(asks, blank), repeats_last_step }) catch _ { return }
+  expect prompter.type_in(each("", " ")) fails :answer_needed
+  expect prompter.depth() == 1 and not prompter.shown().can_finish
+}
+
+test "Enter still finishes a repeating step whose default is blank" {
+  var prompter = started(Tool { ..with_default(:text, "  "), repeats_last_step: true })
+  _ = prompter.type_in("WC")
+  expect finished(prompter.enter()).answers == [:text("WC")]
+}
+
+test "a default that isn't blank keeps its spaces" {
+  var prompter = started(with_default(:text, " WC "))
+  expect finished(prompter.enter()).answers == [:text(" WC ")]
+}
+
 test "any other bad default is refused when it's used" {
   var prompter = started(with_default(:length(Limits { least: 1, most: meter }), "abc"))
   expect prompter.enter() fails :unreadable

@@ -18,7 +18,7 @@ pub spec fn Answer.fits(self, question: Question) -> Bool {
     :length(limits) => self is :length(length) and limits.least <= length <= limits.most
     :angle => self is :angle(_)
     :choice(options) => self is :choice(index) and index < options.size
-    :text => self is :text(_)
+    :text => self is :text(text) and unicode.trim(text) != ""
   }
 }
 

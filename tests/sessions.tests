@@ -57,6 +57,7 @@ fn Draft.spelled(self) -> Text {
 // What each of the tools' defaults means.
 table default_draft(text: Str) -> Draft {
   ""      => :blank
+  "  "    => :blank
   "1,0"   => :number(1)
   "ca"    => :word(:own_start)
   "@1;-0" => :offset(Spot { x: 1, y: 0 })
@@ -67,7 +68,7 @@ table default_draft(text: Str) -> Draft {
 type Kind = line | chain | wall | columns | sector | ruler
 
 fn Kind.tool(self) -> Tool {
-  (from, to) = (point_step("De"), point_step("À"))
+  (from, to) = (Step { ..point_step("De"), default_text: "  " }, point_step("À"))
   size = Step {
     prompt: "Taille",
     asks: :length(Limits { least: 1, most: 1_500_000 }),
@@ -94,7 +95,7 @@ fn Kind.tool(self) -> Tool {
         from,
         size,
         Step { prompt: "Angle", asks: :angle, default_text: "1,5,2" },
-        Step { prompt: "Nom", asks: :text },
+        Step { prompt: "Nom", asks: :text, default_text: "  " },
       ],
     }
     :ruler => measure()
