@@ -2,7 +2,6 @@
 ## Open questions
 1. **Are there arcs with a radius over 50 m?** An arc's angles are rounded to a millionth of a degree, and its radius to a micrometer. So a snap to its end can be 1 µm off at 50 m, and 9 µm at 1 km. The alternative is for the editor to report an arc's two ends.
 2. **Can thousands of parallel lines or concentric arcs be in reach?** They're tried in pairs, as README.md says under Speed. The alternative is to look for intersections among just the nearest few hundred shapes, which could miss one.
-3. **Should a bad default be refused when its tool starts?** It's only refused when Enter uses it. A default of just spaces also answers a text step, though typed spaces can't.
 
 ## What must always hold
 1. What I type beats any snap, lock or pointer position.
@@ -38,5 +37,6 @@
 - A click answers a length or an angle by measuring from the anchor. Measured angles run from 0° up to 360°, and typed or locked ones stay as they were given.
 - An option can be typed in full or by a start that's unique, in any case.
 - Once a repeating step has an answer, Enter with nothing typed finishes the command, even if the step has a default. A default is read when it's used, so a bad one is refused then.
+- For every kind of step, a default that's blank, as typed text would be, counts as no default. The view still has the step as the editor described it.
 - Taking back an answer clears the entry field and the lock.
 - One bad number in a pointer report refuses all of it, and leaves no pointer.

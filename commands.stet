@@ -111,6 +111,9 @@ pub fn Command.is_complete(self) -> Bool { @can_finish() and not @tool.repeats_l
 
 pub fn Command.set_draft(edit self, text: [u8]) { @draft = text }
 
+// This goes by the spaces that the readers trim. Str's own is_blank counts zero-width ones too.
+fn is_blank(text: Str) -> Bool { unicode.trim(text).is_empty() }
+
 // Returns what has been typed, or none if that's blank.
 fn Command.typed_text(self) -> Str? fails Refusal {
   claim succeeds == (@draft.utf8() is not none)
@@ -125,7 +128,7 @@ fn Command.typed_text(self) -> Str? fails Refusal {
   }
 
   text = @draft.utf8() else fail :unreadable
-  if unicode.trim(text).is_empty() { none } else { text }
+  if is_blank(text) { none } else { text }
 }
 
 // Returns the lock that a click would follow. A typed one counts even before it's entered.
@@ -205,8 +208,8 @@ pub fn Command.effect_of_enter(self, unit: Unit, aim: Aim) -> Effect fails Refus
   claim if @typed_text() returns typed {
     if typed is none and @can_finish() {
       succeeds
-    } else if typed is none and @step().default_text.is_empty() {
-      fails
+    } else if typed is none and unicode.trim(@step().default_text) == "" {
+      fails :answer_needed
     } else if @effect_of_text(typed else @step().default_text, unit, aim) returns effect {
       succeeds and result == effect
     } else {
@@ -216,7 +219,7 @@ pub fn Command.effect_of_enter(self, unit: Unit, aim: Aim) -> Effect fails Refus
 
   if @typed_text() is some(text) { return @effect_of_text(text, unit, aim) }
   if @can_finish() { return :finish }
-  if @step().default_text.is_empty() { fail :answer_needed }
+  if is_blank(@step().default_text) { fail :answer_needed }
   @effect_of_text(@step().default_text, unit, aim)
 }
 

@@ -1,5 +1,6 @@
 // Laws about more than one call. This file is only here for its proofs.
 
+import unicode
 import ./geometry { Point }
 import ./measurements { Entry, Unit, meant_entry, read_entry }
 import ./picks { Aim }
@@ -71,6 +72,7 @@ pub fn type_coordinates(edit prompter: Prompter, text: Str, at: Point, clicks: B
   claim succeeds and has_next_point(old prompter, prompter, result, at)
 
   prove meant_entry(text, prompter.unit) == :absolute(at) and text.has(';')
+  prove unicode.trim(text) != ""  // So Enter reads this text, and not the default.
   prompter.set_text(text)
   prove prompter.commands.last() is some(running) and running.draft.utf8() == text
   if clicks { prompter.click() } else { prompter.enter() }

@@ -31,7 +31,7 @@ pub type Guide = line | rectangle | circle | no_guide
 pub data Step {
   prompt: Text,
   asks: Question,
-  // Enter with nothing typed acts as if this had been typed. It's empty if there's no default.
+  // Enter with nothing typed acts as if this had been typed. If it's blank, there's no default.
   default_text: Text = "",
   anchor: Anchor = :last_point,
   guide: Guide = :line,
