@@ -1,7 +1,6 @@
 # Notes
 ## Open questions
-1. **Are there arcs with a radius over 50 m?** An arc's angles are rounded to a millionth of a degree, and its radius to a micrometer. So a snap to its end can be 1 µm off at 50 m, and 9 µm at 1 km. The alternative is for the editor to report an arc's two ends.
-2. **Can thousands of parallel lines or concentric arcs be in reach?** They're tried in pairs, as README.md says under Speed. The alternative is to look for intersections among just the nearest few hundred shapes, which could miss one.
+1. **Should a curved wall's end get more than 2 µm to make an intersection?** Rule 11 can fail when the wall that ends is an arc, since the rounding of its report moves that end. Of such junctions, 1 in 10,000 or fewer are missed up to a radius of 100 m, about 1% at 200 m, and 27% at 1 km. The limit is 2 µm, and arcs are reported as before, as you asked. The alternative is a limit that grows with the arc's radius.
 
 ## What must always hold
 1. What I type beats any snap, lock or pointer position.
@@ -14,7 +13,7 @@
 8. Under a lock or an angle step, a point that's said to be snapped to a perpendicular is at that perpendicular's foot, on the shape.
 9. Under a lock or an angle step, a click that snaps to a corner less than 10 µm from the ray ends exactly on that corner.
 10. A held point is never 10 µm or more to the side of its ray.
-11. A wall that I ended on another by a snap has an intersection with it there, unless they run along each other.
+11. A wall that I ended on another by a snap has an intersection with it there, unless they run along each other. Question 1 has an exception for curved walls.
 
 ## Other rules
 - A tool that only measures returns one group, with its answers and no edits. The editor may leave it off its undo stack.
