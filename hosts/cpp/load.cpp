@@ -46,6 +46,20 @@ static void hover_under_angle_step(const char *name, int count) {
   });
 }
 
+// Endpoint snaps are off, and each partition stops a micrometer short of one long wall.
+static void hover_over_junctions(const char *name, int count) {
+  std::vector<prompter_Nearby> nearby{segment(0, {-1e9, 0}, {2e9, 0})};
+  for (int i = 1; i <= count; i++) nearby.push_back(segment(i, {i * 500.0, 1}, {i * 500.0, 3e6}));
+  const prompter_SnapKind kinds[] = {prompter_SnapKind_intersection, prompter_SnapKind_edge};
+  Prompter prompter(prompter_Unit_meters);
+  prompter.set_snaps(kinds);
+  prompter.start(chain);
+  timed(name, [&] {
+    assert(!prompter.move_pointer({300, 400}, 1e8, nearby));
+    assert(prompter.view()->snap.value.kind == prompter_SnapKind_intersection);
+  });
+}
+
 int main() {
   auto mesh = [](int i) {
     double at = i / 2 * 1e3;
@@ -60,6 +74,7 @@ int main() {
     return segment(i, {-x, -y}, {2 * x, 2 * y});
   });
   hover_under_angle_step("a move over 100,000 walls, under an angle step", 100'000);
+  hover_over_junctions("a move over 100,000 junctions", 100'000);
 
   Prompter prompter(prompter_Unit_meters);
   prompter.start(chain);
