@@ -1,6 +1,6 @@
 # Notes
 ## Open questions
-1. **Should a curved wall's end get more than 2 µm to make an intersection?** Rule 11 can fail when the wall that ends is an arc, since the rounding of its report moves that end. Of such junctions, 1 in 10,000 or fewer are missed up to a radius of 100 m, about 1% at 200 m, and 27% at 1 km. The limit is 2 µm, and arcs are reported as before, as you asked. The alternative is a limit that grows with the arc's radius.
+1. **Should a curved wall's end get more than 2 µm to make an intersection?** Rule 11 can fail when the wall that ends is an arc, since the rounding of its report moves that end. Of such junctions, about 1 in 30,000 is missed at a radius of up to 50 m, 1% at 200 m, and 27% at 1 km. The limit is 2 µm, and arcs are reported as before, as you asked. The alternative is a limit that grows with the arc's radius.
 
 ## What must always hold
 1. What I type beats any snap, lock or pointer position.

@@ -188,40 +188,41 @@ fn Search.offer_intersections(edit self, take close: List<Close>) {
   claim @best == old @best or any each in old close { @is_best_on(each.feature) }
 
   close.sort_by_int(each => each.distance)
+  var earlier = List<Ends>()
   for index, further in close {
+    invariant @best == old @best or @best?.kind == :intersection
     invariant @best == old @best or any each in close { @is_best_on(each.feature) }
-
-    if @has_key_point_within(further.distance - rounding_slack) {
-      return @offer_junctions(close[..index])
+    invariant every ends in earlier {
+      any each in close { each.feature == ends.feature }
     }
 
+    if @has_key_point_within(further.distance - rounding_slack) { return }
+    shape = further.feature.shape
     for nearer in close[..index] {
-      for at in crossings(nearer.feature.shape, further.feature.shape) {
-        @offer(:intersection, at, nearer.feature)
-      }
+      for at in crossings(nearer.feature.shape, shape) { @offer(:intersection, at, nearer.feature) }
     }
-  }
 
-  @offer_junctions(close)
+    for ends in earlier { @offer_junctions(ends, shape, ends.feature) }
+
+    // No end can win here while endpoints are turned on, since it has been offered as one of those.
+    points = shape.ends().filter(end => @would_take(:intersection, end))
+    if points.is_empty() { continue }
+    own = Ends { feature: further.feature, points }
+    for nearer in close[..index] { @offer_junctions(own, nearer.feature.shape, nearer.feature) }
+    earlier.push(own)
+  }
 }
 
-// Offers the ends that touch another shape. The nearest shape comes first in `close`.
-fn Search.offer_junctions(edit self, close: [Close]) {
-  claim @best == old @best or @best?.kind == :intersection
-  claim @best == old @best or any each in close { @is_best_on(each.feature) }
+// Those of a feature's ends that could win as an intersection.
+data Ends { feature: Feature, points: List<Point> }
 
-  for index, ending in close {
-    // No end is left while endpoints are turned on, since it would win as one of those.
-    ends = ending.feature.shape.ends().filter(end => @would_take(:intersection, end))
-    if ends.is_empty() { continue }
-    for other_index, other in close {
-      if not can_intersect(ending.feature.shape, other.feature.shape) { continue }
-      for end in ends {
-        if other.feature.shape.touches(end) {
-          @offer(:intersection, end, close[min(index, other_index)].feature)
-        }
-      }
-    }
+// Offers the ends that touch another shape. The snap names `nearer`, which is one of the two.
+fn Search.offer_junctions(edit self, ends: Ends, other: Shape, nearer: Feature) {
+  claim @best == old @best or (@best?.kind == :intersection and @is_best_on(nearer))
+
+  if not can_intersect(ends.feature.shape, other) { return }
+  for end in ends.points {
+    if other.touches(end) { @offer(:intersection, end, nearer) }
   }
 }
 
