@@ -33,6 +33,7 @@ pub fn Arc.feet(self, point: Point) -> List<Point> {
 }
 
 pub fn Arc.passes_within(self, gap: Length, point: Point) -> Bool {
+  if point == @center { return @radius <= gap }
   aside = (offset(@center, point).length() - F64(@radius)).abs()
 
   // Its ends are slow to work out, and are rounded to less than a micrometer from the circle.

@@ -81,3 +81,8 @@ test "a crossing just past the end of a very flat arc isn't on it" {
   from = Point { x: 838_485_528_522_776, y: 1_000_000_000_000_000 }
   expect crossings(:arc(flat), :segment(shapes.Segment { from, to: meters(0, 0) })).is_empty()
 }
+
+test "a tiny arc passes near its center, though its ends are rounded away from it" {
+  tiny = Arc { center: meters(0, 0), radius: 2, start: 194_477_513, sweep: 0 }
+  expect tiny.passes_within(2, tiny.center) and not tiny.passes_within(1, tiny.center)
+}
