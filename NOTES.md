@@ -1,6 +1,6 @@
 # Notes
 ## Open questions
-1. **Should a curved wall's end get more than 2 µm to make an intersection?** Rule 11 can fail when the wall that ends is an arc, since the rounding of its report moves that end. Of such junctions, about 1 in 30,000 is missed at a radius of up to 50 m, 1% at 200 m, and 27% at 1 km. The limit is 2 µm, and arcs are reported as before, as you asked. The alternative is a limit that grows with the arc's radius.
+There are none.
 
 ## What must always hold
 1. What I type beats any snap, lock or pointer position.
@@ -13,7 +13,7 @@
 8. Under a lock or an angle step, a point that's said to be snapped to a perpendicular is at that perpendicular's foot, on the shape.
 9. Under a lock or an angle step, a click that snaps to a corner less than 10 µm from the ray ends exactly on that corner.
 10. A held point is never 10 µm or more to the side of its ray.
-11. A wall that I ended on another by a snap has an intersection with it there, unless they run along each other. Question 1 has an exception for curved walls.
+11. A wall that I ended on another by a snap has an intersection with it there, unless they run along each other. A curved wall is an exception: its end has the same limit of 2 µm, and the rounding of its report can leave it further short than that.
 
 ## Other rules
 - A tool that only measures returns one group, with its answers and no edits. The editor may leave it off its undo stack.
