@@ -6,18 +6,20 @@ There are none.
 1. What I type beats any snap, lock or pointer position.
 2. What I type is kept exactly. If it can't be, it's refused, and never rounded.
 3. A comma is always a decimal comma: `3,5` is never the point (3, 5).
-4. A command that I interrupt comes back as I left it.
+4. A command that I interrupt comes back as I left it, apart from what a helper hands to it.
 5. Canceling makes no edit.
-6. Finishing makes exactly one undo group, with all that I answered.
+6. Finishing makes exactly one undo group, with all that I answered. A helper is part of the command that it serves, and makes none of its own.
 7. A refused answer costs me nothing that I've already entered.
 8. Under a lock or an angle step, a point that's said to be snapped to a perpendicular is at that perpendicular's foot, on the shape.
 9. Under a lock or an angle step, a click that snaps to a corner less than 10 µm from the ray ends exactly on that corner.
 10. A held point is never 10 µm or more to the side of its ray.
 11. A wall that I ended on another by a snap has an intersection with it there, unless they run along each other. A curved wall is an exception: its end has the same limit of 2 µm, and the rounding of its report can leave it further short than that.
+12. A helper hands over exactly its result, once, or leaves every waiting command as it was. It never changes an earlier answer.
+13. However many helpers I use, finishing my command makes exactly one undo group, holding only that command's answers, and canceling it makes no edit.
 
 ## Other rules
 - A tool that only measures returns one group, with its answers and no edits. The editor may leave it off its undo stack.
-- A command that finished inside another has its own group, and stays when that one is canceled.
+- Unless it's a helper, a command that finished inside another has its own group, and stays when that one is canceled.
 - `1.500` is one and a half. No thousands separator is accepted, so `1 500` and `1.500,5` are refused.
 - A snap may give a typed length its direction: `4,2` goes exactly 4.2 m along the line that the preview shows. Typing an angle too leaves the snap no part.
 - A typed length is exact in the point's `leg`. The point itself is rounded, and is within a micrometer of that far away, or two if the leg is over 100,000 km.
@@ -39,3 +41,8 @@ There are none.
 - For every kind of step, a default that's blank, as typed text would be, counts as no default. The view still has the step as the editor described it.
 - Taking back an answer clears the entry field and the lock.
 - One bad number in a pointer report refuses all of it, and leaves no pointer.
+- A badly described helper is a bad tool, even where starting a sound one would be refused.
+- A handed point within 2 µm of the anchor is the same point for a length or an angle step too, before any limits are tried. The reach plays no part.
+- A lock that's typed and not yet entered is the field's text. So a handed length replaces it, and it beats a handed angle.
+- A helper whose last step repeats hands over at Enter, so its clicks are never refused for their result. While that Enter would be refused, the view says that it can't finish.
+- When the view proposes a refusal, it gives no result, even if it's just the handover that would be refused.
