@@ -1,6 +1,7 @@
 // Tools and values that several files of tests share.
 
 import ./geometry { Point }
+import ./helpers { Helper }
 import ./shapes { Segment, Shape }
 import ./tools { Limits, Step, Tool }
 
@@ -31,6 +32,17 @@ pub fn wall() -> Tool {
 
 pub fn measure() -> Tool {
   Tool { name: "Mesure", steps: [point_step("De"), point_step("À")], output: :no_edits }
+}
+
+pub fn helper(gives: Helper) -> Tool {
+  name = match gives {
+    :last_point => "Depuis"
+    :middle => "Milieu"
+    :leg_length => "Longueur"
+    :leg_angle(_) => "Équerre"
+  }
+
+  Tool { ..measure(), name, helper: gives }
 }
 
 pub fn line() -> Tool {

@@ -2,6 +2,7 @@
 
 import unicode
 import ./geometry { Angle, Length }
+import ./helpers { Helper }
 import ./picks { Pick }
 
 // The lengths that a step accepts, in micrometers, including both ends.
@@ -58,6 +59,8 @@ pub data Tool {
   // Whether the last step is asked again and again, until Enter is pressed with nothing typed.
   repeats_last_step: Bool = false,
   output: Output = :one_edit,
+  // A helper hands this result to the command that it interrupts, and returns no group.
+  helper: Helper? = none,
 }
 
 // What's wrong with a tool's description. A number is the position of the step at fault.
@@ -69,6 +72,8 @@ pub type BadTool =
   | unclear_options(Size)
   // The output is `edit_per_leg`, but the last two steps don't both ask for points.
   | no_legs
+  // It's a helper, but it has just one step, asks for something other than a point, or makes edits.
+  | bad_helper
 
 pub fn Tool.check(self) fails BadTool {
   // Every step is checked, wherever it comes.
@@ -99,6 +104,7 @@ pub fn Tool.check(self) fails BadTool {
   }
 
   if @output is :edit_per_leg and not @ends_with_two_points() { fail :no_legs }
+  if @helper is not none and not @can_be_helper() { fail :bad_helper }
 }
 
 // Each answer is what its step asks for, and any extra ones are for the last step.
@@ -118,6 +124,10 @@ pub spec fn Tool.makes_no_empty_leg(self, answers: [Answer]) -> Bool {
 
 fn Tool.ends_with_two_points(self) -> Bool {
   @steps.size >= 2 and @steps.last_items(2).all(step => step.asks is :point)
+}
+
+fn Tool.can_be_helper(self) -> Bool {
+  @steps.size >= 2 and @steps.all(step => step.asks is :point) and @output is :no_edits
 }
 
 // One change for the editor to make to its model. `answers[i]` is for the tool's step i. Only with

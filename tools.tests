@@ -1,4 +1,4 @@
-import ./samples { line, measure, one_question, point_step, wall }
+import ./samples { helper, line, measure, one_question, point_step, wall }
 
 test "sound tools pass" {
   each(wall(), measure(), line(), one_question(:choice(["Axe", "Axe décalé"]))).check()
@@ -18,6 +18,23 @@ test "a tool that can't be answered is refused" {
 test "legs need two points" {
   expect Tool { ..one_question(:point), output: :edit_per_leg }.check() fails :no_legs
   expect Tool { ..wall(), steps: [wall().steps[0], point_step("À")] }.check() fails :no_legs
+}
+
+test "a helper asks for two points or more, and makes no edits" (gives: Helper) {
+  (sound, point) = (helper(gives), point_step("À"))
+  expect sound.check() succeeds
+  expect Tool { ..sound, steps: [point, point, point], repeats_last_step: true }.check() succeeds
+  bad = each(
+    Tool { ..sound, steps: [point] },
+    Tool { ..sound, steps: [point], repeats_last_step: true },
+    Tool { ..sound, steps: wall().steps },
+    Tool { ..sound, steps: wall().steps.reversed() },
+    Tool { ..sound, output: :one_edit },
+    Tool { ..sound, output: :edit_per_repeat },
+    Tool { ..sound, output: :edit_per_leg },
+  )
+
+  expect bad.check() fails :bad_helper
 }
 
 // The answers are numbered, and this says which of them each edit has.

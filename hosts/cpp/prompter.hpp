@@ -58,6 +58,8 @@ struct Tool {
   std::vector<Step> steps;
   bool repeats_last_step = false;
   prompter_Output output = prompter_Output_one_edit;
+  std::optional<uint8_t> helper{};  // a helper's result, such as prompter_Helper_middle
+  int64_t turn = 0;                 // for prompter_Helper_leg_angle
 };
 
 struct BadTool : std::invalid_argument {
@@ -157,10 +159,12 @@ class Prompter {
                        .guide = step.guide});
     }
 
+    prompter_Helper helper{.kind = tool.helper.value_or(0), .leg_angle = tool.turn};
     prompter_Tool lent{.name = detail::lend(tool.name),
                        .steps = {steps.data(), steps.size(), 0},
                        .repeats_last_step = tool.repeats_last_step,
-                       .output = tool.output};
+                       .output = tool.output,
+                       .helper = {tool.helper.has_value(), helper}};
     auto result = prompter_Prompter_start(&handle, &lent);
     if (result.kind == prompter_NothingOrBadTool_failed) throw BadTool(tool.name, result.failed);
   }
