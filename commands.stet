@@ -3,6 +3,7 @@
 import unicode
 import ./answers { pointed_answer, typed_answer }
 import ./geometry { Angle, Point }
+import ./helpers { Helper }
 import ./measurements { Unit, meant_entry, read_entry }
 import ./picks { Aim }
 import ./previews { Proposal, View, Waiting, sketch }
@@ -237,6 +238,16 @@ fn Command.effect_of_text(self, text: Str, unit: Unit, aim: Aim) -> Effect fails
 
   if @step().asks is :point and read_entry(text, unit) is :heading(angle) { return :lock(angle) }
   :answer(@unless_repeated(typed_answer(@step().asks, text, unit, aim), aim))
+}
+
+// Refuses a helper whose result this step couldn't use.
+pub fn Command.check_helper(self, helper: Helper) fails Refusal {
+  match (helper, @step().asks) {
+    (:last_point | :middle, :point) | (:leg_length, :length(_)) | (:leg_angle(_), :angle) => {}
+    (_, :choice(_) | :text) | (:leg_length, :angle) | (:leg_angle(_), :length(_)) =>
+      fail :unsuitable
+    else => if @anchor() is none { fail :no_anchor }
+  }
 }
 
 // It has the command's prompt, text and lock, proposes what a click would do, and marks no snap

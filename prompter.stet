@@ -87,16 +87,28 @@ export fn Prompter.set_angle_step(edit self, step: Angle?) fails Refusal {
   @angle_step = step.map(angle => AngleStep.of(angle) else fail Refusal.out_of_range)
 }
 
-// Starts a command. If one is running, it waits until this one is finished or canceled.
-export fn Prompter.start(edit self, tool: Tool) fails BadTool {
+// Starts a command. If one is running, it waits until this one is finished or canceled. A
+// helper is refused unless the running command's step can use its result.
+export fn Prompter.start(edit self, tool: Tool) fails BadTool | Refusal {
   claim @commands.size == (old @commands).size + if succeeds { 1 } else { 0 }
   claim identical(@commands[..(old @commands).size], old @commands)
-  claim succeeds == (tool.check() succeeds)
+  claim succeeds
+    == (tool.check() succeeds
+      and if tool.helper is some(helper) {
+        (old @commands).last() is some(served) and served.check_helper(helper) succeeds
+      })
+
   claim if succeeds {
     @commands.last() is some(running) and running.holds(tool, [], [], none)
   }
 
-  @commands.push(Command.new(tool))
+  command = Command.new(tool)
+  if tool.helper is some(helper) {
+    served = @commands.last() else fail Refusal.no_command
+    served.check_helper(helper)
+  }
+
+  @commands.push(command)
 }
 
 // Says where the pointer is, how far from it a snap may be, in micrometers, and which shapes are

@@ -27,3 +27,5 @@ pub type Refusal =
   | not_positive
   // The text isn't one of the options, or the start of just one.
   | no_such_option
+  // The step can't use the kind of result that this helper gives.
+  | unsuitable

@@ -42,6 +42,7 @@ static const char *refusal_text(prompter_Refusal refusal) {
     case prompter_Refusal_no_direction: return "indiquez une direction";
     case prompter_Refusal_not_positive: return "la distance doit être positive";
     case prompter_Refusal_no_such_option: return "option inconnue";
+    case prompter_Refusal_unsuitable: return "cet outil ne répond pas à la question";
   }
   throw std::logic_error("a refusal has no wording");
 }

@@ -144,7 +144,8 @@ class Prompter {
   }
 
   // Throws std::invalid_argument, or the BadTool that derives from it, and then starts nothing.
-  void start(const Tool &tool) {
+  // Only a helper can be refused.
+  Refusal start(const Tool &tool) {
     std::vector<prompter_Step> steps;
     std::vector<std::vector<prompter_Text>> options(tool.steps.size());
     for (const Step &step : tool.steps) {
@@ -166,7 +167,9 @@ class Prompter {
                        .output = tool.output,
                        .helper = {tool.helper.has_value(), helper}};
     auto result = prompter_Prompter_start(&handle, &lent);
-    if (result.kind == prompter_NothingOrBadTool_failed) throw BadTool(tool.name, result.failed);
+    if (result.kind == prompter_NothingOrBadToolOrRefusal_ok) return std::nullopt;
+    if (result.failed.kind == prompter_BadToolOrRefusal_Refusal) return result.failed.Refusal;
+    throw BadTool(tool.name, result.failed.BadTool);
   }
 
   Refusal move_pointer(prompter_Position at, double reach,

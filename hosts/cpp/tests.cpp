@@ -20,6 +20,12 @@ static const Tool wall{
 static const Tool measure{
     .name = "Mesure", .steps = {{"De"}, {"À"}}, .output = prompter_Output_no_edits};
 
+static const Tool square{.name = "Équerre",
+                         .steps = measure.steps,
+                         .output = prompter_Output_no_edits,
+                         .helper = prompter_Helper_leg_angle,
+                         .turn = 90 * degree};
+
 static Outcome type(Prompter &prompter, std::string_view typed) {
   assert(!prompter.set_text(typed));
   return prompter.enter();
@@ -123,10 +129,27 @@ static void survives_bad_input() {
   assert(prompter.depth() == 0);
 }
 
+static void tells_a_refused_helper_from_a_bad_one() {
+  Prompter prompter(prompter_Unit_meters);
+  assert(prompter.start(square) == prompter_Refusal_no_command);
+  assert(!prompter.start(wall));
+  assert(prompter.start(square) == prompter_Refusal_unsuitable);
+  assert(goes_on(prompter.enter()));
+  assert(prompter.start(square) == prompter_Refusal_no_anchor);
+  try {
+    prompter.start({.name = "Milieu", .steps = measure.steps, .helper = prompter_Helper_middle});
+    assert(false);
+  } catch (const BadTool &error) {
+    assert(error.reason.kind == prompter_BadTool_bad_helper);
+  }
+  assert(prompter.depth() == 1);
+}
+
 int main() {
   draws_a_wall_around_a_measurement();
   passes_settings_and_locks();
   keeps_nothing_of_the_callers_and_results_outlive_it();
   survives_bad_input();
+  tells_a_refused_helper_from_a_bad_one();
   puts("The C++ tests passed.");
 }
