@@ -1,9 +1,10 @@
-// Turns a click or typed text into the answer to a question.
+// Turns a click, typed text or a helper's result into the answer to a question.
 
 import unicode
-import ./geometry { Length }
+import ./geometry { Length, Point }
+import ./helpers { HelperResult }
 import ./measurements { Unit, meant_angle, meant_length, read_angle, read_entry, read_length }
-import ./picks { Aim, Leg }
+import ./picks { Aim, Leg, Pick, handed_pick }
 import ./refusals { Refusal }
 import ./tools { Answer, Limits, Question }
 
@@ -22,8 +23,8 @@ pub fn pointed_answer(question: Question, aim: Aim) -> Answer fails Refusal {
 
   match question {
     :point => :point(aim.pointed())
-    :length(limits) => length_answer(pointed_leg(aim).length, limits)
-    :angle => :angle(pointed_leg(aim).angle)
+    :length(limits) => length_answer(leg_of(aim.pointed()).length, limits)
+    :angle => :angle(leg_of(aim.pointed()).angle)
     :choice(_) | :text => fail :answer_needed
   }
 }
@@ -81,6 +82,18 @@ pub fn typed_answer(question: Question, text: Str, unit: Unit, aim: Aim) -> Answ
   }
 }
 
+pub fn handed_answer(question: Question, handed: HelperResult, anchor: Point?) -> Answer
+    fails Refusal {
+  match (handed, question) {
+    (:point(at), :point) => :point(handed_pick(at, anchor))
+    (:point(at), :length(limits)) => length_answer(leg_of(handed_pick(at, anchor)).length, limits)
+    (:point(at), :angle) => :angle(leg_of(handed_pick(at, anchor)).angle)
+    (:length(length), :length(limits)) => length_answer(length, limits)
+    (:angle(angle), :angle) => :angle(angle)
+    else => fail :unsuitable
+  }
+}
+
 // An option can be typed in full, or by a start that no other option has.
 fn find_option(options: [Text], text: Str) -> Size? {
   key = unicode.name_key(text)
@@ -97,7 +110,7 @@ spec fn is_only_start(options: [Text], index: Int, text: Str) -> Bool {
   }
 }
 
-fn pointed_leg(aim: Aim) -> Leg fails Refusal { aim.pointed().leg else fail :no_anchor }
+fn leg_of(pick: Pick) -> Leg fails Refusal { pick.leg else fail :no_anchor }
 
 fn length_answer(length: Length, limits: Limits) -> Answer fails Refusal {
   if not limits.least <= length <= limits.most { fail :outside_limits }

@@ -1,10 +1,10 @@
 // One run of a tool, and how far it has got.
 
 import unicode
-import ./answers { pointed_answer, typed_answer }
-import ./geometry { Angle, Point }
-import ./helpers { Helper }
-import ./measurements { Unit, meant_entry, read_entry }
+import ./answers { handed_answer, pointed_answer, typed_answer }
+import ./geometry { Angle, Length, Point }
+import ./helpers { Helper, HelperResult }
+import ./measurements { Unit, length_text, meant_entry, read_entry }
 import ./picks { Aim }
 import ./previews { Proposal, View, Waiting, sketch }
 import ./refusals { Refusal }
@@ -155,38 +155,34 @@ pub fn Command.clicked_answer(self, unit: Unit, aim: Aim) -> Answer fails Refusa
 
   claim if @typed_text() returns some(text)
       and typed_answer(@step().asks, text, unit, aim) returns answer
-      and not @repeats_corner(answer, aim) {
+      and not @repeats_corner(answer, aim.reach) {
     succeeds
   }
 
   claim if @typed_text() returns none {
-    if pointed_answer(@step().asks, aim) returns answer and not @repeats_corner(answer, aim) {
+    if pointed_answer(@step().asks, aim) returns answer and not @repeats_corner(answer, aim.reach) {
       succeeds and result == answer
     } else {
       fails
     }
   }
 
-  text = @typed_text() else return @unless_repeated(pointed_answer(@step().asks, aim), aim)
-  @unless_repeated(typed_answer(@step().asks, text, unit, aim), aim)
+  text = @typed_text() else return @unless_repeated(pointed_answer(@step().asks, aim), aim.reach)
+  @unless_repeated(typed_answer(@step().asks, text, unit, aim), aim.reach)
 }
 
 // Whether the answer would end a link of a chain where it starts. The aim only rules out the
 // anchor, which may be another point.
-fn Command.repeats_corner(self, answer: Answer, aim: Aim) -> Bool {
+fn Command.repeats_corner(self, answer: Answer, reach: Length) -> Bool {
   @tool.output is :edit_per_leg
     and @answers.size >= @tool.steps.size - 1
     and @answers.last() is some(:point(from))
     and answer is :point(to)
-    and if to.source is :typed {
-      to.at == from.at
-    } else {
-      is_same_place(to.at, from.at, aim.reach)
-    }
+    and if to.source is :typed { to.at == from.at } else { is_same_place(to.at, from.at, reach) }
 }
 
-fn Command.unless_repeated(self, take answer: Answer, aim: Aim) -> Answer fails Refusal {
-  if @repeats_corner(answer, aim) { fail :same_point }
+fn Command.unless_repeated(self, take answer: Answer, reach: Length) -> Answer fails Refusal {
+  if @repeats_corner(answer, reach) { fail :same_point }
   answer
 }
 
@@ -230,14 +226,14 @@ fn Command.effect_of_text(self, text: Str, unit: Unit, aim: Aim) -> Effect fails
   claim if @step().asks is :point and meant_entry(text, unit) is some(:heading(angle)) {
     succeeds and result == :lock(angle)
   } else if typed_answer(@step().asks, text, unit, aim) returns answer
-      and not @repeats_corner(answer, aim) {
+      and not @repeats_corner(answer, aim.reach) {
     succeeds and result == :answer(answer)
   } else {
     fails
   }
 
   if @step().asks is :point and read_entry(text, unit) is :heading(angle) { return :lock(angle) }
-  :answer(@unless_repeated(typed_answer(@step().asks, text, unit, aim), aim))
+  :answer(@unless_repeated(typed_answer(@step().asks, text, unit, aim), aim.reach))
 }
 
 // Refuses a helper whose result this step couldn't use.
@@ -247,6 +243,17 @@ pub fn Command.check_helper(self, helper: Helper) fails Refusal {
     (_, :choice(_) | :text) | (:leg_length, :angle) | (:leg_angle(_), :length(_)) =>
       fail :unsuitable
     else => if @anchor() is none { fail :no_anchor }
+  }
+}
+
+// What a helper's result does to the step that's waiting for it.
+pub type Handover = answer(Answer) | draft(Text) | lock(Angle)
+
+pub fn Command.handover(self, handed: HelperResult, unit: Unit) -> Handover fails Refusal {
+  match (handed, @step().asks) {
+    (:length(length), :point) => :draft(length_text(length, unit))
+    (:angle(angle), :point) => :lock(angle)
+    else => :answer(@unless_repeated(handed_answer(@step().asks, handed, @anchor()), reach: 0))
   }
 }
 

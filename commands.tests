@@ -1,4 +1,4 @@
-import ./picks { Pick }
+import ./picks { Leg, Pick }
 import ./samples { meter, meters, point_step }
 import ./tools { Anchor, Limits, Question }
 
@@ -44,4 +44,60 @@ test "so is a long run of any answer, with either anchor or with none" {
   }
 
   expect command.placed().size == command.answers.count(given => given is :point(_))
+}
+
+fn waiting_for(asks: Question) -> Command {
+  steps = [point_step("Centre"), Step { prompt: "?", asks }]
+  var command = Command.new(Tool { name: "Question", steps })
+  command.record(center)
+  command.set_draft("7")
+  command.set_lock(0)
+  command
+}
+
+fn handed_to(asks: Question, handed: HelperResult) -> Handover {
+  waiting_for(asks).handover(handed, :centimeters)
+}
+
+test "a handed point is measured from the anchor, whatever the text and the lock" {
+  (at, leg) = (meters(0, -1), Leg { length: meter, angle: 270_000_000 })
+  expect handed_to(:point, :point(at)) == :answer(:point(Pick { at, source: :helper, leg }))
+  expect handed_to(any_length, :point(at)) == :answer(:length(leg.length))
+  expect handed_to(:angle, :point(at)) == :answer(:angle(leg.angle))
+}
+
+test "a handed length or angle answers its own kind of step, and prepares a point" {
+  expect handed_to(any_length, :length(1)) == :answer(:length(1))
+  expect handed_to(:angle, :angle(1)) == :answer(:angle(1))
+  expect handed_to(:point, :length(1)) == :draft("0,0001 cm")
+  expect handed_to(:point, :angle(1)) == :lock(1)
+}
+
+test "a length's limits apply to what's handed over" {
+  handed: HelperResult = each(:length(meter + 1), :point(Point { x: meter + 1, y: 0 }))
+  expect handed_to(any_length, handed) fails :outside_limits
+}
+
+test "a handed point is the same point within two micrometers of the anchor" {
+  (asks, x, y) = (each(Question.point, any_length, Question.angle), each(-3..=3), each(-3..=3))
+  if x * x + y * y <= 4 {
+    expect handed_to(asks, :point(Point { x, y })) fails :same_point
+  } else {
+    expect handed_to(asks, :point(Point { x, y })) succeeds
+  }
+}
+
+test "or of a chain's last corner" {
+  steps = [point_step("De"), Step { ..point_step("À"), anchor: :first_point }]
+  var command =
+    Command.new(Tool { name: "Chaîne", steps, repeats_last_step: true, output: :edit_per_leg })
+  command.record(center)
+  command.record(:point(Pick {
+    at: meters(1, 0),
+    source: :typed,
+    leg: Leg { length: meter, angle: 0 },
+  }))
+
+  expect command.handover(:point(Point { x: meter, y: 2 }), :meters) fails :same_point
+  expect command.handover(:point(Point { x: meter + 1, y: 2 }), :meters) succeeds
 }

@@ -13,7 +13,7 @@ import ./snaps { Snap, is_same_place, is_within }
 pub data Leg { length: Length, angle: Angle }
 
 // What decided where a point is.
-pub type Source = typed | snapped(Snap) | pointer
+pub type Source = typed | snapped(Snap) | pointer | helper
 
 // A point can be lined up with any other kind of snap, but it's only perpendicular at the foot.
 fn Source.can_give(self, at: Point) -> Bool {
@@ -150,7 +150,7 @@ pub spec fn Pick.follows(self, aim: Aim) -> Bool {
   match @source {
     :snapped(snap) => aim.snap == snap
     :pointer => aim.snap is none and aim.pointer is not none
-    :typed => false
+    :typed | :helper => false
   }
 }
 
@@ -236,6 +236,12 @@ pub spec fn Pick.keeps(self, entry: Entry, anchor: Point?) -> Bool {
     :distance(length) => @leg is some(leg) and leg.length == length
     :heading(lock) => if lock is some(angle) { @leg is some(leg) and leg.angle == angle }
   }
+}
+
+// Returns the point that a helper gave. Nothing holds it or snaps it.
+pub fn handed_pick(at: Point, anchor: Point?) -> Pick fails Refusal {
+  if anchor is some(from) and is_same_place(at, from, reach: 0) { fail :same_point }
+  Aim { anchor }.pick_at(at, :helper)
 }
 
 // A way to go from the anchor. The direction can be finer than the angle.
