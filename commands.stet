@@ -246,6 +246,25 @@ pub fn Command.check_helper(self, helper: Helper) fails Refusal {
   }
 }
 
+// Returns the result that this answer would make, or none unless it's for a helper's last step.
+fn Command.result_with(self, answer: Answer) -> HelperResult? {
+  helper = try @tool.helper
+  if @step_index() < @tool.steps.size - 1 { return none }
+  (some(:point(first)), :point(last)) =
+    (@answers.first(), answer) else panic("a helper asks for two points or more")
+  helper.result_of(first.at, last)
+}
+
+// Returns the result that this answer hands over, or none unless it finishes a helper.
+pub fn Command.final_result(self, answer: Answer) -> HelperResult? {
+  if @tool.repeats_last_step { none } else { @result_with(answer) }
+}
+
+// Returns the result that finishing now hands over, or none unless it's a helper that can finish.
+pub fn Command.result_so_far(self) -> HelperResult? {
+  if @can_finish() { @result_with(try @answers.last()) } else { none }
+}
+
 // What a helper's result does to the step that's waiting for it.
 pub type Handover = answer(Answer) | draft(Text) | lock(Angle)
 

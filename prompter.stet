@@ -4,7 +4,9 @@
 must only panic explicitly
 
 import ./commands { Command }
+import ./deliveries { Delivery, plan_delivery }
 import ./geometry { Angle, Point }
+import ./helpers { HelperResult }
 import ./measurements { Unit }
 import ./picks { Aim, AngleStep }
 import ./pointers { Nearby, Position, read_pointer }
@@ -155,7 +157,8 @@ export fn Prompter.lock_angle(edit self, angle: Angle?) fails Refusal {
 }
 
 // Answers the step with what's typed, or if nothing is, with the pointer. Returns the command's
-// undo group if that finishes it.
+// undo group if that finishes it. A helper hands over its result instead, and a group is returned
+// only if that finishes the command that it's part of.
 export fn Prompter.click(edit self) -> UndoGroup? fails Refusal {
   claim if succeeds {
     (old @commands).last() is some(running)
@@ -173,7 +176,7 @@ export fn Prompter.click(edit self) -> UndoGroup? fails Refusal {
 
 // Answers the step with what's typed, or locks the angle if that's all there is. With nothing
 // typed, it ends a step that repeats, or else takes the step's default. Returns the command's undo
-// group if that finishes it.
+// group if that finishes it. A helper finishes as it does by a click.
 export fn Prompter.enter(edit self) -> UndoGroup? fails Refusal {
   claim if succeeds {
     (old @commands).last() is some(running)
@@ -193,7 +196,7 @@ export fn Prompter.enter(edit self) -> UndoGroup? fails Refusal {
   command = @commands.last() else fail :no_command
   match command.effect_of_enter(@unit, @aim(command)) {
     :answer(answer) => @accept(answer)
-    :finish => @finish()
+    :finish => if command.result_so_far() is some(handed) { @hand_over(handed) } else { @finish() }
     :lock(angle) => {
       @lock_angle(angle)
       @set_text([])
@@ -328,7 +331,36 @@ spec fn Prompter.still_runs(
     and running.holds(was.tool, answers, draft, lock)
 }
 
-fn Prompter.accept(edit self, take answer: Answer) -> UndoGroup? {
+fn Prompter.accept(edit self, take answer: Answer) -> UndoGroup? fails Refusal {
+  require not @commands.is_empty()
+  proved require @commands[@commands.size - 1].can_take(answer)
+
+  handed = @commands[@commands.size - 1].final_result(answer) else return @record(answer)
+  @hand_over(handed)
+}
+
+// Returns where the running helper's result would end up.
+fn Prompter.delivery(self, handed: HelperResult) -> Delivery fails Refusal {
+  require @commands.size >= 2
+
+  plan_delivery(@commands[..@commands.size - 1], handed, @unit)
+}
+
+fn Prompter.hand_over(edit self, handed: HelperResult) -> UndoGroup? fails Refusal {
+  require @commands.size >= 2
+
+  Delivery { to, handover } = @delivery(handed)
+  @commands.truncate(to + 1)
+  match handover {
+    :answer(answer) => return @record(answer)
+    :draft(text) => @set_text(text)
+    :lock(angle) => @lock_angle(angle)
+  }
+
+  none
+}
+
+fn Prompter.record(edit self, take answer: Answer) -> UndoGroup? {
   require not @commands.is_empty()
   proved require @commands[@commands.size - 1].can_take(answer)
 

@@ -1,10 +1,13 @@
 // Helpers, as an editor uses them.
 
-import /geometry { degree }
+import /geometry { Point, degree }
+import /picks { Leg, Pick }
+import /pointers { Nearby, NearbySegment, Position }
+import /previews { View }
 import /prompter { Prompter }
 import /refusals { Refusal }
-import /samples { helper, meter, one_question, point_step, wall }
-import /tools { Limits, Question, Step, Tool, UndoGroup }
+import /samples { helper, line, measure, meter, meters, one_question, point_step, wall }
+import /tools { Answer, Limits, Question, Step, Tool, UndoGroup }
 
 const from = helper(:last_point)
 const middle = helper(:middle)
@@ -36,6 +39,23 @@ fn started(tool: Tool, texts: [Str] = [], draft: Str = "") -> Prompter {
   prompter.set_text(draft)
   prompter
 }
+
+// This takes meters.
+fn hover(edit prompter: Prompter, x: F64, y: F64, nearby: [Nearby] = []) {
+  prompter.move_pointer(Position { x: x * 1e6, y: y * 1e6 }, 1e5, nearby)
+}
+
+fn shown(prompter: Prompter) -> View { prompter.view() else panic("no command is running") }
+
+fn finished(group: UndoGroup?) -> UndoGroup { group else panic("the command didn't finish") }
+
+fn pick_of(answer: Answer) -> Pick {
+  if answer is :point(pick) { pick } else { panic("the answer isn't a point") }
+}
+
+fn points(answers: [Answer]) -> List<Point> { answers.map(answer => pick_of(answer).at) }
+
+fn locked_wall() -> Prompter { started(wall(), ["", "0;0", "<90"], "7") }
 
 fn after_center(asks: Question) -> Tool {
   Tool { name: "Question", steps: [point_step("Centre"), Step { prompt: "?", asks }] }
@@ -94,8 +114,141 @@ test "a bad helper is a bad tool, whatever is running" {
 }
 
 test "a helper starts with no anchor, text or lock" {
-  var prompter = started(wall(), ["", "0;0", "<90"], "7")
+  var prompter = locked_wall()
   prompter.start(from)
-  expect prompter.view() is some(view) and view.draft.is_empty() and view.lock is none
+  expect shown(prompter).draft.is_empty() and shown(prompter).lock is none
   expect enter(edit prompter, ["@1;1"]) fails :no_anchor
+}
+
+test "a wall starts 90 cm from a corner" {
+  var prompter = started(wall(), [""])
+  prompter.start(from)
+  beam = NearbySegment { from: Position { x: 2e6, y: 1e6 }, to: Position { x: 6e6, y: 4e6 } }
+  nearby = [Nearby { object: 7, shape: :segment(beam) }]
+  hover(edit prompter, 2.02, 1.01, nearby)
+  expect prompter.click() is none
+  hover(edit prompter, 6, 4, nearby)
+  expect enter(edit prompter, ["0,9"]) is none
+
+  at = Point { x: 2_720_000, y: 1_540_000 }
+  expect prompter.commands[0].answers
+    == [:length(200_000), :point(Pick { at, source: :helper, leg: none })]
+  expect shown(prompter).step.prompt == "Point suivant" and shown(prompter).placed == [:dot(at)]
+
+  // The helper's first point is no longer there to snap to.
+  hover(edit prompter, 2.02, 1.01)
+  expect shown(prompter).snap is none
+
+  prompter.take_back()
+  expect shown(prompter).step.prompt == "Départ"
+  expect prompter.commands[0].answers == [:length(200_000)]
+}
+
+test "a middle finishes a line, whatever its text, lock, angle step and snaps" {
+  var prompter = started(line(), ["0;0", "<90"], "7")
+  if each(false, true) {
+    prompter.set_angle_step(90 * degree)
+    prompter.set_grid(5 * meter)
+    hover(edit prompter, 3, 4)
+  }
+
+  group = finished(run(edit prompter, middle, ["2;0", "4;8"]))
+  expect group.tool == "Ligne" and prompter.depth() == 0
+  expect group.edits.map(made => points(made.answers)) == [[meters(0, 0), meters(3, 4)]]
+  expect pick_of(group.answers[1]).leg == Leg { length: 5 * meter, angle: 53_130_102 }
+}
+
+test "a middle rounds half a micrometer east" {
+  (first, last, x) = each(("2;0", "4,000001;8", 3_000_001), ("-2;0", "-4,000001;8", -3_000_000))
+  var prompter = started(line(), ["0;0", "<90"], "7")
+  expect points(finished(run(edit prompter, middle, [first, last])).answers)
+    == [meters(0, 0), Point { x, y: 4 * meter }]
+}
+
+test "a measured thickness has to be within the limits" {
+  var prompter = started(wall())
+  expect run(edit prompter, length, ["0;0", "3;4"]) fails :outside_limits
+  expect points(prompter.commands[1].answers) == [meters(0, 0)] and shown(prompter).draft == "3;4"
+  expect enter(edit prompter, ["0,15;0,2"]) is none
+  expect prompter.depth() == 1 and prompter.commands[0].answers == [:length(250_000)]
+}
+
+test "a middle gives a length from a center" {
+  var prompter = started(after_center(a_length), ["0;0"])
+  expect finished(run(edit prompter, middle, ["2;0", "4;8"])).answers[1] == :length(5 * meter)
+}
+
+test "a measured length fills the field, and counts as typed" {
+  var prompter = locked_wall()
+  expect run(edit prompter, length, ["0;0", "4,19;3"]) is none
+  expect shown(prompter).draft == "5,153261 m" and shown(prompter).lock == 90 * degree
+  expect prompter.enter() is none
+  pick = pick_of(prompter.commands[0].answers[2])
+  expect pick.at == Point { x: 0, y: 5_153_261 } and pick.source == :typed
+}
+
+test "a wall is locked square to another" {
+  var prompter = started(wall(), ["", "0;0", "4;3"], "2,5")
+  prompter.lock_angle(each(none, 0))
+  expect run(edit prompter, square, ["0;0", "4;3"]) is none
+  expect shown(prompter).lock == 126_869_898 and shown(prompter).draft == "2,5"
+  expect prompter.enter() is none
+  expect pick_of(prompter.commands[0].answers[3]).at == Point { x: 2_500_000, y: 5 * meter }
+}
+
+test "a turned angle answers an angle step" {
+  var prompter = started(one_question(:angle))
+  expect finished(run(edit prompter, square, ["0;0", "1<300"])).answers == [:angle(30 * degree)]
+}
+
+test "a lock that's typed and not entered is the field's text" {
+  var prompter = started(line(), ["0;0"], "<0")
+  hover(edit prompter, 3, 4)
+  expect run(edit prompter, square, ["0;0", "1;0"]) is none
+  expect shown(prompter).pending.first() == :dot(meters(3, 0))
+  expect run(edit prompter, length, ["0;0", "1;0"]) is none
+  expect shown(prompter).pending.first() == :dot(meters(0, 1))
+}
+
+test "a helper's helper finishes all three commands, or changes none" {
+  var prompter = started(line(), ["1;1"])
+  expect run(edit prompter, from, ["5;5"]) is none
+  expect run(edit prompter, middle, ["0;0"]) is none
+  prompter.set_text("2;2")
+  before = copy prompter.commands
+  expect prompter.enter() fails :same_point
+  expect prompter.click() fails :same_point
+  expect prompter.commands == before
+
+  group = finished(enter(edit prompter, ["2;4"]))
+  expect prompter.depth() == 0
+  expect group.tool == "Ligne" and points(group.answers) == [meters(1, 1), meters(1, 2)]
+}
+
+test "a canceled helper and an ordinary tool hand over nothing" {
+  var prompter = locked_wall()
+  expect run(edit prompter, from, ["1;1"]) is none
+  prompter.cancel()
+  expect prompter.commands == locked_wall().commands
+  expect finished(run(edit prompter, measure(), ["1;1", "2;2"])).tool == "Mesure"
+  expect prompter.commands == locked_wall().commands
+}
+
+test "a result stops at an ordinary tool, even if that interrupted a helper" {
+  var prompter = started(line(), ["0;0"])
+  expect run(edit prompter, from, ["1;1"]) is none
+  before = copy prompter.commands
+  expect run(edit prompter, measure(), ["2;2"]) is none
+  expect finished(run(edit prompter, middle, ["2;0", "4;8"])).tool == "Mesure"
+  expect prompter.commands == before
+}
+
+test "a helper that repeats hands over at Enter" {
+  var prompter = started(line(), ["1;1"])
+  expect run(edit prompter, Tool { ..middle, repeats_last_step: true }, ["0;0", "2;2"]) is none
+  before = copy prompter.commands
+  expect prompter.enter() fails :same_point
+  expect prompter.commands == before
+  expect run(edit prompter, from, ["9;9", "6;8"]) is none
+  expect points(finished(prompter.enter()).answers) == [meters(1, 1), meters(3, 4)]
 }
