@@ -276,33 +276,35 @@ pub fn Command.handover(self, handed: HelperResult, unit: Unit) -> Handover fail
   }
 }
 
-// It has the command's prompt, text and lock, proposes what a click would do, and marks no snap
-// but the aim's.
-pub spec fn Command.is_shown_by(self, view: View, unit: Unit, aim: Aim) -> Bool {
+// It has the command's prompt, text and lock, and marks no snap but the aim's.
+pub spec fn Command.is_shown_by(self, view: View, aim: Aim) -> Bool {
   view.step == @step()
     and view.draft == @draft
     and view.lock == @lock
-    and view.can_finish == @can_finish()
     and (view.snap is none or view.snap == aim.snap)
-    and if @clicked_answer(unit, aim) returns answer {
-      view.proposal == :answer(answer)
-    } else {
-      view.proposal is :refused(_)
-    }
+    and view.result == if view.proposal is :answer(answer) { @result_with(answer) } else { none }
 }
 
-pub fn Command.view(self, unit: Unit, aim: Aim, take waiting: List<Waiting>) -> View {
-  claim @is_shown_by(result, unit, aim)
+// The caller says what a click and Enter would do, since a waiting command can refuse either.
+pub fn Command.view(
+  self,
+  take proposal: Proposal,
+  can_finish: Bool,
+  aim: Aim,
+  take waiting: List<Waiting>,
+) -> View {
+  claim @is_shown_by(result, aim)
+  claim result.proposal == old proposal and result.can_finish == can_finish
 
-  proposal = Proposal.answer(@clicked_answer(unit, aim)) catch reason { :refused(reason) }
   is_pointed = (@typed_text() is none) catch _ { false }
   View {
     tool: @tool.name,
     step: @step(),
     step_index: @step_index(),
-    can_finish: @can_finish(),
+    can_finish,
     draft: @draft,
     lock: @lock,
+    result: if proposal is :answer(answer) { @result_with(answer) } else { none },
     snap: match proposal {
       :answer(:point(pick)) => if pick.source is :snapped(snap) { snap } else { none }
       :answer(_) => if is_pointed { aim.snap } else { none }

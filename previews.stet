@@ -2,6 +2,7 @@
 
 import ./arcs { Arc, Radius }
 import ./geometry { Angle, Length, Point }
+import ./helpers { HelperResult }
 import ./refusals { Refusal }
 import ./shapes { Segment, Shape }
 import ./snaps { Snap }
@@ -25,6 +26,8 @@ pub data View {
   draft: List<u8>,
   lock: Angle?,
   proposal: Proposal,
+  // At a helper's last step, the result that the proposed point would make.
+  result: HelperResult?,
   // The snap to mark, if the proposal comes from one.
   snap: Snap?,
   // The shapes of the answers so far, and those that the proposal would add.

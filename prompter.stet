@@ -10,7 +10,7 @@ import ./helpers { HelperResult }
 import ./measurements { Unit }
 import ./picks { Aim, AngleStep }
 import ./pointers { Nearby, Position, read_pointer }
-import ./previews { View, Waiting }
+import ./previews { Proposal, View, Waiting }
 import ./refusals { Refusal }
 import ./snaps {
   Feature, Pointer, SnapKind, SnapSettings, Spacing, find_snap, is_foot_if_perpendicular,
@@ -237,7 +237,9 @@ export fn Prompter.depth(self) -> Size { @commands.size }
 // Returns the prompt and the preview, or none if no command is running.
 export fn Prompter.view(self) -> View? {
   claim if @commands.last() is some(running) {
-    result is some(view) and running.is_shown_by(view, @unit, @aim(running))
+    result is some(view)
+      and running.is_shown_by(view, @aim(running))
+      and @is_foretold_by(view, running)
   } else {
     result is none
   }
@@ -245,7 +247,36 @@ export fn Prompter.view(self) -> View? {
   command = try @commands.last()
   interrupted = @commands[..@commands.size - 1]
   waiting = interrupted.map(each => Waiting { tool: each.tool.name, placed: each.placed() })
-  command.view(@unit, @aim(command), waiting)
+  aim = @aim(command)
+  command.view(@proposal(command, aim), @can_finish(command), aim, waiting)
+}
+
+fn Prompter.proposal(self, command: Command, aim: Aim) -> Proposal {
+  answer = command.clicked_answer(@unit, aim) catch reason { return :refused(reason) }
+  reason = @refusal_of(command.final_result(answer)) else return :answer(answer)
+  :refused(reason)
+}
+
+fn Prompter.can_finish(self, command: Command) -> Bool {
+  command.can_finish() and @refusal_of(command.result_so_far()) is none
+}
+
+// Returns why a result would be refused, or none if it wouldn't, or there's nothing to hand over.
+fn Prompter.refusal_of(self, handed: HelperResult?) -> Refusal? {
+  _ = @delivery(try handed) catch reason { return reason }
+  none
+}
+
+// The view proposes what a click would do, and says whether Enter would finish the command.
+spec fn Prompter.is_foretold_by(self, view: View, running: Command) -> Bool {
+  would_finish = running.can_finish() and @refusal_of(running.result_so_far()) is none
+  if view.can_finish != would_finish { return false }
+  if running.clicked_answer(@unit, @aim(running)) returns answer
+      and @refusal_of(running.final_result(answer)) is none {
+    view.proposal == :answer(answer)
+  } else {
+    view.proposal is :refused(_)
+  }
 }
 
 fn Prompter.aim(self, command: Command) -> Aim {

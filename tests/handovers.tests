@@ -252,3 +252,38 @@ test "a helper that repeats hands over at Enter" {
   expect run(edit prompter, from, ["9;9", "6;8"]) is none
   expect points(finished(prompter.enter()).answers) == [meters(1, 1), meters(3, 4)]
 }
+
+test "the view gives a helper's result at its last step" {
+  var prompter = started(line(), ["0;0", "<90"], "7")
+  expect shown(prompter).result is none
+  prompter.start(middle)
+  hover(edit prompter, 2, 2)
+  expect shown(prompter).result is none
+  expect enter(edit prompter, ["2;0"]) is none
+  expect shown(prompter).result == :point(meters(2, 1))
+  prompter.set_text("4;8")
+  expect shown(prompter).result == :point(meters(3, 4))
+  expect shown(prompter).proposal is :answer(:point(pick)) and pick.at == meters(4, 8)
+}
+
+test "the view says that a handover would be refused" {
+  var prompter = started(wall())
+  expect run(edit prompter, length, ["0;0"]) is none
+  prompter.set_text("3;4")
+  view = shown(prompter)
+  expect view.proposal == :refused(:outside_limits)
+  expect view.result is none and view.pending.is_empty()
+  prompter.set_text("0,15;0,2")
+  expect shown(prompter).result == :length(250_000)
+}
+
+test "a repeating helper takes a click whose result would be refused, and then can't finish" {
+  var prompter = started(wall())
+  expect run(edit prompter, Tool { ..length, repeats_last_step: true }, ["0;0"]) is none
+  hover(edit prompter, 3, 4)
+  expect shown(prompter).result == :length(5 * meter)
+  expect prompter.click() is none
+  expect not shown(prompter).can_finish
+  expect enter(edit prompter, ["@1;0"]) is none
+  expect shown(prompter).can_finish
+}
