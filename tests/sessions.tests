@@ -2,12 +2,14 @@
 // uses the library's records, and none of its functions.
 
 import /geometry { Point }
+import /helpers { HelperResult }
+import /picks { Leg }
 import /pointers { Nearby, Position }
 import /prompter { Prompter }
 import /refusals { Refusal }
-import /samples { line, measure, meter, meters, point_step, wall }
+import /samples { helper, line, measure, meter, meters, point_step, wall }
 import /shapes { Shape }
-import /tools { Answer, Limits, Step, Tool, UndoGroup }
+import /tools { Answer, BadTool, Limits, Step, Tool, UndoGroup }
 
 const degree = 1_000_000
 
@@ -39,6 +41,8 @@ type Draft =
   | polar(Whole, Way)
   | heading(Way?)
   | word(Word)
+  // A length in micrometers, as a helper writes it.
+  | measured(u32)
 
 fn Draft.spelled(self) -> Text {
   match self {
@@ -51,6 +55,7 @@ fn Draft.spelled(self) -> Text {
     :heading(some(way)) => "<{way.degrees}"
     :heading(none) => "<"
     :word(word) => word.spelling
+    :measured(length) => "{F64(length) / 1e6} m".replace(".", ",")
   }
 }
 
@@ -63,6 +68,29 @@ table default_draft(text: Str) -> Draft {
   "@1;-0" => :offset(Spot { x: 1, y: 0 })
   "<90"   => :heading(:north)
   else    => :nonsense
+}
+
+type Gives = last_point | middle | length | angle(Way)
+
+// A helper asks for two points, for three that are measured from the first, or for any number.
+type Asks = two | three | many
+
+fn helper_tool(gives: Gives, asks: Asks) -> Tool {
+  tool = helper(match gives {
+    :last_point => :last_point
+    :middle => :middle
+    :length => :leg_length
+    :angle(turn) => :leg_angle(-turn.degrees * degree)
+  })
+
+  match asks {
+    :two => tool
+    :three => Tool {
+      ..tool,
+      steps: tool.steps + [Step { ..point_step("Et"), anchor: :first_point }],
+    }
+    :many => Tool { ..tool, repeats_last_step: true }
+  }
 }
 
 type Kind = line | chain | wall | columns | sector | ruler
@@ -104,6 +132,7 @@ fn Kind.tool(self) -> Tool {
 
 type Action =
   | start(Kind)
+  | start_helper(Gives, Asks)
   | hover(Spot)
   | leave
   | type_text(Draft)
@@ -122,7 +151,14 @@ type Given = point(Point) | length(Int) | angle(Int) | choice(Int) | text(Text)
 
 data Finished { tool: Text, answers: List<Given>, edits: List<List<Given>> }
 
-data Open { tool: Tool, answers: List<Given> = [], draft: Draft = :blank, lock: Way? = none }
+data Open {
+  tool: Tool,
+  answers: List<Given> = [],
+  // A helper keeps one for each point after its first.
+  legs: List<Leg> = [],
+  draft: Draft = :blank,
+  lock: Way? = none,
+}
 
 fn Open.step(self) -> Step { @tool.steps[min(@answers.size, @tool.steps.size - 1)] }
 
@@ -151,10 +187,46 @@ fn Open.finished(self) -> Finished {
   Finished { tool: @tool.name, answers: @answers, edits }
 }
 
+// Adds an answer. A point's leg is measured, unless it's given.
+fn Open.answered(self, answer: Given, leg: Leg? = none) -> Open {
+  var legs = copy @legs
+  if @tool.helper is not none and answer is :point(at) and @anchor() is some(from) {
+    legs.push(leg else measured_leg(from, at))
+  }
+
+  Open { tool: @tool, answers: @answers + [answer], legs }
+}
+
+fn Open.helper_result(self) -> Given? {
+  gives = try @tool.helper
+  if @answers.size < @tool.steps.size { return none }
+  (first, last, leg) = (@points()[0], @points()[@answers.size - 1], @legs[@answers.size - 2])
+  match gives {
+    :last_point => :point(last)
+    :middle => :point(Point { x: (first.x + last.x + 1) >> 1, y: (first.y + last.y + 1) >> 1 })
+    :leg_length => :length(leg.length)
+    :leg_angle(turn) => :angle((leg.angle + turn).floor_mod(360 * degree))
+  }
+}
+
+fn Open.admit(self, gives: Gives) fails Refusal {
+  asks = @step().asks
+  is_own_kind = match gives {
+    :last_point | :middle => asks is :point
+    :length => asks is :length(_)
+    :angle(_) => asks is :angle
+  }
+
+  if asks is :choice(_) | :text { fail :unsuitable }
+  if is_own_kind { return }
+  if asks is not :point and gives is :length | :angle(_) { fail :unsuitable }
+  _ = @origin()
+}
+
 fn rounded(number: F64) -> Int { number.round().to_int() else panic("the drawing is small") }
 
 fn distance(from: Point, to: Point) -> F64 {
-  F64((to.x - from.x).pow(2) + (to.y - from.y).pow(2)).sqrt()
+  (F64(to.x - from.x).powi(2) + F64(to.y - from.y).powi(2)).sqrt()
 }
 
 // To a click, points this close are one place. The reach is too small to add to that.
@@ -162,6 +234,10 @@ fn are_together(a: Point, b: Point) -> Bool { distance(a, b) <= 2 }
 
 fn bearing(from: Point, to: Point) -> Int {
   rounded(F64(to.y - from.y).atan2(F64(to.x - from.x)).to_degrees() * 1e6).floor_mod(360 * degree)
+}
+
+fn measured_leg(from: Point, to: Point) -> Leg {
+  Leg { length: rounded(distance(from, to)), angle: bearing(from, to) }
 }
 
 fn walk(from: Point, way: Way, length: Int) -> Point fails Refusal {
@@ -174,6 +250,8 @@ type Model {
   spot: Point? = none,
   is_square: Bool = false,
   finished: List<Finished> = [],
+  // A lock that a helper has just handed over, if it's off the axes.
+  slanted_lock: Int? = none,
 }
 
 // The pointer is a little off its spot, and a dot there or a point that's been placed snaps it
@@ -201,13 +279,30 @@ fn Model.pointed(self, command: Open, lock: Way?) -> Point fails Refusal {
   if are_together(snap, from) { fail :same_point }
   way = @held_way(lock, from, snap) else return snap
   at = walk(from, way, (snap.x - from.x) * way.x + (snap.y - from.y) * way.y)
+  if distance(at, snap) < 10 { return snap }
   if are_together(at, from) { fail :same_point } else { at }
+}
+
+fn Model.toward(self, from: Point) -> Point fails Refusal {
+  if are_together(@snap(), from) { @pointer() } else { @snap() }
+}
+
+fn Model.pointed_leg(self, command: Open, lock: Way?) -> Leg fails Refusal {
+  (to, from) = (@pointed(command, lock), command.origin())
+  way = @held_way(lock, from, @snap()) else return measured_leg(from, to)
+  Leg { length: (to.x - from.x) * way.x + (to.y - from.y) * way.y, angle: way.degrees * degree }
+}
+
+fn Model.typed_leg(self, command: Open, length: Int) -> Leg fails Refusal {
+  from = command.origin()
+  way = command.lock else @held_way(none, from, @toward(from))
+  Leg { length, angle: way.map(each => each.degrees * degree) else bearing(from, @toward(from)) }
 }
 
 fn Model.at_distance(self, command: Open, length: Int) -> Point fails Refusal {
   from = command.origin()
   if command.lock is some(way) { return walk(from, way, length) }
-  toward = if are_together(@snap(), from) { @pointer() } else { @snap() }
+  toward = @toward(from)
   if toward == from { fail :no_direction }
   if @held_way(none, from, toward) is some(way) { return walk(from, way, length) }
   if length <= 0 { fail :not_positive }
@@ -228,6 +323,7 @@ fn Model.point(self, command: Open, draft: Draft) -> Point fails Refusal {
       y: command.origin().y - spot.y * meter,
     }
     :number(length) => @at_distance(command, length * meter)
+    :measured(length) => @at_distance(command, length)
     :polar(length, way) => walk(command.origin(), way, length * meter)
     :heading(way) => if command.anchor() is none { fail :no_anchor } else { @pointed(command, way) }
   }
@@ -239,9 +335,10 @@ fn Model.point(self, command: Open, draft: Draft) -> Point fails Refusal {
 // Returns a length in micrometers, or an angle in millionths of a degree.
 fn Model.number(self, command: Open, draft: Draft) -> Int fails Refusal {
   if draft is :number(number) { return number * 1_000_000 }
+  if draft is :measured(length) and command.step().asks is :length(_) { return length }
   if draft is not :blank { fail :unreadable }
-  (to, from) = (@pointed(command, command.lock), command.origin())
-  if command.step().asks is :angle { bearing(from, to) } else { rounded(distance(from, to)) }
+  leg = @pointed_leg(command, command.lock)
+  if command.step().asks is :angle { leg.angle } else { leg.length }
 }
 
 fn Model.answer(self, command: Open, draft: Draft) -> Given fails Refusal {
@@ -262,8 +359,20 @@ fn Model.answer(self, command: Open, draft: Draft) -> Given fails Refusal {
   }
 }
 
+fn Model.answered(self, command: Open, draft: Draft) -> Open fails Refusal {
+  answer = @answer(command, draft)
+  if answer is not :point(_) or command.anchor() is none { return command.answered(answer) }
+  command.answered(answer, match draft {
+    :blank => @pointed_leg(command, command.lock)
+    :heading(way) => @pointed_leg(command, way)
+    :number(length) => @typed_leg(command, length * meter)
+    :measured(length) => @typed_leg(command, length)
+    else => none
+  })
+}
+
 fn Model.confirm(edit self, is_click: Bool) fails Refusal {
-  var command = copy (@open.last() else fail :no_command)
+  command = @open.last() else fail :no_command
   var draft = command.draft
   if not is_click and draft is :blank {
     if command.answers.size >= command.tool.steps.size { return @finish(command) }
@@ -276,7 +385,10 @@ fn Model.confirm(edit self, is_click: Bool) fails Refusal {
     return @act(:type_text(:blank))
   }
 
-  command = Open { tool: command.tool, answers: command.answers + [@answer(command, draft)] }
+  @go_on(@answered(command, draft))
+}
+
+fn Model.go_on(edit self, command: Open) fails Refusal {
   if command.answers.size == command.tool.steps.size and not command.tool.repeats_last_step {
     return @finish(command)
   }
@@ -284,18 +396,60 @@ fn Model.confirm(edit self, is_click: Bool) fails Refusal {
   @open[@open.size - 1] = command
 }
 
-fn Model.finish(edit self, command: Open) {
-  @finished.push(command.finished())
+fn Model.finish(edit self, command: Open) fails Refusal {
   _ = @open.pop()
+  if command.helper_result() is some(handed) { return @receive(handed) }
+  @finished.push(command.finished())
+}
+
+fn Model.receive(edit self, handed: Given) fails Refusal {
+  top = @open.size - 1
+  command = @open[top]
+  asks = command.step().asks
+  if asks is :point and handed is :length(length) {
+    @open[top].draft = :measured(u32(length))
+    return
+  }
+
+  if asks is :point and handed is :angle(angle) {
+    @open[top].lock = Way.all.first_where(way => way.degrees * degree == angle)
+    if @open[top].lock is none { @slanted_lock = angle }
+    return
+  }
+
+  var answer = handed
+  if handed is :point(at) and command.anchor() is some(from) {
+    if are_together(at, from) { fail :same_point }
+    if asks is :length(_) { answer = :length(rounded(distance(from, at))) }
+    if asks is :angle { answer = :angle(bearing(from, at)) }
+  }
+
+  if asks is :length(limits)
+      and answer is :length(length)
+      and not limits.least <= length <= limits.most {
+    fail :outside_limits
+  }
+
+  @go_on(command.answered(answer))
 }
 
 fn Model.act(edit self, action: Action) fails Refusal {
   match action {
     :start(kind) => @open.push(Open { tool: kind.tool() })
+    :start_helper(gives, asks) => {
+      served = @open.last() else fail :no_command
+      served.admit(gives)
+      @open.push(Open { tool: helper_tool(gives, asks) })
+    }
     :hover(spot) => @spot = meters(spot.x, spot.y)
     :leave => @spot = none
     :hold_square(is_square) => @is_square = is_square
-    :click | :enter => @confirm(action is :click)
+    :click | :enter => {
+      // A handover can be refused partway through, so it's tried on a copy.
+      var trial = copy self
+      trial.confirm(action is :click)
+      self = trial
+    }
     :click_at(spot) => {
       @act(:hover(spot))
       @act(:click)
@@ -316,12 +470,24 @@ fn Model.act(edit self, action: Action) fails Refusal {
     :take_back => {
       edit command = @open.last() else fail :no_command
       if command.answers.pop() is none { fail :at_first_step }
+      _ = command.legs.pop()
       command.draft = :blank
       command.lock = none
     }
     :cancel => _ = @open.pop()
     :cancel_all => @open.clear()
   }
+}
+
+fn Model.refusal_of(take self, action: Action) -> Refusal? {
+  @act(action) catch reason { return reason }
+  none
+}
+
+fn Model.can_finish(take self, command: Open) -> Bool {
+  if command.answers.size < command.tool.steps.size { return false }
+  @finish(command) catch _ { return false }
+  true
 }
 
 fn hover(edit prompter: Prompter, spot: Spot) {
@@ -332,6 +498,9 @@ fn hover(edit prompter: Prompter, spot: Spot) {
 fn act(edit prompter: Prompter, action: Action) -> UndoGroup? fails Refusal {
   match action {
     :start(kind) => prompter.start(kind.tool()) catch _ { panic("the tools are sound") }
+    :start_helper(gives, asks) => prompter.start(helper_tool(gives, asks)) catch BadTool(_) {
+      panic("the helpers are sound")
+    }
     :hover(spot) => hover(edit prompter, spot)
     :leave => prompter.forget_pointer()
     :hold_square(is_square) => prompter.set_angle_step(if is_square { 90 * degree } else { none })
@@ -365,6 +534,14 @@ fn given(answer: Answer) -> Given {
   }
 }
 
+fn given_result(handed: HelperResult) -> Given {
+  match handed {
+    :point(at) => :point(at)
+    :length(length) => :length(length)
+    :angle(angle) => :angle(angle)
+  }
+}
+
 fn summary(group: UndoGroup) -> Finished {
   edits = group.edits.map(made => made.answers.map(given))
   Finished { tool: group.tool, answers: group.answers.map(given), edits }
@@ -380,7 +557,7 @@ fn expect_same_view(prompter: Prompter, model: Model) {
   command = model.open[model.open.size - 1]
   expect view.tool == command.tool.name and view.step == command.step()
   expect view.step == command.tool.steps[view.step_index]
-  expect view.can_finish == (command.answers.size >= command.tool.steps.size)
+  expect view.can_finish == model.can_finish(command)
   expect view.draft == command.draft.spelled().bytes
   expect view.lock == command.lock.map(way => way.degrees * degree)
   expect dots(view.placed) == command.points()
@@ -388,12 +565,16 @@ fn expect_same_view(prompter: Prompter, model: Model) {
     == model.open[..model.open.size - 1].map(each => (each.tool.name, each.points()))
 
   match view.proposal {
-    :answer(answer) => expect model.answer(command, command.draft) == given(answer)
-    :refused(reason) => expect model.answer(command, command.draft) fails same and same == reason
+    :answer(answer) => {
+      expect model.refusal_of(:click) is none
+      expect model.answer(command, command.draft) == given(answer)
+      expect view.result.map(given_result) == model.answered(command, command.draft).helper_result()
+    }
+    :refused(reason) => expect model.refusal_of(:click) == reason and view.result is none
   }
 }
 
-test "a session agrees with the model" (first: Kind, actions: List<Action>) {
+fn expect_same_session(first: Kind, actions: [Action]) {
   var prompter = Prompter.new(:meters), model = Model {}, groups = List<Finished>()
   prompter.set_snaps([:endpoint])
 
@@ -409,6 +590,35 @@ test "a session agrees with the model" (first: Kind, actions: List<Action>) {
 
     if group is some(made) { groups.push(summary(made)) }
     expect refusal == expected and groups == model.finished
+
+    // The model can't follow a slanted lock, so it's compared and then taken off.
+    if model.slanted_lock.take() is some(angle) {
+      expect prompter.view()?.lock == angle
+      prompter.lock_angle(none)
+    }
+
     expect_same_view(prompter, model)
   }
+}
+
+test "a session agrees with the model" (first: Kind, actions: List<Action>) {
+  expect_same_session(first, actions)
+}
+
+// Actions that are drawn one by one seldom finish a helper, and hardly ever several at once.
+type Move = help(Gives, Asks, Spot) | point(Spot) | distance(Spot) | enter | other(Action)
+
+test "so does one that's mostly helpers" (first: Kind, moves: List<Move>) {
+  var actions = List<Action>()
+  for move in moves {
+    actions.append(match move {
+      :help(gives, asks, spot) => [:start_helper(gives, asks), :click_at(spot)]
+      :point(spot) => [:click_at(spot)]
+      :distance(spot) => [:hover(spot), :type_in(:number(1))]
+      :enter => [:enter]
+      :other(action) => [action]
+    })
+  }
+
+  expect_same_session(first, actions)
 }
