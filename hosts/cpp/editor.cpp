@@ -3,9 +3,11 @@
 //
 //     wall, measure   start a tool          move X Y   move the pointer
 //     type TEXT       fill the entry field  click, enter, back, escape, undo
+//     from, middle, length, square   start a helper
 #include "prompter.hpp"
 
 #include <iostream>
+#include <map>
 #include <sstream>
 
 using namespace drafting;
@@ -23,6 +25,20 @@ static const Tool wall_tool{.name = "Mur",
 static const Tool measure_tool{.name = "Mesure",
                                .steps = {{"Premier point"}, {"Second point"}},
                                .output = prompter_Output_no_edits};
+
+static Tool helper_tool(const char *name, uint8_t helper, int64_t turn = 0) {
+  return {.name = name,
+          .steps = measure_tool.steps,
+          .output = prompter_Output_no_edits,
+          .helper = helper,
+          .turn = turn};
+}
+
+static const std::map<std::string, Tool> helpers{
+    {"from", helper_tool("Depuis", prompter_Helper_last_point)},
+    {"middle", helper_tool("Milieu", prompter_Helper_middle)},
+    {"length", helper_tool("Longueur", prompter_Helper_leg_length)},
+    {"square", helper_tool("Équerre", prompter_Helper_leg_angle, 90 * degree)}};
 
 // A real editor works this out from a few pixels and the zoom.
 constexpr double snap_reach = 150 * millimeter;
@@ -53,6 +69,15 @@ static std::string point_text(prompter_Point at) {
   return "(" + meters(at.x) + " ; " + meters(at.y) + ")";
 }
 
+static std::string result_text(const prompter_HelperResult &result) {
+  switch (result.kind) {
+    case prompter_HelperResult_point: return point_text(result.point);
+    case prompter_HelperResult_length: return meters(result.length);
+    case prompter_HelperResult_angle: return angle_text(result.angle);
+  }
+  throw std::logic_error("a result has no wording");
+}
+
 static prompter_Position position(prompter_Point at) { return {double(at.x), double(at.y)}; }
 
 class Editor {
@@ -65,6 +90,7 @@ class Editor {
     words >> verb;
     if (verb == "wall") prompter.start(wall_tool);
     else if (verb == "measure") prompter.start(measure_tool);
+    else if (helpers.contains(verb)) report(prompter.start(helpers.at(verb)));
     else if (verb == "move" && words >> x >> y) pointer = {x * meter, y * meter};
     else if (line.starts_with("type ")) report(prompter.set_text(line.substr(5)));
     else if (verb == "click") apply(prompter.click());
@@ -93,7 +119,9 @@ class Editor {
     if (proposal.kind == prompter_Proposal_answer && proposal.answer.kind == prompter_Answer_point) {
       std::cout << " " << point_text(proposal.answer.point.at);
     }
-    std::cout << (view->snap.is_some ? " accroché\n" : "\n");
+    std::cout << (view->snap.is_some ? " accroché" : "");
+    if (view->result.is_some) std::cout << " → " << result_text(view->result.value);
+    std::cout << "\n";
   }
 
  private:

@@ -60,6 +60,21 @@ static void hover_over_junctions(const char *name, int count) {
   });
 }
 
+// Each helper is finished by the result of the one inside it.
+static void hand_down(const char *name, int count) {
+  const Tool from{"Depuis", chain.steps, false, prompter_Output_no_edits, prompter_Helper_last_point};
+  Prompter prompter(prompter_Unit_meters);
+  prompter.start({"Poteau", {{"Centre"}}});
+  timed(name, [&] {
+    for (int i = 0; i < count; i++) {
+      assert(!prompter.start(from) && !prompter.set_text("0;0") && !prompter.enter().refusal);
+    }
+    assert(!prompter.move_pointer({3e6, 4e6}, 1e5) && prompter.view()->result.is_some);
+    UndoGroup group = prompter.click().finished;
+    assert(group && items(group->answers)[0].point.at.y == 4 * meter && prompter.depth() == 0);
+  });
+}
+
 int main() {
   auto mesh = [](int i) {
     double at = i / 2 * 1e3;
@@ -75,6 +90,7 @@ int main() {
   });
   hover_under_angle_step("a move over 100,000 walls, under an angle step", 100'000);
   hover_over_junctions("a move over 100,000 junctions", 100'000);
+  hand_down("100,000 helpers, finished by one click", 100'000);
 
   Prompter prompter(prompter_Unit_meters);
   prompter.start(chain);

@@ -20,6 +20,11 @@ static const Tool wall{
 static const Tool measure{
     .name = "Mesure", .steps = {{"De"}, {"À"}}, .output = prompter_Output_no_edits};
 
+static const Tool middle{.name = "Milieu",
+                         .steps = measure.steps,
+                         .output = prompter_Output_no_edits,
+                         .helper = prompter_Helper_middle};
+
 static const Tool square{.name = "Équerre",
                          .steps = measure.steps,
                          .output = prompter_Output_no_edits,
@@ -145,11 +150,30 @@ static void tells_a_refused_helper_from_a_bad_one() {
   assert(prompter.depth() == 1);
 }
 
+static void draws_a_wall_with_helpers() {
+  Prompter prompter(prompter_Unit_meters);
+  prompter.start(wall);
+  assert(goes_on(prompter.enter()));
+  assert(!prompter.start(middle) && goes_on(type(prompter, "0;0")) && goes_on(type(prompter, "8;6")));
+  assert(!prompter.start(square) && goes_on(type(prompter, "0;0")) && !prompter.set_text("8;6"));
+  prompter_HelperResultOrNone result = prompter.view()->result;
+  assert(result.is_some && result.value.kind == prompter_HelperResult_angle);
+  assert(result.value.angle == 126'869'898);
+  assert(goes_on(prompter.click()) && goes_on(type(prompter, "2,5")));
+
+  UndoGroup walls = prompter.enter().finished;
+  assert(walls && walls->answers.size == 3 && prompter.depth() == 0);
+  auto answers = items(walls->answers);
+  assert(is_at(answers[1], 4 * meter, 3 * meter) && is_at(answers[2], 2'500'000, 5 * meter));
+  assert(answers[1].point.source.kind == prompter_Source_helper);
+}
+
 int main() {
   draws_a_wall_around_a_measurement();
   passes_settings_and_locks();
   keeps_nothing_of_the_callers_and_results_outlive_it();
   survives_bad_input();
   tells_a_refused_helper_from_a_bad_one();
+  draws_a_wall_with_helpers();
   puts("The C++ tests passed.");
 }
