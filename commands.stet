@@ -25,6 +25,7 @@ pub type Command {
   // The editor reads each answer as the kind that it asked for, and C++ wouldn't notice another.
   claim @tool.accepts(@answers)
   claim @tool.makes_no_empty_leg(@answers)
+  claim @tool.is_sound_if_helper() and @tool.has_legs_if_helper(@answers)
 
 pub fn Command.new(tool: Tool) -> Command fails BadTool {
   tool.check()
@@ -149,6 +150,7 @@ pub fn Command.lock_in_force(self, unit: Unit) -> Angle? {
 // Returns the answer that a click would give. Text that can't be used is refused, and never passed
 // over in favor of the pointer.
 pub fn Command.clicked_answer(self, unit: Unit, aim: Aim) -> Answer fails Refusal {
+  claim if succeeds and aim.anchor == @anchor() { @can_take(result) }
   claim if succeeds and @typed_text() is some(text) {
     result == typed_answer(@step().asks, text, unit, aim)
   }
@@ -189,6 +191,7 @@ fn Command.unless_repeated(self, take answer: Answer, reach: Length) -> Answer f
 pub type Effect = answer(Answer) | lock(Angle?) | finish
 
 pub fn Command.effect_of_enter(self, unit: Unit, aim: Aim) -> Effect fails Refusal {
+  claim if succeeds and result is :answer(answer) and aim.anchor == @anchor() { @can_take(answer) }
   claim if succeeds {
     (result is :finish) == (@typed_text() is none and @can_finish())
   }
@@ -238,6 +241,8 @@ fn Command.effect_of_text(self, text: Str, unit: Unit, aim: Aim) -> Effect fails
 
 // Refuses a helper whose result this step couldn't use.
 pub fn Command.check_helper(self, helper: Helper) fails Refusal {
+  claim succeeds == @can_use(helper)
+
   match (helper, @step().asks) {
     (:last_point | :middle, :point) | (:leg_length, :length(_)) | (:leg_angle(_), :angle) => {}
     (_, :choice(_) | :text) | (:leg_length, :angle) | (:leg_angle(_), :length(_)) =>
@@ -246,8 +251,25 @@ pub fn Command.check_helper(self, helper: Helper) fails Refusal {
   }
 }
 
+// A result needs an anchor, unless it's of the step's own kind.
+pub spec fn Command.can_use(self, helper: Helper) -> Bool {
+  (gives_point, has_anchor) = (helper is :last_point | :middle, @anchor() is not none)
+  match @step().asks {
+    :point => gives_point or has_anchor
+    :length(_) => helper is :leg_length or (gives_point and has_anchor)
+    :angle => helper is :leg_angle(_) or (gives_point and has_anchor)
+    :choice(_) | :text => false
+  }
+}
+
 // Returns the result that this answer would make, or none unless it's for a helper's last step.
 fn Command.result_with(self, answer: Answer) -> HelperResult? {
+  proved require if @tool.helper is not none {
+    answer is :point(pick) and (@answers.is_empty() or pick.leg is not none)
+  }
+
+  claim result == @tool.meant_result(@answers + [answer])
+
   helper = try @tool.helper
   if @step_index() < @tool.steps.size - 1 { return none }
   (some(:point(first)), :point(last)) =
@@ -257,11 +279,21 @@ fn Command.result_with(self, answer: Answer) -> HelperResult? {
 
 // Returns the result that this answer hands over, or none unless it finishes a helper.
 pub fn Command.final_result(self, answer: Answer) -> HelperResult? {
+  proved require @can_take(answer)
+
+  claim result == @meant_final_result(answer)
+
   if @tool.repeats_last_step { none } else { @result_with(answer) }
+}
+
+pub spec fn Command.meant_final_result(self, answer: Answer) -> HelperResult? {
+  if @tool.repeats_last_step { none } else { @tool.meant_result(@answers + [answer]) }
 }
 
 // Returns the result that finishing now hands over, or none unless it's a helper that can finish.
 pub fn Command.result_so_far(self) -> HelperResult? {
+  claim result == @tool.meant_result(@answers)
+
   if @can_finish() { @result_with(try @answers.last()) } else { none }
 }
 
@@ -269,10 +301,26 @@ pub fn Command.result_so_far(self) -> HelperResult? {
 pub type Handover = answer(Answer) | draft(Text) | lock(Angle)
 
 pub fn Command.handover(self, handed: HelperResult, unit: Unit) -> Handover fails Refusal {
+  claim if succeeds and result is :answer(answer) { @can_take(answer) }
+
   match (handed, @step().asks) {
     (:length(length), :point) => :draft(length_text(length, unit))
     (:angle(angle), :point) => :lock(angle)
     else => :answer(@unless_repeated(handed_answer(@step().asks, handed, @anchor()), reach: 0))
+  }
+}
+
+// An angle can only lock a point that has an anchor.
+pub spec fn Command.is_ready_for(self, handed: HelperResult) -> Bool {
+  if handed is :angle(_) and @step().asks is :point { @anchor() is not none }
+}
+
+// The handover can be made, and goes no further.
+pub spec fn Command.can_receive(self, handover: Handover) -> Bool {
+  match handover {
+    :answer(answer) => @can_take(answer) and @final_result(answer) is none
+    :draft(_) => true
+    :lock(_) => @anchor() is not none
   }
 }
 
@@ -282,7 +330,12 @@ pub spec fn Command.is_shown_by(self, view: View, aim: Aim) -> Bool {
     and view.draft == @draft
     and view.lock == @lock
     and (view.snap is none or view.snap == aim.snap)
-    and view.result == if view.proposal is :answer(answer) { @result_with(answer) } else { none }
+    and view.result
+      == if view.proposal is :answer(answer) {
+        @tool.meant_result(@answers + [answer])
+      } else {
+        none
+      }
 }
 
 // The caller says what a click and Enter would do, since a waiting command can refuse either.
@@ -293,6 +346,11 @@ pub fn Command.view(
   aim: Aim,
   take waiting: List<Waiting>,
 ) -> View {
+  proved require if proposal is :answer(answer) { @can_take(answer) }
+  proved require if proposal is :answer(:point(pick)) and pick.source is :snapped(snap) {
+    aim.snap == snap
+  }
+
   claim @is_shown_by(result, aim)
   claim result.proposal == old proposal and result.can_finish == can_finish
 
@@ -327,7 +385,9 @@ pub fn Command.set_lock(edit self, angle: Angle?) fails Refusal {
 }
 
 pub spec fn Command.can_take(self, answer: Answer) -> Bool {
-  answer.fits(@step().asks) and @tool.makes_no_empty_leg(@answers + [answer])
+  answer.fits(@step().asks)
+    and @tool.makes_no_empty_leg(@answers + [answer])
+    and @tool.has_legs_if_helper(@answers + [answer])
 }
 
 pub fn Command.record(edit self, take answer: Answer) {

@@ -42,6 +42,7 @@ pub data Aim {
 // Returns the point that a click gives when nothing is typed.
 pub fn Aim.pointed(self) -> Pick fails Refusal {
   claim if succeeds { result.follows(self) }
+  claim if succeeds { (result.leg is none) == (@anchor is none) }
 
   // A click never makes a leg that's too short to have been meant.
   claim if succeeds { not @is_at_anchor(result.at) }
@@ -168,6 +169,7 @@ pub fn Aim.allows(self, point: Point) -> Bool {
 // Returns the point that was typed. The aim only supplies what the entry leaves out.
 pub fn Aim.typed(self, entry: Entry) -> Pick fails Refusal {
   claim if succeeds { result.keeps(entry, @anchor) }
+  claim if succeeds { (result.leg is none) == (@anchor is none) }
   claim if succeeds {
     if entry is :heading(_) { result.follows(self) } else { result.source is :typed }
   }

@@ -4,7 +4,7 @@
 must only panic explicitly
 
 import ./commands { Command }
-import ./deliveries { Delivery, plan_delivery }
+import ./deliveries { Delivery, delivery_to, helpers_can_serve, plan_delivery }
 import ./geometry { Angle, Point }
 import ./helpers { HelperResult }
 import ./measurements { Unit }
@@ -34,8 +34,9 @@ pub type Prompter {
   snapping: SnapSettings = SnapSettings {},
   angle_step: AngleStep? = none,
 }
-  // No call touches a command that's waiting.
-  claim every pub method except [cancel_all] {
+  claim helpers_can_serve(@commands)
+  // Only a click or Enter can touch a command that's waiting. Their claims say how.
+  claim every pub method except [click, enter, cancel_all] {
     every i in 0..(old @commands).size - 1 {
       i < @commands.size and identical(@commands[i], (old @commands)[i])
     }
@@ -97,7 +98,7 @@ export fn Prompter.start(edit self, tool: Tool) fails BadTool | Refusal {
   claim succeeds
     == (tool.check() succeeds
       and if tool.helper is some(helper) {
-        (old @commands).last() is some(served) and served.check_helper(helper) succeeds
+        (old @commands).last() is some(served) and served.can_use(helper)
       })
 
   claim if succeeds {
@@ -134,7 +135,7 @@ export fn Prompter.forget_pointer(edit self) { @pointer = none }
 // Says what's in the entry field now, in UTF-8. Nothing is answered until a click or Enter.
 export fn Prompter.set_text(edit self, text: [u8]) fails Refusal {
   claim if (old @commands).last() is some(was) {
-    succeeds and @still_runs(old self, was.answers, text, was.lock)
+    succeeds and @still_runs(old @commands, was.answers, text, was.lock)
   } else {
     fails
   }
@@ -147,7 +148,7 @@ export fn Prompter.set_text(edit self, text: [u8]) fails Refusal {
 // unlocks it.
 export fn Prompter.lock_angle(edit self, angle: Angle?) fails Refusal {
   claim if (old @commands).last() is some(was) and (angle is none or was.anchor() is not none) {
-    succeeds and @still_runs(old self, was.answers, was.draft, angle)
+    succeeds and @still_runs(old @commands, was.answers, was.draft, angle)
   } else {
     fails
   }
@@ -160,14 +161,15 @@ export fn Prompter.lock_angle(edit self, angle: Angle?) fails Refusal {
 // undo group if that finishes it. A helper hands over its result instead, and a group is returned
 // only if that finishes the command that it's part of.
 export fn Prompter.click(edit self) -> UndoGroup? fails Refusal {
+  claim @spares_waiting(old @commands)
   claim if succeeds {
     (old @commands).last() is some(running)
       and @has_taken(old self, running.clicked_answer(@unit, (old self).aim(running)), result)
   }
 
   claim if (old @commands).last() is some(running)
-      and running.clicked_answer(@unit, (old self).aim(running)) succeeds {
-    succeeds
+      and running.clicked_answer(@unit, (old self).aim(running)) returns answer {
+    fails == (old self).would_refuse(running.meant_final_result(answer))
   }
 
   command = @commands.last() else fail :no_command
@@ -178,19 +180,28 @@ export fn Prompter.click(edit self) -> UndoGroup? fails Refusal {
 // typed, it ends a step that repeats, or else takes the step's default. Returns the command's undo
 // group if that finishes it. A helper finishes as it does by a click.
 export fn Prompter.enter(edit self) -> UndoGroup? fails Refusal {
+  claim @spares_waiting(old @commands)
   claim if succeeds {
     (old @commands).last() is some(running)
       and match running.effect_of_enter(@unit, (old self).aim(running)) {
         :answer(answer) => @has_taken(old self, answer, result)
-        :finish => @has_finished(old self, running.answers, result)
-        :lock(angle) => result is none and @still_runs(old self, running.answers, [], angle)
+        :finish => if running.tool.meant_result(running.answers) is some(handed) {
+          @has_handed_over(old self, handed, result)
+        } else {
+          @has_finished(old @commands, running.answers, result)
+        }
+        :lock(angle) => result is none and @still_runs(old @commands, running.answers, [], angle)
       }
   }
 
-  // The only effect that can still be refused is a lock with no anchor.
+  // All that can still be refused is a handover, or a lock with no anchor.
   claim if (old @commands).last() is some(running)
       and running.effect_of_enter(@unit, (old self).aim(running)) returns effect {
-    fails == (effect is :lock(some(_)) and running.anchor() is none)
+    fails == match effect {
+      :answer(answer) => (old self).would_refuse(running.meant_final_result(answer))
+      :finish => (old self).would_refuse(running.tool.meant_result(running.answers))
+      :lock(angle) => angle is not none and running.anchor() is none
+    }
   }
 
   command = @commands.last() else fail :no_command
@@ -208,7 +219,7 @@ export fn Prompter.enter(edit self) -> UndoGroup? fails Refusal {
 // Takes back the running command's last answer, and asks that step again.
 export fn Prompter.take_back(edit self) fails Refusal {
   claim if (old @commands).last() is some(was) and not was.answers.is_empty() {
-    succeeds and @still_runs(old self, was.answers[..was.answers.size - 1], [], none)
+    succeeds and @still_runs(old @commands, was.answers[..was.answers.size - 1], [], none)
   } else {
     fails
   }
@@ -252,27 +263,36 @@ export fn Prompter.view(self) -> View? {
 }
 
 fn Prompter.proposal(self, command: Command, aim: Aim) -> Proposal {
+  proved require @commands.last() == command, aim.anchor == command.anchor()
+
   answer = command.clicked_answer(@unit, aim) catch reason { return :refused(reason) }
   reason = @refusal_of(command.final_result(answer)) else return :answer(answer)
   :refused(reason)
 }
 
 fn Prompter.can_finish(self, command: Command) -> Bool {
+  proved require @commands.last() == command
+
   command.can_finish() and @refusal_of(command.result_so_far()) is none
 }
 
 // Returns why a result would be refused, or none if it wouldn't, or there's nothing to hand over.
 fn Prompter.refusal_of(self, handed: HelperResult?) -> Refusal? {
+  proved require if handed is some(given) { @awaits(given) }
+
+  claim (result is not none) == @would_refuse(handed)
+
   _ = @delivery(try handed) catch reason { return reason }
   none
 }
 
 // The view proposes what a click would do, and says whether Enter would finish the command.
 spec fn Prompter.is_foretold_by(self, view: View, running: Command) -> Bool {
-  would_finish = running.can_finish() and @refusal_of(running.result_so_far()) is none
+  would_finish =
+    running.can_finish() and not @would_refuse(running.tool.meant_result(running.answers))
   if view.can_finish != would_finish { return false }
   if running.clicked_answer(@unit, @aim(running)) returns answer
-      and @refusal_of(running.final_result(answer)) is none {
+      and not @would_refuse(running.meant_final_result(answer)) {
     view.proposal == :answer(answer)
   } else {
     view.proposal is :refused(_)
@@ -320,10 +340,69 @@ spec fn is_square_if_said(answer: Answer, anchor: Point?) -> Bool {
   }
 }
 
-// The answer follows the earlier ones, and the command finishes exactly if that was its last step.
+// A waiting command is only touched if all those after it are helpers, and have closed.
+spec fn Prompter.spares_waiting(self, before: [Command]) -> Bool {
+  every i in 0..before.size - 1 {
+    if i + 1 < @commands.size or any j in i + 1..before.size { before[j].tool.helper is none } {
+      i < @commands.size and identical(@commands[i], before[i])
+    }
+  }
+}
+
+spec fn Prompter.changed_only_commands(self, before: Prompter) -> Bool {
+  @unit == before.unit
+    and @pointer == before.pointer
+    and @snapping == before.snapping
+    and @angle_step == before.angle_step
+}
+
+// A helper is running, and the command that it serves is ready for this result.
+spec fn Prompter.awaits(self, handed: HelperResult) -> Bool {
+  @commands.size >= 2
+    and @commands[@commands.size - 1].tool.helper is not none
+    and @commands[@commands.size - 2].is_ready_for(handed)
+}
+
+spec fn Prompter.meant_delivery(self, handed: HelperResult) -> Delivery? {
+  delivery_to(@commands[..max(@commands.size - 1, 0)], @commands.size - 2, handed, @unit)
+}
+
+spec fn Prompter.would_refuse(self, handed: HelperResult?) -> Bool {
+  handed is some(given) and @meant_delivery(given) is none
+}
+
 spec fn Prompter.has_taken(self, before: Prompter, answer: Answer, group: UndoGroup?) -> Bool {
   running = before.commands.last() else return false
-  if not is_square_if_said(answer, running.anchor()) { return false }
+  is_square_if_said(answer, running.anchor()) and @has_accepted(before, answer, group)
+}
+
+spec fn Prompter.has_accepted(self, before: Prompter, answer: Answer, group: UndoGroup?) -> Bool {
+  running = before.commands.last() else return false
+  handed =
+    running.meant_final_result(answer) else return @has_recorded(before.commands, answer, group)
+  @has_handed_over(before, handed, group)
+}
+
+// The helpers that the result finishes are gone, and just one command has a handover.
+spec fn Prompter.has_handed_over(
+  self,
+  before: Prompter,
+  handed: HelperResult,
+  group: UndoGroup?,
+) -> Bool {
+  delivery = before.meant_delivery(handed) else return false
+  served = before.commands.get(delivery.to) else return false
+  kept = before.commands[..delivery.to + 1]
+  match delivery.handover {
+    :answer(answer) => @has_recorded(kept, answer, group)
+    :draft(text) => group is none and @still_runs(kept, served.answers, text, served.lock)
+    :lock(angle) => group is none and @still_runs(kept, served.answers, served.draft, angle)
+  }
+}
+
+// The answer follows the earlier ones, and the command finishes exactly if that was its last step.
+spec fn Prompter.has_recorded(self, before: [Command], answer: Answer, group: UndoGroup?) -> Bool {
+  running = before.last() else return false
   answers = running.answers + [answer]
   if answers.size >= running.tool.steps.size and not running.tool.repeats_last_step {
     @has_finished(before, answers, group)
@@ -336,12 +415,13 @@ spec fn Prompter.has_taken(self, before: Prompter, answer: Answer, group: UndoGr
 // another.
 spec fn Prompter.has_finished(
   self,
-  before: Prompter,
+  before: [Command],
   answers: [Answer],
   group: UndoGroup?,
 ) -> Bool {
-  @commands.size == before.commands.size - 1
-    and before.commands.last() is some(running)
+  @commands.size == before.size - 1
+    and before.last() is some(running)
+    and running.tool.helper is none
     and group is some(made)
     and made.is_made_from(running.tool, answers)
     and running.tool.accepts(made.answers)
@@ -351,13 +431,13 @@ spec fn Prompter.has_finished(
 // The same command is running, and now holds these.
 spec fn Prompter.still_runs(
   self,
-  before: Prompter,
+  before: [Command],
   answers: [Answer],
   draft: [u8],
   lock: Angle?,
 ) -> Bool {
-  @commands.size == before.commands.size
-    and before.commands.last() is some(was)
+  @commands.size == before.size
+    and before.last() is some(was)
     and @commands.last() is some(running)
     and running.holds(was.tool, answers, draft, lock)
 }
@@ -366,19 +446,39 @@ fn Prompter.accept(edit self, take answer: Answer) -> UndoGroup? fails Refusal {
   require not @commands.is_empty()
   proved require @commands[@commands.size - 1].can_take(answer)
 
+  spec running = (old @commands)[(old @commands).size - 1]
+
+  claim @changed_only_commands(old self) and @spares_waiting(old @commands)
+  claim fails == (old self).would_refuse(running.meant_final_result(old answer))
+  claim if succeeds {
+    @has_accepted(old self, old answer, result)
+  } else {
+    identical(self, old self)
+  }
+
   handed = @commands[@commands.size - 1].final_result(answer) else return @record(answer)
   @hand_over(handed)
 }
 
 // Returns where the running helper's result would end up.
 fn Prompter.delivery(self, handed: HelperResult) -> Delivery fails Refusal {
-  require @commands.size >= 2
+  proved require @awaits(handed)
+
+  claim if @meant_delivery(handed) is some(meant) { succeeds and result == meant } else { fails }
 
   plan_delivery(@commands[..@commands.size - 1], handed, @unit)
 }
 
 fn Prompter.hand_over(edit self, handed: HelperResult) -> UndoGroup? fails Refusal {
-  require @commands.size >= 2
+  proved require @awaits(handed)
+
+  claim @changed_only_commands(old self) and @spares_waiting(old @commands)
+  claim fails == (old self).would_refuse(handed)
+  claim if succeeds {
+    @has_handed_over(old self, handed, result)
+  } else {
+    identical(self, old self)
+  }
 
   Delivery { to, handover } = @delivery(handed)
   @commands.truncate(to + 1)
@@ -393,7 +493,10 @@ fn Prompter.hand_over(edit self, handed: HelperResult) -> UndoGroup? fails Refus
 
 fn Prompter.record(edit self, take answer: Answer) -> UndoGroup? {
   require not @commands.is_empty()
-  proved require @commands[@commands.size - 1].can_take(answer)
+  proved require @commands[@commands.size - 1].can_receive(:answer(answer))
+
+  claim @changed_only_commands(old self) and @has_recorded(old @commands, old answer, result)
+  claim every i in 0..(old @commands).size - 1 { identical(@commands[i], (old @commands)[i]) }
 
   edit command = @commands[@commands.size - 1]
   command.record(answer)

@@ -25,15 +25,18 @@ pub type Call =
   | take_back
   | cancel
 
-// Whatever happens during an interruption, including more of them, the commands that were open are
-// exactly as they were when it ends.
+// Whatever happens during an ordinary tool, including helpers and more interruptions, the commands
+// that were open are exactly as they were when it ends.
 pub fn interrupt(edit prompter: Prompter, tool: Tool, calls: [Call]) {
+  require tool.helper is none
+
   claim identical(prompter.commands[..(old prompter).depth()], (old prompter).commands)
 
   depth = prompter.depth()
   prompter.start(tool) catch _ { return }
   for call in calls {
     invariant prompter.depth() >= depth
+    invariant if prompter.depth() > depth { prompter.commands[depth].tool.helper is none }
 
     if prompter.depth() == depth { return }
     make(edit prompter, call) catch _ {}
@@ -58,13 +61,17 @@ fn make(edit prompter: Prompter, call: Call) {
 }
 
 // Coordinates that are typed for a point are accepted by a click and by Enter, and become the next
-// answer, whatever the pointer, the snaps and the lock are.
+// answer, whatever the pointer, the snaps and the lock are. Those that finish a helper are left
+// out, since its result takes their place, and can be refused.
 pub fn type_coordinates(edit prompter: Prompter, text: Str, at: Point, clicks: Bool) -> UndoGroup?
     fails Refusal {
   require is_coordinates(text, prompter.unit, at)
   require prompter.commands.last() is some(running)
     and running.step().asks is :point
     and running.anchor() != at
+    and (running.tool.helper is none
+      or running.tool.repeats_last_step
+      or running.answers.size + 1 < running.tool.steps.size)
     and not (running.tool.output is :edit_per_leg
       and running.answers.last() is some(:point(corner))
       and corner.at == at)

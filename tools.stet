@@ -2,7 +2,7 @@
 
 import unicode
 import ./geometry { Angle, Length }
-import ./helpers { Helper }
+import ./helpers { Helper, HelperResult }
 import ./picks { Pick }
 
 // The lengths that a step accepts, in micrometers, including both ends.
@@ -89,6 +89,8 @@ pub fn Tool.check(self) fails BadTool {
     @steps.size >= 2 and every i in @steps.size - 2..@steps.size { @steps[i].asks is :point }
   }
 
+  claim if succeeds { @is_sound_if_helper() }
+
   if @steps.is_empty() { fail :no_steps }
 
   for index, step in @steps {
@@ -120,6 +122,26 @@ pub spec fn Tool.makes_no_empty_leg(self, answers: [Answer]) -> Bool {
       if answers[i - 1] is :point(from) and answers[i] is :point(to) { from.at != to.at }
     }
   }
+}
+
+pub spec fn Tool.is_sound_if_helper(self) -> Bool {
+  if @helper is not none {
+    @steps.size >= 2 and @output is :no_edits and every step in @steps { step.asks is :point }
+  }
+}
+
+// Each of a helper's points has a leg, apart from its first.
+pub spec fn Tool.has_legs_if_helper(self, answers: [Answer]) -> Bool {
+  if @helper is not none {
+    every i in 1..answers.size { answers[i] is :point(pick) and pick.leg is not none }
+  }
+}
+
+// The result that these answers make, or none unless it's a helper and every step has one.
+pub spec fn Tool.meant_result(self, answers: [Answer]) -> HelperResult? {
+  if answers.size < @steps.size { return none }
+  (some(:point(first)), some(:point(last))) = (answers.first(), answers.last()) else return none
+  (try @helper).meant_result(first.at, last)
 }
 
 fn Tool.ends_with_two_points(self) -> Bool {
