@@ -6,6 +6,7 @@ import ./helpers { HelperResult }
 import ./measurements { Unit, meant_angle, meant_length, read_angle, read_entry, read_length }
 import ./picks { Aim, Leg, Pick, handed_pick }
 import ./refusals { Refusal }
+import ./snaps { is_within }
 import ./tools { Answer, Limits, Question }
 
 // A click answers with a length or an angle by measuring it from the anchor.
@@ -84,6 +85,32 @@ pub fn typed_answer(question: Question, text: Str, unit: Unit, aim: Aim) -> Answ
 
 pub fn handed_answer(question: Question, handed: HelperResult, anchor: Point?) -> Answer
     fails Refusal {
+  claim if succeeds { result.fits(question) }
+
+  // The result is used exactly, or is measured from the anchor.
+  claim if succeeds {
+    match (handed, result) {
+      (:point(at), :point(pick)) =>
+        pick.at == at and pick.source is :helper and pick.is_measured_from(anchor)
+      (:point(at), :length(length)) => anchor is some(from) and length == from.distance(at)
+      (:point(at), :angle(angle)) => anchor is some(from) and angle == from.angle_to(at)
+      (:length(given), :length(length)) => length == given
+      (:angle(given), :angle(angle)) => angle == given
+      else => false
+    }
+  }
+
+  // A result that the step can use is only refused as the same point, or for the step's limits.
+  claim match (handed, question, anchor) {
+    (_, :choice(_) | :text, _) => fails
+    (:point(at), _, some(from)) if is_within(at, from, 2) => fails :same_point
+    (:point(_), :point, _) | (:point(_), :angle, some(_)) | (:angle(_), :angle, _) => succeeds
+    (:point(at), :length(limits), some(from)) =>
+      succeeds == (limits.least <= from.distance(at) <= limits.most)
+    (:length(length), :length(limits), _) => succeeds == (limits.least <= length <= limits.most)
+    else => fails
+  }
+
   match (handed, question) {
     (:point(at), :point) => :point(handed_pick(at, anchor))
     (:point(at), :length(limits)) => length_answer(leg_of(handed_pick(at, anchor)).length, limits)

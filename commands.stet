@@ -9,7 +9,7 @@ import ./picks { Aim }
 import ./previews { Proposal, View, Waiting, sketch }
 import ./refusals { Refusal }
 import ./shapes { Shape }
-import ./snaps { is_same_place }
+import ./snaps { is_same_place, is_within }
 import ./tools { Answer, BadTool, Step, Tool, UndoGroup }
 
 pub type Command {
@@ -269,6 +269,7 @@ fn Command.result_with(self, answer: Answer) -> HelperResult? {
   }
 
   claim result == @tool.meant_result(@answers + [answer])
+  claim never panics
 
   helper = try @tool.helper
   if @step_index() < @tool.steps.size - 1 { return none }
@@ -302,12 +303,30 @@ pub type Handover = answer(Answer) | draft(Text) | lock(Angle)
 
 pub fn Command.handover(self, handed: HelperResult, unit: Unit) -> Handover fails Refusal {
   claim if succeeds and result is :answer(answer) { @can_take(answer) }
+  claim match (handed, @step().asks) {
+    (:length(length), :point) => succeeds and result == :draft(length_text(length, unit))
+    (:angle(angle), :point) => succeeds and result == :lock(angle)
+    (:point(at), :point) if @is_at_last_corner(at) => fails :same_point
+    else => if handed_answer(@step().asks, handed, @anchor()) returns answer {
+      succeeds and result == :answer(answer)
+    } else {
+      fails
+    }
+  }
 
   match (handed, @step().asks) {
     (:length(length), :point) => :draft(length_text(length, unit))
     (:angle(angle), :point) => :lock(angle)
     else => :answer(@unless_repeated(handed_answer(@step().asks, handed, @anchor()), reach: 0))
   }
+}
+
+// Whether a link of a chain that ended here would be two micrometers long, or less.
+spec fn Command.is_at_last_corner(self, at: Point) -> Bool {
+  @tool.output is :edit_per_leg
+    and @answers.size + 1 >= @tool.steps.size
+    and @answers.last() is some(:point(corner))
+    and is_within(at, corner.at, 2)
 }
 
 // An angle can only lock a point that has an anchor.

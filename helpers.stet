@@ -19,6 +19,7 @@ pub fn Helper.result_of(self, first: Point, last: Pick) -> HelperResult {
   proved require last.leg is not none
 
   claim result == @meant_result(first, last)
+  claim never panics
 
   leg = last.leg else panic("a helper's last point has an earlier one to measure from")
   match self {

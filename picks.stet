@@ -141,7 +141,7 @@ spec fn Aim.keeps_to_ray(self, pick: Pick) -> Bool {
 }
 
 // Its leg runs from the anchor to the point. This is what a measuring tool reports.
-spec fn Pick.is_measured_from(self, anchor: Point?) -> Bool {
+pub spec fn Pick.is_measured_from(self, anchor: Point?) -> Bool {
   from = anchor else return @leg is none
   @leg is some(leg) and leg.length == from.distance(@at) and leg.angle == from.angle_to(@at)
 }
