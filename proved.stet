@@ -8,7 +8,7 @@ import ./pointers { Nearby, Position }
 import ./prompter { Prompter }
 import ./refusals { Refusal }
 import ./snaps { SnapKind }
-import ./tools { Tool, UndoGroup }
+import ./tools { Answer, Tool, UndoGroup }
 
 // Every call that changes a Prompter, apart from cancel_all.
 pub type Call =
@@ -39,11 +39,76 @@ pub fn interrupt(edit prompter: Prompter, tool: Tool, calls: [Call]) {
     invariant if prompter.depth() > depth { prompter.commands[depth].tool.helper is none }
 
     if prompter.depth() == depth { return }
-    make(edit prompter, call) catch _ {}
+    _ = make(edit prompter, call) catch _ {}
   }
 }
 
-fn make(edit prompter: Prompter, call: Call) {
+// Makes calls until the running command closes, starting no tools but helpers. Returns the groups
+// that came back, and whether the command was finished. However many helpers there are, finishing
+// makes exactly one group, which is the command's own, and canceling makes none.
+pub fn use_helpers(edit prompter: Prompter, calls: [Call]) -> (List<UndoGroup>, Bool) {
+  require prompter.commands.last() is some(running) and running.tool.helper is none
+
+  spec own = (old prompter).commands[(old prompter).depth() - 1].tool
+
+  claim result.0.size == if result.1 { 1 } else { 0 }
+  claim every group in result.0 {
+    group.is_made_from(own, group.answers) and own.accepts(group.answers)
+  }
+
+  depth = prompter.depth()
+  var groups = List<UndoGroup>()
+  for call in calls {
+    invariant groups.is_empty()
+      and prompter.depth() >= depth
+      and prompter.commands[depth - 1].tool == own
+    invariant every i in depth..prompter.depth() { prompter.commands[i].tool.helper is not none }
+
+    if call is :start(tool) and tool.helper is none { continue }
+    group = make(edit prompter, call) catch _ { continue }
+    if group is some(made) { groups.push(made) }
+    if prompter.depth() < depth { return (groups, call is not :cancel) }
+  }
+
+  (groups, false)
+}
+
+// The earlier answers are all there, with one more at most.
+spec fn follows(answers: [Answer], earlier: [Answer]) -> Bool {
+  earlier.is_prefix_of(answers) and answers.size <= earlier.size + 1
+}
+
+fn make(edit prompter: Prompter, call: Call) -> UndoGroup? {
+  spec before = (old prompter).commands
+
+  // Only taking back changes an earlier answer, in any command.
+  claim every i in 0..min(before.size, prompter.depth()) {
+    prompter.commands[i].tool == before[i].tool
+      and (call is :take_back or follows(prompter.commands[i].answers, before[i].answers))
+  }
+
+  // A group comes back exactly when a command that isn't a helper closes, and wasn't canceled.
+  claim if succeeds {
+    if before.get(prompter.depth()) is some(closed)
+        and closed.tool.helper is none
+        and call is not :cancel {
+      result is some(group)
+        and follows(group.answers, closed.answers)
+        and group.is_made_from(closed.tool, group.answers)
+        and closed.tool.accepts(group.answers)
+    } else {
+      result is none
+    }
+  }
+
+  // Any others that close with it are its helpers.
+  claim every i in prompter.depth() + 1..before.size { before[i].tool.helper is not none }
+  claim every i in before.size..prompter.depth() {
+    call is :start(tool) and prompter.commands[i].tool == tool
+  }
+
+  claim if fails { prompter.commands == before }
+
   match call {
     :set_snaps(kinds) => prompter.set_snaps(kinds)
     :set_grid(spacing) => prompter.set_grid(spacing)
@@ -53,11 +118,13 @@ fn make(edit prompter: Prompter, call: Call) {
     :forget_pointer => prompter.forget_pointer()
     :set_text(text) => prompter.set_text(text)
     :lock_angle(angle) => prompter.lock_angle(angle)
-    :click => _ = prompter.click()
-    :enter => _ = prompter.enter()
+    :click => return prompter.click()
+    :enter => return prompter.enter()
     :take_back => prompter.take_back()
     :cancel => prompter.cancel()
   }
+
+  none
 }
 
 // Coordinates that are typed for a point are accepted by a click and by Enter, and become the next
