@@ -34,7 +34,6 @@ pub fn plan_delivery(waiting: [Command], handed: HelperResult, unit: Unit) -> De
   var to = waiting.size - 1, carried = handed
   loop {
     invariant 0 <= to < waiting.size and waiting[to].is_ready_for(carried)
-    invariant every i in to + 1..waiting.size { waiting[i].tool.helper is not none }
     invariant delivery_to(waiting, to, carried, unit)
       == delivery_to(waiting, waiting.size - 1, handed, unit)
     decreases to

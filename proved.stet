@@ -35,6 +35,7 @@ pub fn interrupt(edit prompter: Prompter, tool: Tool, calls: [Call]) {
   depth = prompter.depth()
   prompter.start(tool) catch _ { return }
   for call in calls {
+    // Until the tool closes, it stops any helper's result from reaching the commands before it.
     invariant prompter.depth() >= depth
     invariant if prompter.depth() > depth { prompter.commands[depth].tool.helper is none }
 
