@@ -1,6 +1,6 @@
 # Notes
 ## Open questions
-There are none.
+- Should a division that doesn't come out exactly, such as `10/3` in meters or `360/7`, be rounded? The ticket on dividing doesn't say, and rule 2 forbids it, so it's refused as too precise. That means that a 10 m façade can't be split in three this way. Rounding would need an exception to rule 2, and three such bays would end 1 µm short.
 
 ## What must always hold
 1. What I type beats any snap, lock or pointer position.
@@ -16,6 +16,8 @@ There are none.
 11. A wall that I ended on another by a snap has an intersection with it there, unless they run along each other. A curved wall is an exception: its end has the same limit of 2 µm, and the rounding of its report can leave it further short than that.
 12. A helper hands over exactly its result, once, or leaves every waiting command as it was. It never changes an earlier answer.
 13. However many helpers I use, finishing my command makes exactly one undo group, holding only that command's answers, and canceling it makes no edit.
+14. Any text that was accepted before there were divisions means just what it did.
+15. A division is read in the same way wherever a length or an angle can be typed, by a click and by Enter.
 
 ## Other rules
 - A tool that only measures returns one group, with its answers and no edits. The editor may leave it off its undo stack.
@@ -24,6 +26,9 @@ There are none.
 - A snap may give a typed length its direction: `4,2` goes exactly 4.2 m along the line that the preview shows. Typing an angle too leaves the snap no part.
 - A typed length is exact in the point's `leg`. The point itself is rounded, and is within a micrometer of that far away, or two if the leg is over 100,000 km.
 - Coordinates reach a million kilometers from the origin. Text that's finer than a micrometer or a millionth of a degree is refused. The editor's doubles are rounded to those.
+- A quotient has to be a whole number of micrometers, or of millionths of a degree, or it's refused as too precise. That comes before a step's limits.
+- A divisor may start with zeros. A bad one is unreadable, even if the measurement before it is too fine or too large.
+- The measurement before a slash may be of any size, so long as its quotient is in range.
 - Text that can't be used stops a click too, and stays in the field to be corrected.
 - To the pointer, two points are the same place if they're within a thousandth of the reach, or within 2 µm.
 - A click can't give a point in the same place as its anchor, or as the last corner of a chain, so a double click makes no empty wall. A typed point is only refused if it's exactly there, and a typed distance to a point has to be more than 0.
