@@ -1,5 +1,5 @@
 // Reads and writes measurements as an architect types them. A comma or a point starts a number's
-// decimals, and only a semicolon separates coordinates.
+// decimals, only a semicolon separates coordinates, and a slash divides the measurement before it.
 
 part notation
 
@@ -15,6 +15,9 @@ pub table Unit | symbol: Str | places: Size {
 }
 
 const angle_places = 6
+const max_divisor = 1000
+
+type Divisor = Int where 1 <= it <= max_divisor
 
 // What can be typed when a point is wanted.
 pub type Entry =
@@ -62,6 +65,39 @@ pub fn read_length(text: Str, default_unit: Unit) -> Length fails Refusal {
     fails
   }
 
+  (dividend, divisor) = split_division(text)
+  divide(read_undivided_length(dividend, default_unit), divisor)
+}
+
+// Reads degrees. The angle is kept as it's typed, since turning by -90 isn't turning by 270.
+pub fn read_angle(text: Str) -> Angle fails Refusal {
+  claim if meant_angle(text) is some(meant) { succeeds and result == meant } else { fails }
+
+  (dividend, divisor) = split_division(text)
+  divide(read_number(unicode.trim(dividend).trim_suffix("°"), angle_places), divisor)
+}
+
+// Returns the measurement's own text, and its divisor, which is 1 if there's no slash.
+fn split_division(text: Str) -> (Str, Divisor) fails Refusal {
+  (dividend, some(digits)) = text.cut('/') else return (text, 1)
+  number = unicode.trim(digits).parse_digits(10) else fail :unreadable
+  divisor = Divisor.of(number) else fail :unreadable
+  (dividend, divisor)
+}
+
+// What's typed is never rounded, so a division that leaves a remainder is refused.
+fn divide(dividend: Length, divisor: Divisor) -> Length fails Refusal {
+  if dividend % divisor != 0 { fail :too_precise }
+  dividend / divisor
+}
+
+fn read_undivided_length(text: Str, default_unit: Unit) -> Length fails Refusal {
+  claim if meant_undivided_length(text, default_unit) is some(meant) {
+    succeeds and result == meant
+  } else {
+    fails
+  }
+
   // A French keyboard types digits with Caps Lock on, so a unit often comes in capitals.
   trimmed = unicode.trim(text).lower_ascii()
 
@@ -71,13 +107,6 @@ pub fn read_length(text: Str, default_unit: Unit) -> Length fails Refusal {
   }
 
   read_number(trimmed, default_unit.places)
-}
-
-// Reads degrees. The angle is kept as it's typed, since turning by -90 isn't turning by 270.
-pub fn read_angle(text: Str) -> Angle fails Refusal {
-  claim if meant_angle(text) is some(meant) { succeeds and result == meant } else { fails }
-
-  read_number(unicode.trim(text).trim_suffix("°"), angle_places)
 }
 
 // Returns the number times 10 to the power of `places`. The trim has to know Unicode, since French

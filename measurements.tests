@@ -70,6 +70,83 @@ test "a number beyond the drawing is refused" {
   expect read_entry("0;1000000000,000001", :meters) fails :out_of_range
 }
 
+test "a slash divides just the measurement before it" {
+  expect read_entry("7,35/2", :meters) == :distance(3_675_000)
+  expect read_entry("9;-3/4", :meters) == :absolute(Point { x: 9_000_000, y: -750_000 })
+  expect read_entry("@+9/2;3", :meters) == :relative(4_500_000, 3_000_000)
+  expect read_entry("10/4<90", :meters) == :polar(2_500_000, 90_000_000)
+  expect read_entry("@10<90°/4", :meters) == :polar(10_000_000, 22_500_000)
+  expect read_entry("<-720/2", :meters) == :heading(-360_000_000)
+}
+
+test "any kind of space may come around a slash" {
+  space = each("", " ", "\t", "\u{a0}", "\u{202f}")
+  expect read_length("45 CM / 3 ".replace(" ", space), :meters) == 150_000
+  expect read_angle("90 ° / 4 ".replace(" ", space)) == 22_500_000
+}
+
+test "a divisor is a whole number from 1 to 1000" {
+  expect read_length(each("2/1", "2000/1000", "14/007", "4/{"0".repeat(100)}2"), :meters)
+    == 2_000_000
+}
+
+test "anything else after a slash is unreadable" {
+  divisor = each(
+    "",
+    " ",
+    "0",
+    "1001",
+    "-2",
+    "+2",
+    "2,",
+    "2.0",
+    "2m",
+    "2°",
+    "2/2",
+    "/2",
+    "1 0",
+    "1e1",
+    "1_0",
+    "٢",
+    "18446744073709551618",
+  )
+  text = "{each("1001", "0,0000001", "9".repeat(100))}/{divisor}"
+  expect read_length(text, :meters) fails :unreadable
+  expect read_angle(text) fails :unreadable
+}
+
+test "a slash needs a measurement of the right kind before it" {
+  text = each("/", "/2", "-/2", "m/2", "@4/2", "90°/2", "</2", "<4m/2", "/2<30", "4;/2", "@/2;4")
+  expect read_entry(text, :meters) fails :unreadable
+}
+
+test "a quotient is never rounded" {
+  expect read_length("0,000003/3", :meters) == 1
+  expect read_length(
+    each("10/3", "-10/3", "0,000001/2", "1 mm/16", "0,0000005/1"),
+    :meters,
+  ) fails :too_precise
+  expect read_entry(
+    each("10/3;0", "@0;10/3", "10/3<0", "1<360/7", "<360/7"),
+    :meters,
+  ) fails :too_precise
+}
+
+test "a multiple divides back exactly, and its neighbors are refused" (
+  quotient: i32,
+  divisor: Divisor,
+  extra: u16,
+  unit: Unit,
+) {
+  remainder = Int(extra) % divisor
+  whole = Int(quotient) * divisor
+  expect read_length("{length_text(whole, unit)}/{divisor}", :meters) == quotient
+  expect read_angle("{angle_text(whole)}/{divisor}") == quotient
+  if remainder == 0 { return }
+  expect read_length("{length_text(whole + remainder, unit)}/{divisor}", :meters) fails :too_precise
+  expect read_angle("{angle_text(whole + remainder)}/{divisor}") fails :too_precise
+}
+
 test "measurements are written with a decimal comma" {
   expect length_text(4_200_000, :meters) == "4,2 m"
   expect length_text(-50, :centimeters) == "-0,005 cm"

@@ -26,8 +26,29 @@ pub spec fn meant_entry(text: Str, unit: Unit) -> Entry? {
   :polar(try meant_length(if length.starts_with("@") { length[1..] } else { length }, unit), angle)
 }
 
-// In micrometers. The places are given here again, so that a slip in the table of units is caught.
+// In micrometers.
 pub spec fn meant_length(text: Str, unit: Unit) -> Length? {
+  at = text.bytes.find('/') else return meant_undivided_length(text, unit)
+  meant_quotient(try meant_undivided_length(text[..at], unit), text[at + 1..])
+}
+
+// In millionths of a degree.
+pub spec fn meant_angle(text: Str) -> Length? {
+  at = text.bytes.find('/') else return meant_undivided_angle(text)
+  meant_quotient(try meant_undivided_angle(text[..at]), text[at + 1..])
+}
+
+// The divisor is from 1 to 1000, in digits alone, and has to leave no remainder.
+spec fn meant_quotient(dividend: Int, after_slash: Str) -> Length? {
+  digits = unicode.trim(after_slash).bytes
+  if any byte in digits { byte is not '0'..='9' } { return none }
+  divisor = digits_value(digits)
+  if not 1 <= divisor <= 1000 or dividend % divisor != 0 { return none }
+  Length.of(dividend / divisor)
+}
+
+// The places are given here again, so that a slip in the table of units is caught.
+spec fn meant_undivided_length(text: Str, unit: Unit) -> Length? {
   typed = unicode.trim(text).lower_ascii()
   if typed.ends_with("mm") { return meant_number(typed[..typed.size - 2], 3) }
   if typed.ends_with("cm") { return meant_number(typed[..typed.size - 2], 4) }
@@ -39,8 +60,7 @@ pub spec fn meant_length(text: Str, unit: Unit) -> Length? {
   })
 }
 
-// In millionths of a degree.
-pub spec fn meant_angle(text: Str) -> Length? {
+spec fn meant_undivided_angle(text: Str) -> Length? {
   typed = unicode.trim(text)
   meant_number(if typed.ends_with("°") { typed[..typed.size - 2] } else { typed }, 6)
 }
