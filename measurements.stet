@@ -17,7 +17,12 @@ pub table Unit | symbol: Str | places: Size {
 const angle_places = 6
 const max_divisor = 1000
 
+// The edge of the drawing applies to a quotient, so a number is read if any divisor could bring it
+// into range.
+const max_dividend = max_length * max_divisor
+
 type Divisor = Int where 1 <= it <= max_divisor
+type Dividend = Int where -max_dividend <= it <= max_dividend
 
 // What can be typed when a point is wanted.
 pub type Entry =
@@ -86,12 +91,12 @@ fn split_division(text: Str) -> (Str, Divisor) fails Refusal {
 }
 
 // What's typed is never rounded, so a division that leaves a remainder is refused.
-fn divide(dividend: Length, divisor: Divisor) -> Length fails Refusal {
+fn divide(dividend: Dividend, divisor: Divisor) -> Length fails Refusal {
   if dividend % divisor != 0 { fail :too_precise }
-  dividend / divisor
+  Length.of(dividend / divisor) else fail :out_of_range
 }
 
-fn read_undivided_length(text: Str, default_unit: Unit) -> Length fails Refusal {
+fn read_undivided_length(text: Str, default_unit: Unit) -> Dividend fails Refusal {
   claim if meant_undivided_length(text, default_unit) is some(meant) {
     succeeds and result == meant
   } else {
@@ -111,7 +116,7 @@ fn read_undivided_length(text: Str, default_unit: Unit) -> Length fails Refusal 
 
 // Returns the number times 10 to the power of `places`. The trim has to know Unicode, since French
 // puts a no-break space before a unit.
-fn read_number(text: Str, places: Size) -> Length fails Refusal {
+fn read_number(text: Str, places: Size) -> Dividend fails Refusal {
   claim if meant_number(text, places) is some(meant) { succeeds and result == meant } else { fails }
 
   number = unicode.trim(text)
@@ -119,7 +124,7 @@ fn read_number(text: Str, places: Size) -> Length fails Refusal {
   read_unsigned(number.trim_prefix("+"), places)
 }
 
-fn read_unsigned(number: [u8], places: Size) -> Length fails Refusal {
+fn read_unsigned(number: [u8], places: Size) -> Dividend fails Refusal {
   claim if meant_unsigned(number, places) is some(meant) {
     succeeds and result == meant
   } else {
@@ -138,19 +143,19 @@ fn read_unsigned(number: [u8], places: Size) -> Length fails Refusal {
   }
 
   claim every at in 0..number.size {
-    if number[at] is ',' | '.' and can_be_kept(number[..at], number[at + 1..], places) { succeeds }
+    if number[at] is ',' | '.' and can_be_read(number[..at], number[at + 1..], places) { succeeds }
   }
 
-  claim if can_be_kept(number, [], places) { succeeds }
+  claim if can_be_read(number, [], places) { succeeds }
 
   mark = number.find_where(byte => byte is ',' | '.') else return scale_digits(number, [], places)
   scale_digits(number[..mark], number[mark + 1..], places)
 }
 
 // Moves the decimal mark `places` digits to the right.
-fn scale_digits(whole: [u8], decimals: [u8], places: Size) -> Length fails Refusal {
+fn scale_digits(whole: [u8], decimals: [u8], places: Size) -> Dividend fails Refusal {
   claim if succeeds { is_exactly(result, whole, decimals, places) }
-  claim succeeds == can_be_kept(whole, decimals, places)
+  claim succeeds == can_be_read(whole, decimals, places)
 
   if whole.is_empty() and decimals.is_empty() { fail :unreadable }
   if not whole.all(byte => byte.is_digit()) { fail :unreadable }
@@ -158,7 +163,7 @@ fn scale_digits(whole: [u8], decimals: [u8], places: Size) -> Length fails Refus
   if decimals[min(places, decimals.size)..].any(digit => digit != '0') { fail :too_precise }
 
   proof places_only_add(whole, decimals, 0, places)
-  var total: Length = 0
+  var total: Dividend = 0
   for at, digit in whole {
     invariant total == digits_value(whole[..at])
 
@@ -176,8 +181,8 @@ fn scale_digits(whole: [u8], decimals: [u8], places: Size) -> Length fails Refus
   total
 }
 
-fn append_digit(total: Length, digit: u8) -> Length fails Refusal {
-  Length.of(total * 10 + Int(digit) - '0') else fail :out_of_range
+fn append_digit(total: Dividend, digit: u8) -> Dividend fails Refusal {
+  Dividend.of(i128(total) * 10 + Int(digit) - '0') else fail :out_of_range
 }
 
 // Writes a length exactly, with a decimal comma, as in "4,2 m". It can be typed back in.

@@ -132,19 +132,33 @@ test "a quotient is never rounded" {
   ) fails :too_precise
 }
 
+test "the edge of the drawing applies to the quotient" {
+  corner = Point { x: geometry.max_coordinate, y: -geometry.max_coordinate }
+  expect read_entry("2000000000/2;-1000000000000/1000", :meters) == :absolute(corner)
+  expect read_entry("2000000000,000002/2;0", :meters) fails :out_of_range
+  expect read_length("4000000000000/1000", :meters) == max_length
+  expect read_angle("-4000000000000/1000") == -max_length
+
+  text =
+    each("4000000000000", "8000000000,000002/2", "4000000000000,001/1000", "{"9".repeat(100)}/9")
+  expect read_length(text, :meters) fails :out_of_range
+  expect read_angle(text) fails :out_of_range
+}
+
 test "a multiple divides back exactly, and its neighbors are refused" (
-  quotient: i32,
+  quotient: Length,
   divisor: Divisor,
   extra: u16,
   unit: Unit,
 ) {
   remainder = Int(extra) % divisor
-  whole = Int(quotient) * divisor
+  whole = quotient * divisor
   expect read_length("{length_text(whole, unit)}/{divisor}", :meters) == quotient
   expect read_angle("{angle_text(whole)}/{divisor}") == quotient
   if remainder == 0 { return }
-  expect read_length("{length_text(whole + remainder, unit)}/{divisor}", :meters) fails :too_precise
-  expect read_angle("{angle_text(whole + remainder)}/{divisor}") fails :too_precise
+  neighbor = if whole > 0 { whole - remainder } else { whole + remainder }
+  expect read_length("{length_text(neighbor, unit)}/{divisor}", :meters) fails :too_precise
+  expect read_angle("{angle_text(neighbor)}/{divisor}") fails :too_precise
 }
 
 test "measurements are written with a decimal comma" {

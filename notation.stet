@@ -28,13 +28,13 @@ pub spec fn meant_entry(text: Str, unit: Unit) -> Entry? {
 
 // In micrometers.
 pub spec fn meant_length(text: Str, unit: Unit) -> Length? {
-  at = text.bytes.find('/') else return meant_undivided_length(text, unit)
+  at = text.bytes.find('/') else return Length.of(try meant_undivided_length(text, unit))
   meant_quotient(try meant_undivided_length(text[..at], unit), text[at + 1..])
 }
 
 // In millionths of a degree.
 pub spec fn meant_angle(text: Str) -> Length? {
-  at = text.bytes.find('/') else return meant_undivided_angle(text)
+  at = text.bytes.find('/') else return Length.of(try meant_undivided_angle(text))
   meant_quotient(try meant_undivided_angle(text[..at]), text[at + 1..])
 }
 
@@ -48,7 +48,7 @@ spec fn meant_quotient(dividend: Int, after_slash: Str) -> Length? {
 }
 
 // The places are given here again, so that a slip in the table of units is caught.
-spec fn meant_undivided_length(text: Str, unit: Unit) -> Length? {
+spec fn meant_undivided_length(text: Str, unit: Unit) -> Dividend? {
   typed = unicode.trim(text).lower_ascii()
   if typed.ends_with("mm") { return meant_number(typed[..typed.size - 2], 3) }
   if typed.ends_with("cm") { return meant_number(typed[..typed.size - 2], 4) }
@@ -60,12 +60,12 @@ spec fn meant_undivided_length(text: Str, unit: Unit) -> Length? {
   })
 }
 
-spec fn meant_undivided_angle(text: Str) -> Length? {
+spec fn meant_undivided_angle(text: Str) -> Dividend? {
   typed = unicode.trim(text)
   meant_number(if typed.ends_with("°") { typed[..typed.size - 2] } else { typed }, 6)
 }
 
-spec fn meant_number(text: Str, places: Int) -> Length? {
+spec fn meant_number(text: Str, places: Int) -> Dividend? {
   number = unicode.trim(text).bytes
   match try number.first() {
     '-' => -(try meant_unsigned(number[1..], places))
@@ -74,11 +74,11 @@ spec fn meant_number(text: Str, places: Int) -> Length? {
   }
 }
 
-spec fn meant_unsigned(number: [u8], places: Int) -> Length? {
+spec fn meant_unsigned(number: [u8], places: Int) -> Dividend? {
   mark = number.find_where(byte => byte is ',' | '.') else number.size
   (whole, decimals) = (number[..mark], number[min(mark + 1, number.size)..])
-  if not can_be_kept(whole, decimals, places) { return none }
-  Length.of(shifted_value(whole, decimals, places))
+  if not can_be_read(whole, decimals, places) { return none }
+  Dividend.of(shifted_value(whole, decimals, places))
 }
 
 spec fn digits_value(digits: [u8]) -> Int {
@@ -100,12 +100,17 @@ spec fn is_exactly(value: Int, whole: [u8], decimals: [u8], places: Int) -> Bool
     and every at in 0..decimals.size { at < places or decimals[at] == '0' }
 }
 
-// There's a digit, and the number is neither too fine nor too large.
-spec fn can_be_kept(whole: [u8], decimals: [u8], places: Int) -> Bool {
+// There's a digit, and the number is neither too fine, nor too large for every divisor.
+spec fn can_be_read(whole: [u8], decimals: [u8], places: Int) -> Bool {
   value = shifted_value(whole, decimals, places)
   whole.size + decimals.size > 0
     and is_exactly(value, whole, decimals, places)
-    and value <= max_length
+    and value <= 1000 * max_length
+}
+
+// It's in range without being divided.
+spec fn can_be_kept(whole: [u8], decimals: [u8], places: Int) -> Bool {
+  can_be_read(whole, decimals, places) and shifted_value(whole, decimals, places) <= max_length
 }
 
 // The laws below start from what a person writes, and not from how it's taken apart.
