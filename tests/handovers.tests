@@ -1,13 +1,13 @@
 // Helpers, as an editor uses them.
 
+import ./driving { enter, finished, hover, pick_of, points, run, shown, started }
 import /geometry { Point, degree }
 import /picks { Leg, Pick }
 import /pointers { Nearby, NearbySegment, Position }
-import /previews { View }
 import /prompter { Prompter }
 import /refusals { Refusal }
 import /samples { helper, line, measure, meter, meters, one_question, point_step, wall }
-import /tools { Answer, Limits, Question, Step, Tool, UndoGroup }
+import /tools { Limits, Question, Step, Tool }
 
 const from = helper(:last_point)
 const middle = helper(:middle)
@@ -15,45 +15,6 @@ const length = helper(:leg_length)
 const square = helper(:leg_angle(90 * degree))
 
 const a_length = Question.length(Limits { least: 1, most: 9 * meter })
-
-// Enters each text in turn. Only the last may finish anything.
-fn enter(edit prompter: Prompter, texts: [Str]) -> UndoGroup? {
-  var group: UndoGroup? = none
-  for text in texts {
-    expect group is none
-    prompter.set_text(text)
-    group = prompter.enter()
-  }
-
-  group
-}
-
-fn run(edit prompter: Prompter, tool: Tool, texts: [Str]) -> UndoGroup? {
-  prompter.start(tool)
-  enter(edit prompter, texts)
-}
-
-fn started(tool: Tool, texts: [Str] = [], draft: Str = "") -> Prompter {
-  var prompter = Prompter.new(:meters)
-  expect run(edit prompter, tool, texts) is none
-  prompter.set_text(draft)
-  prompter
-}
-
-// This takes meters.
-fn hover(edit prompter: Prompter, x: F64, y: F64, nearby: [Nearby] = []) {
-  prompter.move_pointer(Position { x: x * 1e6, y: y * 1e6 }, 1e5, nearby)
-}
-
-fn shown(prompter: Prompter) -> View { prompter.view() else panic("no command is running") }
-
-fn finished(group: UndoGroup?) -> UndoGroup { group else panic("the command didn't finish") }
-
-fn pick_of(answer: Answer) -> Pick {
-  if answer is :point(pick) { pick } else { panic("the answer isn't a point") }
-}
-
-fn points(answers: [Answer]) -> List<Point> { answers.map(answer => pick_of(answer).at) }
 
 fn locked_wall() -> Prompter { started(wall(), ["", "0;0", "<90"], "7") }
 
