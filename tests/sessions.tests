@@ -14,6 +14,7 @@ import /tools { Answer, BadTool, Limits, Step, Tool, UndoGroup }
 const degree = 1_000_000
 
 type Whole = Int where 0 <= it <= 2
+type Parts = Int where 0 <= it <= 4
 data Spot { x: Whole, y: Whole }
 
 // Locks run along the axes, where the model needs no sines.
@@ -38,6 +39,7 @@ type Draft =
   | half_past(Spot)
   | offset(Spot)
   | number(Whole)
+  | divided(Whole, Parts)
   | polar(Whole, Way)
   | heading(Way?)
   | word(Word)
@@ -51,12 +53,20 @@ fn Draft.spelled(self) -> Text {
     :half_past(spot) => "{spot.x},5;{spot.y},5"
     :offset(spot) => "@{spot.x};-{spot.y}"
     :number(number) => "{number},0"
+    :divided(number, parts) => "{number}/{parts}"
     :polar(length, way) => "{length}<{way.degrees}"
     :heading(some(way)) => "<{way.degrees}"
     :heading(none) => "<"
     :word(word) => word.spelling
     :measured(length) => "{F64(length) / 1e6} m".replace(".", ",")
   }
+}
+
+// Returns millionths of a meter or a degree.
+fn quotient(number: Whole, parts: Parts) -> Int fails Refusal {
+  if parts == 0 { fail :unreadable }
+  share = number * 1_000_000 / parts
+  if share * parts == number * 1_000_000 { share } else { fail :too_precise }
 }
 
 // What each of the tools' defaults means.
@@ -323,6 +333,7 @@ fn Model.point(self, command: Open, draft: Draft) -> Point fails Refusal {
       y: command.origin().y - spot.y * meter,
     }
     :number(length) => @at_distance(command, length * meter)
+    :divided(length, parts) => @at_distance(command, quotient(length, parts))
     :measured(length) => @at_distance(command, length)
     :polar(length, way) => walk(command.origin(), way, length * meter)
     :heading(way) => if command.anchor() is none { fail :no_anchor } else { @pointed(command, way) }
@@ -335,6 +346,7 @@ fn Model.point(self, command: Open, draft: Draft) -> Point fails Refusal {
 // Returns a length in micrometers, or an angle in millionths of a degree.
 fn Model.number(self, command: Open, draft: Draft) -> Int fails Refusal {
   if draft is :number(number) { return number * 1_000_000 }
+  if draft is :divided(number, parts) { return quotient(number, parts) }
   if draft is :measured(length) and command.step().asks is :length(_) { return length }
   if draft is not :blank { fail :unreadable }
   leg = @pointed_leg(command, command.lock)
@@ -366,6 +378,7 @@ fn Model.answered(self, command: Open, draft: Draft) -> Open fails Refusal {
     :blank => @pointed_leg(command, command.lock)
     :heading(way) => @pointed_leg(command, way)
     :number(length) => @typed_leg(command, length * meter)
+    :divided(length, parts) => @typed_leg(command, quotient(length, parts))
     :measured(length) => @typed_leg(command, length)
     else => none
   })
