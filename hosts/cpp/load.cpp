@@ -108,4 +108,11 @@ int main() {
     assert(!prompter.set_text(std::string(1'000'000, '0') + "5;0") && !prompter.enter().refusal);
   });
   assert(prompter.enter().finished->edits.size == 2'000);
+
+  prompter.start(chain);
+  timed("a megabyte on each side of a slash", [&] {
+    std::string zeros(1'000'000, '0');
+    assert(!prompter.set_text(zeros + "9/" + zeros + "2;0"));
+    assert(prompter.view()->proposal.answer.point.at.x == 4'500'000 && !prompter.enter().refusal);
+  });
 }

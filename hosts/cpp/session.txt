@@ -173,3 +173,25 @@ enter
   Murs : 5
 undo
   Murs : 3
+wall
+  Mur : Épaisseur <20 cm>
+type 45 cm / 3
+  Mur : Épaisseur <20 cm> [45 cm / 3]
+enter
+  Mur : Point de départ (6 m ; 4 m) accroché
+type 0;-9/2
+  Mur : Point de départ [0;-9/2] (0 m ; -4,5 m)
+enter
+  Mur : Point suivant (6 m ; 4 m) accroché
+type 10/3<0
+  Mur : Point suivant [10/3<0]
+enter
+  Refusé : trop de décimales
+  Mur : Point suivant [10/3<0]
+type 7,35/2<180°/2
+  Mur : Point suivant [7,35/2<180°/2] (0 m ; -0,825 m)
+click
+  Mur : Point suivant (6 m ; 4 m) accroché
+enter
+  + Mur de 0,15 m : (0 m ; -4,5 m) à (0 m ; -0,825 m)
+  Murs : 4
