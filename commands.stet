@@ -192,6 +192,10 @@ pub type Effect = answer(Answer) | lock(Angle?) | finish
 
 pub fn Command.effect_of_enter(self, unit: Unit, aim: Aim) -> Effect fails Refusal {
   claim if succeeds and result is :answer(answer) and aim.anchor == @anchor() { @can_take(answer) }
+  claim if succeeds and result is :answer(:point(pick)) and pick.source is :snapped(snap) {
+    aim.snap == snap
+  }
+
   claim if succeeds {
     (result is :finish) == (@typed_text() is none and @can_finish())
   }

@@ -55,6 +55,12 @@ pub spec fn delivery_to(
   handed: HelperResult,
   unit: Unit,
 ) -> Delivery? {
+  // It only passes through helpers.
+  claim if result is some(delivery) {
+    delivery.to <= to < commands.size
+      and every i in delivery.to + 1..to + 1 { commands[i].tool.helper is not none }
+  }
+
   served = try commands.get(to)
   if served.handover(handed, unit) returns handover {
     if handover is :answer(answer) and served.meant_final_result(answer) is some(next) {

@@ -85,9 +85,20 @@ pub fn read_angle(text: Str) -> Angle fails Refusal {
 // Returns the measurement's own text, and its divisor, which is 1 if there's no slash.
 fn split_division(text: Str) -> (Str, Divisor) fails Refusal {
   (dividend, some(digits)) = text.cut('/') else return (text, 1)
-  number = unicode.trim(digits).parse_digits(10) else fail :unreadable
-  divisor = Divisor.of(number) else fail :unreadable
-  (dividend, divisor)
+  (dividend, read_divisor(digits))
+}
+
+fn read_divisor(text: Str) -> Divisor fails Refusal {
+  claim if meant_divisor(text) is some(meant) {
+    succeeds and result == meant
+  } else {
+    fails :unreadable
+  }
+
+  digits = unicode.trim(text)
+  proof digits_are_decimal(digits)
+  number = digits.parse_digits(10) else fail :unreadable
+  Divisor.of(number) else fail :unreadable
 }
 
 // What's typed is never rounded, so a division that leaves a remainder is refused.

@@ -38,13 +38,19 @@ pub spec fn meant_angle(text: Str) -> Length? {
   meant_quotient(try meant_undivided_angle(text[..at]), text[at + 1..])
 }
 
-// The divisor is from 1 to 1000, in digits alone, and has to leave no remainder.
+// It has to leave no remainder.
 spec fn meant_quotient(dividend: Int, after_slash: Str) -> Length? {
-  digits = unicode.trim(after_slash).bytes
-  if any byte in digits { byte is not '0'..='9' } { return none }
-  divisor = digits_value(digits)
-  if not 1 <= divisor <= 1000 or dividend % divisor != 0 { return none }
-  Length.of(dividend / divisor)
+  divisor = try meant_divisor(after_slash)
+  if dividend % divisor == 0 { Length.of(dividend / divisor) } else { none }
+}
+
+spec fn meant_divisor(text: Str) -> Int? {
+  digits = unicode.trim(text).bytes
+  if are_digits(digits) and 1 <= digits_value(digits) <= 1000 { digits_value(digits) } else { none }
+}
+
+spec fn are_digits(text: [u8]) -> Bool {
+  every byte in text { '0' <= byte <= '9' }
 }
 
 // The places are given here again, so that a slip in the table of units is caught.
@@ -203,6 +209,13 @@ spec fn is_word(text: [u8]) -> Bool {
   text.size > 0 and every byte in text { is_visible(byte) and byte is not ';' | '<' | '@' }
 }
 
+// Stet's library gives digits the same value as this file does.
+proof fn digits_are_decimal(digits: [u8]) {
+  claim if are_digits(digits) { value_of_digits(digits, 10) == digits_value(digits) }
+
+  if digits.size > 0 { digits_are_decimal(digits[..digits.size - 1]) }
+}
+
 // A number is no less than its first digits, so one that's in range never overflows on the way.
 proof fn digits_only_add(digits: [u8], count: Int) {
   require 0 <= count <= digits.size, every digit in digits { '0' <= digit <= '9' }
@@ -231,16 +244,17 @@ proof fn degree_sign_is_kept(text: Str, number: Str) {
   claim unicode.trim(text) == text
 }
 
-// It has nothing that could be taken for a space or a unit.
+// It has nothing that could be taken for a space, a unit or a division.
 spec fn is_plain(number: [u8]) -> Bool {
-  number.size > 0 and every byte in number { '+' <= byte <= '9' }
+  number.size > 0 and every byte in number { '+' <= byte <= '9' and byte != '/' }
 }
 
 proof fn unit_is_found(text: Str, number: Str, unit: Unit, default: Unit) {
   require is_plain(number)
   require (text == number and unit == default) or text == number + unit.symbol
 
-  claim meant_length(text, default) == meant_number(number, unit.places)
+  claim not text.has('/')
+  claim meant_undivided_length(text, default) == meant_number(number, unit.places)
 
   needs_no_trim(text)
   needs_no_trim(number)
@@ -250,7 +264,7 @@ proof fn unit_is_found(text: Str, number: Str, unit: Unit, default: Unit) {
 proof fn degree_sign_is_found(text: Str, number: Str) {
   require is_plain(number), text == number or text == number + "°"
 
-  claim meant_angle(text) == meant_number(number, 6)
+  claim not text.has('/') and meant_undivided_angle(text) == meant_number(number, 6)
 
   if text == number { needs_no_trim(text) } else { degree_sign_is_kept(text, number) }
 }
@@ -261,7 +275,9 @@ proof fn number_is_read(text: Str, numeral: Numeral, places: Int) {
     places >= 0
 
   claim is_plain(text)
-  claim meant_number(text, places) is some(value) and numeral.equals(value, 10.power(places))
+  claim meant_number(text, places) is some(value)
+    and value.abs() <= max_length
+    and numeral.equals(value, 10.power(places))
 
   needs_no_trim(text)
   digits_only_add(numeral.whole, numeral.whole.size)
