@@ -167,6 +167,49 @@ pub proof fn angle_is_read(text: Str, number: Str, numeral: Numeral) {
   degree_sign_is_found(text, number)
 }
 
+// Text that's a measurement by itself is never taken for a division.
+pub proof fn undivided_length_is_read(text: Str, length: Length, unit: Unit) {
+  require meant_undivided_length(text, unit) == length
+
+  claim read_length(text, unit) == length
+
+  length_has_no_slash(text, unit)
+}
+
+pub proof fn undivided_angle_is_read(text: Str, angle: Length) {
+  require meant_undivided_angle(text) == angle
+
+  claim read_angle(text) == angle
+
+  angle_has_no_slash(text)
+}
+
+// A division is accepted if there's an exact share, and gives nothing else, so equal bays always
+// add up to the whole.
+pub proof fn length_is_divided(text: Str, whole: Str, parts: Str, share: Length, unit: Unit) {
+  require text == whole + "/" + parts
+  require meant_undivided_length(whole, unit) is not none, meant_divisor(parts) is not none
+
+  claim meant_divisor(parts) is some(count)
+    and (read_length(text, unit) returns length and length == share)
+      == (meant_undivided_length(whole, unit) is some(total) and share * count == total)
+
+  length_has_no_slash(whole, unit)
+  slash_is_found(text, whole, parts)
+}
+
+pub proof fn angle_is_divided(text: Str, whole: Str, parts: Str, share: Length) {
+  require text == whole + "/" + parts
+  require meant_undivided_angle(whole) is not none, meant_divisor(parts) is not none
+
+  claim meant_divisor(parts) is some(count)
+    and (read_angle(text) returns angle and angle == share)
+      == (meant_undivided_angle(whole) is some(total) and share * count == total)
+
+  angle_has_no_slash(whole)
+  slash_is_found(text, whole, parts)
+}
+
 // Two numbers make a point, and the first is the one that runs east.
 pub proof fn coordinates_are_read(text: Str, east: Str, north: Str, unit: Unit) {
   require is_word(east), text == east + ";" + north
@@ -290,4 +333,53 @@ proof fn shifted_is_scaled(whole: [u8], decimals: [u8], places: Int) {
 
   claim shifted_value(whole, decimals, places) * 10.power(decimals.size)
     == digits_value(whole + decimals) * 10.power(places)
+}
+
+proof fn slash_is_found(text: Str, before: Str, after: Str) {
+  require text == before + "/" + after, not before.has('/')
+
+  claim text.bytes.find('/') == before.size
+  claim text[..before.size] == before and text[before.size + 1..] == after
+}
+
+proof fn trim_keeps_slash(text: Str) {
+  claim if text.has('/') { unicode.trim(text).has('/') }
+}
+
+proof fn unsigned_has_no_slash(number: [u8], places: Int) {
+  claim if number.has('/') { meant_unsigned(number, places) is none }
+}
+
+proof fn number_has_no_slash(text: Str, places: Int) {
+  claim if text.has('/') { meant_number(text, places) is none }
+
+  trim_keeps_slash(text)
+  number = unicode.trim(text).bytes
+  unsigned_has_no_slash(number, places)
+  if number.size > 0 { unsigned_has_no_slash(number[1..], places) }
+}
+
+proof fn length_has_no_slash(text: Str, unit: Unit) {
+  claim if text.has('/') { meant_undivided_length(text, unit) is none }
+
+  trim_keeps_slash(text)
+  typed = unicode.trim(text).lower_ascii()
+  prove if text.has('/') { typed.has('/') }
+  if typed.ends_with("mm") {
+    number_has_no_slash(typed[..typed.size - 2], 3)
+  } else if typed.ends_with("cm") {
+    number_has_no_slash(typed[..typed.size - 2], 4)
+  } else if typed.ends_with("m") {
+    number_has_no_slash(typed[..typed.size - 1], 6)
+  } else {
+    number_has_no_slash(typed, unit.places)
+  }
+}
+
+proof fn angle_has_no_slash(text: Str) {
+  claim if text.has('/') { meant_undivided_angle(text) is none }
+
+  trim_keeps_slash(text)
+  typed = unicode.trim(text)
+  number_has_no_slash(if typed.ends_with("°") { typed[..typed.size - 2] } else { typed }, 6)
 }
