@@ -206,7 +206,6 @@ pub proof fn angle_is_divided(text: Str, whole: Str, parts: Str, share: Length) 
     and (read_angle(text) returns angle and angle == share)
       == (meant_undivided_angle(whole) is some(total) and share * count == total)
 
-  angle_has_no_slash(whole)
   slash_is_found(text, whole, parts)
 }
 
@@ -346,40 +345,16 @@ proof fn trim_keeps_slash(text: Str) {
   claim if text.has('/') { unicode.trim(text).has('/') }
 }
 
-proof fn unsigned_has_no_slash(number: [u8], places: Int) {
-  claim if number.has('/') { meant_unsigned(number, places) is none }
-}
-
-proof fn number_has_no_slash(text: Str, places: Int) {
-  claim if text.has('/') { meant_number(text, places) is none }
-
-  trim_keeps_slash(text)
-  number = unicode.trim(text).bytes
-  unsigned_has_no_slash(number, places)
-  if number.size > 0 { unsigned_has_no_slash(number[1..], places) }
-}
-
 proof fn length_has_no_slash(text: Str, unit: Unit) {
   claim if text.has('/') { meant_undivided_length(text, unit) is none }
 
   trim_keeps_slash(text)
   typed = unicode.trim(text).lower_ascii()
   prove if text.has('/') { typed.has('/') }
-  if typed.ends_with("mm") {
-    number_has_no_slash(typed[..typed.size - 2], 3)
-  } else if typed.ends_with("cm") {
-    number_has_no_slash(typed[..typed.size - 2], 4)
-  } else if typed.ends_with("m") {
-    number_has_no_slash(typed[..typed.size - 1], 6)
-  } else {
-    number_has_no_slash(typed, unit.places)
-  }
 }
 
 proof fn angle_has_no_slash(text: Str) {
   claim if text.has('/') { meant_undivided_angle(text) is none }
 
   trim_keeps_slash(text)
-  typed = unicode.trim(text)
-  number_has_no_slash(if typed.ends_with("°") { typed[..typed.size - 2] } else { typed }, 6)
 }
