@@ -34,3 +34,27 @@ Each of these follows README.md or NOTES.md, but could hurt a user. Positions ar
 7. **A typed lock that isn't entered clashes with a helper.** With `<30` in the field, Longueur's result replaces it, so the wall follows the pointer. After Équerre, the view shows its lock of 90°, but a click goes at 30°.
 8. **The end of a very flat arc is a little off:** 7 µm at a radius of 1 km, which is more than the 2 µm that a junction allows.
 9. **A crowded view can stall.** With 5,000 lines through one point in reach, each view takes 1 s, and with 10,000 it takes 4 s. That's about 15 times README's figure for as much hatching.
+
+## 2027-01-08, second review, at 1545a6b
+One new bug, seen through the C++ wrapper in a release build. The code hasn't changed since the review above, so its two bugs are still open.
+
+### What I tried
+- 300,000 scenes with round measurements, which make exact ties, against a separate model of snapping and held legs. They mixed dots, segments, arcs, grids, locks, angle steps and kinds of snap. Apart from the bug below and ties between two rays, the points agreed to about 0.2 mm, and all but a few to 5 µm.
+- The same scenes mirrored, turned, moved to Lambert-93 coordinates, reported twice, and reported backward. Only one point moved, where two walls were equally near.
+- One random session of 100,000 calls on four threads at once, on a 64 KB stack, in each rounding mode, and with floating-point traps on. The answers were always the same. Memory didn't grow over 3,000,000 calls.
+- Helpers and measuring under an angle step, double clicks on a grid and in a helper, walls that overlap or branch, and the small editor with nested walls, undo and bad lines.
+
+### Bugs
+**1. A held wall can miss the far side of a round wall by several centimeters.**
+- Input: start a chain of walls, with all snaps on, and enter `0;0` and `<0`. Report the pointer at (7950000, -80000), with a reach of 150000 and `arc(0, {6000000, 1500000}, 2500000)`, all in micrometers. Click. The ray crosses that circle at 4 m and at 8 m.
+- Right answer: (8 m, 0). NOTES.md says that a held point is where the ray crosses the snapped edge, if that's within reach, and this ray doesn't start on the circle. Starting from `0,001;0` or `-0,001;0` does give (8 m, 0).
+- What it did: (7.942416 m, 0), by an edge snap on that circle, with no warning. The wall ends 5.8 cm short and has no intersection with the circle, which breaks rule 11 too. With the pointer at (8050000, 80000), it ends 5.5 cm past.
+- It's the same under an angle step of 90°, and a clicked length to the circle's lower half is 7.942416 m. In each case that I saw, the far crossing was just twice as far away as the near one. That's rare, but round measurements give it: 13 of the 300,000 scenes had it, and the worst was 14.6 cm off.
+
+### For the owner to decide
+Each of these follows README.md or NOTES.md, but could hurt a user. Positions are in meters, and the reach is 15 cm.
+
+1. **An angle step changes what's measured.** With a step of 90°, click a room's corners at (0, 0) and (4, 3). The view marks the second corner as snapped, but Mesure gives 4 m and not 5 m, and Milieu gives (2, 0) and not (2, 1.5). That's a trap in an editor that leaves the step on while walls are drawn.
+2. **A click on a curved wall's end can land beside it.** A wall runs from (0, 0) to (6.92820323, 4). An arc around (0.23205081, 3.59807621), of radius 3, from 300° through 90°, leaves it along its tangent. A click at (1.75, 1) snaps to an intersection 1.4 mm from the arc's end, which only rounding made, so the gap is too small to see. With radii from 0.5 to 10 m at all angles, 24% of clicks near such an end missed it, by up to 4 mm.
+3. **Shapes that run along each other at a slant can have an intersection.** On that same wall, an opening runs from (2.59807621, 1.5) to (3.46410162, 2). A click at (2.8, 1.6) snaps to an intersection 20 cm into the opening, where there's nothing to see. Along an axis, there's none.
+4. **A double click adds a stray wall in two more ways,** with nothing typed and no lock. With a 1 m grid, enter `0;0` and click twice at (2.7, 0.1). The first click goes to (3, 0), and the second snaps to the new wall and runs 30 cm back along it. And a double click on Longueur's last point draws a wall of the measured length toward that point.
