@@ -2,9 +2,10 @@
 
 import /geometry { Point }
 import /picks { Pick }
-import /pointers { Nearby, Position }
+import /pointers { Nearby, NearbySegment, Position }
 import /previews { View }
 import /prompter { Prompter }
+import /snaps { SnapKind }
 import /tools { Answer, Tool, UndoGroup }
 
 // Enters each text in turn. Only the last may finish anything.
@@ -31,9 +32,15 @@ pub fn started(tool: Tool, texts: [Str] = [], draft: Str = "") -> Prompter {
   prompter
 }
 
-// This takes meters.
-pub fn hover(edit prompter: Prompter, x: F64, y: F64, nearby: [Nearby] = []) {
-  prompter.move_pointer(Position { x: x * 1e6, y: y * 1e6 }, 1e5, nearby)
+// These take meters.
+fn position(x: F64, y: F64) -> Position { Position { x: x * 1e6, y: y * 1e6 } }
+
+pub fn straight(x1: F64, y1: F64, x2: F64, y2: F64, object: u64 = 1) -> Nearby {
+  Nearby { object, shape: :segment(NearbySegment { from: position(x1, y1), to: position(x2, y2) }) }
+}
+
+pub fn hover(edit prompter: Prompter, x: F64, y: F64, nearby: [Nearby] = [], reach: F64 = 0.1) {
+  prompter.move_pointer(position(x, y), reach * 1e6, nearby)
 }
 
 pub fn shown(prompter: Prompter) -> View { prompter.view() else panic("no command is running") }
@@ -45,3 +52,20 @@ pub fn pick_of(answer: Answer) -> Pick {
 }
 
 pub fn points(answers: [Answer]) -> List<Point> { answers.map(answer => pick_of(answer).at) }
+
+// Returns the last answer of the command that a click would finish, and expects the view to mark
+// the snap that it names.
+pub fn clicked(prompter: Prompter) -> Answer {
+  var trial = copy prompter
+  answer = finished(trial.click()).answers.last() else panic("a tool has a step")
+  if answer is :point(pick) and pick.source is :snapped(snap) {
+    expect shown(prompter).snap == snap
+  }
+
+  answer
+}
+
+// Returns where that click would land, and the kind of its snap.
+pub fn landing(prompter: Prompter) -> (Point, SnapKind?) {
+  (pick_of(clicked(prompter)).at, shown(prompter).snap?.kind)
+}
