@@ -4,10 +4,11 @@ import ./driving {
   clicked, enter, finished, hover, landing, pick_of, points, run, started, straight,
 }
 import /geometry { Point, degree }
-import /picks { Leg }
+import /helpers { Helper }
+import /picks { AngleStep, Leg }
 import /prompter { Prompter }
 import /samples { helper, line, measure, meter, meters, one_question }
-import /tools { Tool }
+import /tools { Answer, Limits, Tool, UndoGroup }
 
 // The step is 90°, the anchor is at a corner of a 4 by 3 m room, and the pointer is by default near
 // the opposite one. The tool has interrupted one that asks for a point.
@@ -50,4 +51,46 @@ test "it keeps the step toward nothing, an edge or the anchor" {
   (x, y) = each((2.0, 0.5), (4.02, 2.0), (0.1, 0.05))
   var prompter = in_room(helper(:last_point), x, y)
   expect points(finished(enter(edit prompter, ["0,9"])).answers) == [Point { x: 900_000, y: 0 }]
+}
+
+// Clicks a little past the end of a wall at each corner, and returns what the tool gives.
+fn clicked_corners(tool: Tool, step: AngleStep?, corners: [Point], miss: (i8, i8)) -> List<Answer> {
+  var prompter = started(one_question(match tool.helper {
+    some(:leg_length) => :length(Limits { least: 1, most: Int.max_value() })
+    some(:leg_angle(_)) => :angle
+    else => :point
+  }))
+
+  prompter.set_angle_step(step)
+  prompter.start(tool)
+  var group: UndoGroup? = none
+  for corner in corners {
+    (x, y) = (F64(corner.x) / 1e6, F64(corner.y) / 1e6)
+    wall = straight(x, y, x + 3, y)
+    hover(edit prompter, x - F64(miss.0).abs() / 1e4, y + F64(miss.1) / 1e4, [wall])
+    group = prompter.click()
+  }
+
+  finished(group).answers
+}
+
+test "clicking two corners measures between them, whatever the step and the tool" (
+  site: (i32, i32),
+  east: i16,
+  north: i16,
+  miss: (i8, i8),
+  step: AngleStep,
+  gives: Helper,
+) {
+  // They're far enough apart that the pointer is nearer to the one that it's meant for.
+  if F64(east).hypot(F64(north)) < 40 { return }
+  from = Point { x: site.0, y: site.1 }
+  to = Point { x: from.x + Int(east) * 1000, y: from.y + Int(north) * 1000 }
+  measured = clicked_corners(measure(), step, [from, to], miss)
+  expect points(measured) == [from, to]
+  expect pick_of(measured[1]).leg is some(leg)
+    and (F64(leg.length) - F64(east).hypot(F64(north)) * 1000).abs() < 0.501
+
+  expect clicked_corners(helper(gives), step, [from, to], miss)
+    == clicked_corners(helper(gives), none, [from, to], miss)
 }

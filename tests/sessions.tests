@@ -278,8 +278,11 @@ fn Model.snap(self) -> Point fails Refusal {
   dots.min_by(dot => (distance(dot, pointer), dot.x, dot.y)) else panic("there's a dot")
 }
 
-fn Model.held_way(self, lock: Way?, from: Point, toward: Point) -> Way? {
+// Every snap here is a key point, so a tool that makes no edits only keeps the step at its anchor.
+fn Model.held_way(self, command: Open, lock: Way?, toward: Point) -> Way? fails Refusal {
   if lock is not none or not @is_square { return lock }
+  from = command.origin()
+  if command.tool.output is :no_edits and not are_together(@snap(), from) { return none }
   Way.all[(bearing(from, toward) + 45 * degree - 1) / (90 * degree) % 4]
 }
 
@@ -287,7 +290,7 @@ fn Model.pointed(self, command: Open, lock: Way?) -> Point fails Refusal {
   snap = @snap()
   from = command.anchor() else return snap
   if are_together(snap, from) { fail :same_point }
-  way = @held_way(lock, from, snap) else return snap
+  way = @held_way(command, lock, snap) else return snap
   at = walk(from, way, (snap.x - from.x) * way.x + (snap.y - from.y) * way.y)
   if distance(at, snap) < 10 { return snap }
   if are_together(at, from) { fail :same_point } else { at }
@@ -299,13 +302,13 @@ fn Model.toward(self, from: Point) -> Point fails Refusal {
 
 fn Model.pointed_leg(self, command: Open, lock: Way?) -> Leg fails Refusal {
   (to, from) = (@pointed(command, lock), command.origin())
-  way = @held_way(lock, from, @snap()) else return measured_leg(from, to)
+  way = @held_way(command, lock, @snap()) else return measured_leg(from, to)
   Leg { length: (to.x - from.x) * way.x + (to.y - from.y) * way.y, angle: way.degrees * degree }
 }
 
 fn Model.typed_leg(self, command: Open, length: Int) -> Leg fails Refusal {
   from = command.origin()
-  way = command.lock else @held_way(none, from, @toward(from))
+  way = command.lock else @held_way(command, none, @toward(from))
   Leg { length, angle: way.map(each => each.degrees * degree) else bearing(from, @toward(from)) }
 }
 
@@ -314,7 +317,7 @@ fn Model.at_distance(self, command: Open, length: Int) -> Point fails Refusal {
   if command.lock is some(way) { return walk(from, way, length) }
   toward = @toward(from)
   if toward == from { fail :no_direction }
-  if @held_way(none, from, toward) is some(way) { return walk(from, way, length) }
+  if @held_way(command, none, toward) is some(way) { return walk(from, way, length) }
   if length <= 0 { fail :not_positive }
   share = F64(length) / distance(from, toward)
   Point {
