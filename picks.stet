@@ -6,7 +6,7 @@ import ./geometry {
 }
 import ./measurements { Entry }
 import ./refusals { Refusal }
-import ./snaps { Snap, is_same_place, is_within }
+import ./snaps { Pointer, Snap, SnapSettings, find_snap, is_same_place, is_within }
 
 // The way from the anchor to a point. A typed length or angle is here exactly as it was typed, even
 // where the point's coordinates had to be rounded to a micrometer.
@@ -37,6 +37,31 @@ pub data Aim {
   // ray at a multiple of that angle.
   lock: Angle? = none,
   angle_step: AngleStep? = none,
+}
+
+// Adds the pointer, and what it snaps to.
+pub fn Aim.snapped(self, pointer: Pointer, settings: SnapSettings) -> Aim {
+  snap = find_snap(pointer, @anchor, settings, foot => @allows(foot))
+  Aim { ..self, pointer: pointer.at, reach: pointer.reach, snap }
+}
+
+// Does the same for a tool that makes no edits, where the angle step gives way to a key point.
+pub fn Aim.measuring(self, pointer: Pointer, settings: SnapSettings) -> Aim {
+  (some(anchor), none, some(_)) =
+    (@anchor, @lock, @angle_step) else return @snapped(pointer, settings)
+  free = Aim { anchor }.snapped(pointer, settings)
+
+  // The step only rules out some key points, so where there are none, the snap is the same.
+  key_point = free.key_point() else return Aim { ..free, angle_step: @angle_step }
+  if is_same_place(key_point.at, anchor, pointer.reach) {
+    @snapped(pointer, settings)
+  } else {
+    free
+  }
+}
+
+fn Aim.key_point(self) -> Snap? {
+  if @snap is some(snap) and snap.kind is not :edge | :grid { snap } else { none }
 }
 
 // Returns the point that a click gives when nothing is typed.

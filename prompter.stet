@@ -13,8 +13,8 @@ import ./pointers { Nearby, Position, read_pointer }
 import ./previews { Proposal, View, Waiting }
 import ./refusals { Refusal }
 import ./snaps {
-  Feature, Pointer, SnapKind, SnapSettings, Spacing, find_snap, is_foot_if_perpendicular,
-  is_key_point, is_within,
+  Feature, Pointer, SnapKind, SnapSettings, Spacing, is_foot_if_perpendicular, is_key_point,
+  is_within,
 }
 import ./tools { Answer, BadTool, Tool, UndoGroup }
 
@@ -82,7 +82,8 @@ export fn Prompter.set_grid(edit self, spacing: Int?) fails Refusal {
 }
 
 // Holds each leg to a multiple of an angle, in millionths of a degree, as an editor does while
-// Shift is down. There's none at first.
+// Shift is down. There's none at first. In a tool that makes no edits, it gives way to a key point,
+// which is any snap but an edge or the grid.
 export fn Prompter.set_angle_step(edit self, step: Angle?) fails Refusal {
   claim fails == (step is some(angle) and not 0 < angle <= geometry.full_turn)
   claim if succeeds { @angle_step == step }
@@ -301,7 +302,15 @@ spec fn Prompter.is_foretold_by(self, view: View, running: Command) -> Bool {
 
 fn Prompter.aim(self, command: Command) -> Aim {
   claim result.anchor == command.anchor() and result.lock == command.lock_in_force(@unit)
-  claim result.angle_step == @angle_step and result.pointer == @pointer?.at
+  claim result.pointer == @pointer?.at
+
+  // The step only gives way in a tool that makes no edits, and only to a key point.
+  claim result.angle_step == @angle_step
+    or (result.angle_step is none
+      and command.tool.output is :no_edits
+      and result.lock is none
+      and is_key_point(result.snap))
+
   claim if @pointer is some(pointer) { result.reach == pointer.reach } else { result.snap is none }
   claim if result.snap is some(snap) and @pointer is some(pointer) {
     @snapping.kinds.has(snap.kind)
@@ -328,9 +337,12 @@ fn Prompter.aim(self, command: Command) -> Aim {
 
   // The editor can't report what isn't in its model yet, such as the start of this chain of walls.
   placed = @commands.flat_map(each => each.placed()).map(shape => Feature { object: none, shape })
-  nearby = pointer.nearby + placed
-  snap = find_snap(Pointer { ..pointer, nearby }, aim.anchor, @snapping, foot => aim.allows(foot))
-  Aim { ..aim, pointer: pointer.at, reach: pointer.reach, snap }
+  report = Pointer { ..pointer, nearby: pointer.nearby + placed }
+  if command.tool.output is :no_edits {
+    aim.measuring(report, @snapping)
+  } else {
+    aim.snapped(report, @snapping)
+  }
 }
 
 // A point that's said to be perpendicular is at a foot from the anchor, on the shape that it names.

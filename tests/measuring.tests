@@ -94,3 +94,22 @@ test "clicking two corners measures between them, whatever the step and the tool
   expect clicked_corners(helper(gives), step, [from, to], miss)
     == clicked_corners(helper(gives), none, [from, to], miss)
 }
+
+test "a measurement drops a perpendicular that's off the step's rays" {
+  var prompter = in_room(measure())
+  hover(edit prompter, 2.02, 2.01, [straight(4, 0, -1, 5)])
+  expect landing(prompter) == (meters(2, 2), :perpendicular)
+}
+
+test "a measurement keeps the step toward the grid" {
+  var prompter = in_room(measure(), 2.9, 1.1)
+  prompter.set_grid(meter)
+  expect landing(prompter) == (meters(3, 0), :grid)
+}
+
+test "a foot at the anchor is passed over under the step, as in any other tool" {
+  var prompter = in_room(measure())
+  prompter.set_snaps([:perpendicular, :edge])
+  hover(edit prompter, 0.06, -0.03, [straight(-2.00001, 0.99998, 3.99999, -2.00002)])
+  expect landing(prompter) == (Point { x: 59_990, y: 0 }, :edge)
+}
