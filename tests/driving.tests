@@ -2,7 +2,7 @@
 
 import /geometry { Point }
 import /picks { Pick }
-import /pointers { Nearby, NearbySegment, Position }
+import /pointers { Nearby, NearbyArc, NearbySegment, Position }
 import /previews { View }
 import /prompter { Prompter }
 import /snaps { SnapKind }
@@ -37,6 +37,12 @@ fn position(x: F64, y: F64) -> Position { Position { x: x * 1e6, y: y * 1e6 } }
 
 pub fn straight(x1: F64, y1: F64, x2: F64, y2: F64, object: u64 = 1) -> Nearby {
   Nearby { object, shape: :segment(NearbySegment { from: position(x1, y1), to: position(x2, y2) }) }
+}
+
+// Its angles are in degrees.
+pub fn curved(x: F64, y: F64, radius: F64, start: F64 = 0, sweep: F64 = 360) -> Nearby {
+  arc = NearbyArc { center: position(x, y), radius: radius * 1e6, start: start * 1e6, sweep: sweep * 1e6 }
+  Nearby { object: 9, shape: :arc(arc) }
 }
 
 pub fn hover(edit prompter: Prompter, x: F64, y: F64, nearby: [Nearby] = [], reach: F64 = 0.1) {
