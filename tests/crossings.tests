@@ -1,10 +1,10 @@
 // Ends a held leg where its ray crosses the wall that it's aimed at.
 
-import ./driving { clicked, curved, hover, landing, shown, started }
-import /geometry { Point, degree }
-import /pointers { Nearby }
+import ./driving { clicked, curved, hover, landing, shown, started, straight }
+import /geometry { Angle, Point, degree, full_turn }
+import /pointers { Nearby, NearbySegment }
 import /prompter { Prompter }
-import /samples { meter, meters, point_step }
+import /samples { line, meter, meters, point_step }
 import /tools { Limits, Question, Step, Tool }
 
 const any_length = Question.length(Limits { least: 1, most: Int.max_value() })
@@ -39,4 +39,95 @@ test "a crossing in reach of the pointer counts, though the snap is further from
   var prompter = aimed(5.065, 0, [curved(5, -0.06, 0.1, 40, 110)])
   prompter.set_snaps([:edge])
   expect landing(prompter) == (Point { x: 4_920_000, y: 0 }, :edge)
+}
+
+// Measurements are round, since that's what makes exact ties.
+type Decimeters = Int where 4 <= it <= 100
+type Centimeters = Int where 5 <= it <= 20
+type Quarters = Int where -4 <= it <= 12
+type Bearing = Angle where 0 <= it < full_turn
+type Slant = Int where 20 <= it <= 160
+
+type Form =
+  // It's at this many degrees to the ray.
+  | flat(Slant)
+  // Its circle also crosses the ray's line at this many quarters of the distance, and its center is
+  // this many decimeters to the left.
+  | round(Quarters, i8)
+  // A half circle of this radius, which crosses the ray at this slant, near its end.
+  | bend(Centimeters, Slant)
+
+// A wall that a ray crosses, `distance` from its start.
+data Scene { site: (i32, i32), angle: Bearing, distance: Decimeters, form: Form }
+
+// Goes along the ray and then to its left. This is all in meters.
+fn Scene.place(self, ahead: F64, left: F64 = 0) -> (F64, F64) {
+  radians = (F64(@angle) / 1e6).to_radians()
+  (
+    F64(@site.0) / 1e6 + ahead * radians.cos() - left * radians.sin(),
+    F64(@site.1) / 1e6 + ahead * radians.sin() + left * radians.cos(),
+  )
+}
+
+// Goes from the crossing, at some degrees to the ray.
+fn Scene.from_crossing(self, degrees: F64, length: F64) -> (F64, F64) {
+  radians = degrees.to_radians()
+  @place(F64(@distance) / 10 + length * radians.cos(), length * radians.sin())
+}
+
+fn Scene.wall(self) -> Nearby {
+  match @form {
+    :flat(slant) => {
+      (from, to) = (@from_crossing(F64(slant), -1), @from_crossing(F64(slant), 3))
+      straight(from.0, from.1, to.0, to.1)
+    }
+    :round(quarters, left) => {
+      // With both crossings in one place, the ray would only touch it.
+      other = F64(@distance * if quarters == 4 { 5 } else { quarters }) / 40
+      (half_chord, aside) = ((F64(@distance) / 10 - other) / 2, F64(left) / 10)
+      center = @place(other + half_chord, aside)
+      curved(center.0, center.1, half_chord.hypot(aside))
+    }
+    :bend(centimeters, slant) => {
+      (radius, outward) = (F64(centimeters) / 100, F64(slant + 90))
+      center = @from_crossing(outward, -radius)
+      curved(center.0, center.1, radius, F64(@angle) / 1e6 + outward - 10, 180)
+    }
+  }
+}
+
+fn Scene.locked(self) -> Prompter {
+  var prompter = started(line(), ["{@site.0} mm/1000;{@site.1} mm/1000"])
+  prompter.lock_angle(@angle)
+  prompter
+}
+
+// Returns how far a point is from a wall's line or circle, in micrometers.
+fn gap(wall: Nearby, point: Point) -> F64 {
+  (x, y) = (F64(point.x), F64(point.y))
+  match wall.shape {
+    :dot(at) => (x - at.x).hypot(y - at.y)
+    :segment(NearbySegment { from, to }) => {
+      (east, north) = (to.x - from.x, to.y - from.y)
+      ((x - from.x) * north - (y - from.y) * east).abs() / east.hypot(north)
+    }
+    :arc(arc) => ((x - arc.center.x).hypot(y - arc.center.y) - arc.radius).abs()
+  }
+}
+
+test "a held click that snaps to an edge ends on it, if its ray crosses it within reach" (
+  scene: Scene,
+) {
+  var prompter = scene.locked()
+  prompter.set_snaps([:edge])
+  for degrees in 0..360 by 15 {
+    for length in [0.03, 0.09, 0.149] {
+      (x, y) = scene.from_crossing(F64(degrees), length)
+      hover(edit prompter, x, y, [scene.wall()], reach: 0.15)
+      (at, kind) = landing(prompter)
+
+      // The wall's center and radius are rounded, and so is the point.
+      expect kind == :edge and gap(scene.wall(), at) < 2
+    }
+  }
 }
