@@ -19,6 +19,7 @@
 14. Any text that was accepted before there were divisions means just what it did.
 15. A division is read in the same way wherever a length or an angle can be typed, by a click and by Enter.
 16. Unless I lock an angle, clicking two corners measures between those corners.
+17. A held click that snaps to an edge ends on it, if its ray crosses it within reach.
 
 ## Other rules
 - A tool that only measures returns one group, with its answers and no edits. The editor may leave it off its undo stack.
@@ -41,7 +42,7 @@
 - In a tool that makes no edits, helpers included, the angle step gives way to a key point, which is any snap but an edge or the grid. If, with the step off, the pointer would snap to one that isn't in the same place as the anchor, a click or a typed length acts as with the step off, so the point isn't held. That goes for a clicked length or angle too. A lock always holds.
 - Under a lock, even one that's typed and not yet entered, a perpendicular's foot is a snap only if it's on the ray. Under an angle step with no lock, it has to be on one of the step's rays. A foot that's a micrometer or more to the side is passed over, and the other snaps decide.
 - Under a lock or an angle step, an endpoint snap is met exactly if it's ahead of the anchor and less than 10 µm from the ray, whatever the reach. For any other key point or a grid point, the limit is 1 µm. The leg keeps the held angle, and its length is measured along the ray. A typed length never bends.
-- Any other held point is where the snap or the pointer projects onto the ray. If the ray crosses the snapped edge within reach of there, it's that crossing, unless that's just where the ray leaves an edge that it starts on.
+- Any other held point is where the snap or the pointer projects onto the ray. If the ray crosses the snapped edge within reach of there or of the pointer, it's that crossing, unless that's just where the ray leaves an edge that it starts on.
 - A click answers a length or an angle by measuring from the anchor. Measured angles run from 0° up to 360°, and typed or locked ones stay as they were given.
 - An option can be typed in full or by a start that's unique, in any case.
 - Once a repeating step has an answer, Enter with nothing typed finishes the command, even if the step has a default. A default is read when it's used, so a bad one is refused then.

@@ -310,17 +310,25 @@ fn multiples_around(angle: Angle, step: AngleStep) -> (Angle, Angle) {
   (below, min(below + step, full_turn))
 }
 
-// Returns how far along a ray the target is. If it's on an edge that the ray crosses close by, the
-// ray stops at that edge. A crossing further off is ignored, since an edge that's almost parallel
-// would make the point jump.
+// Returns how far along a ray the target is. If it's on an edge that the ray crosses within reach
+// of there or of the pointer, the ray stops at that edge. A crossing further off is ignored, since
+// an edge that's almost parallel would make the point jump.
 fn Aim.distance_along(self, origin: Point, direction: Vector, target: Point) -> F64 {
   level = offset(origin, target).dot(direction)
   if @snap is some(snap) and snap.kind is :edge and snap.on is some(feature) {
-    crossing = feature.shape.hits_ahead(origin, direction).min_by(hit => (hit - level).abs())
-    if crossing is some(hit) and (hit - level).abs() <= F64(@reach) { return hit }
+    close = feature.shape.hits_ahead(origin, direction).filter(
+      hit => (hit - level).abs() <= F64(@reach)
+        or (origin.along(direction, hit) is some(at) and @reaches(at))
+    )
+
+    if close.min_by(hit => (hit - level).abs()) is some(hit) { return hit }
   }
 
   level
+}
+
+fn Aim.reaches(self, point: Point) -> Bool {
+  @pointer is some(pointer) and point.is_within(@reach, pointer)
 }
 
 fn typed_leg(origin: Point, course: Course, length: Length) -> Pick fails Refusal {

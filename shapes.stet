@@ -79,8 +79,14 @@ pub fn Shape.hits_ahead(self, origin: Point, direction: Vector) -> List<F64> {
   @hits(origin, direction).filter(
     hit => hit > 0
       and origin.along(direction, hit / 2) is some(halfway)
-      and not @passes_through(halfway)
+      and not @runs_along(origin, halfway)
   )
+}
+
+// Whether a ray keeps to the shape, given the point that's halfway to where it crosses. Halfway to
+// a circle's far side can be its near side, so for an arc, that point alone doesn't say.
+fn Shape.runs_along(self, origin: Point, halfway: Point) -> Bool {
+  @passes_through(halfway) and (self is not :arc(_) or @passes_through(origin))
 }
 
 // This leaves room for the shape and the point to have been rounded, each more than once.

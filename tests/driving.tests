@@ -41,7 +41,13 @@ pub fn straight(x1: F64, y1: F64, x2: F64, y2: F64, object: u64 = 1) -> Nearby {
 
 // Its angles are in degrees.
 pub fn curved(x: F64, y: F64, radius: F64, start: F64 = 0, sweep: F64 = 360) -> Nearby {
-  arc = NearbyArc { center: position(x, y), radius: radius * 1e6, start: start * 1e6, sweep: sweep * 1e6 }
+  arc = NearbyArc {
+    center: position(x, y),
+    radius: radius * 1e6,
+    start: start * 1e6,
+    sweep: sweep * 1e6,
+  }
+
   Nearby { object: 9, shape: :arc(arc) }
 }
 
