@@ -1,10 +1,12 @@
 // Ends a held leg where its ray crosses the wall that it's aimed at.
 
-import ./driving { clicked, curved, hover, landing, shown, started, straight }
+import ./driving { clicked, curved, hover, landing, pick_of, shown, started, straight }
 import /geometry { Angle, Point, degree, full_turn }
+import /picks { Leg }
 import /pointers { Nearby, NearbySegment }
 import /prompter { Prompter }
 import /samples { line, meter, meters, point_step }
+import /snaps { SnapKind }
 import /tools { Limits, Question, Step, Tool }
 
 const any_length = Question.length(Limits { least: 1, most: Int.max_value() })
@@ -39,6 +41,46 @@ test "a crossing in reach of the pointer counts, though the snap is further from
   var prompter = aimed(5.065, 0, [curved(5, -0.06, 0.1, 40, 110)])
   prompter.set_snaps([:edge])
   expect landing(prompter) == (Point { x: 4_920_000, y: 0 }, :edge)
+}
+
+// The ray crosses it at 4.9 m, and its midpoint is at (5, 0.1).
+const slanted = straight(4, -0.9, 6, 1.1)
+const crossing = Point { x: 4_900_000, y: 0 }
+
+test "a held wall stops at the wall that it's aimed at, and not level with its midpoint" {
+  prompter = aimed(4.9, 0, [slanted])
+  expect landing(prompter) == (crossing, :edge)
+  expect shown(prompter).snap is some(snap) and snap.at == crossing and snap.on?.object == 1
+  expect pick_of(clicked(prompter)).leg == Leg { length: crossing.x, angle: 0 }
+}
+
+test "a clicked length stops there too" {
+  prompter = aimed(4.9, 0, [slanted], any_length)
+  expect clicked(prompter) == :length(crossing.x) and shown(prompter).snap?.kind == :edge
+}
+
+test "with edge snaps off, it's lined up with the midpoint" {
+  var prompter = aimed(4.9, 0, [slanted])
+  prompter.set_snaps(SnapKind.all.filter(kind => kind is not :edge))
+  expect landing(prompter) == (meters(5, 0), :midpoint)
+}
+
+test "it's lined up with an end, if the crossing is out of reach" {
+  expect landing(aimed(6, 1.1, [slanted])) == (meters(6, 0), :endpoint)
+}
+
+// The partition starts at (4.95, `y`), which is on the wall at 0.05.
+fn by_partition(y: F64) -> Prompter {
+  aimed(4.92, 0.03, [straight(4.95, y, 4.95, 3, object: 2), straight(4, -0.9, 8, 3.1)])
+}
+
+test "it stops at a wall that another's end is on" {
+  prompter = by_partition(each(0.05, 0.050002))
+  expect landing(prompter) == (crossing, :edge) and shown(prompter).snap?.on?.object == 1
+}
+
+test "it passes a wall that the end is more than two micrometers from" {
+  expect landing(by_partition(0.050003)) == (Point { x: 4_950_000, y: 0 }, :endpoint)
 }
 
 // Measurements are round, since that's what makes exact ties.
