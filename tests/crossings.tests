@@ -138,6 +138,11 @@ fn Scene.wall(self) -> Nearby {
   }
 }
 
+fn Scene.ray(self) -> Nearby {
+  (from, to) = (@place(0), @place(20))
+  straight(from.0, from.1, to.0, to.1)
+}
+
 fn Scene.locked(self) -> Prompter {
   var prompter = started(line(), ["{@site.0} mm/1000;{@site.1} mm/1000"])
   prompter.lock_angle(@angle)
@@ -171,5 +176,40 @@ test "a held click that snaps to an edge ends on it, if its ray crosses it withi
       // The wall's center and radius are rounded, and so is the point.
       expect kind == :edge and gap(scene.wall(), at) < 2
     }
+  }
+}
+
+// Returns the place on a wall's line or circle that's nearest to (x, y), in meters.
+fn onto(wall: Nearby, x: F64, y: F64) -> (F64, F64) {
+  (base, x_part, y_part) = match wall.shape {
+    :dot(at) => (at, 0.0, 0.0)
+    :segment(NearbySegment { from, to }) => {
+      (east, north) = (to.x - from.x, to.y - from.y)
+      share = ((x * 1e6 - from.x) * east + (y * 1e6 - from.y) * north) / east.hypot(north).powi(2)
+      (from, east * share, north * share)
+    }
+    :arc(arc) => {
+      way = (y * 1e6 - arc.center.y).atan2(x * 1e6 - arc.center.x)
+      (arc.center, arc.radius * way.cos(), arc.radius * way.sin())
+    }
+  }
+
+  ((base.x + x_part) / 1e6, (base.y + y_part) / 1e6)
+}
+
+test "no key point on that wall takes the click off it, or off its ray" (scene: Scene, aside: i8) {
+  // A post stands on the wall, a little to the side of the ray. A bend has its own end there.
+  (wall, near) = (scene.wall(), scene.from_crossing(90, F64(aside) / 1000))
+  (post_x, post_y) = onto(wall, near.0, near.1)
+  post = straight(post_x, post_y, post_x, post_y, object: 2)
+  nearby: List<Nearby> = if scene.form is :bend(_, _) { [wall] } else { [post, wall] }
+
+  var prompter = scene.locked()
+  prompter.set_snaps(SnapKind.all.filter(kind => kind is not :center))  // It isn't on the wall.
+  for degrees in 0..360 by 30 {
+    (x, y) = scene.from_crossing(F64(degrees), each(0.03, 0.149))
+    hover(edit prompter, x, y, nearby, reach: 0.15)
+    (at, kind) = landing(prompter)
+    expect gap(wall, at) < 2 and gap(scene.ray(), at) < if kind == :endpoint { 10.0 } else { 1.0 }
   }
 }
