@@ -42,6 +42,7 @@
 - In a tool that makes no edits, helpers included, the angle step gives way to a key point, which is any snap but an edge or the grid. If, with the step off, the pointer would snap to one that isn't in the same place as the anchor, a click or a typed length acts as with the step off, so the point isn't held. That goes for a clicked length or angle too. A lock always holds.
 - Under a lock, even one that's typed and not yet entered, a perpendicular's foot is a snap only if it's on the ray. Under an angle step with no lock, it has to be on one of the step's rays. A foot that's a micrometer or more to the side is passed over, and the other snaps decide.
 - Under a lock or an angle step, an endpoint snap is met exactly if it's ahead of the anchor and less than 10 µm from the ray, whatever the reach. For any other key point or a grid point, the limit is 1 µm. The leg keeps the held angle, and its length is measured along the ray. A typed length never bends.
+- If a held click doesn't meet its key point, and the ray crosses a shape that this point is within 2 µm of, within reach of the pointer, the click ends at the crossing that's nearest to the pointer. That's an edge snap on that shape, so it needs edge snaps on. Leaving an edge that the ray starts on is no crossing. The key point still chooses an angle step's ray, and steers a typed length. It may be behind the anchor, but a click on the anchor itself is still refused.
 - Any other held point is where the snap or the pointer projects onto the ray. If the ray crosses the snapped edge within reach of there or of the pointer, it's that crossing, unless that's just where the ray leaves an edge that it starts on.
 - A click answers a length or an angle by measuring from the anchor. Measured angles run from 0° up to 360°, and typed or locked ones stay as they were given.
 - An option can be typed in full or by a start that's unique, in any case.

@@ -193,7 +193,7 @@ pub type Effect = answer(Answer) | lock(Angle?) | finish
 pub fn Command.effect_of_enter(self, unit: Unit, aim: Aim) -> Effect fails Refusal {
   claim if succeeds and result is :answer(answer) and aim.anchor == @anchor() { @can_take(answer) }
   claim if succeeds and result is :answer(:point(pick)) and pick.source is :snapped(snap) {
-    aim.snap == snap
+    aim.offers(snap)
   }
 
   claim if succeeds {
@@ -347,12 +347,12 @@ pub spec fn Command.can_receive(self, handover: Handover) -> Bool {
   }
 }
 
-// It has the command's prompt, text and lock, and marks no snap but the aim's.
+// It has the command's prompt, text and lock, and only marks a snap that the aim offers.
 pub spec fn Command.is_shown_by(self, view: View, aim: Aim) -> Bool {
   view.step == @step()
     and view.draft == @draft
     and view.lock == @lock
-    and (view.snap is none or view.snap == aim.snap)
+    and (if view.snap is some(snap) { aim.offers(snap) })
     and view.result
       == if view.proposal is :answer(answer) {
         @tool.meant_result(@answers + [answer])
@@ -371,7 +371,7 @@ pub fn Command.view(
 ) -> View {
   proved require if proposal is :answer(answer) { @can_take(answer) }
   proved require if proposal is :answer(:point(pick)) and pick.source is :snapped(snap) {
-    aim.snap == snap
+    aim.offers(snap)
   }
 
   claim @is_shown_by(result, aim)
@@ -388,7 +388,7 @@ pub fn Command.view(
     result: if proposal is :answer(answer) { @result_with(answer) } else { none },
     snap: match proposal {
       :answer(:point(pick)) => if pick.source is :snapped(snap) { snap } else { none }
-      :answer(_) => if is_pointed { aim.snap } else { none }
+      :answer(_) => if is_pointed { aim.clicked_snap() } else { none }
       :refused(_) => none
     },
     placed: @placed(),

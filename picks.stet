@@ -6,7 +6,7 @@ import ./geometry {
 }
 import ./measurements { Entry }
 import ./refusals { Refusal }
-import ./snaps { Pointer, Snap, SnapSettings, find_snap, is_same_place, is_within }
+import ./snaps { Feature, Pointer, Snap, SnapSettings, find_snap, is_same_place, is_within }
 
 // The way from the anchor to a point. A typed length or angle is here exactly as it was typed, even
 // where the point's coordinates had to be rounded to a micrometer.
@@ -32,6 +32,8 @@ pub data Aim {
   pointer: Point? = none,
   // If it's a perpendicular, it has to be one whose foot this aim `allows`.
   snap: Snap? = none,
+  // The shapes that the snap is on, if it's a key point and a held click may stop at them instead.
+  edges: List<Feature> = [],
   reach: Length = 0,
   // A lock holds the point on one ray from the anchor. Without one, a step holds it on the nearest
   // ray at a multiple of that angle.
@@ -42,7 +44,10 @@ pub data Aim {
 // Adds the pointer, and what it snaps to.
 pub fn Aim.snapped(self, pointer: Pointer, settings: SnapSettings) -> Aim {
   snap = find_snap(pointer, @anchor, settings, foot => @allows(foot))
-  Aim { ..self, pointer: pointer.at, reach: pointer.reach, snap }
+  aim = Aim { ..self, pointer: pointer.at, reach: pointer.reach, snap, edges: [] }
+  key_point = aim.key_point() else return aim
+  if not @is_held() or not settings.kinds.has(:edge) { return aim }
+  Aim { ..aim, edges: pointer.nearby.filter(feature => feature.shape.touches(key_point.at)) }
 }
 
 // Does the same for a tool that makes no edits, where the angle step gives way to a key point.
@@ -91,7 +96,8 @@ pub fn Aim.pointed(self) -> Pick fails Refusal {
   claim if succeeds
       and @snap is some(snap)
       and snap.kind is :endpoint
-      and @is_beside_leg(snap.at, result.leg, 9.999_999_999) {
+      and @is_beside_leg(snap.at, result.leg, 9.999_999_999)
+      and @is_ahead(snap.at, result.leg) {
     result.at == snap.at
   }
 
@@ -101,11 +107,12 @@ pub fn Aim.pointed(self) -> Pick fails Refusal {
   target = @snap?.at else pointer
   if @anchor is some(anchor) and is_same_place(target, anchor, @reach) { fail :same_point }
   source: Source = if @snap is some(snap) { :snapped(snap) } else { :pointer }
-  if @anchor is none or (@lock is none and @angle_step is none) { return @pick_at(target, source) }
+  if not @is_held() { return @pick_at(target, source) }
 
   origin = @origin()
   course = @course()
-  distance = @distance_along(origin, course.direction, target)
+  crossing = @crossing(origin, course)
+  distance = crossing?.distance else @distance_along(origin, course.direction, target)
   length = round_length(distance) else fail :out_of_range
   if length <= 0 { fail :not_positive }
 
@@ -118,7 +125,35 @@ pub fn Aim.pointed(self) -> Pick fails Refusal {
 
   // A snap that's square to a slanted ray can be rounded to a hair ahead of the anchor.
   if is_same_place(at, origin, @reach) { fail :same_point }
-  Pick { at, source, leg }
+  Pick { at, source: if crossing is some(found) { :snapped(found.snap) } else { source }, leg }
+}
+
+// Returns the snap that a click's point would name.
+pub fn Aim.clicked_snap(self) -> Snap? {
+  pick = @pointed() catch _ { return none }
+  if pick.source is :snapped(snap) { snap } else { none }
+}
+
+// An edge snap that's this far along a ray.
+data Crossing { distance: F64, snap: Snap }
+
+// A leg that's only lined up with a key point would miss the shapes that the point is on. So this
+// returns the nearest place in reach where the ray crosses one, unless the key point is met.
+fn Aim.crossing(self, origin: Point, course: Course) -> Crossing? {
+  (key_point, pointer) = (try @key_point(), try @pointer)
+  if is_met_exactly(key_point, origin, course.angle) { return none }
+
+  var found = List<Crossing>()
+  for feature in @edges {
+    for distance in feature.shape.hits_ahead(origin, course.direction) {
+      if origin.along(course.direction, distance) is some(at) and @reaches(at) {
+        found.push(Crossing { distance, snap: Snap { kind: :edge, at, on: feature } })
+      }
+    }
+  }
+
+  // Ties end with the coordinates, so that the place doesn't depend on the order of the report.
+  found.min_by(each => (each.snap.at.squared_distance(pointer), each.snap.at.x, each.snap.at.y))
 }
 
 // Rounding adds up over a room's walls, so the last one may bend by less than ten micrometers to
@@ -140,7 +175,7 @@ spec fn Aim.is_at_anchor(self, point: Point) -> Bool {
   @anchor is some(anchor) and is_within(point, anchor, max(2, @reach / 1000))
 }
 
-spec fn Aim.is_held(self) -> Bool {
+fn Aim.is_held(self) -> Bool {
   @anchor is not none and (@lock is not none or @angle_step is not none)
 }
 
@@ -151,11 +186,18 @@ spec fn Aim.is_beside_leg(self, point: Point, leg: Leg?, limit: F64) -> Bool {
     and offset(anchor, point).cross(direction_at(taken.angle)).abs() < limit
 }
 
+spec fn Aim.is_ahead(self, point: Point, leg: Leg?) -> Bool {
+  @anchor is some(anchor)
+    and leg is some(taken)
+    and offset(anchor, point).dot(direction_at(taken.angle)).round() > 0
+}
+
 // The point is its leg's length along the ray, unless it's at a snap that's a hair to the side.
 spec fn Aim.keeps_to_ray(self, pick: Pick) -> Bool {
   (some(anchor), some(pointer), some(leg)) = (@anchor, @pointer, pick.leg) else return false
   direction = direction_at(leg.angle)
-  distance = @distance_along(anchor, direction, @snap?.at else pointer)
+  distance = @crossing(anchor, course_at(leg.angle))?.distance
+    else @distance_along(anchor, direction, @snap?.at else pointer)
   if round_length(distance) != leg.length { return false }
   if pick.at == anchor.along(direction, distance) { return true }
   @snap is some(snap) and pick.at == snap.at and match snap.kind {
@@ -171,10 +213,20 @@ pub spec fn Pick.is_measured_from(self, anchor: Point?) -> Bool {
   @leg is some(leg) and leg.length == from.distance(@at) and leg.angle == from.angle_to(@at)
 }
 
-// The pick names the aim's own snap, or the pointer if there's none.
+// It's the aim's own snap, or else it's in reach, on the edge of a shape that its key point is on.
+pub spec fn Aim.offers(self, snap: Snap) -> Bool {
+  @snap == snap
+    or (snap.kind is :edge
+      and snap.on is some(feature)
+      and @edges.has(feature)
+      and @pointer is some(pointer)
+      and is_within(snap.at, pointer, @reach))
+}
+
+// The pick names a snap that the aim offers, or the pointer if there's none.
 pub spec fn Pick.follows(self, aim: Aim) -> Bool {
   match @source {
-    :snapped(snap) => aim.snap == snap
+    :snapped(snap) => aim.offers(snap)
     :pointer => aim.snap is none and aim.pointer is not none
     :typed | :helper => false
   }

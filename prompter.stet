@@ -321,6 +321,14 @@ fn Prompter.aim(self, command: Command) -> Aim {
       }
   }
 
+  claim every feature in result.edges {
+    @snapping.kinds.has(:edge)
+      and @pointer is some(pointer)
+      and (feature.object is none or pointer.nearby.has(feature))
+      and result.snap is some(snap)
+      and feature.shape.touches(snap.at)
+  }
+
   // A corner in reach never gives way to an edge, the grid or the bare pointer.
   claim if @pointer is some(pointer)
       and @snapping.kinds.has(:endpoint)

@@ -83,6 +83,43 @@ test "it passes a wall that the end is more than two micrometers from" {
   expect landing(by_partition(0.050003)) == (Point { x: 4_950_000, y: 0 }, :endpoint)
 }
 
+test "a key point on the ray still wins" {
+  prompter = aimed(7.9, 0.02, [curved(7.95, 0.12, 0.13), straight(7.9, 0, 7.9, -3)])
+  expect landing(prompter) == (Point { x: 7_900_000, y: 0 }, :endpoint)
+}
+
+test "the crossing that's nearest to the pointer wins, whichever is reported first" {
+  (left, right) = (straight(5, 0.03, 4, -0.97, object: 1), straight(5, 0.03, 6, -0.97, object: 2))
+  (x, end, object) = each((4.99, 4_970_000, u64(1)), (5.01, 5_030_000, u64(2)))
+  prompter = aimed(x, 0.03, each([left, right], [right, left]))
+  expect landing(prompter) == (Point { x: end, y: 0 }, :edge)
+  expect shown(prompter).snap?.on?.object == object
+}
+
+test "so does the nearer of a column's two crossings" {
+  (x, end) = each((4.99, 4_940_000), (5.01, 5_060_000))
+  expect landing(aimed(x, -0.02, [curved(5, 0.08, 0.1)])) == (Point { x: end, y: 0 }, :edge)
+}
+
+test "leaving the wall that the ray starts on is no crossing" {
+  // Its rounding has left the anchor a hair behind it.
+  prompter = aimed(0.1, 0.05, [straight(-0.999999, -0.5, 0.100001, 0.05)])
+  expect landing(prompter) == (Point { x: 100_001, y: 0 }, :endpoint)
+}
+
+test "a wall that's only been placed stops a held leg too" {
+  chain = Tool { ..line(), repeats_last_step: true, output: :edit_per_leg }
+  var prompter = started(chain, ["4;-0,9", "6;1,1", "0;0"], draft: "<0")
+  hover(edit prompter, 4.9, 0, reach: 0.15)
+  expect shown(prompter).snap is some(snap) and snap.at == crossing and snap.on?.object is none
+}
+
+test "a typed length isn't stopped" {
+  var prompter = aimed(4.9, 0, [slanted])
+  prompter.set_text("7")
+  expect landing(prompter) == (meters(7, 0), none)
+}
+
 // Measurements are round, since that's what makes exact ties.
 type Decimeters = Int where 4 <= it <= 100
 type Centimeters = Int where 5 <= it <= 20
@@ -206,8 +243,9 @@ test "no key point on that wall takes the click off it, or off its ray" (scene: 
 
   var prompter = scene.locked()
   prompter.set_snaps(SnapKind.all.filter(kind => kind is not :center))  // It isn't on the wall.
+  length = each(0.03, 0.149)
   for degrees in 0..360 by 30 {
-    (x, y) = scene.from_crossing(F64(degrees), each(0.03, 0.149))
+    (x, y) = scene.from_crossing(F64(degrees), length)
     hover(edit prompter, x, y, nearby, reach: 0.15)
     (at, kind) = landing(prompter)
     expect gap(wall, at) < 2 and gap(scene.ray(), at) < if kind == :endpoint { 10.0 } else { 1.0 }

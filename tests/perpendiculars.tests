@@ -160,6 +160,14 @@ test "a foot that's passed over doesn't hide a key point that's further away" {
   )
 
   prompter.hover([out_of_square, other], position(5, -0.09))
+
+  // The intersection is on a wall that the ray crosses, so it's only lined up with if edges are
+  // off.
+  if kind is :intersection {
+    expect prompter.landing() == (meters(5, 0), :edge)
+    prompter.set_snaps(SnapKind.all.filter(each => each is not :edge))
+  }
+
   expect prompter.landing() == (Point { x, y: 0 }, kind)
 }
 
