@@ -1,9 +1,10 @@
 // Snaps to where shapes touch. Rounding leaves them a hair apart, or a hair into each other.
 
 import ./driving { curved, hover, landing, started, straight }
-import /geometry { Point }
-import /pointers { Nearby }
+import /geometry { Angle, Point, full_turn, offset }
+import /pointers { Nearby, Position, read_pointer }
 import /samples { meter, meters, one_question }
+import /shapes { Segment, Shape, crossings }
 import /snaps { SnapKind }
 
 fn click(
@@ -47,4 +48,101 @@ test "at three micrometers or more, it misses the wall or crosses it" {
 test "circles that overlap by two micrometers touch" {
   (at, kind) = click(1.01, 0.02, [curved(0, 0, 1), curved(1.999998, 0, 1)], [:intersection])
   expect kind == :intersection and at.is_within(2, meters(1, 0))
+}
+
+type Bearing = Angle where 0 <= it < full_turn
+type Centimeters = Int where 10 <= it <= 1000
+
+// What a circle touches: a wall, a circle beside it, or a circle around it.
+type Other = wall | beside | around
+
+// A circle that touches another shape near the site. Its center is at `angle` from there.
+data Scene {
+  site: (i32, i32),
+  angle: Bearing,
+  radius: Centimeters,
+  other: Other,
+  size: Centimeters,
+}
+
+// Goes toward the circle's center, and then to the left. This is all in meters.
+fn Scene.place(self, ahead: F64, left: F64 = 0) -> (F64, F64) {
+  radians = (F64(@angle) / 1e6).to_radians()
+  (
+    F64(@site.0) / 997e3 + ahead * radians.cos() - left * radians.sin(),
+    F64(@site.1) / 997e3 + ahead * radians.sin() + left * radians.cos(),
+  )
+}
+
+// It's moved this many micrometers away from the other shape. Its angles are from the site.
+fn Scene.circle(self, moved: F64 = 0, start: F64 = 0, sweep: F64 = 360) -> Nearby {
+  radius = F64(@radius) / 100
+  center = @place(radius + moved / 1e6)
+  curved(center.0, center.1, radius, F64(@angle) / 1e6 + 180 + start, sweep)
+}
+
+fn Scene.touched(self) -> Nearby {
+  size = F64(@size) / 100
+  if @other is :wall {
+    (from, to) = (@place(0, -1), @place(0, 2 + size))
+    return straight(from.0, from.1, to.0, to.1)
+  }
+
+  ahead = if @other is :beside { -size } else { 2 * F64(@radius) / 100 + size }
+  center = @place(ahead)
+  curved(center.0, center.1, ahead.abs())
+}
+
+fn as_read(nearby: Nearby) -> Shape {
+  read_pointer(Position { x: 0, y: 0 }, 0, [nearby]).nearby[0].shape
+}
+
+// Returns how far a point is from a shape's line or circle.
+fn gap(shape: Shape, point: Point) -> F64 {
+  match shape {
+    :dot(at) => offset(at, point).length()
+    :segment(Segment { from, to }) =>
+      offset(from, to).cross(offset(from, point)).abs() / offset(from, to).length()
+    :arc(arc) => (offset(arc.center, point).length() - F64(arc.radius)).abs()
+  }
+}
+
+test "shapes have one intersection if they're less than three micrometers from touching" (
+  scene: Scene,
+) {
+  touched = as_read(scene.touched())
+  for quarters in -24..=24 {
+    :arc(circle) = as_read(scene.circle(F64(quarters) / 4)) else panic("it has a radius")
+    clearance = gap(touched, circle.center) - F64(circle.radius)
+    found = crossings(touched, :arc(circle))
+    expect crossings(:arc(circle), touched).size == found.size
+    if clearance.abs() > 3 + 1e-6 {
+      expect found.size == if clearance > 0 { 0 } else { 2 }
+    }
+
+    if clearance.abs() < 3 - 1e-6 {
+      expect found.size == 1
+
+      // A wall that ends there has to meet both.
+      expect gap(touched, found[0]) <= 2 + 1e-6 and gap(:arc(circle), found[0]) <= 2 + 1e-6
+    }
+  }
+}
+
+test "shapes that were drawn touching have their intersection where they touch" (scene: Scene) {
+  (site, pointer) = (scene.place(0), scene.place(0.01, each(-0.02, 0.02)))
+  circle = each(scene.circle(), scene.circle(0, -10, 90))
+  (at, kind) = click(pointer.0, pointer.1, [scene.touched(), circle], [:intersection])
+
+  // Rounding turns the shapes by a hair, which moves that place along them.
+  turn = 1.5 / if scene.other is :wall { 300.0 } else { F64(scene.radius + scene.size) }
+  expect kind == :intersection
+  expect (F64(at.x) - site.0 * 1e6).hypot(F64(at.y) - site.1 * 1e6) < 3.5 + turn * F64(scene.radius)
+}
+
+test "a click meets the end of any arc that leaves another shape along its tangent" (scene: Scene) {
+  (arc, pointer) = (scene.circle(0, 0, each(90.0, -90.0)), scene.place(0.002, each(-0.01, 0.01)))
+  kinds = SnapKind.all.filter(kind => kind is not :quadrant)  // One could be nearer.
+  (at, kind) = click(pointer.0, pointer.1, [scene.touched(), arc], kinds)
+  expect kind == :endpoint and as_read(arc).ends().has(at)
 }
