@@ -35,7 +35,8 @@
 - To the pointer, two points are the same place if they're within a thousandth of the reach, or within 2 µm.
 - A click can't give a point in the same place as its anchor, or as the last corner of a chain, so a double click makes no empty wall. A typed point is only refused if it's exactly there, and a typed distance to a point has to be more than 0.
 - Of the snaps in reach, the nearest key point wins, then the nearest edge, and then the grid, which has no limit of reach. But the nearest end wins if it's in the same place as that key point, so that a room closes on its corner.
-- Shapes that only touch have an intersection too. A line that passes less than half a micrometer outside a circle touches it.
+- Where shapes touch, their one intersection is within 2 µm of both, so that rule 11 holds for a wall that ends there. If either stops short of that place, only an end can be an intersection, even if they've crossed by a hair. Two circles of one size never touch from inside.
+- A held ray isn't a shape, and the limit of 3 µm isn't for it. It crosses a circle that it enters at all, and meets one that it passes less than half a micrometer outside.
 - An end of a segment or an arc that's within 2 µm of another is an intersection of the two, exactly at that end. If they also cross, both places compete. Exactly parallel segments, concentric arcs and dots have no intersections, and a segment with no length counts as a dot.
 - What open commands have placed can be snapped to, though it isn't in the model yet.
 - A lock is a ray, so a pointer behind the anchor is refused. It lasts for one answer, and beats the angle step.

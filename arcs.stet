@@ -3,7 +3,8 @@
 
 import math { tau }
 import ./geometry {
-  Angle, Length, Point, Vector, direction_at, direction_between, full_turn, offset, quarter_turn,
+  Angle, Length, Point, Vector, direction_at, direction_between, full_turn, junction_gap, offset,
+  quarter_turn, touching_gap,
 }
 
 pub type Radius = Length where it > 0
@@ -66,12 +67,34 @@ fn Arc.crossings_with_larger(self, other: Arc) -> List<Point> {
   apart = offset(@center, other.center).length()
   (radius, other_radius) = (F64(@radius), F64(other.radius))
 
+  if touching_level(radius, other_radius, apart) is some(level) {
+    place = @center.along(direction, level) else return []
+    if not other.covers(place) { return [] }
+    return @touching_at(place, at => other.passes_within(junction_gap, at))
+  }
+
   // The crossings are at the ends of a chord that's square to the line between the centers.
   level = (apart + (radius - other_radius) * (radius + other_radius) / apart) / 2
   half_chord = other_side(radius, level) else return []
   [half_chord, -half_chord]
     .filter_map(aside => @center.along(direction, level, aside))
     .filter(at => @covers(at) and other.covers(at))
+}
+
+// If two circles touch, returns how far from the smaller one's center that is, toward the other's.
+// It's halfway between them. Of two that are the same size, neither is inside the other.
+fn touching_level(radius: F64, larger: F64, apart: F64) -> F64? {
+  (outside, inside) = (apart - radius - larger, larger - radius - apart)
+  if outside.abs() < touching_gap { return radius + outside / 2 }
+  if inside.abs() < touching_gap and radius < larger { -radius - inside / 2 } else { none }
+}
+
+// Returns the intersection with a shape that touches its circle at `place`, if the arc reaches
+// there. A wall that ends on it has to meet both, which the rounding of `place` could prevent.
+pub fn Arc.touching_at(self, place: Point, is_on_other: fn(Point) -> Bool) -> List<Point> {
+  if not @covers(place) { return [] }
+  found = place.nudged_until(at => @passes_within(junction_gap, at) and is_on_other(at))
+  if found is some(at) { [at] } else { [] }
 }
 
 // Returns the third side of a right triangle, or none if `side` is too long. Half a micrometer too

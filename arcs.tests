@@ -36,11 +36,12 @@ test "a segment that ends on a circle meets it there" {
   }
 }
 
-test "a slanted tangent touches a circle, and a line a micrometer further out doesn't" {
+test "a slanted tangent touches a circle, unless it's three micrometers further out" {
   for reach in 1..=20 {
     tangent = segment(3 - 4 * reach, 4 + 3 * reach, 7, 1)
     expect crossings(tangent, :arc(circle)).has(meters(3, 4))
-    expect crossings(tangent, :arc(Arc { ..circle, radius: circle.radius - 1 })).is_empty()
+    expect crossings(tangent, :arc(Arc { ..circle, radius: circle.radius - 2 })) == [meters(3, 4)]
+    expect crossings(tangent, :arc(Arc { ..circle, radius: circle.radius - 3 })).is_empty()
   }
 }
 
@@ -49,9 +50,27 @@ fn diagonal(sum: Int) -> Shape {
 }
 
 test "a tangent that was rounded off the circle still touches it" {
-  // These pass 0.13 and 0.84 micrometers outside.
+  // These pass 0.13, 2.96 and 3.67 micrometers outside.
   expect crossings(diagonal(7_071_068), :arc(circle)).has(Point { x: 3_535_534, y: 3_535_534 })
-  expect crossings(diagonal(7_071_069), :arc(circle)).is_empty()
+  expect crossings(diagonal(7_071_072), :arc(circle)) == [Point { x: 3_535_535, y: 3_535_535 }]
+  expect crossings(diagonal(7_071_073), :arc(circle)).is_empty()
+}
+
+test "shapes only touch if both reach that place" {
+  overlapping = Arc { ..circle, radius: circle.radius + 2 }
+  expect crossings(segment(0, 5, 9, 5), :arc(Arc { ..overlapping, sweep: 90 * degree })).size == 1
+  expect crossings(segment(1, 5, 9, 5), :arc(overlapping)).is_empty()
+
+  // It stops short of where they touch, though it has crossed each of the others by then.
+  short = Arc { ..overlapping, sweep: 89_990_000 }
+  expect crossings(segment(-9, 5, 9, 5), :arc(short)).is_empty()
+  radius = each(1, 9)
+  expect short.crossings(Arc { center: meters(0, 5 + radius), radius: radius * meter }).is_empty()
+}
+
+test "circles of one size that are a hair apart still cross twice" {
+  expect circle.crossings(Arc { ..circle, center: Point { x: 2, y: 0 } }).size == 2
+  expect circle.crossings(Arc { ..circle, radius: circle.radius + each(0, 2) }).is_empty()
 }
 
 test "arcs cross each other" {

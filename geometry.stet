@@ -12,6 +12,15 @@ pub const degree = 1_000_000
 pub const quarter_turn = 90 * degree
 pub const full_turn = 360 * degree
 
+// An end that's within this many micrometers of another shape is an intersection of the two, since
+// rounding can leave it a hair short of a crossing.
+pub const junction_gap = 2
+
+// A circle touches a shape that it misses or overlaps by less than this many micrometers. Rounding
+// a tangent can do either, and the slightest overlap makes two crossings that are millimeters
+// apart.
+pub const touching_gap = 3
+
 // In micrometers.
 pub type Coordinate = Int where -max_coordinate <= it <= max_coordinate
 
@@ -27,6 +36,13 @@ pub data Point { x: Coordinate, y: Coordinate }
 // Returns none if the result is out of range.
 pub fn Point.moved(self, east: Length, north: Length) -> Point? {
   Point { x: try Coordinate.of(@x + east), y: try Coordinate.of(@y + north) }
+}
+
+// Returns this point if it suits, or else the nearest of the eight around it that does.
+pub fn Point.nudged_until(self, suits: fn(Point) -> Bool) -> Point? {
+  if suits(self) { return self }
+  around = [-1, 0, 1].flat_map(east => [-1, 0, 1].filter_map(north => @moved(east, north)))
+  around.filter(point => suits(point)).min_by(point => @squared_distance(point))
 }
 
 pub fn Point.squared_distance(self, other: Point) -> i128 {

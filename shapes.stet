@@ -1,7 +1,9 @@
 // The shapes that a pointer can snap to. The points found on them are rounded to a micrometer.
 
 import ./arcs { Arc }
-import ./geometry { Coordinate, Length, Point, Vector, direction_between, offset }
+import ./geometry {
+  Coordinate, Length, Point, Vector, direction_between, junction_gap, offset, touching_gap,
+}
 
 pub data Segment { from: Point, to: Point }
 
@@ -48,10 +50,6 @@ pub fn crossings(a: Shape, b: Shape) -> List<Point> {
     (:dot(_), _) | (_, :dot(_)) => []
   }
 }
-
-// An end that's within this many micrometers of another shape is an intersection of the two, since
-// rounding can leave it a hair short of a crossing.
-pub const junction_gap = 2
 
 // Parallel segments and concentric arcs can't, and nor can a dot or a segment with no length.
 pub fn can_intersect(a: Shape, b: Shape) -> Bool {
@@ -156,9 +154,21 @@ fn Segment.crossing(self, other: Segment) -> Point? {
 fn Segment.arc_crossings(self, arc: Arc) -> List<Point> {
   direction = direction_between(@from, @to) else return []
   length = offset(@from, @to).length()
-  arc.hits(@from, direction)
-    .filter(hit => is_along(hit, length))
-    .filter_map(hit => @from.along(direction, hit))
+  left = F64(span(@from, @to).cross(span(@from, arc.center))) / length
+  clearance = left.abs() - F64(arc.radius)
+  if clearance.abs() >= touching_gap {
+    return arc.hits(@from, direction)
+      .filter(hit => is_along(hit, length))
+      .filter_map(hit => @from.along(direction, hit))
+  }
+
+  level = offset(@from, arc.center).dot(direction)
+  if not is_along(level, length) { return [] }
+
+  // They touch on the segment if that's near enough to the circle, and else halfway to it.
+  aside = if clearance.abs() <= junction_gap { 0.0 } else { clearance / 2 }
+  place = @from.along(direction, level, if left < 0 { -aside } else { aside }) else return []
+  arc.touching_at(place, at => @touches(at))
 }
 
 // Whether a distance from a segment's start is on it. An end can be measured a hair outside.

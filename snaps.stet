@@ -1,7 +1,7 @@
 // Chooses the place near the pointer that the user most likely means.
 
-import ./geometry { Coordinate, Length, Point }
-import ./shapes { Shape, can_intersect, crossings, junction_gap }
+import ./geometry { Coordinate, Length, Point, junction_gap }
+import ./shapes { Shape, can_intersect, crossings }
 
 // The lowest rank wins, then the nearest, and then the kind that comes first here.
 pub table SnapKind | rank: Int {

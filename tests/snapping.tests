@@ -122,6 +122,19 @@ fn meetings(a: NearbyShape, b: NearbyShape, slack: F64) -> List<Position> {
   }
 }
 
+// If two shapes' whole lines or circles miss or overlap by less than three micrometers, returns the
+// place on each that's nearest to the other.
+fn touching(a: NearbyShape, b: NearbyShape) -> (Position, Position)? {
+  if a is not :arc(_) and b is :arc(_) { return touching(b, a).map(((on_b, on_a)) => (on_a, on_b)) }
+  :arc(arc) = a else return none
+  for on_b in feet(b, arc.center) {
+    on_a = on_circle(arc, bearing(arc.center, on_b))
+    if gap(on_a, on_b) < 3 { return (on_a, on_b) }
+  }
+
+  none
+}
+
 // Whether two shapes aren't dots, parallel or concentric.
 fn are_askew(a: NearbyShape, b: NearbyShape) -> Bool {
   not meetings(a, b, F64.infinity()).is_empty()
@@ -181,7 +194,8 @@ fn Scene.allows(self, foot: Position, is_sure: Bool) -> Bool {
   })
 }
 
-data Place { kind: SnapKind, at: Position, object: Size }
+// Where shapes touch, `leeway` is how far they miss or overlap, since the snap may be between them.
+data Place { kind: SnapKind, at: Position, object: Size, leeway: F64 = 0 }
 
 // Lists the places that have to be offered if `is_sure`, and otherwise all those that may be.
 fn Scene.places(self, is_sure: Bool) -> List<Place> {
@@ -213,9 +227,15 @@ fn Scene.places(self, is_sure: Bool) -> List<Place> {
     }
 
     for other in shapes {
-      for at in meetings(shape, other, slack) {
-        if covers(shape, at, slack) and covers(other, at, slack) {
-          places.push(Place { kind: :intersection, at, object })
+      if touching(shape, other) is some((at, facing)) {
+        if covers(shape, at, slack) and covers(other, facing, slack) {
+          places.push(Place { kind: :intersection, at, object, leeway: gap(at, facing) })
+        }
+      } else {
+        for at in meetings(shape, other, slack) {
+          if covers(shape, at, slack) and covers(other, at, slack) {
+            places.push(Place { kind: :intersection, at, object })
+          }
         }
       }
 
@@ -250,7 +270,8 @@ fn Scene.snap(self, reach: F64) -> Snap? {
 }
 
 fn expect_best_snap(scene: Scene, reach: F64) {
-  in_reach = scene.places(true).filter(place => gap(place.at, scene.at()) <= reach - 1)
+  in_reach =
+    scene.places(true).filter(place => gap(place.at, scene.at()) + place.leeway <= reach - 1)
   has_grid = scene.grid > 0 and not scene.turned_off.has(:grid)
   snap = scene.snap(reach) else {
     expect in_reach.is_empty() and not has_grid
@@ -268,7 +289,9 @@ fn expect_best_snap(scene: Scene, reach: F64) {
   // It's a real place of the shape that it names, and none is better.
   expect gap(at, scene.at()) <= reach
   expect scene.places(false).any(place => {
-    place.kind == snap.kind and snap.on?.object == u64(place.object) and gap(place.at, at) < 1.5
+    place.kind == snap.kind
+      and snap.on?.object == u64(place.object)
+      and gap(place.at, at) < 1.5 + place.leeway
   })
 
   // An end stands in for a key point that's a hair from it, so it counts as being that near.
@@ -284,7 +307,7 @@ fn expect_best_snap(scene: Scene, reach: F64) {
   for place in in_reach {
     if snap.kind is :edge { expect place.kind is :edge }
     if (place.kind is :edge) == (snap.kind is :edge) {
-      expect distance < gap(place.at, scene.at()) + 1
+      expect distance < gap(place.at, scene.at()) + 1 + place.leeway
     }
   }
 }
@@ -297,5 +320,29 @@ test "so it is with just one kind turned on" (scene: Scene) {
   for kind in SnapKind.all {
     turned_off = SnapKind.all.filter(other => other != kind)
     expect_best_snap(Scene { ..scene, turned_off }, 20_000)
+  }
+}
+
+// Few scenes have a line that's a hair from a tangent, so this puts a circle beside many lines.
+test "so it is where a wall all but touches a circle" (center: Spot) {
+  scene = Scene {
+    shapes: [],
+    anchor: center,
+    hold: :free,
+    pointer: center,
+    jitter: (7, 9),
+    turned_off: SnapKind.all.filter(kind => kind is not :intersection),
+    grid: 0,
+  }
+
+  for x in -6..=6 {
+    for y in -6..=6 {
+      wall = Drawn.segment(Spot { x: -6, y }, Spot { x, y: 6 })
+      for radius in 1..=6 {
+        column = Drawn.arc(center, radius, 0, 24)
+        if touching(wall.reported(), column.reported()) is none { continue }
+        expect_best_snap(Scene { ..scene, shapes: [wall, column] }, 20_000)
+      }
+    }
   }
 }
