@@ -140,20 +140,30 @@ data Crossing { distance: F64, snap: Snap }
 // A leg that's only lined up with a key point would miss the shapes that the point is on. So this
 // returns the nearest place in reach where the ray crosses one, unless the key point is met.
 fn Aim.crossing(self, origin: Point, course: Course) -> Crossing? {
+  claim if result is some(found) {
+    @may_stop_at(found.snap)
+      and @snap is some(snap)
+      and not is_met_exactly(snap, origin, course.angle)
+  }
+
   (key_point, pointer) = (try @key_point(), try @pointer)
   if is_met_exactly(key_point, origin, course.angle) { return none }
 
-  var found = List<Crossing>()
+  var close = List<Crossing>()
   for feature in @edges {
+    invariant every each in close { @may_stop_at(each.snap) }
+
     for distance in feature.shape.hits_ahead(origin, course.direction) {
+      invariant every each in close { @may_stop_at(each.snap) }
+
       if origin.along(course.direction, distance) is some(at) and @reaches(at) {
-        found.push(Crossing { distance, snap: Snap { kind: :edge, at, on: feature } })
+        close.push(Crossing { distance, snap: Snap { kind: :edge, at, on: feature } })
       }
     }
   }
 
   // Ties end with the coordinates, so that the place doesn't depend on the order of the report.
-  found.min_by(each => (each.snap.at.squared_distance(pointer), each.snap.at.x, each.snap.at.y))
+  close.min_by(each => (each.snap.at.squared_distance(pointer), each.snap.at.x, each.snap.at.y))
 }
 
 // Rounding adds up over a room's walls, so the last one may bend by less than ten micrometers to
@@ -213,14 +223,15 @@ pub spec fn Pick.is_measured_from(self, anchor: Point?) -> Bool {
   @leg is some(leg) and leg.length == from.distance(@at) and leg.angle == from.angle_to(@at)
 }
 
-// It's the aim's own snap, or else it's in reach, on the edge of a shape that its key point is on.
-pub spec fn Aim.offers(self, snap: Snap) -> Bool {
-  @snap == snap
-    or (snap.kind is :edge
-      and snap.on is some(feature)
-      and @edges.has(feature)
-      and @pointer is some(pointer)
-      and is_within(snap.at, pointer, @reach))
+pub spec fn Aim.offers(self, snap: Snap) -> Bool { @snap == snap or @may_stop_at(snap) }
+
+// It's an edge snap in reach, on one of the shapes that the aim's key point is on.
+spec fn Aim.may_stop_at(self, snap: Snap) -> Bool {
+  snap.kind is :edge
+    and snap.on is some(feature)
+    and @edges.has(feature)
+    and @pointer is some(pointer)
+    and is_within(snap.at, pointer, @reach)
 }
 
 // The pick names a snap that the aim offers, or the pointer if there's none.
