@@ -128,6 +128,17 @@ fn make(edit prompter: Prompter, call: Call) -> UndoGroup? {
   none
 }
 
+// Clears the field and presses Enter, as a Finish button does. Returns what the view had said of
+// that, which is true exactly if the running command is then gone.
+pub fn press_finish(edit prompter: Prompter) -> Bool {
+  claim result == (prompter.depth() < (old prompter).depth())
+
+  view = prompter.view() else return false
+  prompter.set_text([]) catch _ { return view.can_finish }
+  _ = prompter.enter() catch _ {}
+  view.can_finish
+}
+
 // Coordinates that are typed for a point are accepted by a click and by Enter, and become the next
 // answer, whatever the pointer, the snaps and the lock are. Those that finish a helper are left
 // out, since its result takes their place, and can be refused.

@@ -1,7 +1,10 @@
 // Whether the view says that Enter would finish, which is what turns on an editor's Finish button.
 
-import ./driving { finished, run, shown, started }
-import /samples { helper, meter, point_step }
+import ./driving { finished, hover, run, shown, started }
+import /geometry { degree }
+import /helpers { Helper }
+import /proved { press_finish }
+import /samples { helper, meter, one_question, point_step }
 import /tools { Limits, Question, Step, Tool }
 
 fn one_length(default_text: Str) -> Tool {
@@ -32,4 +35,50 @@ test "a helper's default finishes it, unless its result would be refused" {
   var prompter = started(one_length(""))
   _ = run(edit prompter, Tool { ..helper(:leg_length), steps }, ["0;0"])
   expect shown(prompter).can_finish == can_finish
+}
+
+// Each of these suits some kinds of step, and some need the pointer, an anchor or a lock.
+const texts: List<Text> = [
+  "", " ", "abc", "1/4", "1/3", "2", "0;0", "1;1", "@1;0", "<0", "<", "oui",
+]
+
+type Choice = Int where 0 <= it < 12
+
+test "the view says that I can finish exactly when Enter with nothing typed would" (
+  default: Choice,
+  typed: Choice,
+  gives: Helper?,
+  repeats_last_step: Bool,
+  is_locked: Bool,
+  pointer: (Bool, Bool)?,
+) {
+  short = Question.length(Limits { least: 1, most: meter })
+  asks = if gives is none {
+    each(Question.point, short, :angle, :choice(["Oui"]), :text)
+  } else {
+    Question.point
+  }
+
+  steps = [point_step("De"), Step { prompt: "?", asks, default_text: texts[default] }]
+  tool = Tool { name: "Essai", steps, repeats_last_step, output: :no_edits, helper: gives }
+
+  var prompter = started(one_question(match gives {
+    some(:leg_length) => short
+    some(:leg_angle(_)) => :angle
+    else => :point
+  }))
+
+  _ = run(edit prompter, tool, ["0;0"])
+  if is_locked { prompter.lock_angle(90 * degree) }
+  if pointer is some((east, north)) {
+    hover(edit prompter, if east { 1 } else { 0 }, if north { 1 } else { 0 })
+  }
+
+  // A step that repeats is finished by the second press.
+  for _ in 0..2 {
+    depth = prompter.depth()
+    if depth < 2 { return }
+    prompter.set_text(texts[typed])
+    expect press_finish(edit prompter) == (prompter.depth() < depth)
+  }
 }

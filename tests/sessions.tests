@@ -82,7 +82,8 @@ table default_draft(text: Str) -> Draft {
 
 type Gives = last_point | middle | length | angle(Way)
 
-// A helper asks for two points, for three that are measured from the first, or for any number.
+// A helper asks for two points, for three, or for any number. A third is measured from the first,
+// and has a default.
 type Asks = two | three | many
 
 fn helper_tool(gives: Gives, asks: Asks) -> Tool {
@@ -97,7 +98,7 @@ fn helper_tool(gives: Gives, asks: Asks) -> Tool {
     :two => tool
     :three => Tool {
       ..tool,
-      steps: tool.steps + [Step { ..point_step("Et"), anchor: :first_point }],
+      steps: tool.steps + [Step { ..point_step("Et"), anchor: :first_point, default_text: "1,0" }],
     }
     :many => Tool { ..tool, repeats_last_step: true }
   }
@@ -500,10 +501,10 @@ fn Model.refusal_of(take self, action: Action) -> Refusal? {
   none
 }
 
-fn Model.can_finish(take self, command: Open) -> Bool {
-  if command.answers.size < command.tool.steps.size { return false }
-  @finish(command) catch _ { return false }
-  true
+fn Model.can_finish(take self) -> Bool {
+  depth = @open.size
+  @act(:type_in(:blank)) catch _ { return false }
+  @open.size < depth
 }
 
 fn hover(edit prompter: Prompter, spot: Spot) {
@@ -573,7 +574,7 @@ fn expect_same_view(prompter: Prompter, model: Model) {
   command = model.open[model.open.size - 1]
   expect view.tool == command.tool.name and view.step == command.step()
   expect view.step == command.tool.steps[view.step_index]
-  expect view.can_finish == model.can_finish(command)
+  expect view.can_finish == model.can_finish()
   expect view.draft == command.draft.spelled().bytes
   expect view.lock == command.lock.map(way => way.degrees * degree)
   expect dots(view.placed) == command.points()
