@@ -20,6 +20,7 @@
 15. A division is read in the same way wherever a length or an angle can be typed, by a click and by Enter.
 16. Unless I lock an angle, clicking two corners measures between those corners.
 17. A held click that snaps to an edge ends on it, if its ray crosses it within reach.
+18. The view says that I can finish exactly when Enter with nothing typed would finish the running command.
 
 ## Other rules
 - A tool that only measures returns one group, with its answers and no edits. The editor may leave it off its undo stack.
@@ -47,7 +48,7 @@
 - Any other held point is where the snap or the pointer projects onto the ray. If the ray crosses the snapped edge within reach of there or of the pointer, it's that crossing, unless that's just where the ray leaves an edge that it starts on.
 - A click answers a length or an angle by measuring from the anchor. Measured angles run from 0° up to 360°, and typed or locked ones stay as they were given.
 - An option can be typed in full or by a start that's unique, in any case.
-- Once a repeating step has an answer, Enter with nothing typed finishes the command, even if the step has a default. A default is read when it's used, so a bad one is refused then.
+- Once a repeating step has an answer, Enter with nothing typed finishes the command, even if the step has a default. A bad default is refused when it's used, and not when its tool is started.
 - For every kind of step, a default that's blank, as typed text would be, counts as no default. The view still has the step as the editor described it.
 - Taking back an answer clears the entry field and the lock.
 - One bad number in a pointer report refuses all of it, and leaves no pointer.

@@ -227,6 +227,23 @@ pub fn Command.effect_of_enter(self, unit: Unit, aim: Aim) -> Effect fails Refus
   @effect_of_text(@step().default_text, unit, aim)
 }
 
+// Whether the step has a default, and answering it leaves nothing to ask.
+pub fn Command.ends_with_default(self) -> Bool {
+  @answers.size + 1 == @tool.steps.size
+    and not @tool.repeats_last_step
+    and not is_blank(@step().default_text)
+}
+
+// Returns the answer that the default gives, or none if it's refused or is just a lock.
+pub fn Command.default_answer(self, unit: Unit, aim: Aim) -> Answer? {
+  proved require @ends_with_default()
+
+  claim if result is some(answer) and aim.anchor == @anchor() { @can_take(answer) }
+
+  effect = @effect_of_text(@step().default_text, unit, aim) catch _ { return none }
+  if effect is :answer(answer) { answer } else { none }
+}
+
 fn Command.effect_of_text(self, text: Str, unit: Unit, aim: Aim) -> Effect fails Refusal {
   proved require unicode.trim(text) != ""
 

@@ -260,7 +260,7 @@ export fn Prompter.view(self) -> View? {
   interrupted = @commands[..@commands.size - 1]
   waiting = interrupted.map(each => Waiting { tool: each.tool.name, placed: each.placed() })
   aim = @aim(command)
-  command.view(@proposal(command, aim), @can_finish(command), aim, waiting)
+  command.view(@proposal(command, aim), @can_finish(command, aim), aim, waiting)
 }
 
 fn Prompter.proposal(self, command: Command, aim: Aim) -> Proposal {
@@ -271,10 +271,28 @@ fn Prompter.proposal(self, command: Command, aim: Aim) -> Proposal {
   :refused(reason)
 }
 
-fn Prompter.can_finish(self, command: Command) -> Bool {
-  proved require @commands.last() == command
+fn Prompter.can_finish(self, command: Command, aim: Aim) -> Bool {
+  proved require @commands.last() == command, aim == @aim(command)
 
-  command.can_finish() and @refusal_of(command.result_so_far()) is none
+  claim result == @would_finish(command)
+
+  if command.can_finish() { return @refusal_of(command.result_so_far()) is none }
+  if not command.ends_with_default() { return false }
+
+  // With nothing typed, a lock that's only in the field would be gone.
+  cleared = if aim.lock == command.lock { aim } else { @aim_under(command, command.lock) }
+  answer = command.default_answer(@unit, cleared) else return false
+  @refusal_of(command.final_result(answer)) is none
+}
+
+spec fn Prompter.would_finish(self, running: Command) -> Bool {
+  if running.can_finish() {
+    return not @would_refuse(running.tool.meant_result(running.answers))
+  }
+
+  running.ends_with_default()
+    and running.default_answer(@unit, @aim_under(running, running.lock)) is some(answer)
+    and not @would_refuse(running.meant_final_result(answer))
 }
 
 // Returns why a result would be refused, or none if it wouldn't, or there's nothing to hand over.
@@ -289,9 +307,7 @@ fn Prompter.refusal_of(self, handed: HelperResult?) -> Refusal? {
 
 // The view proposes what a click would do, and says whether Enter would finish the command.
 spec fn Prompter.is_foretold_by(self, view: View, running: Command) -> Bool {
-  would_finish =
-    running.can_finish() and not @would_refuse(running.tool.meant_result(running.answers))
-  if view.can_finish != would_finish { return false }
+  if view.can_finish != @would_finish(running) { return false }
   if running.clicked_answer(@unit, @aim(running)) returns answer
       and not @would_refuse(running.meant_final_result(answer)) {
     view.proposal == :answer(answer)
@@ -300,8 +316,10 @@ spec fn Prompter.is_foretold_by(self, view: View, running: Command) -> Bool {
   }
 }
 
-fn Prompter.aim(self, command: Command) -> Aim {
-  claim result.anchor == command.anchor() and result.lock == command.lock_in_force(@unit)
+fn Prompter.aim(self, command: Command) -> Aim { @aim_under(command, command.lock_in_force(@unit)) }
+
+fn Prompter.aim_under(self, command: Command, lock: Angle?) -> Aim {
+  claim result.anchor == command.anchor() and result.lock == lock
   claim result.pointer == @pointer?.at
 
   // The step only gives way in a tool that makes no edits, and only to a key point.
@@ -339,7 +357,6 @@ fn Prompter.aim(self, command: Command) -> Aim {
   claim is_foot_if_perpendicular(result.snap, command.anchor())
   claim if result.snap is some(snap) and snap.kind is :perpendicular { result.allows(snap.at) }
 
-  lock = command.lock_in_force(@unit)
   aim = Aim { anchor: command.anchor(), lock, angle_step: @angle_step }
   pointer = @pointer else return aim
 
