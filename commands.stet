@@ -142,6 +142,8 @@ pub fn Command.lock_in_force(self, unit: Unit) -> Angle? {
       @lock
     }
 
+  claim if @draft.is_empty() { result == @lock }
+
   text = @draft.utf8() else return @lock
   entry = read_entry(text, unit) catch _ { return @lock }
   if entry is :heading(angle) { angle } else { @lock }
@@ -239,9 +241,18 @@ pub fn Command.default_answer(self, unit: Unit, aim: Aim) -> Answer? {
   proved require @ends_with_default()
 
   claim if result is some(answer) and aim.anchor == @anchor() { @can_take(answer) }
+  claim result == @meant_default(unit, aim)
 
   effect = @effect_of_text(@step().default_text, unit, aim) catch _ { return none }
   if effect is :answer(answer) { answer } else { none }
+}
+
+pub spec fn Command.meant_default(self, unit: Unit, aim: Aim) -> Answer? {
+  if @effect_of_text(@step().default_text, unit, aim) returns :answer(answer) {
+    answer
+  } else {
+    none
+  }
 }
 
 fn Command.effect_of_text(self, text: Str, unit: Unit, aim: Aim) -> Effect fails Refusal {

@@ -195,6 +195,11 @@ export fn Prompter.enter(edit self) -> UndoGroup? fails Refusal {
       }
   }
 
+  // With nothing typed, it finishes the command exactly when the view says that it would.
+  claim if (old @commands).last() is some(running) and running.draft.is_empty() {
+    (@commands.size < (old @commands).size) == (old self).would_finish(running)
+  }
+
   // All that can still be refused is a handover, or a lock with no anchor.
   claim if (old @commands).last() is some(running)
       and running.effect_of_enter(@unit, (old self).aim(running)) returns effect {
@@ -272,7 +277,8 @@ fn Prompter.proposal(self, command: Command, aim: Aim) -> Proposal {
 }
 
 fn Prompter.can_finish(self, command: Command, aim: Aim) -> Bool {
-  proved require @commands.last() == command, aim == @aim(command)
+  proved require @commands.last() == command, aim.anchor == command.anchor()
+  proved require aim == @aim_under(command, aim.lock)
 
   claim result == @would_finish(command)
 
@@ -291,7 +297,7 @@ spec fn Prompter.would_finish(self, running: Command) -> Bool {
   }
 
   running.ends_with_default()
-    and running.default_answer(@unit, @aim_under(running, running.lock)) is some(answer)
+    and running.meant_default(@unit, @aim_under(running, running.lock)) is some(answer)
     and not @would_refuse(running.meant_final_result(answer))
 }
 

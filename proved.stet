@@ -128,15 +128,15 @@ fn make(edit prompter: Prompter, call: Call) -> UndoGroup? {
   none
 }
 
-// Clears the field and presses Enter, as a Finish button does. Returns what the view had said of
-// that, which is true exactly if the running command is then gone.
-pub fn press_finish(edit prompter: Prompter) -> Bool {
-  claim result == (prompter.depth() < (old prompter).depth())
+// With nothing typed, the view says that Enter would finish the command exactly if it then does.
+pub fn view_foretells_enter(edit prompter: Prompter) -> Bool {
+  require prompter.commands.last() is some(running) and running.draft.is_empty()
 
-  view = prompter.view() else return false
-  prompter.set_text([]) catch _ { return view.can_finish }
+  claim result
+
+  (said, depth) = (prompter.view()?.can_finish, prompter.depth())
   _ = prompter.enter() catch _ {}
-  view.can_finish
+  said == (prompter.depth() < depth)
 }
 
 // Coordinates that are typed for a point are accepted by a click and by Enter, and become the next

@@ -3,7 +3,7 @@
 import ./driving { finished, hover, run, shown, started }
 import /geometry { degree }
 import /helpers { Helper }
-import /proved { press_finish }
+import /proved { view_foretells_enter }
 import /samples { helper, meter, one_question, point_step }
 import /tools { Limits, Question, Step, Tool }
 
@@ -79,6 +79,8 @@ test "the view says that I can finish exactly when Enter with nothing typed woul
     depth = prompter.depth()
     if depth < 2 { return }
     prompter.set_text(texts[typed])
-    expect press_finish(edit prompter) == (prompter.depth() < depth)
+    said = shown(prompter).can_finish
+    prompter.set_text("")
+    expect view_foretells_enter(edit prompter) and said == (prompter.depth() < depth)
   }
 }
