@@ -46,7 +46,7 @@ pub fn Aim.snapped(self, pointer: Pointer, settings: SnapSettings) -> Aim {
   snap = find_snap(pointer, @anchor, settings, foot => @allows(foot))
   aim = Aim { ..self, pointer: pointer.at, reach: pointer.reach, snap, edges: [] }
   key_point = aim.key_point() else return aim
-  if not @is_held() or not settings.kinds.has(:edge) { return aim }
+  if (@lock is none and @angle_step is none) or not settings.kinds.has(:edge) { return aim }
   Aim { ..aim, edges: pointer.nearby.filter(feature => feature.shape.touches(key_point.at)) }
 }
 
@@ -107,7 +107,7 @@ pub fn Aim.pointed(self) -> Pick fails Refusal {
   target = @snap?.at else pointer
   if @anchor is some(anchor) and is_same_place(target, anchor, @reach) { fail :same_point }
   source: Source = if @snap is some(snap) { :snapped(snap) } else { :pointer }
-  if not @is_held() { return @pick_at(target, source) }
+  if @anchor is none or (@lock is none and @angle_step is none) { return @pick_at(target, source) }
 
   origin = @origin()
   course = @course()
@@ -185,7 +185,7 @@ spec fn Aim.is_at_anchor(self, point: Point) -> Bool {
   @anchor is some(anchor) and is_within(point, anchor, max(2, @reach / 1000))
 }
 
-fn Aim.is_held(self) -> Bool {
+spec fn Aim.is_held(self) -> Bool {
   @anchor is not none and (@lock is not none or @angle_step is not none)
 }
 

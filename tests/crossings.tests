@@ -107,6 +107,12 @@ test "leaving the wall that the ray starts on is no crossing" {
   expect landing(prompter) == (Point { x: 100_001, y: 0 }, :endpoint)
 }
 
+test "a key point behind the anchor doesn't hide a crossing that's ahead" {
+  var prompter = aimed(0, 0.05, [straight(-0.01, 0.06, 3.05, -3)])
+  prompter.lock_angle(0)
+  expect landing(prompter) == (Point { x: 50_000, y: 0 }, :edge)
+}
+
 test "a wall that's only been placed stops a held leg too" {
   chain = Tool { ..line(), repeats_last_step: true, output: :edit_per_leg }
   var prompter = started(chain, ["4;-0,9", "6;1,1", "0;0"], draft: "<0")
