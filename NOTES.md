@@ -1,6 +1,6 @@
 # Notes
 ## Open questions
-- Should a division that doesn't come out exactly, such as `10/3` in meters or `360/7`, be rounded? The ticket on dividing doesn't say, and rule 2 forbids it, so it's refused as too precise. That means that a 10 m façade can't be split in three this way. Rounding would need an exception to rule 2, and three such bays would end 1 µm short.
+None.
 
 ## What must always hold
 1. What I type beats any snap, lock or pointer position.
