@@ -46,6 +46,21 @@ static void hover_under_angle_step(const char *name, int count) {
   });
 }
 
+// The ray crosses every wall, and each ends at the corner that the pointer snaps to.
+static void hover_beside_corner(const char *name, int count) {
+  std::vector<prompter_Nearby> nearby;
+  for (int i = 1; i <= count; i++) nearby.push_back(segment(i, {5e6, 5e4}, {5e6 + i * 1e3, -3e6}));
+  const prompter_SnapKind kinds[] = {prompter_SnapKind_endpoint, prompter_SnapKind_edge};
+  Prompter prompter(prompter_Unit_meters);
+  prompter.set_snaps(kinds);
+  prompter.start(chain);
+  assert(!prompter.set_text("0;0") && !prompter.enter().refusal && !prompter.lock_angle(0));
+  timed(name, [&] {
+    assert(!prompter.move_pointer({5e6, 5e4}, 1e7, nearby));
+    assert(prompter.view()->snap.value.kind == prompter_SnapKind_edge);
+  });
+}
+
 // Endpoint snaps are off, and each partition stops a micrometer short of one long wall.
 static void hover_over_junctions(const char *name, int count) {
   std::vector<prompter_Nearby> nearby{segment(0, {-1e9, 0}, {2e9, 0})};
@@ -89,6 +104,7 @@ int main() {
     return segment(i, {-x, -y}, {2 * x, 2 * y});
   });
   hover_under_angle_step("a move over 100,000 walls, under an angle step", 100'000);
+  hover_beside_corner("a held move beside the corner of 100,000 walls", 100'000);
   hover_over_junctions("a move over 100,000 junctions", 100'000);
   hand_down("100,000 helpers, finished by one click", 100'000);
 
