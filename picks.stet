@@ -154,8 +154,6 @@ fn Aim.crossing(self, origin: Point, course: Course) -> Crossing? {
     invariant every each in close { @may_stop_at(each.snap) }
 
     for distance in feature.shape.hits_ahead(origin, course.direction) {
-      invariant every each in close { @may_stop_at(each.snap) }
-
       if origin.along(course.direction, distance) is some(at) and @reaches(at) {
         close.push(Crossing { distance, snap: Snap { kind: :edge, at, on: feature } })
       }
