@@ -3,24 +3,17 @@
 None.
 
 ## What must always hold
-1. What I type beats any snap, lock or pointer position.
-2. What I type is kept exactly. If it can't be, it's refused, and never rounded.
-3. A comma is always a decimal comma: `3,5` is never the point (3, 5).
-4. A command that I interrupt comes back as I left it, apart from what a helper hands to it.
-5. Canceling makes no edit.
-6. Finishing makes exactly one undo group, with all that I answered. A helper is part of the command that it serves, and makes none of its own.
-7. A refused answer costs me nothing that I've already entered.
-8. Under a lock or an angle step, a point that's said to be snapped to a perpendicular is at that perpendicular's foot, on the shape.
-9. Under a lock or an angle step, a click that snaps to a corner less than 10 µm from the ray ends exactly on that corner.
-10. A held point is never 10 µm or more to the side of its ray.
+1. What I type beats any snap, lock or pointer position, and is kept exactly. If it can't be kept, it's refused, and never rounded.
+2. A comma is always a decimal comma: `3,5` is never the point (3, 5).
+3. A division is read in the same way wherever a length or an angle can be typed, by a click and by Enter.
+4. A refused answer costs me nothing that I've already entered.
+5. A command that I interrupt comes back as I left it, apart from what a helper hands to it. A helper hands over exactly its result, once, or leaves every waiting command as it was. It never changes an earlier answer.
+6. Canceling makes no edit, and finishing makes exactly one undo group, with all of that command's answers and no others. That holds however many helpers I use, since a helper makes no group of its own.
+7. The view says that I can finish exactly when Enter with nothing typed would finish the running command.
+8. A point that a lock or an angle step holds is never 10 µm or more to the side of its ray. A held click that snaps to a corner nearer to the ray than that ends exactly on that corner.
+9. A held point that's said to be snapped to a perpendicular is at that perpendicular's foot, on the shape. A held click that snaps to an edge ends on it, if its ray crosses it within reach.
+10. Unless I lock an angle, clicking two corners measures between those corners.
 11. A wall that I ended on another by a snap has an intersection with it there, unless they run along each other. A curved wall is an exception: its end has the same limit of 2 µm, and the rounding of its report can leave it further short than that.
-12. A helper hands over exactly its result, once, or leaves every waiting command as it was. It never changes an earlier answer.
-13. However many helpers I use, finishing my command makes exactly one undo group, holding only that command's answers, and canceling it makes no edit.
-14. Any text that was accepted before there were divisions means just what it did.
-15. A division is read in the same way wherever a length or an angle can be typed, by a click and by Enter.
-16. Unless I lock an angle, clicking two corners measures between those corners.
-17. A held click that snaps to an edge ends on it, if its ray crosses it within reach.
-18. The view says that I can finish exactly when Enter with nothing typed would finish the running command.
 
 ## Other rules
 - A tool that only measures returns one group, with its answers and no edits. The editor may leave it off its undo stack.
