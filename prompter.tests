@@ -1,7 +1,7 @@
 import ./geometry { Point }
 import ./picks { Leg, Pick }
 import ./pointers { NearbyArc, NearbySegment }
-import ./samples { line, measure, meter, meters, one_question, point_step, segment, wall }
+import ./samples { chain, line, measure, meter, meters, one_question, point_step, segment, wall }
 import ./tools { Limits, Step }
 
 fn started(tool: Tool) -> Prompter {
@@ -52,10 +52,6 @@ fn points(answers: [Answer]) -> List<Point> {
   answers.filter_map(answer => if answer is :point(pick) { pick.at } else { none })
 }
 
-fn polyline() -> Tool {
-  Tool { ..line(), repeats_last_step: true, output: :edit_per_leg }
-}
-
 test "the last answer finishes a command" {
   var prompter = started(line())
   expect prompter.click_at(1, 1) is none
@@ -72,7 +68,7 @@ test "the last answer finishes a command" {
 }
 
 test "Enter ends a chain, once it has a link" {
-  var prompter = started(polyline())
+  var prompter = started(chain())
   _ = prompter.click_at(0, 0)
   expect prompter.enter() fails :answer_needed
   _ = prompter.click_at(4, 0)
@@ -84,7 +80,7 @@ test "Enter ends a chain, once it has a link" {
 
 test "a chain that's measured from its first point has no empty link" {
   next = Step { prompt: "À", asks: :point, anchor: :first_point }
-  var prompter = started(Tool { ..polyline(), steps: [point_step("De"), next] })
+  var prompter = started(Tool { ..chain(), steps: [point_step("De"), next] })
   for x in [0.0, 3.0] { _ = prompter.click_at(x, 0) }
   expect prompter.click() fails :same_point
   expect prompter.type_in("@3;0") fails :same_point
@@ -134,7 +130,7 @@ test "an interrupted command resumes, however the other one ends" {
 }
 
 test "canceled commands are gone" {
-  var prompter = started(polyline())
+  var prompter = started(chain())
   for x in [0.0, 1.0, 2.0] { _ = prompter.click_at(x, 0) }
   prompter.start(measure())
   expect prompter.start(Tool { name: "Vide", steps: [] }) fails :no_steps
@@ -331,7 +327,7 @@ test "a bad arc is refused" {
 }
 
 test "a typed angle locks the next point, and only that one" {
-  var prompter = started(polyline())
+  var prompter = started(chain())
   expect prompter.type_in("<90") fails :no_anchor
   for text in ["0;0", "<90"] { expect prompter.type_in(text) is none }
   _ = prompter.click_at(5, 2)
@@ -369,7 +365,7 @@ test "a lock survives an interruption, and can be undone" {
 }
 
 test "a locked point that rounds to its anchor makes no empty wall" {
-  var prompter = started(polyline())
+  var prompter = started(chain())
   for text in ["-1,548656;2,211711", "0;0", "<35"] { _ = prompter.type_in(text) }
 
   // The first corner is square to the ray, but for its rounding, so it's 0.59 micrometers along it.
@@ -377,7 +373,7 @@ test "a locked point that rounds to its anchor makes no empty wall" {
 }
 
 test "a double click on a slanted wall makes no sliver of a wall" {
-  var prompter = started(polyline())
+  var prompter = started(chain())
   _ = prompter.type_in("0;5")
   prompter.hover(1.02, 0.47, [beam(0, 0, 7, 3)])
   _ = prompter.click()
@@ -391,7 +387,7 @@ test "a snap that's a hair from the anchor doesn't steer a typed distance" {
 }
 
 test "a tiny leg can be typed, or clicked after zooming in" {
-  var prompter = started(polyline())
+  var prompter = started(chain())
   for text in ["0;0", "@0,001mm;0"] { _ = prompter.type_in(text) }
   prompter.move_pointer(Position { x: 30, y: 0 }, 10, [])
   _ = prompter.click()
@@ -465,7 +461,7 @@ test "a snap is marked for a clicked length, and not for a typed one" {
 }
 
 test "a snap to what's only been placed names no object" {
-  var prompter = started(polyline())
+  var prompter = started(chain())
   for text in ["0;0", "6;0"] { _ = prompter.type_in(text) }
   prompter.hover(3.1, 0.1)
   expect prompter.shown().snap?.on == snaps.Feature { object: none, shape: segment(0, 0, 6, 0) }
@@ -479,7 +475,7 @@ test "a point can be snapped to through any number of interruptions" {
 }
 
 test "a chain can be closed on its own start" {
-  var prompter = started(polyline())
+  var prompter = started(chain())
   for text in ["0,123457;0", "3<20", "3<110"] { _ = prompter.type_in(text) }
   _ = prompter.click_at(0.1, 0.1)
   corners = points(finished(prompter.enter()).answers)
@@ -487,14 +483,14 @@ test "a chain can be closed on its own start" {
 }
 
 test "a slanted room closes on its own start" {
-  var prompter = started(polyline())
+  var prompter = started(chain())
   for text in ["0;0", "2<1", "3<91", "2<181"] { _ = prompter.type_in(text) }
   _ = prompter.click_at(0.02, 0.02)
   expect last_pick(prompter.enter()).at == meters(0, 0)
 }
 
 test "a slanted room closes under a lock" {
-  var prompter = started(polyline())
+  var prompter = started(chain())
   for text in ["0;0", "2<8", "5<98", "2<188", "<278"] { _ = prompter.type_in(text) }
   _ = prompter.click_at(0.02, 0.02)
   expect last_pick(prompter.enter()).at == meters(0, 0)
@@ -505,7 +501,7 @@ fn landing(pick: Pick) -> (Point, SnapKind?) {
 }
 
 test "a held wall bends by a hair to close a room" {
-  var prompter = started(polyline())
+  var prompter = started(chain())
   for text in ["0;0", "8<1", "3<91", "3<181", "2<91", "5<181"] { _ = prompter.type_in(text) }
   match each(0..3) {
     0 => _ = prompter.type_in("<271")
@@ -574,7 +570,7 @@ test "a partition that ends three micrometers short has none" {
 }
 
 test "a wall that isn't finished is shown, and can be measured" {
-  var prompter = started(polyline())
+  var prompter = started(chain())
   for text in ["0;0", "6;0"] { _ = prompter.type_in(text) }
   before = prompter.shown()
   prompter.start(measure())

@@ -5,18 +5,15 @@ import /geometry { Angle, Point, degree, full_turn }
 import /picks { Leg }
 import /pointers { Nearby, NearbySegment }
 import /prompter { Prompter }
-import /samples { line, meter, meters, point_step }
+import /samples { after_point, any_length, chain, line, meter, meters }
 import /snaps { SnapKind }
-import /tools { Limits, Question, Step, Tool }
-
-const any_length = Question.length(Limits { least: 1, most: Int.max_value() })
+import /tools { Question }
 
 type Hold = lock | step
 
 // The leg is held to the east of the origin, and the reach is 15 cm.
 fn aimed(x: F64, y: F64, nearby: [Nearby], asks: Question = :point) -> Prompter {
-  tool = Tool { name: "Ligne", steps: [point_step("De"), Step { prompt: "À", asks }] }
-  var prompter = started(tool, ["0;0"])
+  var prompter = started(after_point(asks), ["0;0"])
   match each(Hold.all) {
     :lock => prompter.lock_angle(0)
     :step => prompter.set_angle_step(90 * degree)
@@ -114,8 +111,7 @@ test "a key point behind the anchor doesn't hide a crossing that's ahead" {
 }
 
 test "a wall that's only been placed stops a held leg too" {
-  chain = Tool { ..line(), repeats_last_step: true, output: :edit_per_leg }
-  var prompter = started(chain, ["4;-0,9", "6;1,1", "0;0"], draft: "<0")
+  var prompter = started(chain(), ["4;-0,9", "6;1,1", "0;0"], draft: "<0")
   hover(edit prompter, 4.9, 0, reach: 0.15)
   expect shown(prompter).snap is some(snap) and snap.at == crossing and snap.on?.object is none
 }

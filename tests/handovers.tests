@@ -6,8 +6,10 @@ import /picks { Leg, Pick }
 import /pointers { Nearby, NearbySegment, Position }
 import /prompter { Prompter }
 import /refusals { Refusal }
-import /samples { helper, line, measure, meter, meters, one_question, point_step, wall }
-import /tools { Limits, Question, Step, Tool }
+import /samples {
+  after_point, helper, line, measure, meter, meters, one_question, point_step, wall,
+}
+import /tools { Limits, Question, Tool }
 
 const from = helper(:last_point)
 const middle = helper(:middle)
@@ -17,10 +19,6 @@ const square = helper(:leg_angle(90 * degree))
 const a_length = Question.length(Limits { least: 1, most: 9 * meter })
 
 fn locked_wall() -> Prompter { started(wall(), ["", "0;0", "<90"], "7") }
-
-fn after_center(asks: Question) -> Tool {
-  Tool { name: "Question", steps: [point_step("Centre"), Step { prompt: "?", asks }] }
-}
 
 // Starts a sound tool, and returns its refusal.
 fn refusal_of(take prompter: Prompter, tool: Tool) -> Refusal? {
@@ -57,7 +55,7 @@ test "a result has to be suitable, and needs an anchor unless it's of the step's
   (tool, column) = each((from, 0), (middle, 0), (length, 1), (square, 2))
   expected = refusals[column]
   expect refusal_of(started(one_question(asks), draft: "7"), tool) == expected
-  expect refusal_of(started(after_center(asks), ["0;0"], "7"), tool)
+  expect refusal_of(started(after_point(asks), ["0;0"], "7"), tool)
     == if expected == :no_anchor { none } else { expected }
 }
 
@@ -66,7 +64,7 @@ test "a bad helper is a bad tool, whatever is running" {
   before = copy prompter.commands
   bad = each(
     Tool { ..from, steps: [point_step("À")] },
-    Tool { ..from, steps: after_center(a_length).steps },
+    Tool { ..from, steps: after_point(a_length).steps },
     Tool { ..from, output: :one_edit },
   )
 
@@ -135,7 +133,7 @@ test "a measured thickness has to be within the limits" {
 }
 
 test "a middle gives a length from a center" {
-  var prompter = started(after_center(a_length), ["0;0"])
+  var prompter = started(after_point(a_length), ["0;0"])
   expect finished(run(edit prompter, middle, ["2;0", "4;8"])).answers[1] == :length(5 * meter)
 }
 

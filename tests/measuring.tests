@@ -7,8 +7,8 @@ import /geometry { Point, degree }
 import /helpers { Helper }
 import /picks { AngleStep, Leg }
 import /prompter { Prompter }
-import /samples { helper, line, measure, meter, meters, one_question }
-import /tools { Answer, Limits, Tool, UndoGroup }
+import /samples { any_length, helper, line, measure, meter, meters, one_question }
+import /tools { Answer, Tool, UndoGroup }
 
 // The step is 90°, the anchor is at a corner of a 4 by 3 m room, and the pointer is by default near
 // the opposite one. The tool has interrupted one that asks for a point.
@@ -56,7 +56,7 @@ test "it keeps the step toward nothing, an edge or the anchor" {
 // Clicks a little past the end of a wall at each corner, and returns what the tool gives.
 fn clicked_corners(tool: Tool, step: AngleStep?, corners: [Point], miss: (i8, i8)) -> List<Answer> {
   var prompter = started(one_question(match tool.helper {
-    some(:leg_length) => :length(Limits { least: 1, most: Int.max_value() })
+    some(:leg_length) => any_length
     some(:leg_angle(_)) => :angle
     else => :point
   }))

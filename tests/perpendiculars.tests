@@ -6,12 +6,11 @@ import /picks { AngleStep, Leg, Pick }
 import /pointers { Nearby, NearbyArc, NearbySegment, NearbyShape, Position }
 import /previews { View }
 import /prompter { Prompter }
-import /samples { meter, meters, point_step, segment }
+import /samples { after_point, any_length, meter, meters, segment }
 import /snaps { SnapKind }
-import /tools { Answer, Limits, Question, Step, Tool }
+import /tools { Answer, Question }
 
 const reach = 100_000.0
-const any_length = Question.length(Limits { least: 1, most: Int.max_value() })
 
 // These two take meters.
 fn position(x: F64, y: F64) -> Position { Position { x: x * 1e6, y: y * 1e6 } }
@@ -25,7 +24,7 @@ const near_crossing = position(5.01, -0.02)
 
 fn started(asks: Question = :point, anchor: Point = meters(0, 0)) -> Prompter {
   var prompter = Prompter.new(:meters)
-  prompter.start(Tool { name: "Mur", steps: [point_step("De"), Step { prompt: "À", asks }] })
+  prompter.start(after_point(asks))
   prompter.hover([], Position { x: F64(anchor.x), y: F64(anchor.y) })
   _ = prompter.click()
   prompter

@@ -7,7 +7,7 @@ import /picks { Leg }
 import /pointers { Nearby, Position }
 import /prompter { Prompter }
 import /refusals { Refusal }
-import /samples { helper, line, measure, meter, meters, point_step, wall }
+import /samples { chain, helper, line, measure, meter, meters, point_step, wall }
 import /shapes { Shape }
 import /tools { Answer, BadTool, Limits, Step, Tool, UndoGroup }
 
@@ -116,7 +116,7 @@ fn Kind.tool(self) -> Tool {
 
   match self {
     :line => Tool { ..line(), output: :edit_per_leg }
-    :chain => Tool { ..line(), repeats_last_step: true, output: :edit_per_leg }
+    :chain => chain()
     :wall => Tool { ..wall(), steps: [size, from, Step { ..to, default_text: "<90" }] }
     :columns => Tool {
       name: "Poteaux",

@@ -6,9 +6,8 @@ import /measurements { angle_text }
 import /picks { AngleStep, Pick }
 import /pointers { Nearby, NearbyArc, NearbySegment, NearbyShape, Position }
 import /prompter { Prompter }
-import /samples { line }
+import /samples { chain }
 import /snaps { SnapKind }
-import /tools { Tool }
 
 const reach = 100_000.0
 
@@ -47,7 +46,7 @@ fn Site.wall(self, is_curved: Bool) -> NearbyShape {
 
 fn started() -> Prompter {
   var prompter = Prompter.new(:millimeters)
-  prompter.start(Tool { ..line(), repeats_last_step: true, output: :edit_per_leg })
+  prompter.start(chain())
   prompter
 }
 
