@@ -1,10 +1,10 @@
 // Whether the view says that Enter would finish, which is what turns on an editor's Finish button.
 
-import ./driving { finished, hover, run, shown, started }
+import ./driving { finished, hover, points, run, shown, started }
 import /geometry { degree }
 import /helpers { Helper }
 import /proved { view_foretells_enter }
-import /samples { helper, meter, one_question, point_step }
+import /samples { helper, meter, meters, one_question, point_step }
 import /tools { Limits, Question, Step, Tool }
 
 fn one_length(default_text: Str) -> Tool {
@@ -27,6 +27,14 @@ test "a step that repeats has to take its default first" {
   var prompter = started(Tool { ..one_length("1/4"), repeats_last_step: true })
   expect not shown(prompter).can_finish
   expect prompter.enter() is none and shown(prompter).can_finish
+}
+
+test "a lock that a default needs only counts once it's entered" {
+  steps = [point_step("De"), Step { ..point_step("À"), default_text: "2" }]
+  var prompter = started(Tool { name: "Ligne", steps }, ["0;0"], draft: "<90")
+  expect not shown(prompter).can_finish
+  expect prompter.enter() is none and shown(prompter).can_finish
+  expect points(finished(prompter.enter()).answers) == [meters(0, 0), meters(0, 2)]
 }
 
 test "a helper's default finishes it, unless its result would be refused" {

@@ -7,8 +7,8 @@ import /geometry { Point, degree }
 import /helpers { Helper }
 import /picks { AngleStep, Leg }
 import /prompter { Prompter }
-import /samples { any_length, helper, line, measure, meter, meters, one_question }
-import /tools { Answer, Tool, UndoGroup }
+import /samples { after_point, any_length, helper, line, measure, meter, meters, one_question }
+import /tools { Answer, Output, Tool, UndoGroup }
 
 // The step is 90°, the anchor is at a corner of a 4 by 3 m room, and the pointer is by default near
 // the opposite one. The tool has interrupted one that asks for a point.
@@ -32,6 +32,28 @@ test "a helper finds the middle of that diagonal" {
 
 test "a tool that makes edits keeps the step" {
   expect landing(in_room(line())) == (meters(4, 0), :endpoint)
+}
+
+test "a clicked length or angle only reaches the corner in a tool that makes no edits" {
+  (output, length, angle) =
+    each((Output.no_edits, 5 * meter, 36_869_898), (Output.one_edit, 4 * meter, 0))
+
+  expect clicked(in_room(Tool { ..after_point(any_length), output })) == :length(length)
+  expect clicked(in_room(Tool { ..after_point(:angle), output })) == :angle(angle)
+}
+
+// The step's ray crosses the wall under the pointer, and the wall's midpoint is in reach.
+fn by_slanted_wall(tool: Tool) -> Prompter {
+  var prompter = in_room(tool)
+  hover(edit prompter, 4.9, 0, [straight(4, -0.9, 6, 1.1)], reach: 0.15)
+  prompter
+}
+
+test "a measurement goes to a wall's midpoint, where a line stops at its edge" {
+  measuring = by_slanted_wall(measure())
+  expect landing(measuring) == (Point { x: 5 * meter, y: 100_000 }, :midpoint)
+  expect pick_of(clicked(measuring)).leg?.length == 5_001_000
+  expect landing(by_slanted_wall(line())) == (Point { x: 4_900_000, y: 0 }, :edge)
 }
 
 test "a lock holds a measurement, even before it's entered" {
