@@ -98,6 +98,23 @@ test "so does the nearer of a column's two crossings" {
   expect landing(aimed(x, -0.02, [curved(5, 0.08, 0.1)])) == (Point { x: end, y: 0 }, :edge)
 }
 
+test "of two that are equally near, a key point takes the western, and an edge snap the first" {
+  // The ray runs west, and the pointer is on the column's southern quadrant.
+  var prompter = aimed(-5, -0.02, [curved(-5, 0.08, 0.1)])
+  prompter.lock_angle(180 * degree)
+  expect landing(prompter) == (Point { x: -5_060_000, y: 0 }, :edge)
+  prompter.set_snaps([:edge])
+  expect landing(prompter) == (Point { x: -4_940_000, y: 0 }, :edge)
+}
+
+test "a crossing that's out of the pointer's reach can stop an edge snap, and not a key point" {
+  // The pointer is on the wall's midpoint, 1 m from the ray and 10 cm past where it crosses.
+  var prompter = aimed(5, 1, [straight(4.8, -1, 5.2, 3)])
+  expect landing(prompter) == (meters(5, 0), :midpoint)
+  prompter.set_snaps([:edge])
+  expect landing(prompter) == (crossing, :edge)
+}
+
 test "leaving the wall that the ray starts on is no crossing" {
   // Its rounding has left the anchor a hair behind it.
   prompter = aimed(0.1, 0.05, [straight(-0.999999, -0.5, 0.100001, 0.05)])
