@@ -39,13 +39,29 @@ pub fn Aim.pointed(self) -> Pick fails Refusal {
   pointer = @pointer else fail :no_pointer
   target = @snap?.at else pointer
   if @anchor is some(anchor) and is_same_place(target, anchor, @reach) { fail :same_point }
-  source: Source = if @snap is some(snap) { :snapped(snap) } else { :pointer }
-  if @anchor is none or (@lock is none and @angle_step is none) { return @pick_at(target, source) }
+  is_free = @anchor is none or (@lock is none and @angle_step is none)
+  if is_free { @pick_at(target, @source()) } else { @held_pick(pointer) }
+}
 
+// Returns the snap that a click's point would name.
+pub fn Aim.clicked_snap(self) -> Snap? {
+  pick = @pointed() catch _ { return none }
+  if pick.source is :snapped(snap) { snap } else { none }
+}
+
+fn Aim.source(self) -> Source {
+  if @snap is some(snap) { :snapped(snap) } else { :pointer }
+}
+
+// Returns the point for a click that's held on a ray. It's at the snap if the ray meets that, or
+// else where a wall stops the ray, or else level with the snap or the pointer.
+fn Aim.held_pick(self, pointer: Point) -> Pick fails Refusal {
+  (target, source) = (@snap?.at else pointer, @source())
   origin = @origin()
   course = @course()
-  crossing = @crossing(origin, course)
-  distance = crossing?.distance else @distance_along(origin, course.direction, target)
+  level = offset(origin, target).dot(course.direction)
+  stop = @stop_for_key_point(origin, course)
+  distance = stop?.distance else @stop_for_edge(origin, course.direction, level) else level
   length = round_length(distance) else fail :out_of_range
   if length <= 0 { fail :not_positive }
 
@@ -58,13 +74,7 @@ pub fn Aim.pointed(self) -> Pick fails Refusal {
 
   // A snap that's square to a slanted ray can be rounded to a hair ahead of the anchor.
   if is_same_place(at, origin, @reach) { fail :same_point }
-  Pick { at, source: if crossing is some(found) { :snapped(found.snap) } else { source }, leg }
-}
-
-// Returns the snap that a click's point would name.
-pub fn Aim.clicked_snap(self) -> Snap? {
-  pick = @pointed() catch _ { return none }
-  if pick.source is :snapped(snap) { snap } else { none }
+  Pick { at, source: if stop is some(found) { :snapped(found.snap) } else { source }, leg }
 }
 
 // Rounding adds up over a room's walls, so the last one may bend by less than ten micrometers to
@@ -81,12 +91,21 @@ fn is_met_exactly(snap: Snap, origin: Point, angle: Angle) -> Bool {
   }
 }
 
+// A held leg stops where its ray crosses a wall by one of the next two rules, as the snap is a key
+// point or an edge. Their reach and ties are meant to differ:
+// - A key point is replaced by a new edge snap, which has to be in reach of the pointer like any
+//   other. The nearest to the pointer wins. Several shapes may compete, so ties go by coordinates,
+//   and the place doesn't depend on the order of the report.
+// - An edge snap is kept, and the leg's end just slides along the ray to meet that one shape. So a
+//   crossing also counts if that slide is within reach, even with the pointer far from the ray. The
+//   shortest slide wins, and a tie goes to the crossing that the ray comes to first.
+
 // An edge snap that's this far along a ray.
-data Crossing { distance: F64, snap: Snap }
+data Stop { distance: F64, snap: Snap }
 
 // A leg that's only lined up with a key point would miss the shapes that the point is on. So this
 // returns the nearest place in reach where the ray crosses one, unless the key point is met.
-fn Aim.crossing(self, origin: Point, course: Course) -> Crossing? {
+fn Aim.stop_for_key_point(self, origin: Point, course: Course) -> Stop? {
   claim if result is some(found) {
     @may_stop_at(found.snap)
       and @snap is some(snap)
@@ -96,36 +115,31 @@ fn Aim.crossing(self, origin: Point, course: Course) -> Crossing? {
   (key_point, pointer) = (try @key_point(), try @pointer)
   if is_met_exactly(key_point, origin, course.angle) { return none }
 
-  var close = List<Crossing>()
+  var close = List<Stop>()
   for feature in @edges {
     invariant every each in close { @may_stop_at(each.snap) }
 
     for distance in feature.shape.hits_ahead(origin, course.direction) {
       if origin.along(course.direction, distance) is some(at) and @reaches(at) {
-        close.push(Crossing { distance, snap: Snap { kind: :edge, at, on: feature } })
+        close.push(Stop { distance, snap: Snap { kind: :edge, at, on: feature } })
       }
     }
   }
 
-  // Ties end with the coordinates, so that the place doesn't depend on the order of the report.
   close.min_by(each => (each.snap.at.squared_distance(pointer), each.snap.at.x, each.snap.at.y))
 }
 
-// Returns how far along a ray the target is. If it's on an edge that the ray crosses within reach
-// of there or of the pointer, the ray stops at that edge. A crossing further off is ignored, since
-// an edge that's almost parallel would make the point jump.
-fn Aim.distance_along(self, origin: Point, direction: Vector, target: Point) -> F64 {
-  level = offset(origin, target).dot(direction)
-  if @snap is some(snap) and snap.kind is :edge and snap.on is some(feature) {
-    close = feature.shape.hits_ahead(origin, direction).filter(
-      hit => (hit - level).abs() <= F64(@reach)
-        or (origin.along(direction, hit) is some(at) and @reaches(at))
-    )
+// Returns how far along the ray it crosses the snapped edge. `level` is where the leg would end
+// otherwise. A crossing that's out of reach is ignored, since an edge that's almost parallel would
+// make the point jump.
+fn Aim.stop_for_edge(self, origin: Point, direction: Vector, level: F64) -> F64? {
+  some(Snap { kind: :edge, on: some(feature), .. }) = @snap else return none
+  close = feature.shape.hits_ahead(origin, direction).filter(
+    hit => (hit - level).abs() <= F64(@reach)
+      or (origin.along(direction, hit) is some(at) and @reaches(at))
+  )
 
-    if close.min_by(hit => (hit - level).abs()) is some(hit) { return hit }
-  }
-
-  level
+  close.min_by(hit => (hit - level).abs())
 }
 
 fn Aim.reaches(self, point: Point) -> Bool {

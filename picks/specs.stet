@@ -55,8 +55,10 @@ spec fn Aim.is_ahead(self, point: Point, leg: Leg?) -> Bool {
 spec fn Aim.keeps_to_ray(self, pick: Pick) -> Bool {
   (some(anchor), some(pointer), some(leg)) = (@anchor, @pointer, pick.leg) else return false
   direction = direction_at(leg.angle)
-  distance = @crossing(anchor, course_at(leg.angle))?.distance
-    else @distance_along(anchor, direction, @snap?.at else pointer)
+  level = offset(anchor, @snap?.at else pointer).dot(direction)
+  distance = @stop_for_key_point(anchor, course_at(leg.angle))?.distance
+    else @stop_for_edge(anchor, direction, level)
+    else level
   if round_length(distance) != leg.length { return false }
   if pick.at == anchor.along(direction, distance) { return true }
   @snap is some(snap) and pick.at == snap.at and match snap.kind {
