@@ -1,7 +1,8 @@
 // Ends a held leg where its ray crosses the wall that it's aimed at.
 
 import ./driving { clicked, curved, hover, landing, pick_of, shown, started, straight }
-import /geometry { Angle, Point, degree, full_turn }
+import ./plane { Bearing, gap, radians_of, walk }
+import /geometry { Point, degree }
 import /picks { Leg }
 import /pointers { Nearby, NearbySegment }
 import /prompter { Prompter }
@@ -143,7 +144,6 @@ test "a typed length isn't stopped" {
 type Decimeters = Int where 4 <= it <= 100
 type Centimeters = Int where 5 <= it <= 20
 type Quarters = Int where -4 <= it <= 12
-type Bearing = Angle where 0 <= it < full_turn
 type Slant = Int where 20 <= it <= 160
 
 type Form =
@@ -160,11 +160,7 @@ data Scene { site: (i32, i32), angle: Bearing, distance: Decimeters, form: Form 
 
 // Goes along the ray and then to its left. This is all in meters.
 fn Scene.place(self, ahead: F64, left: F64 = 0) -> (F64, F64) {
-  radians = (F64(@angle) / 1e6).to_radians()
-  (
-    F64(@site.0) / 1e6 + ahead * radians.cos() - left * radians.sin(),
-    F64(@site.1) / 1e6 + ahead * radians.sin() + left * radians.cos(),
-  )
+  walk((F64(@site.0) / 1e6, F64(@site.1) / 1e6), radians_of(@angle), ahead, left)
 }
 
 // Goes from the crossing, at some degrees to the ray.
@@ -203,19 +199,6 @@ fn Scene.locked(self) -> Prompter {
   var prompter = started(line(), ["{@site.0} mm/1000;{@site.1} mm/1000"])
   prompter.lock_angle(@angle)
   prompter
-}
-
-// Returns how far a point is from a wall's line or circle, in micrometers.
-fn gap(wall: Nearby, point: Point) -> F64 {
-  (x, y) = (F64(point.x), F64(point.y))
-  match wall.shape {
-    :dot(at) => (x - at.x).hypot(y - at.y)
-    :segment(NearbySegment { from, to }) => {
-      (east, north) = (to.x - from.x, to.y - from.y)
-      ((x - from.x) * north - (y - from.y) * east).abs() / east.hypot(north)
-    }
-    :arc(arc) => ((x - arc.center.x).hypot(y - arc.center.y) - arc.radius).abs()
-  }
 }
 
 test "a held click that snaps to an edge ends on it, if its ray crosses it within reach" (

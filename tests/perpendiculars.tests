@@ -1,5 +1,6 @@
 // Runs a leg up to a wall while a lock or an angle step holds it.
 
+import ./plane { gap, radians_of, walk }
 import /geometry { Angle, Point, degree, full_turn }
 import /measurements { angle_text }
 import /picks { AngleStep, Leg, Pick }
@@ -199,16 +200,14 @@ data Scene {
 
 fn Scene.angle(self) -> Angle { Int(@multiple) % full_turn.ceil_div(@step) * @step }
 
-fn Scene.radians(self) -> F64 { (F64(@angle()) / 1e6).to_radians() }
+fn Scene.radians(self) -> F64 { radians_of(@angle()) }
 
 fn Scene.distance(self) -> F64 { 1e6 + F64(@remoteness) * 257 }
 
-// Goes from the anchor, and then to the left.
+// Goes from the anchor, and then to the left. This is all in micrometers.
 fn Scene.place(self, radians: F64, ahead: F64, left: F64 = 0) -> Position {
-  Position {
-    x: F64(@anchor.0) + ahead * radians.cos() - left * radians.sin(),
-    y: F64(@anchor.1) + ahead * radians.sin() + left * radians.cos(),
-  }
+  (x, y) = walk((F64(@anchor.0), F64(@anchor.1)), radians, ahead, left)
+  Position { x, y }
 }
 
 fn Scene.wall(self) -> NearbyShape {
@@ -274,26 +273,14 @@ test "a foot on a held ray is met exactly, and any other counts for nothing" (sc
   }
 }
 
-// Returns how far a point is from a wall's line or circle, in micrometers.
-fn gap(wall: NearbyShape, point: Point) -> F64 {
-  (x, y) = (F64(point.x), F64(point.y))
-  match wall {
-    :dot(at) => (x - at.x).hypot(y - at.y)
-    :segment(NearbySegment { from, to }) => {
-      (east, north) = (to.x - from.x, to.y - from.y)
-      ((x - from.x) * north - (y - from.y) * east).abs() / east.hypot(north)
-    }
-    :arc(arc) => ((x - arc.center.x).hypot(y - arc.center.y) - arc.radius).abs()
-  }
-}
-
 test "a held leg that's run up to a wall touches it, and stays on its ray" (scene: Scene) {
   var prompter = scene.held(:point)
   prompter.set_snaps([:perpendicular, :edge])
   pick = prompter.picked()
 
   // The wall and the point are each rounded by up to 0.71 micrometers.
-  expect gap(scene.wall(), pick.at) < 1.5 and scene.is_on_a_ray(pick.at)
+  expect gap(Nearby { object: 1, shape: scene.wall() }, pick.at) < 1.5
+    and scene.is_on_a_ray(pick.at)
 
   // A lock can't be typed where a length is asked for.
   if scene.hold is :lock | :lock_over_step | :step {

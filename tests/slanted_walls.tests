@@ -1,7 +1,8 @@
 // Draws on walls at any angle. Their points are rounded, so one place can be worked out as several
 // that are a micrometer apart. That must never leave a gap, or a sliver of a wall.
 
-import /geometry { Angle, Point, degree, full_turn }
+import ./plane { Bearing, radians_of, walk }
+import /geometry { Point, degree, full_turn }
 import /measurements { angle_text }
 import /picks { AngleStep, Pick }
 import /pointers { Nearby, NearbyArc, NearbySegment, NearbyShape, Position }
@@ -11,20 +12,15 @@ import /snaps { SnapKind }
 
 const reach = 100_000.0
 
-type Bearing = Angle where 0 <= it < full_turn
-
 // Where a building stands, and which way it faces.
 data Site { east: i32, north: i32, angle: Bearing }
 
-fn Site.radians(self) -> F64 { (F64(@angle) / 1e6).to_radians() }
+fn Site.radians(self) -> F64 { radians_of(@angle) }
 
-// Goes the way that the building faces, and then to the left.
+// Goes the way that the building faces, and then to the left. This is all in micrometers.
 fn Site.place(self, ahead: F64, left: F64 = 0) -> Position {
-  radians = @radians()
-  Position {
-    x: F64(@east) + ahead * radians.cos() - left * radians.sin(),
-    y: F64(@north) + ahead * radians.sin() + left * radians.cos(),
-  }
+  (x, y) = walk((F64(@east), F64(@north)), @radians(), ahead, left)
+  Position { x, y }
 }
 
 fn Site.ahead(self, point: Point) -> F64 {

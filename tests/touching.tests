@@ -1,7 +1,8 @@
 // Snaps to where shapes touch. Rounding leaves them a hair apart, or a hair into each other.
 
 import ./driving { curved, hover, landing, started, straight }
-import /geometry { Angle, Point, full_turn, offset }
+import ./plane { Bearing, radians_of, walk }
+import /geometry { Point, offset }
 import /pointers { Nearby, Position, read_pointer }
 import /samples { meter, meters, one_question }
 import /shapes { Segment, Shape, crossings }
@@ -50,7 +51,6 @@ test "circles that overlap by two micrometers touch" {
   expect kind == :intersection and at.is_within(2, meters(1, 0))
 }
 
-type Bearing = Angle where 0 <= it < full_turn
 type Centimeters = Int where 10 <= it <= 1000
 
 // What a circle touches: a wall, a circle beside it, or a circle around it.
@@ -67,11 +67,7 @@ data Scene {
 
 // Goes toward the circle's center, and then to the left. This is all in meters.
 fn Scene.place(self, ahead: F64, left: F64 = 0) -> (F64, F64) {
-  radians = (F64(@angle) / 1e6).to_radians()
-  (
-    F64(@site.0) / 997e3 + ahead * radians.cos() - left * radians.sin(),
-    F64(@site.1) / 997e3 + ahead * radians.sin() + left * radians.cos(),
-  )
+  walk((F64(@site.0) / 997e3, F64(@site.1) / 997e3), radians_of(@angle), ahead, left)
 }
 
 // It's moved this many micrometers away from the other shape. Its angles are from the site.
@@ -97,8 +93,8 @@ fn as_read(nearby: Nearby) -> Shape {
   read_pointer(Position { x: 0, y: 0 }, 0, [nearby]).nearby[0].shape
 }
 
-// Returns how far a point is from a shape's line or circle.
-fn gap(shape: Shape, point: Point) -> F64 {
+// Returns how far a point is from a shape's line or circle, once the library has rounded that.
+fn gap_as_read(shape: Shape, point: Point) -> F64 {
   match shape {
     :dot(at) => offset(at, point).length()
     :segment(Segment { from, to }) =>
@@ -113,7 +109,7 @@ test "shapes have one intersection if they're less than three micrometers from t
   touched = as_read(scene.touched())
   for quarters in -24..=24 {
     :arc(circle) = as_read(scene.circle(F64(quarters) / 4)) else panic("it has a radius")
-    clearance = gap(touched, circle.center) - F64(circle.radius)
+    clearance = gap_as_read(touched, circle.center) - F64(circle.radius)
     found = crossings(touched, :arc(circle))
     expect crossings(:arc(circle), touched).size == found.size
     if clearance.abs() > 3 + 1e-6 {
@@ -124,7 +120,8 @@ test "shapes have one intersection if they're less than three micrometers from t
       expect found.size == 1
 
       // A wall that ends there has to meet both.
-      expect gap(touched, found[0]) <= 2 + 1e-6 and gap(:arc(circle), found[0]) <= 2 + 1e-6
+      expect gap_as_read(touched, found[0]) <= 2 + 1e-6
+        and gap_as_read(:arc(circle), found[0]) <= 2 + 1e-6
     }
   }
 }
