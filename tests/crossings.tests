@@ -1,6 +1,6 @@
 // Ends a held leg where its ray crosses the wall that it's aimed at.
 
-import ./driving { clicked, curved, hover, landing, pick_of, shown, started, straight }
+import ./driving { clicked, curved, hover, landing, picked, shown, started, straight }
 import ./plane { Bearing, gap, radians_of, walk }
 import /geometry { Point, degree }
 import /picks { Leg }
@@ -49,7 +49,7 @@ test "a held wall stops at the wall that it's aimed at, and not level with its m
   prompter = aimed(4.9, 0, [slanted])
   expect landing(prompter) == (crossing, :edge)
   expect shown(prompter).snap is some(snap) and snap.at == crossing and snap.on?.object == 1
-  expect pick_of(clicked(prompter)).leg == Leg { length: crossing.x, angle: 0 }
+  expect picked(prompter).leg == Leg { length: crossing.x, angle: 0 }
 }
 
 test "a clicked length stops there too" {

@@ -1,8 +1,9 @@
-// Drives a Prompter as an editor does, for the files of tests that share this.
+// Drives a Prompter as an editor does, for every file of tests that needs one. A bare number is in
+// meters or degrees, while a Position or a Point is in micrometers, as in the library.
 
 import /geometry { Point }
 import /picks { Pick }
-import /pointers { Nearby, NearbyArc, NearbySegment, Position }
+import /pointers { Nearby, NearbyArc, NearbySegment, NearbyShape, Position }
 import /previews { View }
 import /prompter { Prompter }
 import /snaps { SnapKind }
@@ -32,14 +33,14 @@ pub fn started(tool: Tool, texts: [Str] = [], draft: Str = "") -> Prompter {
   prompter
 }
 
-// These take meters.
-fn position(x: F64, y: F64) -> Position { Position { x: x * 1e6, y: y * 1e6 } }
+pub fn position(x: F64, y: F64) -> Position { Position { x: x * 1e6, y: y * 1e6 } }
+
+pub fn reported(shape: NearbyShape) -> Nearby { Nearby { object: 1, shape } }
 
 pub fn straight(x1: F64, y1: F64, x2: F64, y2: F64, object: u64 = 1) -> Nearby {
   Nearby { object, shape: :segment(NearbySegment { from: position(x1, y1), to: position(x2, y2) }) }
 }
 
-// Its angles are in degrees.
 pub fn curved(x: F64, y: F64, radius: F64, start: F64 = 0, sweep: F64 = 360) -> Nearby {
   arc = NearbyArc {
     center: position(x, y),
@@ -51,8 +52,25 @@ pub fn curved(x: F64, y: F64, radius: F64, start: F64 = 0, sweep: F64 = 360) -> 
   Nearby { object: 9, shape: :arc(arc) }
 }
 
-pub fn hover(edit prompter: Prompter, x: F64, y: F64, nearby: [Nearby] = [], reach: F64 = 0.1) {
-  prompter.move_pointer(position(x, y), reach * 1e6, nearby)
+pub const usual_reach = 0.1
+
+pub fn move_to(
+  edit prompter: Prompter,
+  at: Position,
+  nearby: [Nearby] = [],
+  reach: F64 = usual_reach,
+) {
+  prompter.move_pointer(at, reach * 1e6, nearby)
+}
+
+pub fn hover(
+  edit prompter: Prompter,
+  x: F64,
+  y: F64,
+  nearby: [Nearby] = [],
+  reach: F64 = usual_reach,
+) {
+  move_to(edit prompter, position(x, y), nearby, reach)
 }
 
 pub fn shown(prompter: Prompter) -> View { prompter.view() else panic("no command is running") }
@@ -65,19 +83,23 @@ pub fn pick_of(answer: Answer) -> Pick {
 
 pub fn points(answers: [Answer]) -> List<Point> { answers.map(answer => pick_of(answer).at) }
 
-// Returns the last answer of the command that a click would finish, and expects the view to mark
-// the snap that it names.
+// Returns the answer with which a click would finish the running command, which can't be a helper.
+// It expects the view to propose that answer, and for a point, to mark just the snap that it names.
 pub fn clicked(prompter: Prompter) -> Answer {
   var trial = copy prompter
   answer = finished(trial.click()).answers.last() else panic("a tool has a step")
-  if answer is :point(pick) and pick.source is :snapped(snap) {
-    expect shown(prompter).snap == snap
+  view = shown(prompter)
+  expect view.proposal == :answer(answer)
+  if answer is :point(pick) {
+    expect view.snap == if pick.source is :snapped(snap) { snap } else { none }
   }
 
   answer
 }
 
+pub fn picked(prompter: Prompter) -> Pick { pick_of(clicked(prompter)) }
+
 // Returns where that click would land, and the kind of its snap.
 pub fn landing(prompter: Prompter) -> (Point, SnapKind?) {
-  (pick_of(clicked(prompter)).at, shown(prompter).snap?.kind)
+  (picked(prompter).at, shown(prompter).snap?.kind)
 }

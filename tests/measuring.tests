@@ -1,7 +1,7 @@
 // Measures while the angle step is on, as in an editor that leaves it on for drawing walls.
 
 import ./driving {
-  clicked, enter, finished, hover, landing, pick_of, points, run, started, straight,
+  clicked, enter, finished, hover, landing, pick_of, picked, points, run, started, straight,
 }
 import /geometry { Point, degree }
 import /helpers { Helper }
@@ -23,11 +23,12 @@ fn in_room(tool: Tool, x: F64 = 4.02, y: F64 = 2.97) -> Prompter {
 test "a room's diagonal is measured from corner to corner" {
   prompter = in_room(measure())
   expect landing(prompter) == (meters(4, 3), :endpoint)
-  expect pick_of(clicked(prompter)).leg == Leg { length: 5 * meter, angle: 36_869_898 }
+  expect picked(prompter).leg == Leg { length: 5 * meter, angle: 36_869_898 }
 }
 
 test "a helper finds the middle of that diagonal" {
-  expect pick_of(clicked(in_room(helper(:middle)))).at == Point { x: 2 * meter, y: 1_500_000 }
+  var prompter = in_room(helper(:middle))
+  expect points(finished(prompter.click()).answers) == [Point { x: 2 * meter, y: 1_500_000 }]
 }
 
 test "a tool that makes edits keeps the step" {
@@ -52,7 +53,7 @@ fn by_slanted_wall(tool: Tool) -> Prompter {
 test "a measurement goes to a wall's midpoint, where a line stops at its edge" {
   measuring = by_slanted_wall(measure())
   expect landing(measuring) == (Point { x: 5 * meter, y: 100_000 }, :midpoint)
-  expect pick_of(clicked(measuring)).leg?.length == 5_001_000
+  expect picked(measuring).leg?.length == 5_001_000
   expect landing(by_slanted_wall(line())) == (Point { x: 4_900_000, y: 0 }, :edge)
 }
 

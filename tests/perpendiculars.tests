@@ -1,154 +1,118 @@
 // Runs a leg up to a wall while a lock or an angle step holds it.
 
+import ./driving {
+  clicked, curved, hover, landing, move_to, picked, position, reported, shown, started, straight,
+}
 import ./plane { gap, radians_of, walk }
 import /geometry { Angle, Point, degree, full_turn }
 import /measurements { angle_text }
-import /picks { AngleStep, Leg, Pick }
-import /pointers { Nearby, NearbyArc, NearbySegment, NearbyShape, Position }
-import /previews { View }
+import /picks { AngleStep, Leg }
+import /pointers { Nearby, NearbyArc, NearbySegment, Position }
 import /prompter { Prompter }
 import /samples { after_point, any_length, meter, meters, segment }
 import /snaps { SnapKind }
-import /tools { Answer, Question }
-
-const reach = 100_000.0
-
-// These two take meters.
-fn position(x: F64, y: F64) -> Position { Position { x: x * 1e6, y: y * 1e6 } }
-
-fn straight(x1: F64, y1: F64, x2: F64, y2: F64) -> NearbyShape {
-  :segment(NearbySegment { from: position(x1, y1), to: position(x2, y2) })
-}
+import /tools { Question }
 
 const out_of_square = straight(4.98, -1, 5.06, 3)
 const near_crossing = position(5.01, -0.02)
 
-fn started(asks: Question = :point, anchor: Point = meters(0, 0)) -> Prompter {
-  var prompter = Prompter.new(:meters)
-  prompter.start(after_point(asks))
-  prompter.hover([], Position { x: F64(anchor.x), y: F64(anchor.y) })
-  _ = prompter.click()
-  prompter
-}
+fn from_origin(asks: Question = :point) -> Prompter { started(after_point(asks), ["0;0"]) }
 
 fn locked(degrees: Int, asks: Question = :point) -> Prompter {
-  var prompter = started(asks)
+  var prompter = from_origin(asks)
   prompter.lock_angle(degrees * degree)
   prompter
 }
 
-fn Prompter.hover(edit self, shapes: [NearbyShape], at: Position = near_crossing) {
-  @move_pointer(at, reach, shapes.map(shape => Nearby { object: 1, shape }))
-}
-
-fn Prompter.shown(self) -> View { @view() else panic("no command is running") }
-
-// Returns what a click would answer, and expects the preview to agree.
-fn Prompter.clicked(self) -> Answer {
-  var trial = copy self
-  group = trial.click() else panic("the command didn't finish")
-  expect @shown().proposal == :answer(group.answers[1])
-  group.answers[1]
-}
-
-fn Prompter.picked(self) -> Pick {
-  :point(pick) = @clicked() else panic("the answer isn't a point")
-  expect @shown().snap == if pick.source is :snapped(snap) { snap } else { none }
-  pick
-}
-
-fn Prompter.landing(self) -> (Point, SnapKind?) { (@picked().at, @shown().snap?.kind) }
-
 test "a held leg reaches a wall that's out of square" {
-  var prompter = started()
+  var prompter = from_origin()
   match each(0..3) {
     0 => prompter.lock_angle(0)
     1 => prompter.set_angle_step(90 * degree)
     else => prompter.set_text("<0")
   }
 
-  prompter.hover([out_of_square])
-  expect prompter.landing() == (meters(5, 0), :edge)
-  expect prompter.picked().leg == Leg { length: 5 * meter, angle: 0 }
-  expect prompter.shown().pending == [:dot(meters(5, 0)), segment(0, 0, 5, 0)]
+  move_to(edit prompter, near_crossing, [out_of_square])
+  expect landing(prompter) == (meters(5, 0), :edge)
+  expect picked(prompter).leg == Leg { length: 5 * meter, angle: 0 }
+  expect shown(prompter).pending == [:dot(meters(5, 0)), segment(0, 0, 5, 0)]
 }
 
 test "it does so from all around the crossing" {
   var prompter = locked(0)
   for east in -10..=10 {
     for north in -10..=10 {
-      prompter.hover([out_of_square], position(5 + F64(east) * 0.007, F64(north) * 0.007))
-      expect prompter.landing() == (meters(5, 0), :edge)
+      hover(edit prompter, 5 + F64(east) * 0.007, F64(north) * 0.007, [out_of_square])
+      expect landing(prompter) == (meters(5, 0), :edge)
     }
   }
 }
 
 test "a locked leg reaches a circle or an arc whose center is off its ray" {
   var prompter = locked(0)
-  curve = NearbyArc { center: position(10, 0.1), radius: 5e6, start: 0, sweep: each(360e6, 200e6) }
-  prompter.hover([:arc(curve)])
-  expect prompter.landing() == (Point { x: 5_001_000, y: 0 }, :edge)
+  move_to(edit prompter, near_crossing, [curved(10, 0.1, 5, sweep: each(360.0, 200.0))])
+  expect landing(prompter) == (Point { x: 5_001_000, y: 0 }, :edge)
 }
 
 test "a clicked length reaches a wall that's out of square" {
   var prompter = locked(0, any_length)
-  prompter.hover([out_of_square])
-  expect prompter.clicked() == :length(5 * meter) and prompter.shown().snap?.kind == :edge
+  move_to(edit prompter, near_crossing, [out_of_square])
+  expect clicked(prompter) == :length(5 * meter) and shown(prompter).snap?.kind == :edge
 }
 
 test "a locked leg meets a square wall by a perpendicular" {
   var prompter = locked(0)
-  prompter.hover([straight(5, -1, 5, 3)])
-  expect prompter.landing() == (meters(5, 0), :perpendicular)
+  move_to(edit prompter, near_crossing, [straight(5, -1, 5, 3)])
+  expect landing(prompter) == (meters(5, 0), :perpendicular)
 }
 
 test "a leg that isn't held snaps to any foot" {
   var prompter = locked(0)
   if each(true, false) { prompter.lock_angle(none) } else { prompter.set_text("<") }
-  prompter.hover([out_of_square])
-  expect prompter.landing() == (Point { x: 4_998_001, y: -99_960 }, :perpendicular)
+  move_to(edit prompter, near_crossing, [out_of_square])
+  expect landing(prompter) == (Point { x: 4_998_001, y: -99_960 }, :perpendicular)
 }
 
 test "a locked leg lines up with an end that's off its ray" {
   var prompter = locked(0)
-  prompter.hover([out_of_square], position(5.05, 2.98))
-  expect prompter.landing() == (Point { x: 5_060_000, y: 0 }, :endpoint)
+  hover(edit prompter, 5.05, 2.98, [out_of_square])
+  expect landing(prompter) == (Point { x: 5_060_000, y: 0 }, :endpoint)
 }
 
 test "a typed length beats a crossing and a foot" {
   var prompter = locked(0)
-  prompter.hover([each(out_of_square, straight(5, -1, 5, 3))])
+  move_to(edit prompter, near_crossing, [each(out_of_square, straight(5, -1, 5, 3))])
   prompter.set_text("4,99")
-  expect prompter.landing() == (Point { x: 4_990_000, y: 0 }, none)
+  expect landing(prompter) == (Point { x: 4_990_000, y: 0 }, none)
 }
 
 test "a foot that's one micrometer off the ray is passed over" {
   var prompter = locked(0)
-  prompter.hover([straight(4.999999, -5, 5.000002, 10)])
-  expect prompter.landing() == (meters(5, 0), :edge)
+  move_to(edit prompter, near_crossing, [straight(4.999999, -5, 5.000002, 10)])
+  expect landing(prompter) == (meters(5, 0), :edge)
   prompter.lock_angle(none)
-  expect prompter.landing() == (Point { x: 5 * meter, y: -1 }, :perpendicular)
+  expect landing(prompter) == (Point { x: 5 * meter, y: -1 }, :perpendicular)
 }
 
 test "a foot that's only off the ray by its rounding is met" {
   var prompter = locked(135)
-  prompter.hover([straight(-4, 2.000001, 0, 6.000001)], position(-3, 3.02))
-  expect prompter.landing() == (Point { x: -3_000_000, y: 3_000_001 }, :perpendicular)
-  expect prompter.picked().leg == Leg { length: 4_242_641, angle: 135 * degree }
+  hover(edit prompter, -3, 3.02, [straight(-4, 2.000001, 0, 6.000001)])
+  expect landing(prompter) == (Point { x: -3_000_000, y: 3_000_001 }, :perpendicular)
+  expect picked(prompter).leg == Leg { length: 4_242_641, angle: 135 * degree }
 }
 
 test "a foot between two very close rays may be on either" {
-  var prompter = started()
+  var prompter = from_origin()
   prompter.set_angle_step(6)
-  prompter.hover([straight(17.000001, -17, 16.999998, 34)], position(17, 0.02))
-  expect prompter.landing() == (Point { x: 17 * meter, y: 1 }, :perpendicular)
+  hover(edit prompter, 17, 0.02, [straight(17.000001, -17, 16.999998, 34)])
+  expect landing(prompter) == (Point { x: 17 * meter, y: 1 }, :perpendicular)
 }
 
 test "a foot behind the anchor isn't on the ray" {
   var prompter = locked(0)
   prompter.set_snaps([:perpendicular, :edge])  // The anchor would be an endpoint in reach.
-  prompter.hover([straight(-0.02, -1, -0.02, 3), straight(0.04, -1, 0.08, 3)], position(0.05, 0))
-  expect prompter.landing() == (Point { x: 50_000, y: 0 }, :edge)
+  hover(edit prompter, 0.05, 0, [straight(-0.02, -1, -0.02, 3), straight(0.04, -1, 0.08, 3)])
+  expect landing(prompter) == (Point { x: 50_000, y: 0 }, :edge)
 }
 
 test "a foot that's passed over doesn't hide a key point that's further away" {
@@ -159,24 +123,24 @@ test "a foot that's passed over doesn't hide a key point that's further away" {
     (straight(5.02, -1, 5.02, 3), 5_020_000, SnapKind.perpendicular),
   )
 
-  prompter.hover([out_of_square, other], position(5, -0.09))
+  hover(edit prompter, 5, -0.09, [out_of_square, other])
 
   // The intersection is on a wall that the ray crosses, so it's only lined up with if edges are
   // off.
   if kind is :intersection {
-    expect prompter.landing() == (meters(5, 0), :edge)
+    expect landing(prompter) == (meters(5, 0), :edge)
     prompter.set_snaps(SnapKind.all.filter(each => each is not :edge))
   }
 
-  expect prompter.landing() == (Point { x, y: 0 }, kind)
+  expect landing(prompter) == (Point { x, y: 0 }, kind)
 }
 
 test "a foot that's passed over doesn't steer a typed length" {
-  var prompter = started()
+  var prompter = from_origin()
   prompter.set_angle_step(degree)
-  prompter.hover([out_of_square])
+  move_to(edit prompter, near_crossing, [out_of_square])
   prompter.set_text("4")
-  expect prompter.landing() == (meters(4, 0), none)
+  expect landing(prompter) == (meters(4, 0), none)
 }
 
 // The ways to hold a leg on a ray.
@@ -210,24 +174,27 @@ fn Scene.place(self, radians: F64, ahead: F64, left: F64 = 0) -> Position {
   Position { x, y }
 }
 
-fn Scene.wall(self) -> NearbyShape {
+fn Scene.wall(self) -> Nearby {
   (way, distance) = (@radians() + (F64(@aside) / @distance()).asin(), @distance())
   (center, start, sweep) = match @form {
     :straight => {
       (from, to) = (@place(way, distance, -1e6), @place(way, distance, 3e6))
-      return :segment(NearbySegment { from, to })
+      return reported(:segment(NearbySegment { from, to }))
     }
     :circle => (distance + 3e7, 0.0, 360e6)
     :convex_arc => (distance + 3e7, way.to_degrees() + 170, 50e6)
     :concave_arc => (distance - 3e7, way.to_degrees() - 10, 50e6)
   }
 
-  :arc(NearbyArc { center: @place(way, center), radius: 3e7, start: start * 1e6, sweep })
+  reported(:arc(NearbyArc { center: @place(way, center), radius: 3e7, start: start * 1e6, sweep }))
 }
 
 fn Scene.free(self, asks: Question) -> Prompter {
-  var prompter = started(asks, Point { x: @anchor.0, y: @anchor.1 })
-  prompter.hover([@wall()], @place(@radians(), @distance() + F64(@pointer.0), F64(@pointer.1)))
+  var prompter = started(after_point(asks))
+  move_to(edit prompter, @place(0, 0))
+  _ = prompter.click()
+  pointer = @place(@radians(), @distance() + F64(@pointer.0), F64(@pointer.1))
+  move_to(edit prompter, pointer, [@wall()])
   prompter
 }
 
@@ -262,31 +229,30 @@ fn Scene.is_on_a_ray(self, point: Point) -> Bool {
 test "a foot on a held ray is met exactly, and any other counts for nothing" (scene: Scene) {
   var free = scene.free(:point), held = scene.held(:point)
   free.set_snaps([:perpendicular])
-  foot = free.picked().at
+  foot = picked(free).at
   if scene.is_on_a_ray(foot) {
     held.set_snaps([:perpendicular, :edge])
-    expect held.landing() == (foot, :perpendicular)
+    expect landing(held) == (foot, :perpendicular)
   } else {
-    view = held.shown()
+    view = shown(held)
     held.set_snaps(SnapKind.all.filter(kind => kind is not :perpendicular))
-    expect view == held.shown()
+    expect view == shown(held)
   }
 }
 
 test "a held leg that's run up to a wall touches it, and stays on its ray" (scene: Scene) {
   var prompter = scene.held(:point)
   prompter.set_snaps([:perpendicular, :edge])
-  pick = prompter.picked()
+  pick = picked(prompter)
 
   // The wall and the point are each rounded by up to 0.71 micrometers.
-  expect gap(Nearby { object: 1, shape: scene.wall() }, pick.at) < 1.5
-    and scene.is_on_a_ray(pick.at)
+  expect gap(scene.wall(), pick.at) < 1.5 and scene.is_on_a_ray(pick.at)
 
   // A lock can't be typed where a length is asked for.
   if scene.hold is :lock | :lock_over_step | :step {
     var measuring = scene.held(any_length)
     measuring.set_snaps([:perpendicular, :edge])
-    expect measuring.clicked() is :length(length) and pick.leg?.length == length
-    expect measuring.shown().snap == prompter.shown().snap
+    expect clicked(measuring) is :length(length) and pick.leg?.length == length
+    expect shown(measuring).snap == shown(prompter).snap
   }
 }
