@@ -75,6 +75,14 @@ pub fn hover(
 
 pub fn shown(prompter: Prompter) -> View { prompter.view() else panic("no command is running") }
 
+// Returns the point that the view proposes, or fails with the refusal that it proposes.
+pub fn proposed(prompter: Prompter) -> Pick {
+  match shown(prompter).proposal {
+    :answer(answer) => pick_of(answer)
+    :refused(reason) => fail reason
+  }
+}
+
 pub fn finished(group: UndoGroup?) -> UndoGroup { group else panic("the command didn't finish") }
 
 pub fn pick_of(answer: Answer) -> Pick {

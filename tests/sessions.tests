@@ -507,7 +507,8 @@ fn Model.can_finish(take self) -> Bool {
   @open.size < depth
 }
 
-fn hover(edit prompter: Prompter, spot: Spot) {
+// It stops nine micrometers from a dot, so a click has to snap.
+fn move_beside(edit prompter: Prompter, spot: Spot) {
   at = Position { x: F64(spot.x * meter), y: F64(spot.y * meter) }
   prompter.move_pointer(Position { ..at, x: at.x + 9 }, 10, [Nearby { object: 1, shape: :dot(at) }])
 }
@@ -518,13 +519,13 @@ fn act(edit prompter: Prompter, action: Action) -> UndoGroup? fails Refusal {
     :start_helper(gives, asks) => prompter.start(helper_tool(gives, asks)) catch BadTool(_) {
       panic("the helpers are sound")
     }
-    :hover(spot) => hover(edit prompter, spot)
+    :hover(spot) => move_beside(edit prompter, spot)
     :leave => prompter.forget_pointer()
     :hold_square(is_square) => prompter.set_angle_step(if is_square { 90 * degree } else { none })
     :click => return prompter.click()
     :enter => return prompter.enter()
     :click_at(spot) => {
-      hover(edit prompter, spot)
+      move_beside(edit prompter, spot)
       return prompter.click()
     }
     :type_in(draft) => {

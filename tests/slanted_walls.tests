@@ -1,16 +1,15 @@
 // Draws on walls at any angle. Their points are rounded, so one place can be worked out as several
 // that are a micrometer apart. That must never leave a gap, or a sliver of a wall.
 
+import ./driving { enter, move_to, proposed, reported, started, usual_reach }
 import ./plane { Bearing, radians_of, walk }
 import /geometry { Point, degree, full_turn }
 import /measurements { angle_text }
 import /picks { AngleStep, Pick }
-import /pointers { Nearby, NearbyArc, NearbySegment, NearbyShape, Position }
+import /pointers { Nearby, NearbyArc, NearbySegment, Position }
 import /prompter { Prompter }
 import /samples { chain }
 import /snaps { SnapKind }
-
-const reach = 100_000.0
 
 // Where a building stands, and which way it faces.
 data Site { east: i32, north: i32, angle: Bearing }
@@ -32,30 +31,19 @@ fn Site.left(self, point: Point) -> F64 {
 }
 
 // It runs through the site, the way that the building faces.
-fn Site.wall(self, is_curved: Bool) -> NearbyShape {
+fn Site.wall(self, is_curved: Bool) -> Nearby {
   if is_curved {
-    :arc(NearbyArc { center: @place(0, 3e7), radius: 3e7, start: 0, sweep: 360e6 })
+    reported(:arc(NearbyArc { center: @place(0, 3e7), radius: 3e7, start: 0, sweep: 360e6 }))
   } else {
-    :segment(NearbySegment { from: @place(-3e6), to: @place(9e6) })
+    reported(:segment(NearbySegment { from: @place(-3e6), to: @place(9e6) }))
   }
 }
 
-fn started() -> Prompter {
-  var prompter = Prompter.new(:millimeters)
-  prompter.start(chain())
+fn chain_from(at: Position) -> Prompter {
+  var prompter = started(chain())
+  move_to(edit prompter, at)
+  _ = prompter.click()
   prompter
-}
-
-fn Prompter.hover(edit self, at: Position, shapes: [NearbyShape] = []) {
-  @move_pointer(at, reach, shapes.map(shape => Nearby { object: 1, shape }))
-}
-
-fn Prompter.proposed(self) -> Pick {
-  match (@view() else panic("no command is running")).proposal {
-    :answer(:point(pick)) => pick
-    :answer(_) => panic("the answer isn't a point")
-    :refused(reason) => fail reason
-  }
 }
 
 test "a double click on a wall adds one leg, whichever snaps are on" (
@@ -65,15 +53,15 @@ test "a double click on a wall adds one leg, whichever snaps are on" (
   turned_off: List<SnapKind>,
 ) {
   for step in -20..=20 {
-    var prompter = started()
+    var prompter = chain_from(site.place(F64(slant) * 1e5, 2e6))
     prompter.set_snaps(SnapKind.all.filter(kind => kind is :edge or not turned_off.has(kind)))
-    prompter.hover(site.place(F64(slant) * 1e5, 2e6))
-    _ = prompter.click()
-    prompter.hover(site.place(F64(step) * 20_011, F64(step) * 1_009), [site.wall(is_curved)])
+    move_to(edit prompter, site.place(F64(step) * 20_011, F64(step) * 1_009), [
+      site.wall(is_curved),
+    ])
     _ = prompter.click()
 
     // With endpoints off, the second click can snap to a place further back along the new leg.
-    pick = prompter.proposed() catch :same_point { continue }
+    pick = proposed(prompter) catch :same_point { continue }
     expect turned_off.has(:endpoint) and pick.leg is some(leg) and leg.length >= 100
   }
 }
@@ -85,12 +73,9 @@ data Room { site: Site, width: Side, depth: Side }
 
 // The first corner is at the site.
 fn Room.three_walls(self) -> Prompter {
-  var prompter = started()
-  prompter.hover(@site.place(0))
-  _ = prompter.click()
+  var prompter = chain_from(@site.place(0))
   for turns, length in [@width, @depth, @width] {
-    prompter.set_text("{length}<{angle_text(@site.angle + turns * 90 * degree)}")
-    _ = prompter.enter()
+    _ = enter(edit prompter, ["{length} mm<{angle_text(@site.angle + turns * 90 * degree)}"])
   }
 
   prompter
@@ -98,14 +83,20 @@ fn Room.three_walls(self) -> Prompter {
 
 test "a room closes from all around its first corner" (room: Room, has_neighbor: Bool) {
   site = room.site
-  neighbor = NearbySegment { from: site.place(-1e6, 2e6), to: site.place(1e6, -2e6) }
+  neighbor =
+    reported(:segment(NearbySegment { from: site.place(-1e6, 2e6), to: site.place(1e6, -2e6) }))
   var prompter = room.three_walls()
   for ahead in [-2e4, 0.0, 2e4] {
     for left in [-2e4, 0.0, 2e4] {
-      prompter.hover(site.place(ahead, left), if has_neighbor { [:segment(neighbor)] } else { [] })
-      expect prompter.proposed().at == Point { x: site.east, y: site.north }
+      move_to(edit prompter, site.place(ahead, left), if has_neighbor { [neighbor] } else { [] })
+      expect proposed(prompter).at == Point { x: site.east, y: site.north }
     }
   }
+}
+
+// Only its center is in reach from there.
+fn column_around(center: Position) -> Nearby {
+  reported(:arc(NearbyArc { center, radius: 2 * usual_reach * 1e6, start: 0, sweep: 360e6 }))
 }
 
 test "a held leg ends exactly at a key point on its ray" (
@@ -116,15 +107,12 @@ test "a held leg ends exactly at a key point on its ray" (
   length: Side,
 ) {
   site = Site { east, north, angle: Int(multiple) % full_turn.ceil_div(step) * step }
-  var prompter = started()
-  prompter.hover(site.place(0))
-  _ = prompter.click()
+  var prompter = chain_from(site.place(0))
   if each(true, false) { prompter.lock_angle(site.angle) } else { prompter.set_angle_step(step) }
 
   at = site.place(F64(length * 1000))
-  column = NearbyArc { center: at, radius: 2 * reach, start: 0, sweep: 360e6 }
-  prompter.hover(at, [each(NearbyShape.dot(at), :arc(column))])
-  end = prompter.proposed().at
+  move_to(edit prompter, at, [each(reported(:dot(at)), column_around(at))])
+  end = proposed(prompter).at
   expect F64(end.x) == at.x.round() and F64(end.y) == at.y.round()
 }
 
@@ -138,19 +126,16 @@ test "a room with up to fourteen walls closes when the last is held" (
   var walls: List<(Int, Int)> = [(setbacks.sum(((width, _)) => width), 0)]
   for (width, depth) in setbacks { walls.extend([(depth, 90), (width, 180)]) }
 
-  var prompter = started()
-  prompter.hover(site.place(0))
-  _ = prompter.click()
+  var prompter = chain_from(site.place(0))
   for (length, turn) in walls {
-    prompter.set_text("{length}<{angle_text(site.angle + turn * degree)}")
-    _ = prompter.enter()
+    _ = enter(edit prompter, ["{length} mm<{angle_text(site.angle + turn * degree)}"])
   }
 
   prompter.lock_angle(site.angle + 270 * degree)
   for ahead in [-2e4, 0.0, 2e4] {
     for left in [-2e4, 0.0, 2e4] {
-      prompter.hover(site.place(ahead, left))
-      expect prompter.proposed().at == Point { x: site.east, y: site.north }
+      move_to(edit prompter, site.place(ahead, left))
+      expect proposed(prompter).at == Point { x: site.east, y: site.north }
     }
   }
 }
@@ -163,19 +148,16 @@ test "a held leg bends by less than ten micrometers for an end, and one for a ce
   length: Side,
 ) {
   site = Site { east, north, angle: Int(multiple) % full_turn.ceil_div(step) * step }
-  var prompter = started()
-  prompter.hover(site.place(0))
-  _ = prompter.click()
+  var prompter = chain_from(site.place(0))
   if each(true, false) { prompter.lock_angle(site.angle) } else { prompter.set_angle_step(step) }
 
-  (is_end, any_reach) = (each(true, false), each(1.0, reach))
+  (is_end, any_reach) = (each(true, false), each(1e-6, usual_reach))
   for left in -13..=13 {
     at = site.place(F64(length * 1000), F64(left))
-    column = NearbyArc { center: at, radius: 2 * reach, start: 0, sweep: 360e6 }
-    (shape, limit) = if is_end { (NearbyShape.dot(at), 10.0) } else { (:arc(column), 1.0) }
-    prompter.move_pointer(at, any_reach, [Nearby { object: 1, shape }])
+    (shape, limit) = if is_end { (reported(:dot(at)), 10.0) } else { (column_around(at), 1.0) }
+    move_to(edit prompter, at, [shape], any_reach)
     Pick { at: end, source: :snapped(snap), leg: some(leg) } =
-      prompter.proposed() else panic("there's an anchor, and a key point in reach")
+      proposed(prompter) else panic("there's an anchor, and a key point in reach")
 
     // A very fine step can have a ray that's nearer than the site's.
     ray = Site { ..site, angle: leg.angle }
@@ -199,30 +181,29 @@ test "a held leg is never stopped by a wall at its anchor or behind it" (
   clearance: u8,
 ) {
   leg = Site { ..site, angle: (site.angle + slant * degree).floor_mod(full_turn) }
-  var prompter = started()
-  prompter.set_snaps([:edge])
   start = F64(clearance) * each(0.0, 100.0)
-  prompter.hover(leg.place(start))
-  _ = prompter.click()
+  var prompter = chain_from(leg.place(start))
+  prompter.set_snaps([:edge])
   prompter.lock_angle(leg.angle)
 
   // The pointer is on the wall, level with the place on the ray where the leg should end.
   for length in 20_000..=140_000 by 40_000 {
     along = (start + F64(length)) / F64(slant).to_radians().cos()
-    prompter.hover(site.place(along), [site.wall(is_curved)])
-    pick = prompter.proposed()
+    move_to(edit prompter, site.place(along), [site.wall(is_curved)])
+    pick = proposed(prompter)
     :snapped(snap) = pick.source else panic("the wall is in reach")
     expect (leg.ahead(pick.at) - leg.ahead(snap.at)).abs() < 1
   }
 }
 
-fn position(point: Point) -> Position { Position { x: F64(point.x), y: F64(point.y) } }
+fn position_of(point: Point) -> Position { Position { x: F64(point.x), y: F64(point.y) } }
 
 // Its center and radius are whole, so that rounding them doesn't move its end.
-fn curve_from(end: Position, size: Side, sweep: F64) -> NearbyShape {
+fn curve_from(end: Position, size: Side, sweep: F64) -> Nearby {
   part = F64(size * 200)
   center = Position { x: end.x - 3 * part, y: end.y - 4 * part }
-  :arc(NearbyArc { center, radius: 5 * part, start: F64(4).atan2(3).to_degrees() * 1e6, sweep })
+  start = F64(4).atan2(3).to_degrees() * 1e6
+  reported(:arc(NearbyArc { center, radius: 5 * part, start, sweep }))
 }
 
 test "a wall that's ended on another by a snap has an intersection with it there" (
@@ -233,9 +214,7 @@ test "a wall that's ended on another by a snap has an intersection with it there
   size: Side,
 ) {
   (wall, start) = (site.wall(is_curved), site.place(F64(along), 400_000))
-  var drawing = started()
-  drawing.hover(start)
-  _ = drawing.click()
+  var drawing = chain_from(start)
 
   kind = if is_curved {
     each(SnapKind.edge, :perpendicular, :quadrant)
@@ -246,21 +225,21 @@ test "a wall that's ended on another by a snap has an intersection with it there
   // With this reach, a key point is found wherever it is on the wall.
   pointer = site.place(if kind is :edge { 0 } else { -2e6 })
   drawing.set_snaps([kind])
-  drawing.move_pointer(pointer, 1e8, [Nearby { object: 1, shape: wall }])
+  move_to(edit drawing, pointer, [wall], reach: 100)
   if kind is :edge and each(true, false) { drawing.lock_angle(site.angle + (slant - 90) * degree) }
-  junction = drawing.proposed().at
+  junction = proposed(drawing).at
 
-  end = position(junction)
-  straight = NearbyShape.segment(NearbySegment { from: start, to: end })
-  for partition in [straight, curve_from(end, size, 10e6), curve_from(end, size, -10e6)] {
-    var prompter = started()
+  end = position_of(junction)
+  segment = reported(:segment(NearbySegment { from: start, to: end }))
+  for partition in [segment, curve_from(end, size, 10e6), curve_from(end, size, -10e6)] {
+    var prompter = started(chain())
     prompter.set_snaps([:intersection])
-    prompter.hover(end, [wall, partition])
+    move_to(edit prompter, end, [wall, partition])
     expect prompter.view()?.snap?.at == junction
 
     // If the partition goes a hair too far, its crossing may be the nearer.
     aside = Point { x: junction.x + 17_000, y: junction.y + 40_000 }
-    prompter.hover(position(aside), [partition, wall])
+    move_to(edit prompter, position_of(aside), [partition, wall])
     expect prompter.view()?.snap is some(snap)
       and snap.at.squared_distance(aside) <= junction.squared_distance(aside)
   }
