@@ -1,61 +1,17 @@
 import ./geometry { Point }
 import ./picks { Leg, Pick }
-import ./pointers { NearbyArc, NearbySegment }
+import ./pointers { NearbyArc }
 import ./samples { chain, line, measure, meter, meters, one_question, point_step, segment, wall }
+import ./tests/driving {
+  answer_to, click_at, curved, dot, enter, finished, first_landing, hover, landing, last_pick,
+  picked, points, position, reported, shown, started, straight,
+}
 import ./tools { Limits, Step }
-
-fn started(tool: Tool) -> Prompter {
-  var prompter = Prompter.new(:meters)
-  prompter.start(tool)
-  prompter
-}
-
-// These take meters.
-fn position(x: F64, y: F64) -> Position { Position { x: x * 1e6, y: y * 1e6 } }
-
-fn beam(x1: F64, y1: F64, x2: F64, y2: F64) -> Nearby {
-  Nearby {
-    object: 7,
-    shape: :segment(NearbySegment { from: position(x1, y1), to: position(x2, y2) }),
-  }
-}
-
-fn dot(x: F64, y: F64) -> Nearby { Nearby { object: 8, shape: :dot(position(x, y)) } }
-
-fn circle(x: F64, y: F64, radius: F64) -> Nearby {
-  arc = NearbyArc { center: position(x, y), radius: radius * 1e6, start: 0, sweep: 360e6 }
-  Nearby { object: 9, shape: :arc(arc) }
-}
-
-fn Prompter.hover(edit self, x: F64, y: F64, nearby: [Nearby] = [], reach: F64 = 0.25) {
-  @move_pointer(position(x, y), reach * 1e6, nearby)
-}
-
-fn Prompter.click_at(edit self, x: F64, y: F64) -> UndoGroup? {
-  @hover(x, y)
-  @click()
-}
-
-fn Prompter.type_in(edit self, text: Str) -> UndoGroup? {
-  @set_text(text)
-  @enter()
-}
-
-fn last_pick(group: UndoGroup?) -> Pick {
-  if finished(group).answers.last() is some(:point(pick)) { return pick }
-  panic("the last answer isn't a point")
-}
-
-fn finished(group: UndoGroup?) -> UndoGroup { group else panic("the command didn't finish") }
-
-fn points(answers: [Answer]) -> List<Point> {
-  answers.filter_map(answer => if answer is :point(pick) { pick.at } else { none })
-}
 
 test "the last answer finishes a command" {
   var prompter = started(line())
-  expect prompter.click_at(1, 1) is none
-  group = finished(prompter.click_at(1, 3))
+  expect click_at(edit prompter, 1, 1) is none
+  group = finished(click_at(edit prompter, 1, 3))
   leg = Leg { length: 2 * meter, angle: 90_000_000 }
   expect group.tool == "Ligne" and group.edits.size == 1
   expect group.edits[0].answers == [
@@ -69,11 +25,11 @@ test "the last answer finishes a command" {
 
 test "Enter ends a chain, once it has a link" {
   var prompter = started(chain())
-  _ = prompter.click_at(0, 0)
+  _ = click_at(edit prompter, 0, 0)
   expect prompter.enter() fails :answer_needed
-  _ = prompter.click_at(4, 0)
+  _ = click_at(edit prompter, 4, 0)
   expect prompter.click() fails :same_point
-  _ = prompter.click_at(4, 3)
+  _ = click_at(edit prompter, 4, 3)
   expect finished(prompter.enter()).edits.map(made => points(made.answers))
     == [[meters(0, 0), meters(4, 0)], [meters(4, 0), meters(4, 3)]]
 }
@@ -81,57 +37,57 @@ test "Enter ends a chain, once it has a link" {
 test "a chain that's measured from its first point has no empty link" {
   next = Step { prompt: "À", asks: :point, anchor: :first_point }
   var prompter = started(Tool { ..chain(), steps: [point_step("De"), next] })
-  for x in [0.0, 3.0] { _ = prompter.click_at(x, 0) }
+  for x in [0.0, 3.0] { _ = click_at(edit prompter, x, 0) }
   expect prompter.click() fails :same_point
-  expect prompter.type_in("@3;0") fails :same_point
-  _ = prompter.type_in("@3,000001;0")
+  expect enter(edit prompter, ["@3;0"]) fails :same_point
+  _ = enter(edit prompter, ["@3,000001;0"])
   expect finished(prompter.enter()).edits.size == 2
 }
 
 test "an answer can be taken back" {
   var prompter = started(line())
   expect prompter.take_back() fails :at_first_step
-  _ = prompter.click_at(9, 9)
+  _ = click_at(edit prompter, 9, 9)
   prompter.take_back()
-  _ = prompter.click_at(0, 0)
-  expect points(finished(prompter.click_at(1, 0)).answers) == [meters(0, 0), meters(1, 0)]
+  _ = click_at(edit prompter, 0, 0)
+  expect points(finished(click_at(edit prompter, 1, 0)).answers) == [meters(0, 0), meters(1, 0)]
 }
 
 test "a click measures a length or an angle from the step's anchor" {
   radius = Step { prompt: "Rayon", asks: :length(Limits { least: 1, most: 5 * meter }) }
   end = Step { prompt: "Fin", asks: :angle, anchor: :first_point }
   var prompter = started(Tool { name: "Essai", steps: line().steps + [radius, end] })
-  _ = prompter.click_at(0, 0)
-  _ = prompter.click_at(1, 0)
-  expect prompter.click_at(7, 0) fails :outside_limits
-  _ = prompter.click_at(4, 4)
+  _ = click_at(edit prompter, 0, 0)
+  _ = click_at(edit prompter, 1, 0)
+  expect click_at(edit prompter, 7, 0) fails :outside_limits
+  _ = click_at(edit prompter, 4, 4)
   expect finished(prompter.click()).answers[2..] == [:length(5 * meter), :angle(45_000_000)]
 }
 
 test "some steps can't be clicked" {
   var prompter = started(wall())
-  expect prompter.click_at(1, 1) fails :no_anchor
+  expect click_at(edit prompter, 1, 1) fails :no_anchor
   prompter.start(one_question(:text))
   expect prompter.click() fails :answer_needed
 }
 
 test "an interrupted command resumes, however the other one ends" {
   var prompter = started(line())
-  _ = prompter.click_at(1, 1)
+  _ = click_at(edit prompter, 1, 1)
   prompter.start(measure())
-  _ = prompter.click_at(5, 5)
+  _ = click_at(edit prompter, 5, 5)
   if each(true, false) {
     prompter.cancel()
   } else {
-    expect finished(prompter.click_at(6, 5)).edits.is_empty()
+    expect finished(click_at(edit prompter, 6, 5)).edits.is_empty()
   }
 
-  expect points(finished(prompter.click_at(2, 2)).answers) == [meters(1, 1), meters(2, 2)]
+  expect points(finished(click_at(edit prompter, 2, 2)).answers) == [meters(1, 1), meters(2, 2)]
 }
 
 test "canceled commands are gone" {
   var prompter = started(chain())
-  for x in [0.0, 1.0, 2.0] { _ = prompter.click_at(x, 0) }
+  for x in [0.0, 1.0, 2.0] { _ = click_at(edit prompter, x, 0) }
   prompter.start(measure())
   expect prompter.start(Tool { name: "Vide", steps: [] }) fails :no_steps
   expect prompter.depth() == 2
@@ -142,27 +98,27 @@ test "canceled commands are gone" {
 
 test "a click can't land where the pointer used to be" {
   var prompter = started(line())
-  prompter.hover(1, 1)
-  expect prompter.hover(each(1e10, F64.nan(), -F64.infinity()), 0) fails :out_of_range
+  hover(edit prompter, 1, 1)
+  expect hover(edit prompter, each(1e10, F64.nan(), -F64.infinity()), 0) fails :out_of_range
   expect prompter.click() fails :no_pointer
-  prompter.hover(1, 1)
+  hover(edit prompter, 1, 1)
   prompter.forget_pointer()
   expect prompter.click() fails :no_pointer
 }
 
 test "a wall is drawn from the keyboard" {
   var prompter = started(wall())
-  for text in ["", "1;1", "@4,5;0", "@2,5<90"] { expect prompter.type_in(text) is none }
-  walls = finished(prompter.type_in(" ")).edits
+  expect enter(edit prompter, ["", "1;1", "@4,5;0", "@2,5<90"]) is none
+  walls = finished(enter(edit prompter, [" "])).edits
   expect walls.all(made => made.answers[0] == :length(200_000))
-  expect points(walls[1].answers)
+  expect points(walls[1].answers[1..])
     == [Point { x: 5_500_000, y: meter }, Point { x: 5_500_000, y: 3_500_000 }]
 }
 
 test "a typed distance goes toward the pointer, and is kept exactly" {
   var prompter = started(line())
-  _ = prompter.click_at(0, 0)
-  prompter.hover(1, 1)
+  _ = click_at(edit prompter, 0, 0)
+  hover(edit prompter, 1, 1)
   prompter.set_text("3,5")
   expect last_pick(if each(true, false) { prompter.click() } else { prompter.enter() }) == Pick {
     at: Point { x: 2_474_874, y: 2_474_874 },
@@ -173,36 +129,30 @@ test "a typed distance goes toward the pointer, and is kept exactly" {
 
 test "a decimal is never taken for a first point" {
   var prompter = started(line())
-  prompter.hover(1, 1)
-  expect prompter.type_in(each("3,5", "@3;5", "3<5")) fails :no_anchor
+  hover(edit prompter, 1, 1)
+  expect enter(edit prompter, [each("3,5", "@3;5", "3<5")]) fails :no_anchor
   expect prompter.click() fails :no_anchor
 }
 
 test "text that can't be used stops a click, and can be corrected" {
   var prompter = started(line())
-  _ = prompter.click_at(0, 0)
-  expect prompter.type_in("2") fails :no_direction
-  prompter.hover(1, 0)
-  expect prompter.type_in(each("0", "-2")) fails :not_positive
-  expect prompter.type_in("2000000000") fails :out_of_range
+  _ = click_at(edit prompter, 0, 0)
+  expect enter(edit prompter, ["2"]) fails :no_direction
+  hover(edit prompter, 1, 0)
+  expect enter(edit prompter, [each("0", "-2")]) fails :not_positive
+  expect enter(edit prompter, ["2000000000"]) fails :out_of_range
   prompter.set_text(['2', 0xa0, 'm'])  // This is Latin-1.
   expect prompter.click() fails :unreadable
-  expect last_pick(prompter.type_in("2")).at == meters(2, 0)
+  expect last_pick(enter(edit prompter, ["2"])).at == meters(2, 0)
 }
 
 test "half-typed text waits for an interrupted command" {
-  var prompter = started(line())
-  _ = prompter.type_in("0;0")
+  var prompter = started(line(), ["0;0"])
   prompter.set_text("@4,2;0")
   prompter.start(measure())
-  expect prompter.click_at(0, 0) is none
-  expect last_pick(prompter.type_in("3;4")).leg?.length == 5 * meter
+  expect click_at(edit prompter, 0, 0) is none
+  expect last_pick(enter(edit prompter, ["3;4"])).leg?.length == 5 * meter
   expect last_pick(prompter.enter()).at == Point { x: 4_200_000, y: 0 }
-}
-
-fn answer_to(question: tools.Question, text: Str) -> Answer {
-  var prompter = started(one_question(question))
-  finished(prompter.type_in(text)).answers[0]
 }
 
 test "lengths, angles and text can be typed" {
@@ -233,13 +183,13 @@ test "a default of just spaces doesn't name a room" {
 test "a blank default is no default, for any step" (asks: tools.Question, repeats_last_step: Bool) {
   blank = each("", " ", "\t\r\n", "\u{a0}", "\u{202f} \u{3000}")
   var prompter = started(Tool { ..with_default(asks, blank), repeats_last_step }) catch _ { return }
-  expect prompter.type_in(each("", " ")) fails :answer_needed
-  expect prompter.depth() == 1 and not prompter.shown().can_finish
+  expect enter(edit prompter, [each("", " ")]) fails :answer_needed
+  expect prompter.depth() == 1 and not shown(prompter).can_finish
 }
 
 test "Enter still finishes a repeating step whose default is blank" {
   var prompter = started(Tool { ..with_default(:text, "  "), repeats_last_step: true })
-  _ = prompter.type_in("WC")
+  _ = enter(edit prompter, ["WC"])
   expect finished(prompter.enter()).answers == [:text("WC")]
 }
 
@@ -253,67 +203,61 @@ test "any other bad default is refused when it's used" {
   expect prompter.enter() fails :unreadable
 }
 
-fn line_from_origin() -> Prompter {
-  var prompter = started(line())
-  _ = prompter.type_in("0;0")
-  prompter
-}
-
 test "a click lands on the snap, and names its object" {
-  var prompter = line_from_origin()
-  prompter.hover(4.1, 0.1, [beam(4, 0, 4, 9)])
+  var prompter = started(line(), ["0;0"])
+  hover(edit prompter, 4.1, 0.1, [straight(4, 0, 4, 9, object: 7)], reach: 0.25)
   pick = last_pick(prompter.click())
   expect pick.at == meters(4, 0)
   expect pick.source is :snapped(snap) and snap.kind == :endpoint and snap.on?.object == 7
 }
 
 test "a typed measurement beats a snap that's a micrometer away" {
-  var prompter = line_from_origin()
+  var prompter = started(line(), ["0;0"])
   prompter.set_grid(meter)
-  prompter.hover(4.1, 0.1, [beam(4, 0, 4, 9)])
+  hover(edit prompter, 4.1, 0.1, [straight(4, 0, 4, 9)], reach: 0.25)
   prompter.set_text(each("4,000001", "4,000001;0", "@4,000001;0", "4000,001mm<0"))
   pick = last_pick(if each(true, false) { prompter.click() } else { prompter.enter() })
   expect pick.at == Point { x: 4_000_001, y: 0 } and pick.source == :typed
 }
 
 test "a snap to the anchor doesn't stop a typed distance" {
-  var prompter = line_from_origin()
-  prompter.hover(0, 0.1, [beam(0, 0, 9, 0)])
+  var prompter = started(line(), ["0;0"])
+  hover(edit prompter, 0, 0.1, [straight(0, 0, 9, 0)], reach: 0.25)
   expect prompter.click() fails :same_point
-  expect last_pick(prompter.type_in("0,1")).at == Point { x: 0, y: 100_000 }
+  expect last_pick(enter(edit prompter, ["0,1"])).at == Point { x: 0, y: 100_000 }
 }
 
 test "snaps and the grid can be set" {
-  var prompter = line_from_origin()
+  var prompter = started(line(), ["0;0"])
   prompter.set_grid(3 * meter)
   expect prompter.set_grid(each(0, -1, Int.max_value())) fails :out_of_range
   prompter.set_snaps([:grid])
-  prompter.hover(4.1, 0.1, [beam(4, 0, 4, 9)])
+  hover(edit prompter, 4.1, 0.1, [straight(4, 0, 4, 9)], reach: 0.25)
   expect last_pick(prompter.click()).at == meters(3, 0)
 }
 
 test "the grid can be taken away" {
-  var prompter = line_from_origin()
+  var prompter = started(line(), ["0;0"])
   prompter.set_grid(3 * meter)
   prompter.set_grid(none)
-  expect last_pick(prompter.click_at(4, 1)).at == meters(4, 1)
+  expect last_pick(click_at(edit prompter, 4, 1)).at == meters(4, 1)
 }
 
 test "an arc with no radius is snapped to as a dot" {
-  var prompter = line_from_origin()
+  var prompter = started(line(), ["0;0"])
   speck = NearbyArc { center: position(4, 0), radius: each(0.0, 0.4), start: 0, sweep: 90e6 }
-  prompter.hover(4.1, 0.1, [Nearby { object: 1, shape: :arc(speck) }])
-  expect prompter.shown().snap?.kind == :endpoint and last_pick(prompter.click()).at == meters(4, 0)
+  hover(edit prompter, 4.1, 0.1, [reported(:arc(speck))], reach: 0.25)
+  expect shown(prompter).snap?.kind == :endpoint and last_pick(prompter.click()).at == meters(4, 0)
 }
 
 test "a bad reach or shape is refused" {
-  var prompter = line_from_origin()
+  var prompter = started(line(), ["0;0"])
   expect prompter.move_pointer(position(1, 1), each(-1.0, F64.nan(), 1e30), []) fails :out_of_range
-  expect prompter.hover(1, 1, [beam(0, 0, 1e30, 0)]) fails :out_of_range
+  expect hover(edit prompter, 1, 1, [straight(0, 0, 1e30, 0)]) fails :out_of_range
 }
 
 test "a bad arc is refused" {
-  var prompter = line_from_origin()
+  var prompter = started(line(), ["0;0"])
   good = NearbyArc { center: position(4, 0), radius: 1e6, start: 0, sweep: 90e6 }
   number = each(F64.nan(), F64.infinity(), -1e30)
   bad = each(
@@ -323,260 +267,242 @@ test "a bad arc is refused" {
     NearbyArc { ..good, sweep: number },
   )
 
-  expect prompter.hover(1, 1, [Nearby { object: 1, shape: :arc(bad) }]) fails :out_of_range
+  expect hover(edit prompter, 1, 1, [reported(:arc(bad))]) fails :out_of_range
 }
 
 test "a typed angle locks the next point, and only that one" {
   var prompter = started(chain())
-  expect prompter.type_in("<90") fails :no_anchor
-  for text in ["0;0", "<90"] { expect prompter.type_in(text) is none }
-  _ = prompter.click_at(5, 2)
-  _ = prompter.click_at(5, 3)
+  expect enter(edit prompter, ["<90"]) fails :no_anchor
+  expect enter(edit prompter, ["0;0", "<90"]) is none
+  _ = click_at(edit prompter, 5, 2)
+  _ = click_at(edit prompter, 5, 3)
   expect points(finished(prompter.enter()).answers) == [meters(0, 0), meters(0, 2), meters(5, 3)]
 }
 
 test "a typed length follows the lock, wherever the pointer is" {
-  var prompter = line_from_origin()
-  _ = prompter.type_in("<-30")
-  if each(true, false) { prompter.hover(-4, 0, [beam(-4, 0, -4, 9)]) }
-  pick = last_pick(prompter.type_in("2"))
+  var prompter = started(line(), ["0;0"])
+  _ = enter(edit prompter, ["<-30"])
+  if each(true, false) {
+    hover(edit prompter, -4, 0, [straight(-4, 0, -4, 9)], reach: 0.25)
+  }
+
+  pick = last_pick(enter(edit prompter, ["2"]))
   expect pick.at == Point { x: 1_732_051, y: -meter }
   expect pick.leg == Leg { length: 2 * meter, angle: -30_000_000 }
 }
 
 test "typed coordinates and angles beat a lock" {
-  var prompter = line_from_origin()
+  var prompter = started(line(), ["0;0"])
   prompter.lock_angle(0)
   prompter.set_angle_step(45_000_000)
-  prompter.hover(9, 3)
+  hover(edit prompter, 9, 3)
   prompter.set_text(each("0;3", "@0;3", "3<90", "<90"))
   expect last_pick(prompter.click()).at == meters(0, 3)
 }
 
 test "a lock survives an interruption, and can be undone" {
-  var prompter = line_from_origin()
+  var prompter = started(line(), ["0;0"])
   prompter.lock_angle(0)
   prompter.start(measure())
-  _ = prompter.click_at(1, 1)
-  expect last_pick(prompter.click_at(-2, 2)).at == meters(-2, 2)
+  _ = click_at(edit prompter, 1, 1)
+  expect last_pick(click_at(edit prompter, -2, 2)).at == meters(-2, 2)
   expect prompter.click() fails :not_positive
-  _ = prompter.type_in("<")
+  _ = enter(edit prompter, ["<"])
   expect last_pick(prompter.click()).at == meters(-2, 2)
 }
 
 test "a locked point that rounds to its anchor makes no empty wall" {
-  var prompter = started(chain())
-  for text in ["-1,548656;2,211711", "0;0", "<35"] { _ = prompter.type_in(text) }
+  var prompter = started(chain(), ["-1,548656;2,211711", "0;0", "<35"])
 
   // The first corner is square to the ray, but for its rounding, so it's 0.59 micrometers along it.
-  expect prompter.click_at(-1.55, 2.21) fails :same_point
+  expect click_at(edit prompter, -1.55, 2.21, reach: 0.25) fails :same_point
 }
 
 test "a double click on a slanted wall makes no sliver of a wall" {
-  var prompter = started(chain())
-  _ = prompter.type_in("0;5")
-  prompter.hover(1.02, 0.47, [beam(0, 0, 7, 3)])
+  var prompter = started(chain(), ["0;5"])
+  hover(edit prompter, 1.02, 0.47, [straight(0, 0, 7, 3)], reach: 0.25)
   _ = prompter.click()
   expect prompter.click() fails :same_point
 }
 
 test "a snap that's a hair from the anchor doesn't steer a typed distance" {
-  var prompter = line_from_origin()
-  prompter.hover(0, 0.1, [beam(0.000001, 0.000001, 9, 0)])
-  expect last_pick(prompter.type_in("0,1")).at == Point { x: 0, y: 100_000 }
+  var prompter = started(line(), ["0;0"])
+  hover(edit prompter, 0, 0.1, [straight(0.000001, 0.000001, 9, 0)], reach: 0.25)
+  expect last_pick(enter(edit prompter, ["0,1"])).at == Point { x: 0, y: 100_000 }
 }
 
 test "a tiny leg can be typed, or clicked after zooming in" {
-  var prompter = started(chain())
-  for text in ["0;0", "@0,001mm;0"] { _ = prompter.type_in(text) }
+  var prompter = started(chain(), ["0;0", "@0,001mm;0"])
   prompter.move_pointer(Position { x: 30, y: 0 }, 10, [])
   _ = prompter.click()
   expect points(finished(prompter.enter()).answers).map(point => point.x) == [0, 1, 30]
 }
 
 test "an angle step holds a leg square" {
-  var prompter = line_from_origin()
+  var prompter = started(line(), ["0;0"])
   prompter.set_angle_step(90_000_000)
   expect prompter.set_angle_step(each(0, 360_000_001)) fails :out_of_range
-  prompter.hover(1, -3)
-  expect last_pick(prompter.type_in("2")).at == meters(0, -2)
+  hover(edit prompter, 1, -3)
+  expect last_pick(enter(edit prompter, ["2"])).at == meters(0, -2)
 }
 
 test "a locked ray stops at a curved wall that was reported clockwise" {
-  var prompter = line_from_origin()
+  var prompter = started(line(), ["0;0"])
   curve = NearbyArc { center: position(9, -3), radius: 5e6, start: -190e6, sweep: -60e6 }
   prompter.set_snaps([:edge])
   prompter.lock_angle(0)
-  prompter.hover(5.1, 0.1, [Nearby { object: 1, shape: :arc(curve) }])
+  hover(edit prompter, 5.1, 0.1, [reported(:arc(curve))], reach: 0.25)
   expect last_pick(prompter.click()).at == meters(5, 0)
 }
 
 test "a locked leg can leave the wall that it starts on, or one that's just behind it" {
-  var prompter = line_from_origin()
+  var prompter = started(line(), ["0;0"])
   behind = each(0.0, 0.01)
   prompter.lock_angle(0)
-  prompter.hover(0.3, 0, [beam(-1 - behind, -1, 4 - behind, 4)])
+  hover(edit prompter, 0.3, 0, [straight(-1 - behind, -1, 4 - behind, 4)], reach: 0.25)
   expect last_pick(prompter.click()).at
     == Point { x: if behind == 0 { 150_000 } else { 145_000 }, y: 0 }
 }
 
-fn Prompter.shown(self) -> View { @view() else panic("no command is running") }
-
 test "the view has the prompt and the preview" {
   expect Prompter.new(:meters).view() is none
   var prompter = started(wall())
-  expect prompter.shown().step.prompt == "Épaisseur"
-  for text in ["", "0;0", "4;0"] { _ = prompter.type_in(text) }
-  prompter.hover(4.1, 3.1, [beam(4, 3, 9, 3)])
-  view = prompter.shown()
+  expect shown(prompter).step.prompt == "Épaisseur"
+  expect enter(edit prompter, ["", "0;0", "4;0"]) is none
+  hover(edit prompter, 4.1, 3.1, [straight(4, 3, 9, 3)], reach: 0.25)
+  view = shown(prompter)
   expect view.tool == "Mur" and view.step.prompt == "Point suivant" and view.step_index == 2
   expect view.can_finish and view.snap?.kind == :endpoint
   expect view.placed == [:dot(meters(0, 0)), :dot(meters(4, 0)), segment(0, 0, 4, 0)]
   expect view.pending == [:dot(meters(4, 3)), segment(4, 0, 4, 3)]
 
   prompter.set_text("2")
-  expect prompter.shown().pending == [:dot(meters(4, 2)), segment(4, 0, 4, 2)]
-  expect prompter.shown().snap is none
+  expect shown(prompter).pending == [:dot(meters(4, 2)), segment(4, 0, 4, 2)]
+  expect shown(prompter).snap is none
 
   prompter.set_text("2;")
-  expect prompter.shown().proposal == :refused(:unreadable) and prompter.shown().pending.is_empty()
+  expect shown(prompter).proposal == :refused(:unreadable) and shown(prompter).pending.is_empty()
 }
 
 test "what's placed is drawn from each step's own anchor" {
   spoke = Step { prompt: "Rayon", asks: :point, anchor: :first_point }
   var prompter =
     started(Tool { name: "Étoile", steps: line().steps + [spoke], repeats_last_step: true })
-  for text in ["0;0", "4;0", "0;3"] { _ = prompter.type_in(text) }
-  expect prompter.shown().placed.last() == segment(0, 0, 0, 3)
+  expect enter(edit prompter, ["0;0", "4;0", "0;3"]) is none
+  expect shown(prompter).placed.last() == segment(0, 0, 0, 3)
 }
 
 test "a snap is marked for a clicked length, and not for a typed one" {
   radius = Step { prompt: "Rayon", asks: :length(Limits { least: 1, most: 5 * meter }) }
   var prompter = started(Tool { name: "Cercle", steps: [point_step("Centre"), radius] })
-  _ = prompter.type_in("0;0")
-  prompter.hover(4.1, 0.1, [beam(4, 0, 4, 9)])
-  expect prompter.shown().snap?.at == meters(4, 0)
+  _ = enter(edit prompter, ["0;0"])
+  hover(edit prompter, 4.1, 0.1, [straight(4, 0, 4, 9)], reach: 0.25)
+  expect shown(prompter).snap?.at == meters(4, 0)
   prompter.set_text("3")
-  expect prompter.shown().snap is none and prompter.shown().proposal == :answer(:length(3 * meter))
+  expect shown(prompter).snap is none and shown(prompter).proposal == :answer(:length(3 * meter))
 }
 
 test "a snap to what's only been placed names no object" {
-  var prompter = started(chain())
-  for text in ["0;0", "6;0"] { _ = prompter.type_in(text) }
-  prompter.hover(3.1, 0.1)
-  expect prompter.shown().snap?.on == snaps.Feature { object: none, shape: segment(0, 0, 6, 0) }
+  var prompter = started(chain(), ["0;0", "6;0"])
+  hover(edit prompter, 3.1, 0.1, reach: 0.25)
+  expect shown(prompter).snap?.on == snaps.Feature { object: none, shape: segment(0, 0, 6, 0) }
 }
 
 test "a point can be snapped to through any number of interruptions" {
-  var prompter = line_from_origin()
+  var prompter = started(line(), ["0;0"])
   for _ in 0..each(1..=3) { prompter.start(measure()) }
-  prompter.hover(0.1, 0.1)
-  expect prompter.shown().snap?.at == meters(0, 0)
+  hover(edit prompter, 0.1, 0.1, reach: 0.25)
+  expect shown(prompter).snap?.at == meters(0, 0)
 }
 
 test "a chain can be closed on its own start" {
-  var prompter = started(chain())
-  for text in ["0,123457;0", "3<20", "3<110"] { _ = prompter.type_in(text) }
-  _ = prompter.click_at(0.1, 0.1)
+  var prompter = started(chain(), ["0,123457;0", "3<20", "3<110"])
+  _ = click_at(edit prompter, 0.1, 0.1, reach: 0.25)
   corners = points(finished(prompter.enter()).answers)
   expect corners[3] == corners[0]
 }
 
 test "a slanted room closes on its own start" {
-  var prompter = started(chain())
-  for text in ["0;0", "2<1", "3<91", "2<181"] { _ = prompter.type_in(text) }
-  _ = prompter.click_at(0.02, 0.02)
+  var prompter = started(chain(), ["0;0", "2<1", "3<91", "2<181"])
+  _ = click_at(edit prompter, 0.02, 0.02, reach: 0.25)
   expect last_pick(prompter.enter()).at == meters(0, 0)
 }
 
 test "a slanted room closes under a lock" {
-  var prompter = started(chain())
-  for text in ["0;0", "2<8", "5<98", "2<188", "<278"] { _ = prompter.type_in(text) }
-  _ = prompter.click_at(0.02, 0.02)
+  var prompter = started(chain(), ["0;0", "2<8", "5<98", "2<188", "<278"])
+  _ = click_at(edit prompter, 0.02, 0.02, reach: 0.25)
   expect last_pick(prompter.enter()).at == meters(0, 0)
 }
 
-fn landing(pick: Pick) -> (Point, SnapKind?) {
-  (pick.at, if pick.source is :snapped(snap) { snap.kind } else { none })
-}
-
 test "a held wall bends by a hair to close a room" {
-  var prompter = started(chain())
-  for text in ["0;0", "8<1", "3<91", "3<181", "2<91", "5<181"] { _ = prompter.type_in(text) }
+  var prompter = started(chain(), ["0;0", "8<1", "3<91", "3<181", "2<91", "5<181"])
   match each(0..3) {
-    0 => _ = prompter.type_in("<271")
+    0 => _ = enter(edit prompter, ["<271"])
     1 => prompter.set_text("<271")
     else => prompter.set_angle_step(1_000_000)
   }
 
-  prompter.hover(0.02, 0.01, reach: 0.1)
+  hover(edit prompter, 0.02, 0.01)
   _ = prompter.click()
   pick = last_pick(prompter.enter())
-  expect landing(pick) == (meters(0, 0), :endpoint)
+  expect pick.at == meters(0, 0) and pick.source is :snapped(snap) and snap.kind is :endpoint
   expect pick.leg == Leg { length: 5 * meter, angle: 271_000_000 }
 }
 
-// Clicks 5 m along a ray that's locked to the east.
-fn locked_click(nearby: Nearby, text: Str = "") -> Pick {
-  var prompter = line_from_origin()
-  _ = prompter.type_in("<0")
-  prompter.hover(5, 0, [nearby], reach: 0.1)
-  prompter.set_text(text)
-  last_pick(prompter.click())
+// The pointer is 5 m along a ray that's locked to the east.
+fn locked_at(nearby: Nearby) -> Prompter {
+  var prompter = started(line(), ["0;0", "<0"])
+  hover(edit prompter, 5, 0, [nearby])
+  prompter
 }
 
 test "a held wall bends by nine micrometers, and not by ten" {
   side = each(1, -1)
-  bent = locked_click(dot(5, F64(side) * 0.000009))
+  bent = locked_at(dot(5, F64(side) * 0.000009))
   expect landing(bent) == (Point { x: 5 * meter, y: side * 9 }, :endpoint)
-  expect bent.leg == Leg { length: 5 * meter, angle: 0 }
-  expect landing(locked_click(dot(5, F64(side) * 0.00001))) == (meters(5, 0), :endpoint)
+  expect picked(bent).leg == Leg { length: 5 * meter, angle: 0 }
+  expect landing(locked_at(dot(5, F64(side) * 0.00001))) == (meters(5, 0), :endpoint)
 }
 
 test "a held wall doesn't bend for a center" {
-  expect landing(locked_click(circle(5, 0.000009, 1))) == (meters(5, 0), :center)
+  expect landing(locked_at(curved(5, 0.000009, 1))) == (meters(5, 0), :center)
 }
 
 test "a typed length never bends" {
-  pick = locked_click(dot(5, 0.000009), "5")
+  var prompter = locked_at(dot(5, 0.000009))
+  prompter.set_text("5")
+  pick = picked(prompter)
   expect pick.at == meters(5, 0) and pick.source == :typed
 }
 
 const all_but_endpoints = SnapKind.all.filter(kind => kind is not :endpoint)
 
-fn first_click(x: F64, y: F64, nearby: [Nearby], kinds: [SnapKind]) -> (Point, SnapKind?) {
-  var prompter = started(one_question(:point))
-  prompter.set_snaps(kinds)
-  prompter.hover(x, y, nearby, reach: 0.1)
-  landing(last_pick(prompter.click()))
-}
-
 test "a partition that ends on a slanted wall has an intersection there" {
-  (walls, junction) = ([beam(4, -1, 5, 2), beam(0, 0, 4.333333, 0)], Point { x: 4_333_333, y: 0 })
-  expect first_click(4.35, 0.04, walls, all_but_endpoints) == (junction, :intersection)
-  expect first_click(4.35, 0.04, walls, SnapKind.all) == (junction, :endpoint)
+  (walls, junction) =
+    ([straight(4, -1, 5, 2), straight(0, 0, 4.333333, 0)], Point { x: 4_333_333, y: 0 })
+  expect first_landing(4.35, 0.04, walls, all_but_endpoints) == (junction, :intersection)
+  expect first_landing(4.35, 0.04, walls, SnapKind.all) == (junction, :endpoint)
 }
 
 test "a partition that ends on a curved wall has one too" {
-  walls = [circle(10, 1, 5), beam(0, 0, 5.10102, 0)]
-  expect first_click(5.11, 0.04, walls, all_but_endpoints)
+  walls = [curved(10, 1, 5), straight(0, 0, 5.10102, 0)]
+  expect first_landing(5.11, 0.04, walls, all_but_endpoints)
     == (Point { x: 5_101_020, y: 0 }, :intersection)
 }
 
 test "a partition that ends three micrometers short has none" {
-  walls = [beam(4, -1, 5, 2), beam(0, 0, 4.33333, 0)]
-  expect first_click(4.35, 0.04, walls, all_but_endpoints)
+  walls = [straight(4, -1, 5, 2), straight(0, 0, 4.33333, 0)]
+  expect first_landing(4.35, 0.04, walls, all_but_endpoints)
     == (Point { x: 4_347_000, y: 41_000 }, :edge)
 }
 
 test "a wall that isn't finished is shown, and can be measured" {
-  var prompter = started(chain())
-  for text in ["0;0", "6;0"] { _ = prompter.type_in(text) }
-  before = prompter.shown()
+  var prompter = started(chain(), ["0;0", "6;0"])
+  before = shown(prompter)
   prompter.start(measure())
-  expect prompter.shown().waiting == [Waiting { tool: "Ligne", placed: before.placed }]
-  _ = prompter.click_at(0.1, 0.1)
-  expect last_pick(prompter.click_at(3.1, 0.1)).leg?.length == 3 * meter
+  expect shown(prompter).waiting == [Waiting { tool: "Ligne", placed: before.placed }]
+  _ = click_at(edit prompter, 0.1, 0.1, reach: 0.25)
+  expect last_pick(click_at(edit prompter, 3.1, 0.1, reach: 0.25)).leg?.length == 3 * meter
   prompter.forget_pointer()
-  expect prompter.shown() == before
+  expect shown(prompter) == before
 }

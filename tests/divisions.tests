@@ -1,6 +1,6 @@
 // Divided measurements, as an editor uses them.
 
-import ./driving { enter, finished, hover, pick_of, points, run, shown, started }
+import ./driving { answer_to, enter, finished, hover, pick_of, points, run, shown, started }
 import /geometry { Point, degree }
 import /measurements { Unit, angle_text, length_text }
 import /picks { Leg, Pick }
@@ -10,11 +10,6 @@ import /samples { helper, line, meter, meters, one_question, point_step, wall }
 import /tools { Answer, Limits, Question, Step, Tool }
 
 const a_length = Question.length(Limits { least: -9 * meter, most: 9 * meter })
-
-fn answer_to(asks: Question, text: Str) -> Answer {
-  var prompter = started(one_question(asks))
-  finished(enter(edit prompter, [text])).answers[0]
-}
 
 // A click and Enter are both refused, as the view foretold, and the text stays in the field.
 fn expect_refused(take prompter: Prompter, text: Str, reason: Refusal) {

@@ -1,40 +1,34 @@
 // Snaps to where shapes touch. Rounding leaves them a hair apart, or a hair into each other.
 
-import ./driving { curved, hover, landing, started, straight }
+import ./driving { curved, first_landing, straight }
 import ./plane { Bearing, radians_of, walk }
 import /geometry { Point, offset }
 import /pointers { Nearby, Position, read_pointer }
-import /samples { meter, meters, one_question }
+import /samples { meter, meters }
 import /shapes { Segment, Shape, crossings }
 import /snaps { SnapKind }
-
-fn click(
-  x: F64,
-  y: F64,
-  nearby: [Nearby],
-  kinds: [SnapKind] = SnapKind.all,
-  reach: F64 = 0.15,
-) -> (Point, SnapKind?) {
-  var prompter = started(one_question(:point))
-  prompter.set_snaps(kinds)
-  hover(edit prompter, x, y, nearby, reach)
-  landing(prompter)
-}
 
 const slanted = straight(0, 0, 6.92820323, 4)
 
 test "a column that touches a slanted wall has an intersection there" {
-  (at, kind) = click(0.876025, 0.5, [slanted, curved(0.81602540, 0.58660254, 0.1)], reach: 0.03)
+  (at, kind) =
+    first_landing(0.876025, 0.5, [slanted, curved(0.81602540, 0.58660254, 0.1)], reach: 0.03)
   expect kind == :intersection and at.is_within(2, Point { x: 866_025, y: 500_000 })
 }
 
 test "a click meets the end of an arc that leaves a wall along its tangent" {
-  expect click(1.75, 1, [slanted, curved(0.23205081, 3.59807621, 3, 300, 90)])
+  expect first_landing(1.75, 1, [slanted, curved(0.23205081, 3.59807621, 3, 300, 90)], reach: 0.15)
     == (Point { x: 1_732_051, y: meter }, :endpoint)
 }
 
 fn over_level_wall(center_y: F64) -> (Point, SnapKind?) {
-  click(3.01, 0.02, [straight(0, 0, 8, 0), curved(3, center_y, 2)], [:intersection])
+  first_landing(
+    3.01,
+    0.02,
+    [straight(0, 0, 8, 0), curved(3, center_y, 2)],
+    [:intersection],
+    reach: 0.15,
+  )
 }
 
 test "a circle touches a wall that it misses or overlaps by two micrometers" {
@@ -47,7 +41,13 @@ test "at three micrometers or more, it misses the wall or crosses it" {
 }
 
 test "circles that overlap by two micrometers touch" {
-  (at, kind) = click(1.01, 0.02, [curved(0, 0, 1), curved(1.999998, 0, 1)], [:intersection])
+  (at, kind) = first_landing(
+    1.01,
+    0.02,
+    [curved(0, 0, 1), curved(1.999998, 0, 1)],
+    [:intersection],
+    reach: 0.15,
+  )
   expect kind == :intersection and at.is_within(2, meters(1, 0))
 }
 
@@ -129,7 +129,8 @@ test "shapes have one intersection if they're less than three micrometers from t
 test "shapes that were drawn touching have their intersection where they touch" (scene: Scene) {
   (site, pointer) = (scene.place(0), scene.place(0.01, each(-0.02, 0.02)))
   circle = each(scene.circle(), scene.circle(0, -10, 90))
-  (at, kind) = click(pointer.0, pointer.1, [scene.touched(), circle], [:intersection])
+  (at, kind) =
+    first_landing(pointer.0, pointer.1, [scene.touched(), circle], [:intersection], reach: 0.15)
 
   // Rounding turns the shapes by a hair, which moves that place along them.
   turn = 1.5 / if scene.other is :wall { 300.0 } else { F64(scene.radius + scene.size) }
@@ -140,6 +141,6 @@ test "shapes that were drawn touching have their intersection where they touch" 
 test "a click meets the end of any arc that leaves another shape along its tangent" (scene: Scene) {
   (arc, pointer) = (scene.circle(0, 0, each(90.0, -90.0)), scene.place(0.002, each(-0.01, 0.01)))
   kinds = SnapKind.all.filter(kind => kind is not :quadrant)  // One could be nearer.
-  (at, kind) = click(pointer.0, pointer.1, [scene.touched(), arc], kinds)
+  (at, kind) = first_landing(pointer.0, pointer.1, [scene.touched(), arc], kinds, reach: 0.15)
   expect kind == :endpoint and as_read(arc).ends().has(at)
 }
