@@ -3,8 +3,8 @@ import ./picks { Leg, Pick }
 import ./pointers { NearbyArc }
 import ./samples { chain, line, measure, meter, meters, one_question, point_step, segment, wall }
 import ./tests/driving {
-  answer_to, click_at, curved, dot, enter, finished, first_landing, hover, landing, last_pick,
-  picked, points, position, reported, shown, started, straight,
+  answer_to, click_at, curved, dot, enter, finished, hover, last_pick, points, position, reported,
+  shown, started, straight,
 }
 import ./tools { Limits, Step }
 
@@ -170,39 +170,6 @@ test "an option is typed in full, or by a start of its own" {
   expect answer_to(question, each("a", "z")) fails :no_such_option
 }
 
-fn with_default(asks: tools.Question, default_text: Str) -> Tool {
-  Tool { name: "Question", steps: [Step { prompt: "?", asks, default_text }] }
-}
-
-test "a default of just spaces doesn't name a room" {
-  var prompter = started(with_default(:text, "  "))
-  expect prompter.enter() fails :answer_needed
-  expect prompter.depth() == 1
-}
-
-test "a blank default is no default, for any step" (asks: tools.Question, repeats_last_step: Bool) {
-  blank = each("", " ", "\t\r\n", "\u{a0}", "\u{202f} \u{3000}")
-  var prompter = started(Tool { ..with_default(asks, blank), repeats_last_step }) catch _ { return }
-  expect enter(edit prompter, [each("", " ")]) fails :answer_needed
-  expect prompter.depth() == 1 and not shown(prompter).can_finish
-}
-
-test "Enter still finishes a repeating step whose default is blank" {
-  var prompter = started(Tool { ..with_default(:text, "  "), repeats_last_step: true })
-  _ = enter(edit prompter, ["WC"])
-  expect finished(prompter.enter()).answers == [:text("WC")]
-}
-
-test "a default that isn't blank keeps its spaces" {
-  var prompter = started(with_default(:text, " WC "))
-  expect finished(prompter.enter()).answers == [:text(" WC ")]
-}
-
-test "any other bad default is refused when it's used" {
-  var prompter = started(with_default(:length(Limits { least: 1, most: meter }), "abc"))
-  expect prompter.enter() fails :unreadable
-}
-
 test "a click lands on the snap, and names its object" {
   var prompter = started(line(), ["0;0"])
   hover(edit prompter, 4.1, 0.1, [straight(4, 0, 4, 9, object: 7)], reach: 0.25)
@@ -318,13 +285,6 @@ test "a locked point that rounds to its anchor makes no empty wall" {
   expect click_at(edit prompter, -1.55, 2.21, reach: 0.25) fails :same_point
 }
 
-test "a double click on a slanted wall makes no sliver of a wall" {
-  var prompter = started(chain(), ["0;5"])
-  hover(edit prompter, 1.02, 0.47, [straight(0, 0, 7, 3)], reach: 0.25)
-  _ = prompter.click()
-  expect prompter.click() fails :same_point
-}
-
 test "a snap that's a hair from the anchor doesn't steer a typed distance" {
   var prompter = started(line(), ["0;0"])
   hover(edit prompter, 0, 0.1, [straight(0.000001, 0.000001, 9, 0)], reach: 0.25)
@@ -420,80 +380,6 @@ test "a chain can be closed on its own start" {
   _ = click_at(edit prompter, 0.1, 0.1, reach: 0.25)
   corners = points(finished(prompter.enter()).answers)
   expect corners[3] == corners[0]
-}
-
-test "a slanted room closes on its own start" {
-  var prompter = started(chain(), ["0;0", "2<1", "3<91", "2<181"])
-  _ = click_at(edit prompter, 0.02, 0.02, reach: 0.25)
-  expect last_pick(prompter.enter()).at == meters(0, 0)
-}
-
-test "a slanted room closes under a lock" {
-  var prompter = started(chain(), ["0;0", "2<8", "5<98", "2<188", "<278"])
-  _ = click_at(edit prompter, 0.02, 0.02, reach: 0.25)
-  expect last_pick(prompter.enter()).at == meters(0, 0)
-}
-
-test "a held wall bends by a hair to close a room" {
-  var prompter = started(chain(), ["0;0", "8<1", "3<91", "3<181", "2<91", "5<181"])
-  match each(0..3) {
-    0 => _ = enter(edit prompter, ["<271"])
-    1 => prompter.set_text("<271")
-    else => prompter.set_angle_step(1_000_000)
-  }
-
-  hover(edit prompter, 0.02, 0.01)
-  _ = prompter.click()
-  pick = last_pick(prompter.enter())
-  expect pick.at == meters(0, 0) and pick.source is :snapped(snap) and snap.kind is :endpoint
-  expect pick.leg == Leg { length: 5 * meter, angle: 271_000_000 }
-}
-
-// The pointer is 5 m along a ray that's locked to the east.
-fn locked_at(nearby: Nearby) -> Prompter {
-  var prompter = started(line(), ["0;0", "<0"])
-  hover(edit prompter, 5, 0, [nearby])
-  prompter
-}
-
-test "a held wall bends by nine micrometers, and not by ten" {
-  side = each(1, -1)
-  bent = locked_at(dot(5, F64(side) * 0.000009))
-  expect landing(bent) == (Point { x: 5 * meter, y: side * 9 }, :endpoint)
-  expect picked(bent).leg == Leg { length: 5 * meter, angle: 0 }
-  expect landing(locked_at(dot(5, F64(side) * 0.00001))) == (meters(5, 0), :endpoint)
-}
-
-test "a held wall doesn't bend for a center" {
-  expect landing(locked_at(curved(5, 0.000009, 1))) == (meters(5, 0), :center)
-}
-
-test "a typed length never bends" {
-  var prompter = locked_at(dot(5, 0.000009))
-  prompter.set_text("5")
-  pick = picked(prompter)
-  expect pick.at == meters(5, 0) and pick.source == :typed
-}
-
-const all_but_endpoints = SnapKind.all.filter(kind => kind is not :endpoint)
-
-test "a partition that ends on a slanted wall has an intersection there" {
-  (walls, junction) =
-    ([straight(4, -1, 5, 2), straight(0, 0, 4.333333, 0)], Point { x: 4_333_333, y: 0 })
-  expect first_landing(4.35, 0.04, walls, all_but_endpoints) == (junction, :intersection)
-  expect first_landing(4.35, 0.04, walls, SnapKind.all) == (junction, :endpoint)
-}
-
-test "a partition that ends on a curved wall has one too" {
-  walls = [curved(10, 1, 5), straight(0, 0, 5.10102, 0)]
-  expect first_landing(5.11, 0.04, walls, all_but_endpoints)
-    == (Point { x: 5_101_020, y: 0 }, :intersection)
-}
-
-test "a partition that ends three micrometers short has none" {
-  walls = [straight(4, -1, 5, 2), straight(0, 0, 4.33333, 0)]
-  expect first_landing(4.35, 0.04, walls, all_but_endpoints)
-    == (Point { x: 4_347_000, y: 41_000 }, :edge)
 }
 
 test "a wall that isn't finished is shown, and can be measured" {

@@ -1,15 +1,48 @@
-// Whether the view says that Enter would finish, which is what turns on an editor's Finish button.
+// Enter with nothing typed: how it takes a default, and whether the view says that it would finish,
+// which is what turns on an editor's Finish button.
 
-import ./driving { finished, hover, points, run, shown, started }
+import ./driving { enter, finished, hover, points, run, shown, started }
 import /geometry { degree }
 import /helpers { Helper }
 import /proved { view_foretells_enter }
 import /samples { helper, meter, meters, one_question, point_step }
 import /tools { Limits, Question, Step, Tool }
 
+fn with_default(asks: Question, default_text: Str) -> Tool {
+  Tool { name: "Question", steps: [Step { prompt: "?", asks, default_text }] }
+}
+
 fn one_length(default_text: Str) -> Tool {
-  asks = Question.length(Limits { least: 1, most: meter })
-  Tool { name: "Longueur", steps: [Step { prompt: "?", asks, default_text }] }
+  with_default(:length(Limits { least: 1, most: meter }), default_text)
+}
+
+test "a default of just spaces doesn't name a room" {
+  var prompter = started(with_default(:text, "  "))
+  expect prompter.enter() fails :answer_needed
+  expect prompter.depth() == 1
+}
+
+test "a blank default is no default, for any step" (asks: Question, repeats_last_step: Bool) {
+  blank = each("", " ", "\t\r\n", "\u{a0}", "\u{202f} \u{3000}")
+  var prompter = started(Tool { ..with_default(asks, blank), repeats_last_step }) catch _ { return }
+  expect enter(edit prompter, [each("", " ")]) fails :answer_needed
+  expect prompter.depth() == 1 and not shown(prompter).can_finish
+}
+
+test "Enter still finishes a repeating step whose default is blank" {
+  var prompter = started(Tool { ..with_default(:text, "  "), repeats_last_step: true })
+  _ = enter(edit prompter, ["WC"])
+  expect finished(prompter.enter()).answers == [:text("WC")]
+}
+
+test "a default that isn't blank keeps its spaces" {
+  var prompter = started(with_default(:text, " WC "))
+  expect finished(prompter.enter()).answers == [:text(" WC ")]
+}
+
+test "any other bad default is refused when it's used" {
+  var prompter = started(one_length("abc"))
+  expect prompter.enter() fails :unreadable
 }
 
 test "the view says that a default would finish a command, whatever is typed" {

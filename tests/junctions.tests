@@ -1,11 +1,34 @@
-// Ends one shape near another, on a drawing so small that many ends are close to the limit of two
-// micrometers. Distances are measured here by angles, in floats.
+// Ends one shape near another. They have an intersection there if it's within two micrometers.
 
+import ./driving { curved, first_landing, straight }
 import /arcs { Arc, Turn }
 import /geometry { Coordinate, Length, Point, max_coordinate }
 import /shapes { Segment, Shape, crossings }
-import /snaps { Feature, Pointer, SnapSettings, find_snap }
+import /snaps { Feature, Pointer, SnapKind, SnapSettings, find_snap }
 
+const all_but_endpoints = SnapKind.all.filter(kind => kind is not :endpoint)
+
+test "a partition that ends on a slanted wall has an intersection there" {
+  (walls, junction) =
+    ([straight(4, -1, 5, 2), straight(0, 0, 4.333333, 0)], Point { x: 4_333_333, y: 0 })
+  expect first_landing(4.35, 0.04, walls, all_but_endpoints) == (junction, :intersection)
+  expect first_landing(4.35, 0.04, walls, SnapKind.all) == (junction, :endpoint)
+}
+
+test "a partition that ends on a curved wall has one too" {
+  walls = [curved(10, 1, 5), straight(0, 0, 5.10102, 0)]
+  expect first_landing(5.11, 0.04, walls, all_but_endpoints)
+    == (Point { x: 5_101_020, y: 0 }, :intersection)
+}
+
+test "a partition that ends three micrometers short has none" {
+  walls = [straight(4, -1, 5, 2), straight(0, 0, 4.33333, 0)]
+  expect first_landing(4.35, 0.04, walls, all_but_endpoints)
+    == (Point { x: 4_347_000, y: 41_000 }, :edge)
+}
+
+// The rest is on a drawing so small that many ends are close to that limit. Distances are measured
+// here by angles, in floats.
 type Small = Int where -8 <= it <= 8
 type Radius = Int where 1 <= it <= 8
 data Spot { x: Small, y: Small }
@@ -25,21 +48,21 @@ fn Drawn.around(self, origin: Point) -> Shape {
   }
 }
 
-fn gap(a: Point, b: Point) -> F64 { F64(b.x - a.x).hypot(F64(b.y - a.y)) }
+fn distance(a: Point, b: Point) -> F64 { F64(b.x - a.x).hypot(F64(b.y - a.y)) }
 
 fn bearing(from: Point, to: Point) -> F64 { F64(to.y - from.y).atan2(F64(to.x - from.x)) }
 
-fn gap_to(shape: Shape, point: Point) -> F64 {
-  var gaps = shape.ends().map(end => gap(end, point))
+fn distance_to(shape: Shape, point: Point) -> F64 {
+  var gaps = shape.ends().map(end => distance(end, point))
   if shape is :segment(Segment { from, to }) {
-    (length, turn) = (gap(from, point), bearing(from, point) - bearing(from, to))
-    if 0 <= length * turn.cos() <= gap(from, to) { gaps.push(length * turn.sin().abs()) }
+    (length, turn) = (distance(from, point), bearing(from, point) - bearing(from, to))
+    if 0 <= length * turn.cos() <= distance(from, to) { gaps.push(length * turn.sin().abs()) }
   }
 
   if shape is :arc(arc) {
     turned = (bearing(arc.center, point).to_degrees() * 1e6 - F64(arc.start)).floor_mod(360e6)
     if turned <= F64(arc.sweep) or point == arc.center {
-      gaps.push((gap(arc.center, point) - F64(arc.radius)).abs())
+      gaps.push((distance(arc.center, point) - F64(arc.radius)).abs())
     }
   }
 
@@ -60,8 +83,8 @@ fn have_no_intersections(a: Shape, b: Shape) -> Bool {
 fn intersections(a: Shape, b: Shape) -> List<Point> {
   if have_no_intersections(a, b) { return [] }
   crossings(a, b)
-    + a.ends().filter(end => gap_to(b, end) <= 2 + 1e-9)
-    + b.ends().filter(end => gap_to(a, end) <= 2 + 1e-9)
+    + a.ends().filter(end => distance_to(b, end) <= 2 + 1e-9)
+    + b.ends().filter(end => distance_to(a, end) <= 2 + 1e-9)
 }
 
 fn expect_nearest(a: Shape, b: Shape, at: Point, reach: Length) {
@@ -70,7 +93,7 @@ fn expect_nearest(a: Shape, b: Shape, at: Point, reach: Length) {
 
   // Where two arcs of one radius cross on half a micrometer, either may be the one to round it.
   expect [intersections(a, b), intersections(b, a)].any(places => {
-    in_reach = places.filter(place => gap(place, at) <= F64(reach))
+    in_reach = places.filter(place => distance(place, at) <= F64(reach))
     snap?.at == in_reach.min_by(place => (place.squared_distance(at), place.x, place.y))
   })
 }

@@ -1,14 +1,17 @@
 // Draws on walls at any angle. Their points are rounded, so one place can be worked out as several
 // that are a micrometer apart. That must never leave a gap, or a sliver of a wall.
 
-import ./driving { enter, move_to, proposed, reported, started, usual_reach }
+import ./driving {
+  click_at, curved, dot, enter, hover, landing, last_pick, move_to, picked, proposed, reported,
+  started, straight, usual_reach,
+}
 import ./plane { Bearing, radians_of, walk }
 import /geometry { Point, degree, full_turn }
 import /measurements { angle_text }
-import /picks { AngleStep, Pick }
+import /picks { AngleStep, Leg, Pick }
 import /pointers { Nearby, NearbyArc, NearbySegment, Position }
 import /prompter { Prompter }
-import /samples { chain }
+import /samples { chain, line, meter, meters }
 import /snaps { SnapKind }
 
 // Where a building stands, and which way it faces.
@@ -46,6 +49,13 @@ fn chain_from(at: Position) -> Prompter {
   prompter
 }
 
+test "a double click on a slanted wall makes no sliver of a wall" {
+  var prompter = started(chain(), ["0;5"])
+  hover(edit prompter, 1.02, 0.47, [straight(0, 0, 7, 3)], reach: 0.25)
+  _ = prompter.click()
+  expect prompter.click() fails :same_point
+}
+
 test "a double click on a wall adds one leg, whichever snaps are on" (
   site: Site,
   is_curved: Bool,
@@ -64,6 +74,18 @@ test "a double click on a wall adds one leg, whichever snaps are on" (
     pick = proposed(prompter) catch :same_point { continue }
     expect turned_off.has(:endpoint) and pick.leg is some(leg) and leg.length >= 100
   }
+}
+
+test "a slanted room closes on its own start" {
+  var prompter = started(chain(), ["0;0", "2<1", "3<91", "2<181"])
+  _ = click_at(edit prompter, 0.02, 0.02, reach: 0.25)
+  expect last_pick(prompter.enter()).at == meters(0, 0)
+}
+
+test "a slanted room closes under a lock" {
+  var prompter = started(chain(), ["0;0", "2<8", "5<98", "2<188", "<278"])
+  _ = click_at(edit prompter, 0.02, 0.02, reach: 0.25)
+  expect last_pick(prompter.enter()).at == meters(0, 0)
 }
 
 // In millimeters.
@@ -116,6 +138,21 @@ test "a held leg ends exactly at a key point on its ray" (
   expect F64(end.x) == at.x.round() and F64(end.y) == at.y.round()
 }
 
+test "a held wall bends by a hair to close a room" {
+  var prompter = started(chain(), ["0;0", "8<1", "3<91", "3<181", "2<91", "5<181"])
+  match each(0..3) {
+    0 => _ = enter(edit prompter, ["<271"])
+    1 => prompter.set_text("<271")
+    else => prompter.set_angle_step(1_000_000)
+  }
+
+  hover(edit prompter, 0.02, 0.01)
+  _ = prompter.click()
+  pick = last_pick(prompter.enter())
+  expect pick.at == meters(0, 0) and pick.source is :snapped(snap) and snap.kind is :endpoint
+  expect pick.leg == Leg { length: 5 * meter, angle: 271_000_000 }
+}
+
 // Each wall is rounded by up to 0.71 micrometers, so thirteen of them drift by less than ten.
 type Setbacks = List<(Side, Side)> where 1 <= it.size <= 6
 
@@ -138,6 +175,32 @@ test "a room with up to fourteen walls closes when the last is held" (
       expect proposed(prompter).at == Point { x: site.east, y: site.north }
     }
   }
+}
+
+// The pointer is 5 m along a ray that's locked to the east.
+fn locked_at(nearby: Nearby) -> Prompter {
+  var prompter = started(line(), ["0;0", "<0"])
+  hover(edit prompter, 5, 0, [nearby])
+  prompter
+}
+
+test "a held wall bends by nine micrometers, and not by ten" {
+  side = each(1, -1)
+  bent = locked_at(dot(5, F64(side) * 0.000009))
+  expect landing(bent) == (Point { x: 5 * meter, y: side * 9 }, :endpoint)
+  expect picked(bent).leg == Leg { length: 5 * meter, angle: 0 }
+  expect landing(locked_at(dot(5, F64(side) * 0.00001))) == (meters(5, 0), :endpoint)
+}
+
+test "a held wall doesn't bend for a center" {
+  expect landing(locked_at(curved(5, 0.000009, 1))) == (meters(5, 0), :center)
+}
+
+test "a typed length never bends" {
+  var prompter = locked_at(dot(5, 0.000009))
+  prompter.set_text("5")
+  pick = picked(prompter)
+  expect pick.at == meters(5, 0) and pick.source == :typed
 }
 
 test "a held leg bends by less than ten micrometers for an end, and one for a center" (
