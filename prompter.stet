@@ -350,7 +350,7 @@ fn Prompter.aim_under(self, command: Command, lock: Angle?) -> Aim {
       and @pointer is some(pointer)
       and (feature.object is none or pointer.nearby.has(feature))
       and result.snap is some(snap)
-      and feature.shape.touches(snap.at)
+      and feature.shape.contains(snap.at)
   }
 
   // A corner in reach never gives way to an edge, the grid or the bare pointer.

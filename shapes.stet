@@ -62,11 +62,11 @@ pub fn can_intersect(a: Shape, b: Shape) -> Bool {
   }
 }
 
-// Whether a point is within `junction_gap` of it. This can't use `nearest`, which is rounded.
-pub fn Shape.touches(self, point: Point) -> Bool {
+// Whether a point is on it, to within `junction_gap`. This can't use `nearest`, which is rounded.
+pub fn Shape.contains(self, point: Point) -> Bool {
   match self {
     :dot(at) => at.is_within(junction_gap, point)
-    :segment(segment) => segment.touches(point)
+    :segment(segment) => segment.contains(point)
     :arc(arc) => arc.passes_within(junction_gap, point)
   }
 }
@@ -130,7 +130,7 @@ fn Segment.foot(self, point: Point) -> Point? {
   @point_at(span(@from, point).dot(way), way.dot(way))
 }
 
-fn Segment.touches(self, point: Point) -> Bool {
+fn Segment.contains(self, point: Point) -> Bool {
   (way, gap) = (span(@from, @to), span(@from, point))
 
   // This is the distance from its line, times its length. A rough test comes first, since its
@@ -168,7 +168,7 @@ fn Segment.arc_crossings(self, arc: Arc) -> List<Point> {
   // They touch on the segment if that's near enough to the circle, and else halfway to it.
   aside = if clearance.abs() <= junction_gap { 0.0 } else { clearance / 2 }
   place = @from.along(direction, level, if left < 0 { -aside } else { aside }) else return []
-  arc.touching_at(place, at => @touches(at))
+  arc.touching_at(place, at => @contains(at))
 }
 
 // Whether a distance from a segment's start is on it. An end can be measured a hair outside.

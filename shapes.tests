@@ -25,11 +25,11 @@ test "the drawing's diagonals cross exactly" {
   expect crossings(:segment(rising), :segment(falling)) == [Point { x: 1, y: 1 }]
 }
 
-test "the drawing's diagonal touches what's within two micrometers, and nothing else" {
+test "the drawing's diagonal contains what's within two micrometers, and nothing else" {
   far = max_coordinate
   rising = Segment { from: Point { x: -far, y: -far }, to: Point { x: far, y: far } }
-  expect rising.touches(Point { x: far - 2, y: far })
-  expect not rising.touches(Point { x: each(far - 3, -far), y: far })
+  expect rising.contains(Point { x: far - 2, y: far })
+  expect not rising.contains(Point { x: each(far - 3, -far), y: far })
 }
 
 test "it doesn't matter which way segments were drawn" (a: Segment, b: Segment) {

@@ -123,7 +123,7 @@ pub fn is_same_place(a: Point, b: Point, reach: Length) -> Bool {
   a.squared_distance(b) <= slack * slack
 }
 
-// A point on a shape, or an end that touches it, can be this much nearer to the pointer than the
+// A point on a shape, or an end that's on it, can be this much nearer to the pointer than the
 // shape was measured.
 const rounding_slack = junction_gap + 2
 
@@ -216,13 +216,13 @@ fn Search.offer_intersections(edit self, take close: List<Close>) {
 // Those of a feature's ends that could win as an intersection.
 data Ends { feature: Feature, points: List<Point> }
 
-// Offers the ends that touch another shape. The snap names `nearer`, which is one of the two.
+// Offers the ends that are on another shape. The snap names `nearer`, which is one of the two.
 fn Search.offer_junctions(edit self, ends: Ends, other: Shape, nearer: Feature) {
   claim @best == old @best or (@best?.kind == :intersection and @is_best_on(nearer))
 
   if not can_intersect(ends.feature.shape, other) { return }
   for end in ends.points {
-    if other.touches(end) { @offer(:intersection, end, nearer) }
+    if other.contains(end) { @offer(:intersection, end, nearer) }
   }
 }
 

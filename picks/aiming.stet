@@ -8,7 +8,7 @@ pub fn Aim.snapped(self, pointer: Pointer, settings: SnapSettings) -> Aim {
   aim = Aim { ..self, pointer: pointer.at, reach: pointer.reach, snap, edges: [] }
   key_point = aim.key_point() else return aim
   if (@lock is none and @angle_step is none) or not settings.kinds.has(:edge) { return aim }
-  Aim { ..aim, edges: pointer.nearby.filter(feature => feature.shape.touches(key_point.at)) }
+  Aim { ..aim, edges: pointer.nearby.filter(feature => feature.shape.contains(key_point.at)) }
 }
 
 // Does the same for a tool that makes no edits, where the angle step gives way to a key point.

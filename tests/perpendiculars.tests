@@ -240,7 +240,7 @@ test "a foot on a held ray is met exactly, and any other counts for nothing" (sc
   }
 }
 
-test "a held leg that's run up to a wall touches it, and stays on its ray" (scene: Scene) {
+test "a held leg that's run up to a wall ends on it, and stays on its ray" (scene: Scene) {
   var prompter = scene.held(:point)
   prompter.set_snaps([:perpendicular, :edge])
   pick = picked(prompter)
