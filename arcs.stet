@@ -3,9 +3,9 @@
 
 import math { tau }
 import ./geometry {
-  Angle, Length, Point, Vector, direction_at, direction_between, full_turn, junction_gap, offset,
-  quarter_turn, touching_gap,
+  Angle, Length, Point, Vector, direction_at, direction_between, full_turn, offset, quarter_turn,
 }
+import ./tolerances { arc_overhang, grazing_gap, junction_gap, point_rounding, touching_gap }
 
 pub type Radius = Length where it > 0
 pub type Turn = Angle where 0 <= it <= full_turn
@@ -38,7 +38,7 @@ pub fn Arc.passes_within(self, gap: Length, point: Point) -> Bool {
   aside = (offset(@center, point).length() - F64(@radius)).abs()
 
   // Its ends are slow to work out, and are rounded to less than a micrometer from the circle.
-  if aside > F64(gap + 1) { return false }
+  if aside > F64(gap + point_rounding) { return false }
   (aside <= F64(gap) and @covers(point, overhang: 0))
     or @ends().any(end => end.is_within(gap, point))
 }
@@ -97,11 +97,11 @@ pub fn Arc.touching_at(self, place: Point, is_on_other: fn(Point) -> Bool) -> Li
   if found is some(at) { [at] } else { [] }
 }
 
-// Returns the third side of a right triangle, or none if `side` is too long. Half a micrometer too
-// long counts as a tangent, which rounding would otherwise lose.
+// Returns the third side of a right triangle, or none if `side` is too long. Up to `grazing_gap`
+// too long counts as a tangent.
 fn other_side(hypotenuse: F64, side: F64) -> F64? {
   spare = hypotenuse - side.abs()
-  if spare < -0.5 { return none }
+  if spare < -grazing_gap { return none }
   if spare <= 0 { 0.0 } else { (spare * (hypotenuse + side.abs())).sqrt() }
 }
 
@@ -115,7 +115,7 @@ fn Arc.points_at(self, angles: [Angle]) -> List<Point> {
 
 // Whether a point of the circle is on the arc, or within rounding of an end. This can't use an
 // Angle, since a millionth of a degree is many micrometers on a very flat arc.
-fn Arc.covers(self, point: Point, overhang: F64 = 0.75) -> Bool {
+fn Arc.covers(self, point: Point, overhang: F64 = arc_overhang) -> Bool {
   (start, way) = (direction_at(@start), offset(@center, point))
   slack = overhang / F64(@radius)
   turned = (start.cross(way).atan2(start.dot(way)) + slack).floor_mod(tau)

@@ -1,6 +1,8 @@
 // Points, lengths and angles in the drawing's plane. They're whole numbers of small units, so that
 // a decimal measurement is kept exactly. X runs east and Y runs north.
 
+import ./tolerances { ray_gap }
+
 // A million kilometers. National grids fit with room to spare, and every coordinate and length is
 // still exact in a double.
 pub const max_coordinate = 1_000_000_000_000_000
@@ -11,15 +13,6 @@ pub const max_length = 4 * max_coordinate
 pub const degree = 1_000_000
 pub const quarter_turn = 90 * degree
 pub const full_turn = 360 * degree
-
-// An end that's within this many micrometers of another shape is an intersection of the two, since
-// rounding can leave it a hair short of a crossing.
-pub const junction_gap = 2
-
-// A circle touches a shape that it misses or overlaps by less than this many micrometers. Rounding
-// a tangent can do either, and the slightest overlap makes two crossings that are millimeters
-// apart.
-pub const touching_gap = 3
 
 // In micrometers.
 pub type Coordinate = Int where -max_coordinate <= it <= max_coordinate
@@ -75,9 +68,8 @@ pub fn Point.along(self, direction: Vector, length: F64, aside: F64 = 0) -> Poin
   @moved(east, north)
 }
 
-// Whether it's ahead of `origin`, and less than `slack` micrometers to the side. One leaves room
-// for a point of a slanted ray to have been rounded.
-pub fn Point.is_on_ray(self, origin: Point, angle: Angle, slack: F64 = 1) -> Bool {
+// Whether it's ahead of `origin`, and less than `slack` micrometers to the side.
+pub fn Point.is_on_ray(self, origin: Point, angle: Angle, slack: F64 = ray_gap) -> Bool {
   (way, direction) = (offset(origin, self), direction_at(angle))
   way.dot(direction).round() > 0 and way.cross(direction).abs() < slack
 }

@@ -10,6 +10,7 @@ import ./geometry {
 import ./measurements { Entry }
 import ./refusals { Refusal }
 import ./snaps { Feature, Pointer, Snap, SnapSettings, find_snap, is_same_place, is_within }
+import ./tolerances { max_bend }
 
 // The way from the anchor to a point. A typed length or angle is here exactly as it was typed, even
 // where the point's coordinates had to be rounded to a micrometer.

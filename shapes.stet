@@ -1,9 +1,8 @@
 // The shapes that a pointer can snap to. The points found on them are rounded to a micrometer.
 
 import ./arcs { Arc }
-import ./geometry {
-  Coordinate, Length, Point, Vector, direction_between, junction_gap, offset, touching_gap,
-}
+import ./geometry { Coordinate, Length, Point, Vector, direction_between, offset }
+import ./tolerances { junction_gap, leaving_gap, segment_overhang, touching_gap }
 
 pub data Segment { from: Point, to: Point }
 
@@ -84,12 +83,11 @@ pub fn Shape.hits_ahead(self, origin: Point, direction: Vector) -> List<F64> {
 // Whether a ray keeps to the shape, given the point that's halfway to where it crosses. Halfway to
 // a circle's far side can be its near side, so for an arc, that point alone doesn't say.
 fn Shape.runs_along(self, origin: Point, halfway: Point) -> Bool {
-  @passes_through(halfway) and (self is not :arc(_) or @passes_through(origin))
+  @is_within_leaving_gap(halfway) and (self is not :arc(_) or @is_within_leaving_gap(origin))
 }
 
-// This leaves room for the shape and the point to have been rounded, each more than once.
-fn Shape.passes_through(self, point: Point) -> Bool {
-  @nearest(point) is some(nearest) and nearest.distance(point) <= 3
+fn Shape.is_within_leaving_gap(self, point: Point) -> Bool {
+  @nearest(point) is some(nearest) and nearest.distance(point) <= leaving_gap
 }
 
 // Returns how far along a line it meets the shape. `direction` has length 1, and a distance behind
@@ -171,8 +169,10 @@ fn Segment.arc_crossings(self, arc: Arc) -> List<Point> {
   arc.touching_at(place, at => @contains(at))
 }
 
-// Whether a distance from a segment's start is on it. An end can be measured a hair outside.
-fn is_along(distance: F64, length: F64) -> Bool { -0.5 < distance < length + 0.5 }
+// Whether a distance from a segment's start is on it.
+fn is_along(distance: F64, length: F64) -> Bool {
+  -segment_overhang < distance < length + segment_overhang
+}
 
 // Whether `part / whole` is a number from 0 to 1.
 fn is_fraction(part: i128, whole: i128) -> Bool {

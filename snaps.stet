@@ -1,7 +1,8 @@
 // Chooses the place near the pointer that the user most likely means.
 
-import ./geometry { Coordinate, Length, Point, junction_gap }
+import ./geometry { Coordinate, Length, Point }
 import ./shapes { Shape, can_intersect, crossings }
+import ./tolerances { same_place_gap, same_place_parts, search_slack }
 
 // The lowest rank wins, then the nearest, and then the kind that comes first here.
 pub table SnapKind | rank: Int {
@@ -58,7 +59,7 @@ pub fn find_snap(
     if feature.shape is :arc(arc) { search.offer(:center, arc.center, feature) }
     nearest = feature.shape.nearest(pointer.at) else continue
     distance = nearest.distance(pointer.at)
-    if distance > pointer.reach + rounding_slack { continue }
+    if distance > pointer.reach + search_slack { continue }
     search.offer(:edge, nearest, feature)
     search.offer_inner_points(feature, anchor, allows_foot)
     close.push(Close { feature, distance })
@@ -115,17 +116,10 @@ pub spec fn is_within(point: Point, center: Point, reach: Int) -> Bool {
   east * east + north * north <= reach * reach
 }
 
-// Whether two points are too close together for the pointer to tell apart. Rounding can turn one
-// place into two, which are further apart where lines meet at a shallow angle. The reach is a few
-// pixels, so zooming in separates places that really differ.
+// Whether two points are too close together for the pointer to tell apart.
 pub fn is_same_place(a: Point, b: Point, reach: Length) -> Bool {
-  slack = i128(max(2, reach / 1000))
-  a.squared_distance(b) <= slack * slack
+  a.is_within(max(same_place_gap, reach / same_place_parts), b)
 }
-
-// A point on a shape, or an end that's on it, can be this much nearer to the pointer than the
-// shape was measured.
-const rounding_slack = junction_gap + 2
 
 data Close { feature: Feature, distance: Length }
 
@@ -196,7 +190,7 @@ fn Search.offer_intersections(edit self, take close: List<Close>) {
       any each in close { each.feature == ends.feature }
     }
 
-    if @has_key_point_within(further.distance - rounding_slack) { return }
+    if @has_key_point_within(further.distance - search_slack) { return }
     shape = further.feature.shape
     for nearer in close[..index] {
       for at in crossings(nearer.feature.shape, shape) { @offer(:intersection, at, nearer.feature) }

@@ -77,10 +77,6 @@ fn Aim.held_pick(self, pointer: Point) -> Pick fails Refusal {
   Pick { at, source: if stop is some(found) { :snapped(found.snap) } else { source }, leg }
 }
 
-// Rounding adds up over a room's walls, so the last one may bend by less than ten micrometers to
-// close it. A corner that's exactly ten from a ray at 30° is measured a hair nearer.
-const max_bend = 10 - 1e-12
-
 // Whether a held leg ends at the snap itself, and not at a point that's worked out on its ray.
 fn is_met_exactly(snap: Snap, origin: Point, angle: Angle) -> Bool {
   match snap.kind {
