@@ -101,15 +101,16 @@ pub fn Command.placed(self) -> List<Shape> {
 // This takes the position of an answer.
 fn Command.step_for(self, position: Size) -> Size { min(position, @tool.steps.size - 1) }
 
-// Whether every step has an answer.
-pub fn Command.can_finish(self) -> Bool {
+// Whether every step has an answer. Enter may finish a command before then, by taking a default, or
+// not even then, if a helper's result is refused. Prompter.can_finish allows for both.
+pub fn Command.has_every_answer(self) -> Bool {
   claim result == every index in 0..@tool.steps.size { index < @answers.size }
 
   @answers.size >= @tool.steps.size
 }
 
 // Whether there's nothing left to ask.
-pub fn Command.is_complete(self) -> Bool { @can_finish() and not @tool.repeats_last_step }
+pub fn Command.is_complete(self) -> Bool { @has_every_answer() and not @tool.repeats_last_step }
 
 pub fn Command.set_draft(edit self, text: [u8]) { @draft = text }
 
@@ -199,7 +200,7 @@ pub fn Command.effect_of_enter(self, unit: Unit, aim: Aim) -> Effect fails Refus
   }
 
   claim if succeeds {
-    (result is :finish) == (@typed_text() is none and @can_finish())
+    (result is :finish) == (@typed_text() is none and @has_every_answer())
   }
 
   claim if succeeds and @typed_text() is some(text) {
@@ -212,7 +213,7 @@ pub fn Command.effect_of_enter(self, unit: Unit, aim: Aim) -> Effect fails Refus
 
   // What's typed is used, or else the default, unless Enter finishes the command.
   claim if @typed_text() returns typed {
-    if typed is none and @can_finish() {
+    if typed is none and @has_every_answer() {
       succeeds
     } else if typed is none and unicode.trim(@step().default_text) == "" {
       fails :answer_needed
@@ -224,7 +225,7 @@ pub fn Command.effect_of_enter(self, unit: Unit, aim: Aim) -> Effect fails Refus
   }
 
   if @typed_text() is some(text) { return @effect_of_text(text, unit, aim) }
-  if @can_finish() { return :finish }
+  if @has_every_answer() { return :finish }
   if is_blank(@step().default_text) { fail :answer_needed }
   @effect_of_text(@step().default_text, unit, aim)
 }
@@ -323,11 +324,12 @@ pub spec fn Command.meant_final_result(self, answer: Answer) -> HelperResult? {
   if @tool.repeats_last_step { none } else { @tool.meant_result(@answers + [answer]) }
 }
 
-// Returns the result that finishing now hands over, or none unless it's a helper that can finish.
+// Returns the result that finishing now hands over, or none unless it's a helper that has every
+// answer.
 pub fn Command.result_so_far(self) -> HelperResult? {
   claim result == @tool.meant_result(@answers)
 
-  if @can_finish() { @result_with(try @answers.last()) } else { none }
+  if @has_every_answer() { @result_with(try @answers.last()) } else { none }
 }
 
 // What a helper's result does to the step that's waiting for it.
@@ -460,7 +462,7 @@ fn Command.reset_step(edit self) {
 }
 
 pub fn Command.undo_group(self) -> UndoGroup {
-  require @can_finish()
+  require @has_every_answer()
 
   @tool.undo_group(@answers)
 }

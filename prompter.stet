@@ -276,13 +276,14 @@ fn Prompter.proposal(self, command: Command, aim: Aim) -> Proposal {
   :refused(reason)
 }
 
+// Whether Enter with nothing typed would finish the command.
 fn Prompter.can_finish(self, command: Command, aim: Aim) -> Bool {
   proved require @commands.last() == command, aim.anchor == command.anchor()
   proved require aim == @aim_under(command, aim.lock)
 
   claim result == @would_finish(command)
 
-  if command.can_finish() { return @refusal_of(command.result_so_far()) is none }
+  if command.has_every_answer() { return @refusal_of(command.result_so_far()) is none }
   if not command.ends_with_default() { return false }
 
   // With nothing typed, a lock that's only in the field would be gone.
@@ -292,7 +293,7 @@ fn Prompter.can_finish(self, command: Command, aim: Aim) -> Bool {
 }
 
 spec fn Prompter.would_finish(self, running: Command) -> Bool {
-  if running.can_finish() {
+  if running.has_every_answer() {
     return not @would_refuse(running.tool.meant_result(running.answers))
   }
 
@@ -548,7 +549,7 @@ fn Prompter.record(edit self, take answer: Answer) -> UndoGroup? {
 
 // This is the only way that edits leave the library.
 fn Prompter.finish(edit self) -> UndoGroup {
-  require not @commands.is_empty(), @commands[@commands.size - 1].can_finish()
+  require not @commands.is_empty(), @commands[@commands.size - 1].has_every_answer()
 
   @commands.remove(@commands.size - 1).undo_group()
 }
