@@ -167,7 +167,9 @@ export fn Prompter.click(edit self) -> UndoGroup? fails Refusal {
   claim @spares_waiting(old @commands)
   claim if succeeds {
     (old @commands).last() is some(running)
-      and @has_taken(old self, running.clicked_answer(@unit, (old self).aim(running)), result)
+      and running.clicked_answer(@unit, (old self).aim(running)) returns answer
+      and is_square_if_said(answer, running.anchor())
+      and @has_accepted(old self, answer, result)
   }
 
   claim if (old @commands).last() is some(running)
@@ -187,7 +189,8 @@ export fn Prompter.enter(edit self) -> UndoGroup? fails Refusal {
   claim if succeeds {
     (old @commands).last() is some(running)
       and match running.effect_of_enter(@unit, (old self).aim(running)) {
-        :answer(answer) => @has_taken(old self, answer, result)
+        :answer(answer) =>
+          is_square_if_said(answer, running.anchor()) and @has_accepted(old self, answer, result)
         :finish => if running.tool.meant_result(running.answers) is some(handed) {
           @has_handed_over(old self, handed, result)
         } else {

@@ -62,11 +62,7 @@ spec fn Prompter.would_refuse(self, handed: HelperResult?) -> Bool {
   handed is some(given) and @meant_delivery(given) is none
 }
 
-spec fn Prompter.has_taken(self, before: Prompter, answer: Answer, group: UndoGroup?) -> Bool {
-  running = before.commands.last() else return false
-  is_square_if_said(answer, running.anchor()) and @has_accepted(before, answer, group)
-}
-
+// The answer was recorded, or if it finishes a helper, that helper's result was handed over.
 spec fn Prompter.has_accepted(self, before: Prompter, answer: Answer, group: UndoGroup?) -> Bool {
   running = before.commands.last() else return false
   handed =
