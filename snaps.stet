@@ -4,16 +4,20 @@ import ./geometry { Coordinate, Length, Point }
 import ./shapes { Shape, can_intersect, crossings }
 import ./tolerances { same_place_gap, same_place_parts, search_slack }
 
-// The lowest rank wins, then the nearest, and then the kind that comes first here.
-pub table SnapKind | rank: Int {
-  endpoint         | 0
-  intersection     | 0
-  midpoint         | 0
-  center           | 0
-  quadrant         | 0
-  perpendicular    | 0
-  edge             | 1
-  grid             | 2
+// A key point is a particular place on a shape, or an arc's center. It beats an edge snap, which is
+// just the part of a shape that's nearest, and that beats the grid.
+pub type Rank = key_point | edge | grid
+
+// Key points beat edges, which beat the grid. Then the nearest wins, and then the first kind here.
+pub table SnapKind | rank: Rank {
+  endpoint         | :key_point
+  intersection     | :key_point
+  midpoint         | :key_point
+  center           | :key_point
+  quadrant         | :key_point
+  perpendicular    | :key_point
+  edge             | :edge
+  grid             | :grid
 }
 
 // A shape, and the editor's id for the object that it belongs to. A shape that an open command has
@@ -84,38 +88,6 @@ fn nearest_end(pointer: Pointer, kinds: [SnapKind]) -> Snap? {
   search.best
 }
 
-// A perpendicular snap is at a foot of the shape that it names.
-pub spec fn is_foot_if_perpendicular(snap: Snap?, anchor: Point?) -> Bool {
-  if snap is some(found) and found.kind is :perpendicular {
-    anchor is some(from) and found.on is some(feature) and feature.shape.feet(from).has(found.at)
-  }
-}
-
-// Its kind is turned on. Unless it's on the grid, it's in reach and names a shape that's nearby.
-pub spec fn Snap.is_near(self, pointer: Pointer, kinds: [SnapKind]) -> Bool {
-  kinds.has(@kind)
-    and if @kind is not :grid {
-      is_within(@at, pointer.at, pointer.reach)
-        and @on is some(feature)
-        and pointer.nearby.has(feature)
-    }
-}
-
-pub spec fn Pointer.reaches_an_end(self) -> Bool {
-  any feature in @nearby {
-    any end in feature.shape.ends() { is_within(end, @at, @reach) }
-  }
-}
-
-pub spec fn is_key_point(snap: Snap?) -> Bool {
-  snap is some(found) and found.kind is not :edge | :grid
-}
-
-pub spec fn is_within(point: Point, center: Point, reach: Int) -> Bool {
-  (east, north) = (center.x - point.x, center.y - point.y)
-  east * east + north * north <= reach * reach
-}
-
 // Whether two points are too close together for the pointer to tell apart.
 pub fn is_same_place(a: Point, b: Point, reach: Length) -> Bool {
   a.is_within(max(same_place_gap, reach / same_place_parts), b)
@@ -130,23 +102,14 @@ fn Search.offer(edit self, kind: SnapKind, at: Point, feature: Feature) {
 }
 
 fn Search.would_take(self, kind: SnapKind, at: Point) -> Bool {
-  if not @kinds.has(kind) { return false }
-  if at.squared_distance(@pointer) > i128(@reach) * @reach { return false }
+  if not @kinds.has(kind) or not at.is_within(@reach, @pointer) { return false }
   best = @best else return true
   @order(kind, at) < @order(best.kind, best.at)
 }
 
-// The best snap is one that could have been offered for this feature.
-spec fn Search.is_best_on(self, feature: Feature) -> Bool {
-  @best is some(snap)
-    and @kinds.has(snap.kind)
-    and is_within(snap.at, @pointer, @reach)
-    and snap.on == feature
-}
-
 // Ties end with the coordinates, so that the place doesn't depend on the order of the report.
 fn Search.order(self, kind: SnapKind, at: Point) -> (Int, i128, Int, Int, Int) {
-  (kind.rank, at.squared_distance(@pointer), Int(kind), at.x, at.y)
+  (Int(kind.rank), at.squared_distance(@pointer), Int(kind), at.x, at.y)
 }
 
 // Offers the key points between a shape's ends.
@@ -221,7 +184,7 @@ fn Search.offer_junctions(edit self, ends: Ends, other: Shape, nearer: Feature) 
 }
 
 fn Search.has_key_point_within(self, distance: Int) -> Bool {
-  @best is some(best) and best.kind.rank == 0 and best.at.distance(@pointer) < distance
+  @best is some(best) and best.kind.rank is :key_point and best.at.distance(@pointer) < distance
 }
 
 fn grid_snap(pointer: Point, settings: SnapSettings) -> Snap? {
@@ -233,4 +196,46 @@ fn grid_snap(pointer: Point, settings: SnapSettings) -> Snap? {
 
 fn grid_line(coordinate: Coordinate, spacing: Spacing) -> Coordinate? {
   Coordinate.of((coordinate + spacing / 2).round_down(spacing))
+}
+
+// The rest is only for proofs, and is kept apart from the code even where it looks the same.
+
+// A perpendicular snap is at a foot of the shape that it names.
+pub spec fn is_foot_if_perpendicular(snap: Snap?, anchor: Point?) -> Bool {
+  if snap is some(found) and found.kind is :perpendicular {
+    anchor is some(from) and found.on is some(feature) and feature.shape.feet(from).has(found.at)
+  }
+}
+
+// Its kind is turned on. Unless it's on the grid, it's in reach and names a shape that's nearby.
+pub spec fn Snap.is_near(self, pointer: Pointer, kinds: [SnapKind]) -> Bool {
+  kinds.has(@kind)
+    and if @kind is not :grid {
+      is_within(@at, pointer.at, pointer.reach)
+        and @on is some(feature)
+        and pointer.nearby.has(feature)
+    }
+}
+
+pub spec fn Pointer.reaches_an_end(self) -> Bool {
+  any feature in @nearby {
+    any end in feature.shape.ends() { is_within(end, @at, @reach) }
+  }
+}
+
+pub spec fn is_key_point(snap: Snap?) -> Bool {
+  snap is some(found) and found.kind is not :edge | :grid
+}
+
+pub spec fn is_within(point: Point, center: Point, reach: Int) -> Bool {
+  (east, north) = (center.x - point.x, center.y - point.y)
+  east * east + north * north <= reach * reach
+}
+
+// The best snap is one that could have been offered for this feature.
+spec fn Search.is_best_on(self, feature: Feature) -> Bool {
+  @best is some(snap)
+    and @kinds.has(snap.kind)
+    and is_within(snap.at, @pointer, @reach)
+    and snap.on == feature
 }

@@ -27,7 +27,7 @@ pub fn Aim.measuring(self, pointer: Pointer, settings: SnapSettings) -> Aim {
 }
 
 fn Aim.key_point(self) -> Snap? {
-  if @snap is some(snap) and snap.kind is not :edge | :grid { snap } else { none }
+  if @snap is some(snap) and snap.kind.rank is :key_point { snap } else { none }
 }
 
 // Whether the lock, or else the angle step, lets a leg end at this point.
