@@ -154,27 +154,41 @@ fn Search.offer_intersections(edit self, take close: List<Close>) {
     }
 
     if @has_key_point_within(further.distance - search_slack) { return }
-    shape = further.feature.shape
-    for nearer in close[..index] {
-      for at in crossings(nearer.feature.shape, shape) { @offer(:intersection, at, nearer.feature) }
+    @offer_crossings(close[..index], further.feature)
+    @offer_junctions(close[..index], further.feature, edit earlier)
+  }
+}
+
+// Offers the places where a feature crosses or touches each of those that are nearer.
+fn Search.offer_crossings(edit self, nearer: [Close], further: Feature) {
+  claim @best == old @best or @best?.kind == :intersection
+  claim @best == old @best or any each in nearer { @is_best_on(each.feature) }
+
+  for each in nearer {
+    for at in crossings(each.feature.shape, further.shape) {
+      @offer(:intersection, at, each.feature)
     }
-
-    for ends in earlier { @offer_junctions(ends, shape, ends.feature) }
-
-    // No end can win here while endpoints are turned on, since it has been offered as one of those.
-    points = shape.ends().filter(end => @would_take(:intersection, end))
-    if points.is_empty() { continue }
-    own = Ends { feature: further.feature, points }
-    for nearer in close[..index] { @offer_junctions(own, nearer.feature.shape, nearer.feature) }
-    earlier.push(own)
   }
 }
 
 // Those of a feature's ends that could win as an intersection.
 data Ends { feature: Feature, points: List<Point> }
 
+// Offers the places where a nearer feature ends on this one, and where this one ends on those.
+// `earlier` has the nearer ones' ends, and this adds its own.
+fn Search.offer_junctions(edit self, nearer: [Close], further: Feature, edit earlier: List<Ends>) {
+  for ends in earlier { @offer_ends_on(ends, further.shape, ends.feature) }
+
+  // No end can win here while endpoints are turned on, since it has been offered as one of those.
+  points = further.shape.ends().filter(end => @would_take(:intersection, end))
+  if points.is_empty() { return }
+  own = Ends { feature: further, points }
+  for each in nearer { @offer_ends_on(own, each.feature.shape, each.feature) }
+  earlier.push(own)
+}
+
 // Offers the ends that are on another shape. The snap names `nearer`, which is one of the two.
-fn Search.offer_junctions(edit self, ends: Ends, other: Shape, nearer: Feature) {
+fn Search.offer_ends_on(edit self, ends: Ends, other: Shape, nearer: Feature) {
   claim @best == old @best or (@best?.kind == :intersection and @is_best_on(nearer))
 
   if not can_intersect(ends.feature.shape, other) { return }
