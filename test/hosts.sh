@@ -16,6 +16,19 @@ compile() {
 compile tests -g -fsanitize=address,undefined -fno-sanitize-recover=all
 dist/tests
 
+# Takes a language, and prints README.md's first block of it.
+block() {
+  awk -v fence="\`\`\`$1" 'inside && /^```/ { exit } inside { print } $0 == fence { inside = 1 }' \
+    README.md
+}
+
+# README.md's example prints what it's said to.
+block cpp >dist/wall.cpp
+c++ -std=c++20 -isystem dist/c -I hosts/cpp dist/wall.cpp dist/prompter_rt.o dist/c/libprompter.a \
+  -pthread -o dist/wall
+dist/wall >dist/wall.txt
+block text | diff - dist/wall.txt
+
 # The transcript's indented lines are the editor's replies to the others.
 compile editor -O2
 grep -v '^ ' hosts/cpp/session.txt | dist/editor >dist/session.txt

@@ -1,4 +1,4 @@
-// The known limits, which can surprise a user and are meant to stay as they are.
+// The known limits in README.md, which can surprise a user and are meant to stay as they are.
 
 import ./driving { enter, finished, hover, landing, points, run, shown, started, straight }
 import /geometry { Point, degree }
